@@ -1,0 +1,44 @@
+# Notes
+
+## Open questions
+- **Is one server one class?** The brief doesn't mention classes, so everyone with an account sees
+  every exercise that has been opened, and counts as a classmate. To keep strangers out, make the
+  server invitation-only in share/joining.stet.
+- **May the editor read versions before closing?** The brief only hides them from classmates. Here
+  the editor can't either, since their screen is often the one on the projector.
+- **Who closes an exercise whose editor has left?** Nobody can, since the brief gives that to the
+  editor alone. It stays open, and its secrets stay hidden.
+
+## Rules that must always hold
+1. A cut keeps only whole paragraphs from the top, and stops at the first that doesn't fit, even if
+   a later one would. A paragraph that ends exactly on the limit fits.
+2. Until an exercise is closed, nobody but its editor can learn its importances, notes or limits.
+   That includes other editors and admins.
+3. Until an exercise is closed, nobody can learn the order that someone else has chosen.
+4. The order in which the editor typed the paragraphs is never given away.
+5. Once an exercise is closed, no order is added, changed or removed, and it never reopens.
+6. Only its editor closes an exercise.
+7. Once an exercise is open, its paragraphs, importances and limits don't change.
+8. A version has each of the exercise's paragraphs exactly once.
+9. Only you can change your order, and an editor can't hand in to their own exercise.
+10. Only an editor or an admin writes an exercise, and only its author sees or changes a draft.
+
+## Who may do what
+- **A visitor** can only sign in or join. Everyone who joins is a trainee.
+- **A trainee** arranges and hands in any open exercise. Once it's closed, they see the answer key
+  and every version that was handed in, with its author's name.
+- **An editor** also writes, opens and closes their own exercises, sees who has handed in to them,
+  and invites or disables trainees. In a colleague's exercise they're like any trainee.
+- **An admin** is an editor who also gives out roles.
+
+## Other rules
+- A word is a run of characters between spaces that has a letter or a digit. So "well-known" is one
+  word, and a dash by itself is none. The headline isn't counted.
+- Importance runs from 1 point (filler) to 5 (essential).
+- The most serious fact lost is the most important paragraph below the cut. In a tie, it's the one
+  nearest to the top.
+- An exercise has 3 to 26 paragraphs and three different limits. A limit may be so long that it cuts
+  nothing, or so short that it keeps nothing.
+- Opening an exercise shuffles its paragraphs once and letters them, the same for everyone.
+- Each move is saved, but only an order that's handed in counts. A trainee can hand in again until
+  the exercise is closed, and the last one stands.
