@@ -1,0 +1,52 @@
+// Writing an exercise. Nobody but its editor knows that a draft exists.
+import calls
+import server/backend { Staff, Tx }
+import server/private_rows { Private }
+import ../share/entries { Headline, ParagraphText }
+import ../share/exercise_draft { DraftParagraph, ExerciseDraft, max_paragraphs }
+import ../share/words { split_paragraphs }
+import ./access
+import ./state { State }
+
+pub data ListedDraft { key id: Text, headline: Text, paragraph_count: Int }
+
+export query list(editor: Staff, db: State) -> List<ListedDraft> {
+  access.drafts(db, editor).map(((id, draft)) => ListedDraft {
+    id,
+    headline: draft.headline,
+    paragraph_count: draft.paragraphs.size,
+  })
+}
+
+// Starts a draft from pasted text, which has a paragraph on each line, and returns its id.
+export mutation create(
+  editor: Staff,
+  edit db: State,
+  edit tx: Tx,
+  headline: Headline,
+  pasted: Text,
+) -> Text {
+  draft = ExerciseDraft { headline, paragraphs: read_paragraphs(pasted) }
+  id = tx.new_id()
+  db.drafts.insert((editor.id, id), Private(editor.id, draft))
+  id
+}
+
+fn read_paragraphs(pasted: Str) -> List<DraftParagraph> {
+  lines = split_paragraphs(pasted)
+  if lines.size > max_paragraphs {
+    fail calls.invalid(
+      "That's {lines.size} paragraphs, and an exercise can have up to {max_paragraphs}.",
+      field: "pasted",
+    )
+  }
+
+  var paragraphs = List<DraftParagraph>()
+  for i, line in lines {
+    text = ParagraphText.of(line)
+      else fail calls.invalid("Paragraph {i + 1} is over 1,000 characters.", field: "pasted")
+    paragraphs.push(DraftParagraph { id: i, text })
+  }
+
+  paragraphs
+}
