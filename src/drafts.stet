@@ -20,7 +20,7 @@ export query list(editor: Staff, db: State) -> List<ListedDraft> {
 
 // Starts a draft from pasted text, which has a paragraph on each line, and returns its id.
 export mutation create(
-  editor: Staff,
+  _: Staff,
   edit db: State,
   edit tx: Tx,
   headline: Headline,
@@ -28,7 +28,7 @@ export mutation create(
 ) -> Text {
   draft = ExerciseDraft { headline, paragraphs: read_paragraphs(pasted) }
   id = tx.new_id()
-  db.drafts.insert((editor.id, id), Private(editor.id, draft))
+  db.drafts.insert((tx.user_id, id), Private(tx.user_id, draft))
   id
 }
 
