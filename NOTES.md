@@ -35,6 +35,9 @@
 - A word is a run of characters between spaces that has a letter or a digit. So "well-known" is one
   word, and a dash by itself is none. The headline isn't counted.
 - Importance runs from 1 point (filler) to 5 (essential).
+- A version's score is the points that survive each of the three cuts, added up. It's shown beside a
+  benchmark, which puts the most important paragraphs first, and of equals the shortest. A version
+  can beat the benchmark.
 - The most serious fact lost is the most important paragraph below the cut. In a tie, it's the one
   nearest to the top.
 - An exercise has 3 to 26 paragraphs and three different limits. A limit may be so long that it cuts
