@@ -1,4 +1,5 @@
 // An exercise that its editor is still writing. Any part of it may be missing until it's opened.
+import json { Json }
 import ./entries { Headline, Importance, Note, ParagraphText, WordLimit }
 
 // Each paragraph gets a letter when the exercise is opened.
@@ -20,3 +21,6 @@ pub data ExerciseDraft {
   medium_limit: WordLimit? = none,
   long_limit: WordLimit? = none,
 } where paragraphs.size <= max_paragraphs, "An exercise can have up to 26 paragraphs."
+
+// A draft's editor may see and set all of it. Its owner is kept outside it.
+pub ExerciseDraft is Json

@@ -28,3 +28,10 @@ h2 { font-size: 1.35rem; font-weight: 700 }
 .sign-in-again > .row { order: -1 }
 .sign-in-again::backdrop { background: var(--background) }
 fieldset[name=code] { display: contents }
+
+/* Each importance has a tone, which gets hotter as it rises. */
+.importance-1 { --tone: #ddd6c8; --on-tone: #2b2620 }
+.importance-2 { --tone: #e8cb94; --on-tone: #2b2620 }
+.importance-3 { --tone: #e9a255; --on-tone: #2b2620 }
+.importance-4 { --tone: #c4501f; --on-tone: #fff }
+.importance-5 { --tone: light-dark(#861418, #b3202a); --on-tone: #fff }

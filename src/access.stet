@@ -1,6 +1,6 @@
 // Who may see and do what. Queries and mutations get their rows from these functions, and don't
 // test the user themselves.
-import server/backend { Staff }
+import calls
 import server/private_rows { Private }
 import ../share/exercise_draft { ExerciseDraft }
 import ./state { State }
@@ -17,12 +17,18 @@ pub fn own<T>(user_id: Str, stored: Private<T>) -> read T? {
 // ## Drafts
 
 // An editor's drafts with their ids, the newest first.
-pub fn drafts(db: State, editor: Staff) -> List<(Text, ExerciseDraft)> {
+pub fn drafts(db: State, editor_id: Str) -> List<(Text, ExerciseDraft)> {
   var found = List<(Text, ExerciseDraft)>()
-  for row in db.drafts.all().under(editor.id).reversed() {
+  for row in db.drafts.all().under(editor_id).reversed() {
     stored = row.value()
-    if own(editor.id, stored) is some(draft) { found.push((row.key().1, draft)) }
+    if own(editor_id, stored) is some(draft) { found.push((row.key().1, draft)) }
   }
 
   found
+}
+
+pub fn draft(db: State, editor_id: Str, id: Str) -> ExerciseDraft {
+  stored = db.drafts.get((editor_id, id))
+    else fail calls.not_found("There's no such draft. It may have been opened or deleted.")
+  own(editor_id, stored) else panic("a draft is kept under its owner's id")
 }

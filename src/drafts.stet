@@ -1,5 +1,5 @@
 // Writing an exercise. Nobody but its editor knows that a draft exists.
-import calls
+import calls { Edit, Seen }
 import server/backend { Staff, Tx }
 import server/private_rows { Private }
 import ../share/entries { Headline, ParagraphText }
@@ -11,11 +11,15 @@ import ./state { State }
 pub data ListedDraft { key id: Text, headline: Text, paragraph_count: Int }
 
 export query list(editor: Staff, db: State) -> List<ListedDraft> {
-  access.drafts(db, editor).map(((id, draft)) => ListedDraft {
+  access.drafts(db, editor.id).map(((id, draft)) => ListedDraft {
     id,
     headline: draft.headline,
     paragraph_count: draft.paragraphs.size,
   })
+}
+
+export query get(editor: Staff, db: State, id: Text) -> ExerciseDraft {
+  access.draft(db, editor.id, id)
 }
 
 // Starts a draft from pasted text, which has a paragraph on each line, and returns its id.
@@ -49,4 +53,23 @@ fn read_paragraphs(pasted: Str) -> List<DraftParagraph> {
   }
 
   paragraphs
+}
+
+// allow(mass-assignment): The editor sets every field of their own draft.
+export mutation save(
+  _: Staff,
+  edit db: State,
+  edit tx: Tx,
+  id: Text,
+  change: Edit<ExerciseDraft>,
+) -> ExerciseDraft {
+  draft = change.over(access.draft(db, tx.user_id, id))
+  db.drafts.put((tx.user_id, id), Private(tx.user_id, draft))
+  draft
+}
+
+// allow(mass-assignment): `seen` is only compared.
+export mutation delete(_: Staff, edit db: State, edit tx: Tx, id: Text, seen: Seen<ExerciseDraft>) {
+  seen.check_unchanged(access.draft(db, tx.user_id, id))
+  db.drafts.remove((tx.user_id, id))
 }

@@ -14,8 +14,8 @@ view NewDraftScreen() at "/new" in Shell {
   <form
     class="card"
     on.submit={
-      _ = await Server.drafts.create(form)
-      router.push("/")
+      id = await Server.drafts.create(form)
+      router.replace("/drafts/{id}/edit")
     }
   >
     <Field label="Headline" name="headline" required autocomplete="off" autofocus/>
