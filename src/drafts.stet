@@ -6,6 +6,7 @@ import ../share/entries { Headline, ParagraphText }
 import ../share/exercise_draft { DraftParagraph, ExerciseDraft, max_paragraphs }
 import ../share/words { split_paragraphs }
 import ./access
+import ./sample
 import ./state { State }
 
 pub data ListedDraft { key id: Text, headline: Text, paragraph_count: Int }
@@ -30,7 +31,14 @@ export mutation create(
   headline: Headline,
   pasted: Text,
 ) -> Text {
-  draft = ExerciseDraft { headline, paragraphs: read_paragraphs(pasted) }
+  add(edit db, edit tx, ExerciseDraft { headline, paragraphs: read_paragraphs(pasted) })
+}
+
+export mutation create_sample(_: Staff, edit db: State, edit tx: Tx) -> Text {
+  add(edit db, edit tx, sample.ferry_story())
+}
+
+fn add(edit db: State, edit tx: Tx, draft: ExerciseDraft) -> Text {
   id = tx.new_id()
   db.drafts.insert((tx.user_id, id), Private(tx.user_id, draft))
   id

@@ -21,6 +21,15 @@ test "an editor pastes a story, and each line becomes a paragraph" with test_tab
   })
 }
 
+test "an editor can start from the sample story" with test_tabs {
+  play(() => {
+    tab = editor("eve").open_tab("/new")
+    tab.click("Use a sample story")
+    expect tab.value("Headline") == "Ferry hits pier at Port Ellery"
+    expect tab.is_visible("10 paragraphs, 222 words")
+  })
+}
+
 test "a paste that's too long is refused with the reason" {
   play(() => {
     eve = editor("eve")

@@ -3,6 +3,8 @@ import router
 import ../../src/drafts
 import ./layout { Field, Shell }
 
+fn open_editor(id: Str) { router.replace("/drafts/{id}/edit") }
+
 view NewDraftScreen() at "/new" in Shell {
   <title>"New exercise"</title>
   <header>
@@ -10,12 +12,12 @@ view NewDraftScreen() at "/new" in Shell {
       <h1>"New exercise"</h1>
       <p>"Paste a story or your own loose facts. Next you'll rate them and pick the limits."</p>
     </hgroup>
+    <button on.click={open_editor(await Server.drafts.create_sample())}>"Use a sample story"</button>
   </header>
   <form
     class="card"
     on.submit={
-      id = await Server.drafts.create(form)
-      router.replace("/drafts/{id}/edit")
+      open_editor(await Server.drafts.create(form))
     }
   >
     <Field label="Headline" name="headline" required autocomplete="off" autofocus/>
