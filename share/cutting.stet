@@ -1,8 +1,8 @@
 // Cutting a story from the bottom, and what that costs. A story is its paragraphs, top first.
 import ./entries { Importance, WordLimit }
 
-// `place` is where the paragraph is in its exercise, whatever order a story has it in.
-pub data Paragraph { key place: Size, text: Text, words: Size, importance: Importance, note: Text }
+// `label` is the paragraph's letter, or in a draft its number.
+pub data Paragraph { key label: Text, text: Text, words: Size, importance: Importance, note: Text }
 
 pub data Limits { short: WordLimit, medium: WordLimit, long: WordLimit }
   where short < medium and medium < long

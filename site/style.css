@@ -13,7 +13,8 @@
 h1 { font-size: 2rem; line-height: 1.15; font-weight: 700; overflow-wrap: anywhere }
 h2 { font-size: 1.35rem; font-weight: 700 }
 .brand { font-family: var(--font-serif); font-size: 1.2rem; font-weight: 700 }
-.brand svg { color: var(--primary-text) }
+.brand svg { background: var(--primary); color: var(--primary-foreground) }
+h2, h3 { font-family: var(--font-serif) }
 
 /* The text of a story, wherever it's shown. */
 .prose { font-family: var(--font-serif); font-size: 1.08rem; line-height: 1.45; overflow-wrap: anywhere }
@@ -35,3 +36,17 @@ fieldset[name=code] { display: contents }
 .importance-3 { --tone: #e9a255; --on-tone: #2b2620 }
 .importance-4 { --tone: #c4501f; --on-tone: #fff }
 .importance-5 { --tone: light-dark(#861418, #b3202a); --on-tone: #fff }
+.toned, .tag { background: var(--tone, var(--muted)); color: var(--on-tone, var(--foreground)) }
+
+.tag {
+  display: inline-grid;
+  flex: none;
+  place-items: center;
+  width: 1.5rem;
+  height: 1.5rem;
+  border-radius: 3px;
+  font: 700 0.8rem var(--font-sans);
+}
+
+/* A small heading above something larger. */
+.kicker { font: 700 0.75rem var(--font-sans); letter-spacing: 0.06em; text-transform: uppercase }

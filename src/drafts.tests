@@ -1,5 +1,6 @@
 import test_tabs { css, in_row }
 import server/scenarios { TestClient }
+import ../share/entries { Importance }
 import ./account { joined }
 import ./main { play }
 import ./people { invited }
@@ -7,6 +8,32 @@ import ./people { invited }
 with scenarios
 
 pub fn editor(name: Str) -> TestClient { invited(name, :editor).0 }
+
+// Each paragraph begins with a different word, and they have 4, 6, 3, 8 and 2 words.
+pub const mill_fire = ExerciseDraft {
+  headline: "Mill fire",
+  paragraphs: [
+    rated(0, "Two workers died overnight.", :essential, note: "Lives come first."),
+    rated(1, "Police suspect arson at the mill.", :major),
+    rated(2, "Roads are shut.", :major),
+    rated(3, "Built in 1890, it once employed six hundred.", :background),
+    rated(4, "Ducks fled.", :filler),
+  ],
+  short_limit: 7,
+  medium_limit: 12,
+  long_limit: 21,
+}
+
+fn rated(id: Int, text: ParagraphText, importance: Importance, note: Str = "") -> DraftParagraph {
+  DraftParagraph { id, text, importance, note }
+}
+
+// Saves a new draft, and returns its id.
+pub fn write(author: TestClient, draft: ExerciseDraft) -> Text {
+  id = author.send(Server.drafts.create(draft.headline, ""))
+  _ = author.send(Server.drafts.save(id, Edit.of(author.send(Server.drafts.get(id)), draft)))
+  id
+}
 
 test "an editor pastes a story, and each line becomes a paragraph" with test_tabs {
   play(() => {
@@ -61,10 +88,10 @@ test "an editor rates the paragraphs, adds and removes some, and picks the limit
     tab.click("Remove paragraph 2")
     tab.click("Add a paragraph")
     tab.type("Paragraph 2", "Roads are shut — for now.")
-    tab.type("Short cut", "3")
+    tab.type("Short limit", "3")
     expect tab.texts(css(".word-count")) == ["2 words", "5 words"]
     expect tab.is_visible("2 paragraphs, 7 words")
-    tab.click("Save draft")
+    tab.click("Save and preview")
 
     saved = eve.send(Server.drafts.get(id))
     expect saved.paragraphs.map(it => (it.text, it.importance, it.note)) == [
@@ -81,8 +108,8 @@ test "a mistake in a draft is explained at its field, and nothing is saved" with
     id = eve.send(Server.drafts.create("Mill fire", "Two died."))
     tab = eve.open_tab("/drafts/{id}/edit")
     tab.type("Paragraph 1", "…")
-    tab.type("Long cut", "0")
-    tab.click("Save draft")
+    tab.type("Long limit", "0")
+    tab.click("Save and preview")
     expect tab.is_visible("Enter a paragraph of up to 1,000 characters.")
     expect tab.is_visible("Choose a limit from 1 to 10,000 words.")
     expect eve.send(Server.drafts.get(id)).paragraphs[0].text == "Two died."
@@ -118,5 +145,51 @@ test "only its author can read or delete a draft" with test_tabs {
     tab.click("Delete draft")
     tab.click("Delete")
     expect tab.address() == "/" and eve.send(Server.drafts.list()).is_empty()
+  })
+}
+
+test "the preview lists what's still missing" with test_tabs {
+  play(() => {
+    eve = editor("eve")
+    paragraphs = [rated(0, "Two died.", :major), DraftParagraph { id: 1, text: "Ducks fled." }]
+    unfinished = ExerciseDraft {
+      ..mill_fire,
+      paragraphs,
+      medium_limit: each(none, some(7), some(21), some(22)),
+    }
+
+    expect eve.open_tab("/drafts/{write(eve, unfinished)}").texts(css(".problems li")) == [
+      "Write at least 3 paragraphs.",
+      "Give paragraph 2 an importance.",
+      "Pick three word limits, each longer than the last.",
+    ]
+  })
+}
+
+test "the preview cuts the story with its most important paragraphs first" with test_tabs {
+  play(() => {
+    eve = editor("eve")
+    tab = eve.open_tab("/drafts/{write(eve, mill_fire)}")
+    expect tab.texts(css(".cuts h3")) == ["Short: 7 words", "Medium: 12 words", "Long: 21 words"]
+    expect tab.texts(css(".cut-short .printed p"))
+      == ["Two workers died overnight.", "Roads are shut."]
+    expect tab.texts(css(".cut-medium .lost .tag")) == ["2", "4", "5"]
+    expect tab.texts(css(".cut-long .printed .tag")) == ["1", "3", "2", "4"]
+    expect tab.texts(css(".points")) == ["9 of 16 points", "9 of 16 points", "15 of 16 points"]
+    expect tab.texts(css(".scissors")) == [
+      "7 words printed, 0 to spare",
+      "7 words printed, 5 to spare",
+      "21 words printed, 0 to spare",
+    ]
+  })
+}
+
+test "the preview says when a cut keeps nothing, or loses nothing" with test_tabs {
+  play(() => {
+    eve = editor("eve")
+    extreme = ExerciseDraft { ..mill_fire, short_limit: 3, long_limit: 10_000 }
+    tab = eve.open_tab("/drafts/{write(eve, extreme)}")
+    expect tab.has_text(css(".cut-short"), "Nothing ran. The first paragraph didn't fit.")
+    expect tab.has_text(css(".cut-long"), "Nothing was lost.")
   })
 }

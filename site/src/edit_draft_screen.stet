@@ -4,7 +4,6 @@ import editing { Draft }
 import icons { Icon }
 import router
 import widgets/dialog
-import widgets/toasts
 import ../../share/entries { Importance }
 import ../../share/exercise_draft { DraftParagraph, max_paragraphs }
 import ../../share/words { count_words }
@@ -42,7 +41,7 @@ view EditDraftScreen(id: Text) at "/drafts/{id}/edit" in Shell {
     key={id}
     on.submit={
       await Server.drafts.save(id, form)
-      toasts.show("Draft saved", kind: :success)
+      router.push("/drafts/{id}")
     }
   >
     <div class="stack">
@@ -79,13 +78,13 @@ view EditDraftScreen(id: Text) at "/drafts/{id}/edit" in Shell {
           "{@draft.paragraphs.size.with_noun("paragraph", "paragraphs")}, {@words.with_noun("word", "words")}"
         </p>
       </hgroup>
-      <Field label="Short cut" inputmode="numeric" value={edit @draft.short_limit}/>
-      <Field label="Medium cut" inputmode="numeric" value={edit @draft.medium_limit}/>
-      <Field label="Long cut" inputmode="numeric" value={edit @draft.long_limit}/>
+      <Field label="Short limit" inputmode="numeric" value={edit @draft.short_limit}/>
+      <Field label="Medium limit" inputmode="numeric" value={edit @draft.medium_limit}/>
+      <Field label="Long limit" inputmode="numeric" value={edit @draft.long_limit}/>
       <small class="muted">
         "About a quarter, a half and three quarters of the story works well."
       </small>
-      <button class="primary">"Save draft"</button>
+      <button class="primary">"Save and preview"</button>
     </aside>
   </form>
 }

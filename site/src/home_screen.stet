@@ -29,7 +29,7 @@ view Drafts() {
         for draft in listed {
           <li>
             <div>
-              <h3><a href="/drafts/{draft.id}/edit">{draft.headline}</a></h3>
+              <h3><a href="/drafts/{draft.id}">{draft.headline}</a></h3>
               <small>{draft.paragraph_count.with_noun("paragraph", "paragraphs")}</small>
             </div>
           </li>

@@ -12,14 +12,11 @@ view NewDraftScreen() at "/new" in Shell {
       <h1>"New exercise"</h1>
       <p>"Paste a story or your own loose facts. Next you'll rate them and pick the limits."</p>
     </hgroup>
-    <button on.click={open_editor(await Server.drafts.create_sample())}>"Use a sample story"</button>
+    <button on.click={open_editor(await Server.drafts.create_sample())}>
+      "Use a sample story"
+    </button>
   </header>
-  <form
-    class="card"
-    on.submit={
-      open_editor(await Server.drafts.create(form))
-    }
-  >
+  <form class="card" on.submit={open_editor(await Server.drafts.create(form))}>
     <Field label="Headline" name="headline" required autocomplete="off" autofocus/>
     <div>
       <label>

@@ -1,0 +1,37 @@
+// A draft as its editor checks it over, before the class gets it.
+import icons { Icon }
+import ../../share/cutting { benchmark }
+import ../../src/drafts
+import ./layout { Shell }
+import ./three_cuts { ThreeCuts }
+
+view DraftScreen(id: Text) at "/drafts/{id}" in Shell {
+  live draft = await Server.drafts.get(id)
+  live problems = @draft.problems()
+
+  <title>{@draft.headline}</title>
+  <header>
+    <hgroup>
+      <h1>{@draft.headline}</h1>
+      <p>"This is a draft, which only you can see."</p>
+    </hgroup>
+    <a class="button" href="/drafts/{id}/edit"><Icon name={icons.pencil}/>"Edit"</a>
+  </header>
+  if @problems.is_empty() and @draft.limits() is some(limits) {
+    story = benchmark(@draft.rated_paragraphs())
+    <section>
+      <hgroup>
+        <h2>"With the most important first"</h2>
+        <p>"This order is the benchmark that trainees are compared with."</p>
+      </hgroup>
+      <ThreeCuts headline={@draft.headline} story={story} limits={limits}/>
+    </section>
+  } else {
+    <section>
+      <h2>"Before you can open it"</h2>
+      <ul class="list problems">
+        for problem in @problems { <li><Icon name={icons.circle_dashed}/>{problem}</li> }
+      </ul>
+    </section>
+  }
+}
