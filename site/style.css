@@ -7,7 +7,7 @@
   --font-serif: Charter, "Iowan Old Style", Georgia, "Liberation Serif", serif;
   --font-heading: var(--font-serif);
   --radius: 4px;
-  --paper: light-dark(#fbf8f1, #1d1b18);
+  --benchmark: light-dark(#2479b5, #6db8ec);
 }
 
 h1 { font-size: 2rem; line-height: 1.15; font-weight: 700; overflow-wrap: anywhere }

@@ -53,7 +53,7 @@ test "an editor can start from the sample story" with test_tabs {
     tab = editor("eve").open_tab("/new")
     tab.click("Use a sample story")
     expect tab.value("Headline") == "Ferry hits pier at Port Ellery"
-    expect tab.is_visible("10 paragraphs, 222 words")
+    expect tab.is_visible("10 paragraphs, 220 words")
   })
 }
 
@@ -191,5 +191,41 @@ test "the preview says when a cut keeps nothing, or loses nothing" with test_tab
     tab = eve.open_tab("/drafts/{write(eve, extreme)}")
     expect tab.has_text(css(".cut-short"), "Nothing ran. The first paragraph didn't fit.")
     expect tab.has_text(css(".cut-long"), "Nothing was lost.")
+  })
+}
+
+test "the chart's slider cuts the story at any length" with test_tabs {
+  play(() => {
+    eve = editor("eve")
+    tab = eve.open_tab("/drafts/{write(eve, mill_fire)}")
+    expect tab.count(css(".bar.faded")) == 0
+
+    tab.type("Try any length", "12")
+    expect tab.texts(css(".bar.faded")) == ["2", "4", "5"]
+    expect tab.texts(css("figcaption")) == [
+      "12 words: 2 of 5 paragraphs, 9 of 16 points. Worst loss, 2: Police suspect arson at the mill.",
+    ]
+    tab.type("Try any length", "13")
+    expect tab.texts(css(".bar.faded")) == ["4", "5"]
+    tab.type("Try any length", "23")
+    expect tab.has_text(css("figcaption"), "16 of 16 points. Nothing is lost.")
+  })
+}
+
+test "the chart draws each bar and limit to scale" with test_tabs {
+  play(() => {
+    eve = editor("eve")
+    var draft = ExerciseDraft { ..mill_fire, short_limit: 5, medium_limit: 12, long_limit: 21 }
+    draft.paragraphs[3].text = "It was built in 1890."  // That makes 20 words in all.
+    tab = eve.open_tab("/drafts/{write(eve, draft)}")
+    styles = ["1", "2", "5"].map(label => tab.attribute(css(".bar", text: label), "style"))
+    expect styles
+      == ["width: 20%; height: 100%;", "width: 30%; height: 80%;", "width: 10%; height: 20%;"]
+    expect tab.attribute(css("polyline"), "points")
+      == "0,0 4,0 4,1 7,1 7,1 13,1 13,3 18,3 18,4 20,4"
+
+    // The long limit is past the end of the story.
+    expect tab.texts(css(".limit")) == ["Short 5", "Medium 12"]
+    expect tab.attribute(css(".limit", text: "Medium 12"), "style") == "left: 60%;"
   })
 }

@@ -20,7 +20,7 @@ pub fn ferry_story() -> ExerciseDraft {
 const facts: List<(Importance, ParagraphText, Note)> = [
   (
     :essential,
-    "Fourteen people were injured, two of them seriously, when the morning ferry struck the pier at Port Ellery on Tuesday with 212 passengers aboard.",
+    "Fourteen people were injured, two seriously, when the morning ferry struck the pier at Port Ellery on Tuesday with 212 passengers aboard.",
     "Who, what, where and when. This is the story if nothing else runs.",
   ),
   (

@@ -2,6 +2,7 @@
 import icons { Icon }
 import ../../share/cutting { benchmark }
 import ../../src/drafts
+import ./chart { Chart }
 import ./layout { Shell }
 import ./three_cuts { ThreeCuts }
 
@@ -19,11 +20,12 @@ view DraftScreen(id: Text) at "/drafts/{id}" in Shell {
   </header>
   if @problems.is_empty() and @draft.limits() is some(limits) {
     story = benchmark(@draft.rated_paragraphs())
-    <section>
+    <section class="stack">
       <hgroup>
         <h2>"With the most important first"</h2>
         <p>"This order is the benchmark that trainees are compared with."</p>
       </hgroup>
+      <Chart story={story} limits={limits}/>
       <ThreeCuts headline={@draft.headline} story={story} limits={limits}/>
     </section>
   } else {

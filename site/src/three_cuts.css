@@ -1,5 +1,6 @@
 .cuts { display: grid; grid-template-columns: repeat(3, minmax(0, 1fr)); gap: 1.75rem; align-items: start }
-article { display: grid }
+article { display: grid; gap: 0 }
+article > * { margin: 0 }
 header { display: flex; justify-content: space-between; align-items: baseline; gap: 0.5rem; padding-bottom: 0.5rem }
 h3 { font-size: 1.1rem; font-weight: 700 }
 .points { color: var(--muted-foreground) }
