@@ -3,7 +3,7 @@
 import calls
 import server/private_rows { Private }
 import ../share/exercise_draft { ExerciseDraft }
-import ./state { State }
+import ./state { Exercise, State }
 
 // Returns none if the row is someone else's.
 pub fn own<T>(user_id: Str, stored: Private<T>) -> read T? {
@@ -32,3 +32,12 @@ pub fn draft(db: State, editor_id: Str, id: Str) -> ExerciseDraft {
     else fail calls.not_found("There's no such draft. It may have been opened or deleted.")
   own(editor_id, stored) else panic("a draft is kept under its owner's id")
 }
+
+// ## Exercises
+
+// Everyone with an account may read an exercise, since its secrets are in other tables.
+pub fn exercise(db: State, id: Str) -> Exercise {
+  db.exercises.get(id) else fail calls.not_found("There's no such exercise.")
+}
+
+pub fn is_editor_of(exercise: Exercise, user_id: Str) -> Bool { exercise.editor_id == user_id }

@@ -4,6 +4,8 @@ import server/http
 import ./account
 import ./account_mail
 import ./drafts
+import ./exercises
+import ./opening
 import ./people
 import ./reset
 import ./state { database }
@@ -19,6 +21,8 @@ pub fn config() -> http.Config {
 pub fn add(edit router: backend.Router) {
   account.add_routes(edit router)
   drafts.add_routes(edit router)
+  exercises.add_routes(edit router)
+  opening.add_routes(edit router)
   people.add_routes(edit router)
   reset.add_routes(edit router)
   backend.add_sign_out(edit router, database)

@@ -4,12 +4,31 @@ import server/members
 import server/private_rows { Private }
 import server/saved_state
 import server/store
+import ../share/cutting { Limits }
+import ../share/entries { Importance }
 import ../share/exercise_draft { ExerciseDraft }
+import ../share/passage { Passage }
 import ./roles { Role }
 
 // A form shows the message that follows each `where`.
 pub type UserName = Text
   where not it.is_blank() and it.char_count() <= 100, "Enter a name of up to 100 characters."
+
+// What the class is given. The passages were shuffled when it was opened.
+pub data Exercise {
+  editor_id: Text,
+  headline: Text,
+  briefing: Text,
+  passages: List<Passage>,
+  opened_at: Moment,
+  closed_at: Moment? = none,
+}
+
+pub data Rating { importance: Importance, note: Text }
+
+// What's hidden from the class. It has a rating for each of the exercise's passages, in their
+// order.
+pub data AnswerKey { ratings: List<Rating>, limits: Limits }
 
 // Only access.stet can look inside a `Private` row.
 pub type State {
@@ -18,6 +37,10 @@ pub type State {
 
   // By editor and draft id.
   pub drafts: store.Table<(Text, Text), Private<ExerciseDraft>> = store.Table(),
+
+  // Both by exercise id.
+  pub exercises: store.Table<Text, Exercise> = store.Table(),
+  pub answer_keys: store.Table<Text, Private<AnswerKey>> = store.Table(),
 }
 
 pub State is store.Tables
@@ -42,7 +65,7 @@ pub State is saved_state.Stored {
   // This runs after every change, whichever mutation, job or sign-up made it. If a rule is broken,
   // nothing is saved. Each `proved require` shows that no mutation ever breaks its rule.
   fn rules(before: State, after: State, edit tx: saved_state.Tx) {
-    State { names, drafts } = after
+    State { names, drafts, exercises, answer_keys } = after
     is_editor = tx.role >= Role.editor.rank()
 
     only_own_name = names.all_changes(before.names, (member_id, _, _) => member_id == tx.user_id)
@@ -55,5 +78,29 @@ pub State is saved_state.Stored {
     kept_drafts =
       tx.keeps_rule("only an editor has drafts, and only they change them", only_own_drafts)
     proved require kept_drafts
+
+    only_own_exercises = exercises.all_changes(before.exercises, (_, was, now) => match was {
+      some(exercise) => exercise.editor_id == tx.user_id
+      none => is_editor and now?.editor_id == tx.user_id
+    })
+
+    kept_editors = tx.keeps_rule("only its editor opens or closes an exercise", only_own_exercises)
+    proved require kept_editors
+
+    only_closing = exercises.all_changes(before.exercises, (_, was, now) => {
+      previous = was else return true
+      previous.closed_at is none and now == Exercise { ..previous, closed_at: now?.closed_at }
+    })
+
+    kept_exercises = tx.keeps_rule("an exercise only ever changes by being closed", only_closing)
+    proved require kept_exercises
+
+    keys_are_fixed = answer_keys.all_changes(before.answer_keys, (id, was, now) => {
+      was is none and not before.exercises.has(id) and now?.owner == exercises.get(id)?.editor_id
+    })
+
+    kept_keys =
+      tx.keeps_rule("an answer key comes with its exercise, and never changes", keys_are_fixed)
+    proved require kept_keys
   }
 }

@@ -30,3 +30,65 @@ test "only an editor has drafts, and only they change them" {
   expect is_allowed(drafted, "eve", db => db.drafts.remove(("eve", "1")))
   expect not is_allowed(drafted, "ed", db => db.drafts.remove(("eve", "1")))
 }
+
+fn put_key(edit db: State, id: Str, owner: Str, short: Int = 1) {
+  ratings = List.filled(3, Rating { importance: :major, note: "" })
+  db.answer_keys.put(id, Private(owner, AnswerKey {
+    ratings,
+    limits: Limits { short, medium: 5, long: 9 },
+  }))
+}
+
+fn open(edit db: State, id: Str, editor_id: Str) {
+  passages = List.filled(3, Passage { text: "Two died.", words: 2 })
+  db.exercises.put(id, Exercise {
+    editor_id,
+    headline: "Fire",
+    briefing: "",
+    passages,
+    opened_at: Moment.epoch(),
+  })
+
+  put_key(edit db, id, editor_id)
+}
+
+fn close(edit db: State, id: Str) {
+  _ = db.exercises.update(id, exercise => { exercise.closed_at = Moment.epoch() })
+}
+
+// Eve has two exercises, whose ids are "open" and "closed".
+fn classroom() -> State {
+  var db = State {}
+  for id in ["open", "closed"] { open(edit db, id, "eve") }
+  close(edit db, "closed")
+  db
+}
+
+test "only its editor opens or closes an exercise" {
+  expect is_allowed(classroom(), "ed", db => open(edit db, "new", "ed"))
+  expect not is_allowed(classroom(), "ed", db => open(edit db, "new", "eve"))
+  expect not is_allowed(classroom(), "ann", db => open(edit db, "new", "ann"))
+  expect is_allowed(classroom(), "eve", db => close(edit db, "open"))
+  expect not is_allowed(classroom(), each("ed", "ann"), db => close(edit db, "open"))
+}
+
+test "an exercise only ever changes by being closed" {
+  id = each("open", "closed")
+  expect not is_allowed(classroom(), "eve", db => {
+    _ = db.exercises.update(id, it => it.passages.truncate(2))
+  })
+
+  expect not is_allowed(classroom(), "eve", db => open(edit db, "closed", "eve"))
+  expect not is_allowed(classroom(), "eve", db => db.exercises.remove("closed"))
+}
+
+test "an answer key comes with its exercise, and never changes" {
+  id = each("open", "closed")
+  expect not is_allowed(classroom(), "eve", db => put_key(edit db, id, "eve", short: 2))
+  expect not is_allowed(classroom(), "eve", db => db.answer_keys.remove(id))
+  expect not is_allowed(classroom(), "eve", db => put_key(edit db, "new", "eve"))
+  expect not is_allowed(classroom(), "eve", db => {
+    open(edit db, "new", "eve")
+    put_key(edit db, "new", "ann")
+  })
+}

@@ -5,6 +5,7 @@ import ./layout { Layout }
 import ./account_screen
 import ./draft_screen
 import ./edit_draft_screen
+import ./exercise_screen
 import ./home_screen
 import ./new_draft_screen
 import ./people_screen

@@ -1,11 +1,15 @@
 // The first screen, which lists the exercises.
 import icons { Icon }
+import widgets/relative_time { RelativeTime }
 import ../../src/account
 import ../../src/drafts
+import ../../src/exercises { ListedExercise }
 import ./layout { Shell }
 
 view HomeScreen() at "/" in Shell {
   live is_editor = await Server.account.is_editor()
+  live all = await Server.exercises.list()
+  live open = @all.filter(it => it.closed_at is none)
 
   <header>
     <hgroup>
@@ -16,7 +20,33 @@ view HomeScreen() at "/" in Shell {
       <a class="button primary" href="/new"><Icon name={icons.plus}/>"New exercise"</a>
     }
   </header>
+  <section class="open">
+    <h2>"Open now"</h2>
+    if @open.is_empty() {
+      <p class="empty">
+        if @is_editor {
+          "Nothing is open. Write an exercise, and open it when the class is ready."
+        } else {
+          "Nothing is open. An exercise will appear here as soon as your editor opens it."
+        }
+      </p>
+    } else {
+      <div class="exercise-cards">
+        for exercise in @open { <OpenCard exercise={exercise}/> }
+      </div>
+    }
+  </section>
   if @is_editor { <Drafts/> }
+}
+
+view OpenCard(exercise: ListedExercise) {
+  <a class="card" href="/exercises/{exercise.id}" aria-label={exercise.headline}>
+    <h3>{exercise.headline}</h3>
+    <small class="muted">
+      "{exercise.paragraph_count} paragraphs from {exercise.editor_name}, opened "
+      <RelativeTime at={exercise.opened_at} is_past={true}/>
+    </small>
+  </a>
 }
 
 view Drafts() {

@@ -1,0 +1,59 @@
+// The exercises that have been opened, which everyone with an account can see.
+import server/backend { User }
+import ../share/passage { Passage }
+import ./access
+import ./account
+import ./state { Exercise, State }
+
+pub data ShownExercise {
+  key id: Text,
+  headline: Text,
+  briefing: Text,
+  editor_name: Text,
+  is_mine: Bool,
+  passages: List<Passage>,
+  opened_at: Moment,
+  closed_at: Moment?,
+}
+
+export query get(user: User, db: State, id: Text) -> ShownExercise {
+  exercise = access.exercise(db, id)
+  Exercise { headline, briefing, passages, opened_at, closed_at, .. } = exercise
+  ShownExercise {
+    id,
+    headline,
+    briefing,
+    editor_name: account.name_of(db, exercise.editor_id),
+    is_mine: access.is_editor_of(exercise, user.id),
+    passages,
+    opened_at,
+    closed_at,
+  }
+}
+
+pub data ListedExercise {
+  key id: Text,
+  headline: Text,
+  editor_name: Text,
+  is_mine: Bool,
+  paragraph_count: Int,
+  opened_at: Moment,
+  closed_at: Moment?,
+}
+
+// The newest come first.
+export query list(user: User, db: State) -> List<ListedExercise> {
+  db.exercises.all().reversed().map(row => listed(db, user.id, row.key(), row.value()))
+}
+
+fn listed(db: State, user_id: Str, id: Str, exercise: Exercise) -> ListedExercise {
+  ListedExercise {
+    id,
+    headline: exercise.headline,
+    editor_name: account.name_of(db, exercise.editor_id),
+    is_mine: access.is_editor_of(exercise, user_id),
+    paragraph_count: exercise.passages.size,
+    opened_at: exercise.opened_at,
+    closed_at: exercise.closed_at,
+  }
+}
