@@ -3,7 +3,7 @@
 import calls
 import server/private_rows { Private }
 import ../share/exercise_draft { ExerciseDraft }
-import ./state { Exercise, State }
+import ./state { Exercise, State, Version }
 
 // Returns none if the row is someone else's.
 pub fn own<T>(user_id: Str, stored: Private<T>) -> read T? {
@@ -41,3 +41,28 @@ pub fn exercise(db: State, id: Str) -> Exercise {
 }
 
 pub fn is_editor_of(exercise: Exercise, user_id: Str) -> Bool { exercise.editor_id == user_id }
+
+// The rules would all hold if every order were refused, so this claims exactly when one is taken.
+pub fn exercise_to_work_on(db: State, user_id: Str, id: Str) -> Exercise {
+  claim succeeds
+    == (db.exercises.row(id) is some(row) and row.closed_at is none and row.editor_id != user_id)
+
+  found = exercise(db, id)
+  if is_editor_of(found, user_id) {
+    fail calls.forbidden("You know the answers, so you can't take part in your own exercise.")
+  }
+
+  if found.closed_at is not none {
+    fail calls.forbidden("This exercise has been closed, so the order can't change any more.")
+  }
+
+  found
+}
+
+// ## Versions
+
+// Nobody else ever sees an order that hasn't been handed in.
+pub fn in_progress(db: State, user_id: Str, id: Str) -> Version? {
+  stored = try db.in_progress.get((id, user_id))
+  own(user_id, stored)
+}

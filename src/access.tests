@@ -5,6 +5,7 @@ import ./account { joined, signed_in }
 import ./main { play }
 import ./opening { opened }
 import ./people { invited }
+import ./versions
 
 // This fails if a user can see or change what's another's, or use what's only for staff. It finds
 // each export by itself. What the app is meant to share is listed here.
@@ -15,6 +16,7 @@ test "each route keeps users apart" with scenarios {
     :shared("/_calls/reset/*"),
     :shared("/_calls/exercises/get"),
     :shared("/_calls/exercises/list"),
+    :shared_input("/_calls/versions/*", "id"),  // The whole class works on the same exercise.
   ])
 }
 
@@ -46,7 +48,8 @@ fn set_up_users(name: Str) -> Customer {
   expect signed_out.post("/_calls/sign_out", "").status() == 204
   ((clerk, _), (leaver, leaver_id)) =
     (invited("clerk-{name}", :editor), invited("left-{name}", :editor))
-  _ = opened(clerk)
+  id = opened(clerk)
+  user.send(Server.versions.arrange(id, [4, 3, 2, 1, 0]))
   Customer {
     people: [user],
     staff: [copy admin, copy clerk],  // They may see every user's data.

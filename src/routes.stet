@@ -9,6 +9,7 @@ import ./opening
 import ./people
 import ./reset
 import ./state { database }
+import ./versions
 
 // To keep one user from filling the server, add `calls_per_tenant` (`stet doc OVERLOAD`).
 pub fn config() -> http.Config {
@@ -25,6 +26,7 @@ pub fn add(edit router: backend.Router) {
   opening.add_routes(edit router)
   people.add_routes(edit router)
   reset.add_routes(edit router)
+  versions.add_routes(edit router)
   backend.add_sign_out(edit router, database)
   router.background(() => account_mail.send_codes(database))
   router.background(() => account_mail.send_links(database))

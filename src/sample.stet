@@ -1,6 +1,6 @@
 // An invented story for an editor to try. It's kept out of share/, since the page would then carry
 // its answer key.
-import ../share/entries { Importance, Note, ParagraphText }
+import ../share/entries { Importance }
 import ../share/exercise_draft { DraftParagraph, ExerciseDraft }
 
 pub fn ferry_story() -> ExerciseDraft {
@@ -17,7 +17,7 @@ pub fn ferry_story() -> ExerciseDraft {
   }
 }
 
-const facts: List<(Importance, ParagraphText, Note)> = [
+const facts: List<(Importance, Text, Text)> = [
   (
     :essential,
     "Fourteen people were injured, two seriously, when the morning ferry struck the pier at Port Ellery on Tuesday with 212 passengers aboard.",

@@ -7,6 +7,7 @@ import server/store
 import ../share/cutting { Limits }
 import ../share/entries { Importance }
 import ../share/exercise_draft { ExerciseDraft }
+import ../share/order { Order, is_complete }
 import ../share/passage { Passage }
 import ./roles { Role }
 
@@ -30,6 +31,11 @@ pub data Rating { importance: Importance, note: Text }
 // order.
 pub data AnswerKey { ratings: List<Rating>, limits: Limits }
 
+pub data Version { order: Order, saved_at: Moment }
+
+// By exercise id and trainee id.
+pub type Versions = store.Table<(Text, Text), Private<Version>>
+
 // Only access.stet can look inside a `Private` row.
 pub type State {
   // By user id. Show these to others, and not email addresses.
@@ -41,6 +47,9 @@ pub type State {
   // Both by exercise id.
   pub exercises: store.Table<Text, Exercise> = store.Table(),
   pub answer_keys: store.Table<Text, Private<AnswerKey>> = store.Table(),
+
+  // Each trainee's order as they last left it.
+  pub in_progress: Versions = store.Table(),
 }
 
 pub State is store.Tables
@@ -65,7 +74,7 @@ pub State is saved_state.Stored {
   // This runs after every change, whichever mutation, job or sign-up made it. If a rule is broken,
   // nothing is saved. Each `proved require` shows that no mutation ever breaks its rule.
   fn rules(before: State, after: State, edit tx: saved_state.Tx) {
-    State { names, drafts, exercises, answer_keys } = after
+    State { names, drafts, exercises, answer_keys, in_progress } = after
     is_editor = tx.role >= Role.editor.rank()
 
     only_own_name = names.all_changes(before.names, (member_id, _, _) => member_id == tx.user_id)
@@ -102,5 +111,39 @@ pub State is saved_state.Stored {
     kept_keys =
       tx.keeps_rule("an answer key comes with its exercise, and never changes", keys_are_fixed)
     proved require kept_keys
+
+    only_while_open =
+      in_progress.all_changes(before.in_progress, ((id, _), _, _) => before.is_open(id))
+    kept_deadline = tx.keeps_rule("no order changes once its exercise is closed", only_while_open)
+    proved require kept_deadline
+
+    only_own_orders = after.has_only_own_changes(before.in_progress, in_progress, tx.user_id)
+    kept_owners =
+      tx.keeps_rule("only a trainee changes their order, and never the editor", only_own_orders)
+    proved require kept_owners
+
+    orders_are_complete = in_progress.all_changes(before.in_progress, ((id, _), _, now) => {
+      stored = now else return true
+      after.is_complete(id, stored.read(private_rows.read_as(stored.owner)))
+    })
+
+    kept_paragraphs = tx.keeps_rule("an order has each paragraph exactly once", orders_are_complete)
+    proved require kept_paragraphs
   }
+}
+
+fn State.is_open(self, id: Str) -> Bool {
+  @exercises.get(id) is some(exercise) and exercise.closed_at is none
+}
+
+fn State.has_only_own_changes(self, before: Versions, after: Versions, user_id: Str) -> Bool {
+  after.all_changes(before, ((id, trainee_id), _, now) => {
+    trainee_id == user_id and now?.owner == user_id and @exercises.get(id)?.editor_id != user_id
+  })
+}
+
+fn State.is_complete(self, id: Str, saved: Version?) -> Bool {
+  @exercises.get(id) is some(exercise)
+    and saved is some(version)
+    and is_complete(version.order, exercise.passages.size)
 }

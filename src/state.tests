@@ -56,10 +56,18 @@ fn close(edit db: State, id: Str) {
   _ = db.exercises.update(id, exercise => { exercise.closed_at = Moment.epoch() })
 }
 
-// Eve has two exercises, whose ids are "open" and "closed".
+fn put_order(edit versions: Versions, id: Str, trainee_id: Str, order: Order, owner: Str? = none) {
+  versions.put((id, trainee_id), Private(owner else trainee_id, Version {
+    order,
+    saved_at: Moment.epoch(),
+  }))
+}
+
+// Eve has two exercises, whose ids are "open" and "closed". Ann has an order in each.
 fn classroom() -> State {
   var db = State {}
   for id in ["open", "closed"] { open(edit db, id, "eve") }
+  for id in ["open", "closed"] { put_order(edit db.in_progress, id, "ann", [0, 1, 2]) }
   close(edit db, "closed")
   db
 }
@@ -91,4 +99,35 @@ test "an answer key comes with its exercise, and never changes" {
     open(edit db, "new", "eve")
     put_key(edit db, "new", "ann")
   })
+}
+
+// Returns whether the rules let `user_id` make this edit to the orders.
+fn may_edit_orders(user_id: Str, make_edit: fn(edit Versions)) -> Bool {
+  is_allowed(classroom(), user_id, db => make_edit(edit db.in_progress))
+}
+
+test "no order changes once its exercise is closed" {
+  name = each("ann", "bo")
+  expect may_edit_orders(name, orders => put_order(edit orders, "open", name, [2, 1, 0]))
+  expect not may_edit_orders(name, orders => put_order(edit orders, "closed", name, [2, 1, 0]))
+  expect not may_edit_orders(each("ann", "eve"), orders => orders.remove(("closed", "ann")))
+}
+
+test "only a trainee changes their order, and never the editor" {
+  other = each("bo", "eve")
+  expect not may_edit_orders(
+    other,
+    orders => put_order(edit orders, "open", "ann", [2, 1, 0], owner: other),
+  )
+  expect not may_edit_orders(other, orders => orders.remove(("open", "ann")))
+  expect not may_edit_orders(
+    "ann",
+    orders => put_order(edit orders, "open", "ann", [2, 1, 0], owner: other),
+  )
+  expect not may_edit_orders("eve", orders => put_order(edit orders, "open", "eve", [2, 1, 0]))
+}
+
+test "an order has each paragraph exactly once" {
+  order: Order = each([0, 1], [0, 1, 1], [0, 1, 3])
+  expect not may_edit_orders("ann", orders => put_order(edit orders, "open", "ann", order))
 }

@@ -1,14 +1,19 @@
-// One exercise.
-import ../../share/passage { letter }
+// One exercise. What it shows depends on who is looking, and on whether it has been closed.
 import ../../src/exercises
 import ./layout { Shell }
+import ./workbench { Workbench }
+import ../../src/versions
 
 view ExerciseScreen(id: Text) at "/exercises/{id}" in Shell {
   live exercise = await Server.exercises.get(id)
+  live work = await Server.versions.mine(id)
 
   <title>{@exercise.headline}</title>
-  <h1>{@exercise.headline}</h1>
-  for place, passage in @exercise.passages key place {
-    <p class="prose">"{letter(place)}. {passage.text}"</p>
-  }
+  <header>
+    <hgroup>
+      <h1>{@exercise.headline}</h1>
+      if not @exercise.briefing.is_blank() { <p>{@exercise.briefing}</p> }
+    </hgroup>
+  </header>
+  if not @exercise.is_mine { <Workbench exercise={@exercise} work={@work}/> }
 }

@@ -1,0 +1,63 @@
+// Where a trainee puts the paragraphs in order.
+import extra/sortable { Sortable }
+import ../../share/order { Order }
+import ../../share/passage { Passage, letter }
+import ../../src/exercises { ShownExercise }
+import ../../src/versions { MyWork }
+import ./paragraph_parts { word_count }
+
+pub view Workbench(exercise: ShownExercise, work: MyWork) {
+  // A move shows at once, and goes back if the server refuses it.
+  live order: Order = Server.versions.arrange.pending_for(exercise.id)?.order else work.order
+
+  fn make_move(move: sortable.Move<Size>) {
+    var moved = copy @order
+    move.apply(edit moved, place => place)
+    Server.versions.arrange(exercise.id, moved)
+  }
+
+  <div class="workbench">
+    <Sortable
+      class="slips"
+      items={@order}
+      id={place => place}
+      name={place => "paragraph {letter(place)}"}
+      label="Your story"
+      on.move={make_move(value)}
+    >
+      view row(place) {
+        <Slip
+          place={place}
+          passage={exercise.passages[place]}
+          ends_at={words_through(exercise.passages, @order, place)}
+        />
+      }
+    </Sortable>
+    <aside class="card stack">
+      <h2>"How much room?"</h2>
+      <p>
+        "You won't know until {exercise.editor_name} closes the exercise. Your story will then be cut from the bottom to three lengths."
+      </p>
+      <p class="muted">
+        "A cut keeps whole paragraphs, and stops at the first that doesn't fit. Drag what matters most to the top."
+      </p>
+    </aside>
+  </div>
+}
+
+view Slip(place: Size, passage: Passage, ends_at: Int) {
+  <div class="slip">
+    <span class="tag">{letter(place)}</span>
+    <p class="prose">{passage.text}</p>
+    <div class="measure">
+      <span class="words">{word_count(passage.words)}</span>
+      <span class="running-total muted">"{ends_at} so far"</span>
+    </div>
+  </div>
+}
+
+// The least room in which the paragraph at `place` would be printed.
+fn words_through(passages: [Passage], order: Order, place: Size) -> Int {
+  position = order.find(place) else panic("an order has every paragraph")
+  order[..position + 1].sum(it => passages[it].words)
+}
