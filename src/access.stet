@@ -66,3 +66,8 @@ pub fn in_progress(db: State, user_id: Str, id: Str) -> Version? {
   stored = try db.in_progress.get((id, user_id))
   own(user_id, stored)
 }
+
+pub fn own_version(db: State, user_id: Str, id: Str) -> Version? {
+  stored = try db.handed_in.get((id, user_id))
+  own(user_id, stored)
+}

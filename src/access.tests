@@ -50,6 +50,7 @@ fn set_up_users(name: Str) -> Customer {
     (invited("clerk-{name}", :editor), invited("left-{name}", :editor))
   id = opened(clerk)
   user.send(Server.versions.arrange(id, [4, 3, 2, 1, 0]))
+  user.send(Server.versions.hand_in(id, [3, 4, 2, 1, 0]))
   Customer {
     people: [user],
     staff: [copy admin, copy clerk],  // They may see every user's data.

@@ -4,6 +4,7 @@ import ../share/passage { Passage }
 import ./access
 import ./account
 import ./state { Exercise, State }
+import ./versions { Progress }
 
 pub data ShownExercise {
   key id: Text,
@@ -37,6 +38,8 @@ pub data ListedExercise {
   editor_name: Text,
   is_mine: Bool,
   paragraph_count: Int,
+  my_progress: Progress,
+  handed_in_count: Int,
   opened_at: Moment,
   closed_at: Moment?,
 }
@@ -53,6 +56,8 @@ fn listed(db: State, user_id: Str, id: Str, exercise: Exercise) -> ListedExercis
     editor_name: account.name_of(db, exercise.editor_id),
     is_mine: access.is_editor_of(exercise, user_id),
     paragraph_count: exercise.passages.size,
+    my_progress: versions.progress(db, user_id, id),
+    handed_in_count: db.handed_in.count_under(id),
     opened_at: exercise.opened_at,
     closed_at: exercise.closed_at,
   }

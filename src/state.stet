@@ -48,8 +48,10 @@ pub type State {
   pub exercises: store.Table<Text, Exercise> = store.Table(),
   pub answer_keys: store.Table<Text, Private<AnswerKey>> = store.Table(),
 
-  // Each trainee's order as they last left it.
+  // Each trainee's order as they last left it, and as they last handed it in. Only the second
+  // counts.
   pub in_progress: Versions = store.Table(),
+  pub handed_in: Versions = store.Table(),
 }
 
 pub State is store.Tables
@@ -74,7 +76,7 @@ pub State is saved_state.Stored {
   // This runs after every change, whichever mutation, job or sign-up made it. If a rule is broken,
   // nothing is saved. Each `proved require` shows that no mutation ever breaks its rule.
   fn rules(before: State, after: State, edit tx: saved_state.Tx) {
-    State { names, drafts, exercises, answer_keys, in_progress } = after
+    State { names, drafts, exercises, answer_keys, in_progress, handed_in } = after
     is_editor = tx.role >= Role.editor.rank()
 
     only_own_name = names.all_changes(before.names, (member_id, _, _) => member_id == tx.user_id)
@@ -112,12 +114,13 @@ pub State is saved_state.Stored {
       tx.keeps_rule("an answer key comes with its exercise, and never changes", keys_are_fixed)
     proved require kept_keys
 
-    only_while_open =
-      in_progress.all_changes(before.in_progress, ((id, _), _, _) => before.is_open(id))
+    only_while_open = before.is_open_for_changes(before.in_progress, in_progress)
+      and before.is_open_for_changes(before.handed_in, handed_in)
     kept_deadline = tx.keeps_rule("no order changes once its exercise is closed", only_while_open)
     proved require kept_deadline
 
     only_own_orders = after.has_only_own_changes(before.in_progress, in_progress, tx.user_id)
+      and after.has_only_own_changes(before.handed_in, handed_in, tx.user_id)
     kept_owners =
       tx.keeps_rule("only a trainee changes their order, and never the editor", only_own_orders)
     proved require kept_owners
@@ -127,13 +130,23 @@ pub State is saved_state.Stored {
       after.is_complete(id, stored.read(private_rows.read_as(stored.owner)))
     })
 
-    kept_paragraphs = tx.keeps_rule("an order has each paragraph exactly once", orders_are_complete)
+    versions_are_complete = handed_in.all_changes(before.handed_in, ((id, _), _, now) => {
+      stored = now else return true
+      after.is_complete(id, stored.read(private_rows.read_as(stored.owner)))
+    })
+
+    kept_paragraphs = tx.keeps_rule(
+      "an order has each paragraph exactly once",
+      orders_are_complete and versions_are_complete,
+    )
     proved require kept_paragraphs
   }
 }
 
-fn State.is_open(self, id: Str) -> Bool {
-  @exercises.get(id) is some(exercise) and exercise.closed_at is none
+fn State.is_open_for_changes(self, before: Versions, after: Versions) -> Bool {
+  after.all_changes(before, ((id, _), _, _) => {
+    @exercises.get(id) is some(exercise) and exercise.closed_at is none
+  })
 }
 
 fn State.has_only_own_changes(self, before: Versions, after: Versions, user_id: Str) -> Bool {

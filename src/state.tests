@@ -68,6 +68,7 @@ fn classroom() -> State {
   var db = State {}
   for id in ["open", "closed"] { open(edit db, id, "eve") }
   for id in ["open", "closed"] { put_order(edit db.in_progress, id, "ann", [0, 1, 2]) }
+  for id in ["open", "closed"] { put_order(edit db.handed_in, id, "ann", [0, 1, 2]) }
   close(edit db, "closed")
   db
 }
@@ -101,9 +102,11 @@ test "an answer key comes with its exercise, and never changes" {
   })
 }
 
-// Returns whether the rules let `user_id` make this edit to the orders.
+// Returns whether the rules let `user_id` make this edit to the orders. Both tables have to agree.
 fn may_edit_orders(user_id: Str, make_edit: fn(edit Versions)) -> Bool {
-  is_allowed(classroom(), user_id, db => make_edit(edit db.in_progress))
+  verdict = is_allowed(classroom(), user_id, db => make_edit(edit db.in_progress))
+  expect verdict == is_allowed(classroom(), user_id, db => make_edit(edit db.handed_in))
+  verdict
 }
 
 test "no order changes once its exercise is closed" {

@@ -1,5 +1,5 @@
 import test_tabs { BrowserTab, css }
-import server/scenarios { TestClient, wait }
+import server/scenarios { TestClient, kill, start, wait }
 import ./account { joined }
 import ./drafts { editor }
 import ./exercises
@@ -14,6 +14,10 @@ pub fn order_of(reader: TestClient, id: Str, first_words: Str) -> Order {
   first_words.split_text(" ").list().map(word => {
     passages.find_where(it => it.text.starts_with(word)) else panic("no paragraph begins so")
   })
+}
+
+pub fn hand_in_as(trainee: TestClient, id: Str, first_words: Str) {
+  trainee.send(Server.versions.hand_in(id, order_of(trainee, id, first_words)))
 }
 
 pub fn letters_on(tab: BrowserTab) -> Text { tab.texts(css(".slip .tag")).join("") }
@@ -75,8 +79,9 @@ test "an order that drops, repeats or invents a paragraph is refused" {
       [0, 1, 2, 3, 4, 4],
     ]
     for order in bad_orders {
-      expect ann.send(Server.versions.arrange(id, order)) fails e
-        and e.message == "A version has to have each paragraph exactly once."
+      expect ann.send(
+        each(Server.versions.arrange(id, order), Server.versions.hand_in(id, order))
+      ) fails e and e.message == "A version has to have each paragraph exactly once."
     }
   })
 }
@@ -84,8 +89,62 @@ test "an order that drops, repeats or invents a paragraph is refused" {
 test "an editor can take part in a colleague's exercise, but not in their own" {
   play(() => {
     eve = editor("eve")
-    arranging = Server.versions.arrange(opened(eve), [4, 3, 2, 1, 0])
-    editor("ed").send(arranging)
-    expect eve.send(arranging) fails e and e.kind is :forbidden
+    (id, order) = (opened(eve), as_dealt(5))
+    working = each(Server.versions.arrange(id, order), Server.versions.hand_in(id, order))
+    editor("ed").send(working)
+    expect eve.send(working) fails e and e.kind is :forbidden
+  })
+}
+
+fn counted_order(trainee: TestClient, id: Str) -> Order? {
+  trainee.send(Server.versions.mine(id)).handed_in?.order
+}
+
+test "what was handed in counts until the trainee hands in again" with test_tabs {
+  play(() => {
+    (id, ann) = (opened(editor("eve")), joined("ann"))
+    tab = ann.open_tab("/exercises/{id}")
+    move_up(tab, "B")
+    expect counted_order(ann, id) is none
+    tab.click("Hand in")
+    expect tab.has_text(css(".hand-in"), "Handed in") and counted_order(ann, id) == [1, 0, 2, 3, 4]
+
+    move_up(tab, "E")
+    expect tab.has_text(css(".hand-in"), "The earlier order still counts.")
+    expect counted_order(ann, id) == [1, 0, 2, 3, 4]
+    tab.click("Undo my changes")
+    expect letters_on(tab) == "BACDE" and not tab.is_visible("Hand in again")
+
+    move_up(tab, "D")
+    tab.click("Hand in again")
+    expect counted_order(ann, id) == [1, 0, 3, 2, 4]
+  })
+}
+
+test "the list tells each person how far they've got" with test_tabs {
+  play(() => {
+    (eve, ann) = (editor("eve"), joined("ann"))
+    (_, started, done, changed) = (opened(eve), opened(eve), opened(eve), opened(eve))
+    for id in [copy done, copy changed] { ann.send(Server.versions.hand_in(id, [0, 1, 2, 3, 4])) }
+    for id in [started, changed] { ann.send(Server.versions.arrange(id, [4, 3, 2, 1, 0])) }
+    joined("bo").send(Server.versions.hand_in(done, [0, 1, 2, 3, 4]))
+
+    expect ann.open_tab("/").texts(css(".open .badge"))
+      == ["Changed since you handed in", "Handed in", "Not handed in yet", "Not started"]
+    expect eve.open_tab("/").texts(css(".open .badge"))
+      == [1, 2, 0, 0].map(count => "Yours · {count} handed in")
+  })
+}
+
+test "a version outlasts a crash, and a repeat of an old request doesn't replace it" {
+  play(() => {
+    (id, ann) = (opened(editor("eve")), joined("ann"))
+    first_try = ann.with_header("idempotency-key", "first")
+    first_try.send(Server.versions.hand_in(id, [0, 1, 2, 3, 4]))
+    ann.send(Server.versions.hand_in(id, [4, 3, 2, 1, 0]))
+    kill()
+    start([])
+    first_try.send(Server.versions.hand_in(id, [0, 1, 2, 3, 4]))
+    expect counted_order(ann, id) == [4, 3, 2, 1, 0]
   })
 }

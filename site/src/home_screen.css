@@ -5,3 +5,4 @@
 h3 { font-size: 1.15rem; font-weight: 700; overflow-wrap: anywhere }
 h3 a { color: inherit; text-decoration: none }
 h3 a:hover { text-decoration: underline }
+.card .badge { margin-top: auto }

@@ -4,6 +4,7 @@ import widgets/relative_time { RelativeTime }
 import ../../src/account
 import ../../src/drafts
 import ../../src/exercises { ListedExercise }
+import ../../src/versions { Progress }
 import ./layout { Shell }
 
 view HomeScreen() at "/" in Shell {
@@ -46,7 +47,21 @@ view OpenCard(exercise: ListedExercise) {
       "{exercise.paragraph_count} paragraphs from {exercise.editor_name}, opened "
       <RelativeTime at={exercise.opened_at} is_past={true}/>
     </small>
+    if exercise.is_mine {
+      <span class="badge">"Yours · {exercise.handed_in_count} handed in"</span>
+    } else {
+      <ProgressBadge progress={exercise.my_progress}/>
+    }
   </a>
+}
+
+view ProgressBadge(progress: Progress) {
+  match progress {
+    :not_started => <span class="badge primary">"Not started"</span>
+    :arranging => <span class="badge warning">"Not handed in yet"</span>
+    :handed_in => <span class="badge success">"Handed in"</span>
+    :changed_since => <span class="badge warning">"Changed since you handed in"</span>
+  }
 }
 
 view Drafts() {

@@ -1,5 +1,7 @@
 .workbench { display: grid; grid-template-columns: minmax(0, 1fr) 18rem; gap: 2rem; align-items: start }
 aside { position: sticky; top: 5rem; --gap: 0.75rem }
+aside button { width: 100% }
+hr { margin: 0 }
 
 .slip { display: flex; flex: 1; gap: 0.75rem; min-width: 0; padding-block: 0.25rem }
 .slip p { flex: 1; max-width: none }

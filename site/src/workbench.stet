@@ -1,9 +1,10 @@
 // Where a trainee puts the paragraphs in order.
 import extra/sortable { Sortable }
+import widgets/relative_time { RelativeTime }
 import ../../share/order { Order }
 import ../../share/passage { Passage, letter }
 import ../../src/exercises { ShownExercise }
-import ../../src/versions { MyWork }
+import ../../src/versions { HandedIn, MyWork }
 import ./paragraph_parts { word_count }
 
 pub view Workbench(exercise: ShownExercise, work: MyWork) {
@@ -41,8 +42,40 @@ pub view Workbench(exercise: ShownExercise, work: MyWork) {
       <p class="muted">
         "A cut keeps whole paragraphs, and stops at the first that doesn't fit. Drag what matters most to the top."
       </p>
+      <hr/>
+      <HandIn id={exercise.id} order={@order} handed_in={work.handed_in}/>
     </aside>
   </div>
+}
+
+view HandIn(id: Text, order: Order, handed_in: HandedIn?) {
+  <div class="stack hand-in" role="status">
+    if handed_in is some(version) {
+      if version.order == order {
+        <p class="alert success">
+          <span>
+            "Handed in "
+            <RelativeTime at={version.at} is_past={true}/>
+            ". You can change it until the exercise closes."
+          </span>
+        </p>
+      } else {
+        <p class="alert warning">
+          "You've moved things since you handed in. The earlier order still counts."
+        </p>
+      }
+    } else {
+      <p>"Your moves are saved, but they only count once you hand in."</p>
+    }
+  </div>
+  if handed_in?.order != order {
+    <button class="primary" on.click={await Server.versions.hand_in(id, order)}>
+      if handed_in is none { "Hand in" } else { "Hand in again" }
+    </button>
+    if handed_in is some(version) {
+      <button on.click={Server.versions.arrange(id, version.order)}>"Undo my changes"</button>
+    }
+  }
 }
 
 view Slip(place: Size, passage: Passage, ends_at: Int) {
