@@ -42,6 +42,15 @@ pub fn exercise(db: State, id: Str) -> Exercise {
 
 pub fn is_editor_of(exercise: Exercise, user_id: Str) -> Bool { exercise.editor_id == user_id }
 
+pub fn own_exercise(db: State, user_id: Str, id: Str) -> Exercise {
+  found = exercise(db, id)
+  if not is_editor_of(found, user_id) {
+    fail calls.forbidden("Only this exercise's editor can do that.")
+  }
+
+  found
+}
+
 // The rules would all hold if every order were refused, so this claims exactly when one is taken.
 pub fn exercise_to_work_on(db: State, user_id: Str, id: Str) -> Exercise {
   claim succeeds

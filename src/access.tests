@@ -6,6 +6,7 @@ import ./main { play }
 import ./opening { opened }
 import ./people { invited }
 import ./versions
+import ./desk
 
 // This fails if a user can see or change what's another's, or use what's only for staff. It finds
 // each export by itself. What the app is meant to share is listed here.
@@ -51,10 +52,12 @@ fn set_up_users(name: Str) -> Customer {
   id = opened(clerk)
   user.send(Server.versions.arrange(id, [4, 3, 2, 1, 0]))
   user.send(Server.versions.hand_in(id, [3, 4, 2, 1, 0]))
+  _ = clerk.send(Server.desk.roll(id))
+  clerk.send(Server.desk.close(opened(clerk)))
   Customer {
     people: [user],
     staff: [copy admin, copy clerk],  // They may see every user's data.
-    staff_only: ["/_calls/people/*", "/_calls/drafts/*", "/_calls/opening/*"],
+    staff_only: ["/_calls/people/*", "/_calls/drafts/*", "/_calls/opening/*", "/_calls/desk/*"],
     refused: [(signed_out, "/_calls/account/my_name"), (clerk, only_for_admins)],
     leavers: [(leaver, admin.new_call(Server.people.set_disabled(leaver_id, true)))],
   }

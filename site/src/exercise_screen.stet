@@ -1,5 +1,6 @@
 // One exercise. What it shows depends on who is looking, and on whether it has been closed.
 import ../../src/exercises
+import ./editors_desk { EditorsDesk }
 import ./layout { Shell }
 import ./workbench { Workbench }
 import ../../src/versions
@@ -15,5 +16,11 @@ view ExerciseScreen(id: Text) at "/exercises/{id}" in Shell {
       if not @exercise.briefing.is_blank() { <p>{@exercise.briefing}</p> }
     </hgroup>
   </header>
-  if not @exercise.is_mine { <Workbench exercise={@exercise} work={@work}/> }
+  if @exercise.closed_at is not none {
+    <p>"This exercise is closed."</p>
+  } else if @exercise.is_mine {
+    <EditorsDesk id={id}/>
+  } else {
+    <Workbench exercise={@exercise} work={@work}/>
+  }
 }

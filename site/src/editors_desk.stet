@@ -1,0 +1,76 @@
+// What an editor sees while their exercise is open. It's safe to put on a projector.
+import avatar { Avatar }
+import icons { Icon }
+import locale
+import widgets/dialog
+import ../../src/desk { RollEntry, Stage }
+
+pub view EditorsDesk(id: Text) {
+  live loaded = Server.desk.roll(id)
+
+  if @loaded is some(roll) {
+    <div class="card row tally">
+      <div class="stack">
+        <h2>"{count_done(roll)} of {roll.size} handed in"</h2>
+        <progress
+          aria-label="Handed in"
+          max={max(roll.size, 1)}
+          value={count_done(roll)}
+        ></progress>
+      </div>
+      <button class="primary" on.click={await close(id, roll)}>
+        <Icon name={icons.scissors}/>"Close and reveal"
+      </button>
+    </div>
+    if roll.is_empty() {
+      <p class="empty">
+        "There are no trainees yet. Send them this site's address, or invite them under People."
+      </p>
+    } else {
+      <div class="columns">
+        for stage in Stage.all {
+          <StageList stage={stage} entries={roll.filter(it => it.stage == stage)}/>
+        }
+      </div>
+    }
+  }
+}
+
+fn count_done(roll: [RollEntry]) -> Int { roll.count(it => it.stage is :handed_in) }
+
+fn close(id: Text, roll: List<RollEntry>) {
+  missing = roll.size - count_done(roll)
+  warning = if missing == 0 {
+    ""
+  } else {
+    "{missing.with_noun("person hasn't", "people haven't")} handed in. "
+  }
+
+  detail = "{warning}Everyone will see the cuts, and no order can change. This can't be undone."
+  if await dialog.confirm("Close this exercise?", detail: detail, accept: "Close it") {
+    await Server.desk.close(id)
+  }
+}
+
+table heading(stage: Stage) -> Str {
+  :not_started => "Not started"
+  :arranging   => "Arranging"
+  :handed_in   => "Handed in"
+}
+
+view StageList(stage: Stage, entries: List<RollEntry>) {
+  <section class="stage-{stage.name}">
+    <h2>{heading(stage)} " " <span class="muted">"{entries.size}"</span></h2>
+    <ul class="list">
+      for entry in by_name(entries) {
+        <li><Avatar name={entry.name} aria-hidden="true"/><div class="name">{entry.name}</div></li>
+      }
+    </ul>
+    if entries.is_empty() { <p class="muted">"Nobody"</p> }
+  </section>
+}
+
+fn by_name(take entries: List<RollEntry>) -> List<RollEntry> {
+  locale.sort_by(edit entries, it => it.name)
+  entries
+}

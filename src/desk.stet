@@ -1,0 +1,40 @@
+// What an editor does with an exercise while it's open. These take any `User`, so that someone who
+// is no longer an editor can still finish what they began.
+import server/backend { Tx, User }
+import ./access
+import ./account
+import ./roles
+import ./state { database, Exercise, State }
+
+pub type Stage = not_started | arranging | handed_in
+pub data RollEntry { key id: Text, name: Text, stage: Stage }
+
+// Lists every trainee, and any colleague who has joined in. It doesn't look inside their orders.
+export query roll(user: User, id: Text) -> List<RollEntry> {
+  db = database.state()
+  _ = access.own_exercise(db, user.id, id)
+
+  var entries = List<RollEntry>()
+  for member in database.members().list().items {
+    stage = stage_of(db, id, member.id)
+    is_expected =
+      roles.with_rank(member.role) is :trainee and not member.disabled and member.id != user.id
+    if is_expected or stage is not :not_started {
+      entries.push(RollEntry { id: member.id, name: account.name_of(db, member.id), stage })
+    }
+  }
+
+  entries
+}
+
+fn stage_of(db: State, id: Str, trainee_id: Str) -> Stage {
+  if db.handed_in.has((id, trainee_id)) { return :handed_in }
+  if db.in_progress.has((id, trainee_id)) { :arranging } else { :not_started }
+}
+
+export mutation close(edit db: State, edit tx: Tx, id: Text) {
+  exercise = access.own_exercise(db, tx.user_id, id)
+  if exercise.closed_at is none {
+    db.exercises.put(id, Exercise { ..exercise, closed_at: tx.now })
+  }
+}

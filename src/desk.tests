@@ -1,0 +1,110 @@
+import tasks
+import test_tabs { becomes_true, css }
+import server/scenarios { wait }
+import ./account { joined, signed_in }
+import ./drafts { editor }
+import ./main { play }
+import ./opening { opened }
+import ./people { invited }
+import ./versions
+import ./exercises
+
+with scenarios
+
+const too_late = "This exercise has been closed, so the order can't change any more."
+
+test "the editor watches the class hand in, and is warned before closing early" with test_tabs {
+  play(() => {
+    (eve, ed, _) = (editor("eve"), editor("ed"), editor("idle"))
+    id = opened(eve)
+    (cy, bo, ann, _) = (joined("cy"), joined("bo"), joined("ann"), joined("di"))
+    eve.send(Server.people.set_disabled(invited("gone").1, true))
+    tab = eve.open_tab("/exercises/{id}")
+    expect tab.is_visible("0 of 4 handed in")
+
+    bo.send(Server.versions.arrange(id, [4, 3, 2, 1, 0]))
+    for trainee in [cy, ed, ann] { trainee.send(Server.versions.hand_in(id, [0, 1, 2, 3, 4])) }
+    expect becomes_true(15s, () => tab.is_visible("3 of 5 handed in"))
+    expect tab.texts(css(".stage-not_started .name")) == ["di"]
+    expect tab.texts(css(".stage-arranging .name")) == ["bo"]
+    expect tab.texts(css(".stage-handed_in .name")) == ["ann", "cy", "ed"]
+
+    tab.click("Close and reveal")
+    expect tab.has_text(css("dialog"), "2 people haven't handed in.")
+    tab.click("Close it")
+    expect eve.send(Server.exercises.get(id)).closed_at is not none
+  })
+}
+
+test "nobody else can close an exercise, or see who has handed in" {
+  play(() => {
+    id = opened(editor("eve"))
+    for other in [joined("ann"), editor("ed"), signed_in("admin")] {
+      expect other.send(Server.desk.close(id)) fails e and e.kind is :forbidden
+      expect other.send(Server.desk.roll(id)) fails e and e.kind is :forbidden
+    }
+  })
+}
+
+test "an editor who has been demoted can still close their exercise, and twice does no harm" {
+  play(() => {
+    (eve, eve_id) = invited("eve", :editor)
+    id = opened(eve)
+    signed_in("admin").send(Server.people.set_role(eve_id, :trainee))
+    eve.send(Server.desk.close(id))
+    first = eve.send(Server.exercises.get(id))
+    wait(1h)
+    eve.send(Server.desk.close(id))
+    expect first.closed_at is not none and eve.send(Server.exercises.get(id)) == first
+  })
+}
+
+test "no order changes after the close" {
+  play(() => {
+    (eve, ann, bo) = (editor("eve"), joined("ann"), joined("bo"))
+    id = opened(eve)
+    ann.send(Server.versions.hand_in(id, [0, 1, 2, 3, 4]))
+    eve.send(Server.desk.close(id))
+    for trainee in [ann, bo] {
+      expect trainee.send(Server.versions.arrange(id, [4, 3, 2, 1, 0])) fails e
+        and e.message == too_late
+      expect trainee.send(Server.versions.hand_in(id, [4, 3, 2, 1, 0])) fails e
+        and e.message == too_late
+    }
+  })
+}
+
+test "a trainee whose hand-in is overtaken by the close is told so" with test_tabs {
+  play(() => {
+    (eve, ann) = (editor("eve"), joined("ann"))
+    id = opened(eve)
+    tab = ann.open_tab("/exercises/{id}")
+    tab.set_network(:late_request(2s))
+    tab.click("Hand in")
+    eve.send(Server.desk.close(id))
+    expect becomes_true(10s, () => tab.has_text(css("body"), too_late))
+    expect ann.send(Server.versions.mine(id)).handed_in is none
+  })
+}
+
+test "when hand-ins race the close, exactly those that were accepted count" {
+  play(() => {
+    simulate(only: [], () => {
+      eve = editor("eve")
+      id = opened(eve)
+      trainees = ["ann", "bo", "cy", "di"].map(name => joined(name))
+      replies = tasks.map_index(trainees.size + 1, i => match trainees.get(i) {
+        some(trainee) => trainee.post_call(Server.versions.hand_in(id, [4, 3, 2, 1, 0]))
+        none => eve.post_call(Server.desk.close(id))
+      })
+
+      closed_at = eve.send(Server.exercises.get(id)).closed_at else panic("it wasn't closed")
+      for i, trainee in trainees {
+        match trainee.send(Server.versions.mine(id)).handed_in {
+          some(version) => expect replies[i].status() == 200 and version.at <= closed_at
+          none => expect replies[i].contains(too_late)
+        }
+      }
+    })
+  })
+}
