@@ -3,7 +3,7 @@
 import calls
 import server/private_rows { Private }
 import ../share/exercise_draft { ExerciseDraft }
-import ./state { Exercise, State, Version }
+import ./state { AnswerKey, Exercise, State, Version }
 
 // Returns none if the row is someone else's.
 pub fn own<T>(user_id: Str, stored: Private<T>) -> read T? {
@@ -68,6 +68,20 @@ pub fn exercise_to_work_on(db: State, user_id: Str, id: Str) -> Exercise {
   found
 }
 
+// ## Answer keys
+
+spec fn is_closed(db: State, id: Str) -> Bool { db.exercises.row(id)?.closed_at is not none }
+
+// Returns none while the key is hidden from this user.
+pub fn answer_key(db: State, user_id: Str, id: Str) -> AnswerKey? {
+  claim (result is not none)
+    == (db.answer_keys.row(id) is some(row) and (row.owner == user_id or is_closed(db, id)))
+
+  stored = try db.answer_keys.get(id)
+  is_revealed = db.exercises.get(id)?.closed_at is not none
+  stored.read(private_rows.read_as(if is_revealed { stored.owner } else { user_id }))
+}
+
 // ## Versions
 
 // Nobody else ever sees an order that hasn't been handed in.
@@ -79,4 +93,16 @@ pub fn in_progress(db: State, user_id: Str, id: Str) -> Version? {
 pub fn own_version(db: State, user_id: Str, id: Str) -> Version? {
   stored = try db.handed_in.get((id, user_id))
   own(user_id, stored)
+}
+
+// All that was handed in, by trainee id. Returns none until the exercise is closed.
+pub fn revealed_versions(db: State, id: Str) -> List<(Text, Version)>? {
+  claim (result is not none) == is_closed(db, id)
+
+  if db.exercises.get(id)?.closed_at is none { return none }
+  db.handed_in.all().under(id).map(row => {
+    stored = row.value()
+    version = stored.read(private_rows.read_as(stored.owner)) else panic("that's its owner")
+    (row.key().1, version)
+  })
 }

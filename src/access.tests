@@ -17,6 +17,7 @@ test "each route keeps users apart" with scenarios {
     :shared("/_calls/reset/*"),
     :shared("/_calls/exercises/get"),
     :shared("/_calls/exercises/list"),
+    :shared("/_calls/results/get"),
     :shared_input("/_calls/versions/*", "id"),  // The whole class works on the same exercise.
   ])
 }

@@ -9,6 +9,7 @@ import ./exercises
 import ./opening
 import ./people
 import ./reset
+import ./results
 import ./state { database }
 import ./versions
 
@@ -28,6 +29,7 @@ pub fn add(edit router: backend.Router) {
   opening.add_routes(edit router)
   people.add_routes(edit router)
   reset.add_routes(edit router)
+  results.add_routes(edit router)
   versions.add_routes(edit router)
   backend.add_sign_out(edit router, database)
   router.background(() => account_mail.send_codes(database))

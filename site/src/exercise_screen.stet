@@ -2,12 +2,15 @@
 import ../../src/exercises
 import ./editors_desk { EditorsDesk }
 import ./layout { Shell }
+import ./reveal_tabs { MyStory }
 import ./workbench { Workbench }
 import ../../src/versions
+import ../../src/results
 
 view ExerciseScreen(id: Text) at "/exercises/{id}" in Shell {
   live exercise = await Server.exercises.get(id)
   live work = await Server.versions.mine(id)
+  live results = await Server.results.get(id)
 
   <title>{@exercise.headline}</title>
   <header>
@@ -16,8 +19,8 @@ view ExerciseScreen(id: Text) at "/exercises/{id}" in Shell {
       if not @exercise.briefing.is_blank() { <p>{@exercise.briefing}</p> }
     </hgroup>
   </header>
-  if @exercise.closed_at is not none {
-    <p>"This exercise is closed."</p>
+  if @results is some(results) {
+    <MyStory headline={@exercise.headline} answers={results.answers} work={@work}/>
   } else if @exercise.is_mine {
     <EditorsDesk id={id}/>
   } else {

@@ -1,0 +1,9 @@
+// An exercise with its secrets filled in, from which any order can be cut.
+import ./cutting { Limits, Paragraph }
+
+// `paragraphs` is in the order of their letters.
+pub data Answers { paragraphs: List<Paragraph>, limits: Limits }
+
+pub fn Answers.story(self, order: [Size]) -> List<Paragraph> {
+  order.map(place => @paragraphs[place])
+}

@@ -1,0 +1,96 @@
+import test_tabs { becomes_true, css }
+import server/scenarios
+import ../share/exercise_draft { ExerciseDraft }
+import ./account { joined, signed_in }
+import ./desk
+import ./drafts { editor, mill_fire }
+import ./main { play }
+import ./opening { opened }
+import ./versions { hand_in_as, order_of }
+
+with scenarios
+
+// The limits are 7, 12 and 21 words. These paragraphs end at 2, 5, 11, 15 and 23, and are worth 1,
+// 4, 4, 5 and 2 points.
+const buried_lead = "Ducks Roads Police Two Built"
+
+test "at the close, a trainee's screen turns into their story at three lengths" with test_tabs {
+  play(() => {
+    (eve, ann) = (editor("eve"), joined("ann"))
+    id = opened(eve)
+    hand_in_as(ann, id, buried_lead)
+    tab = ann.open_tab("/exercises/{id}")
+    eve.send(Server.desk.close(id))
+    expect becomes_true(15s, () => tab.count(css(".cuts")) == 1)
+
+    expect tab.texts(css(".cut-short .printed p")) == ["Ducks fled.", "Roads are shut."]
+    expect tab.texts(css(".cut-medium .printed p")).last() == "Police suspect arson at the mill."
+    expect tab.texts(css(".cut-long .printed p")).last() == "Two workers died overnight."
+    expect tab.texts(css(".points")) == [5, 9, 14].map(points => "{points} of 16 points")
+    expect tab.texts(css(".losses .badge")) == ["Essential", "Essential", "Background"]
+    expect tab.texts(css(".score .figure")) == ["28"]
+      and tab.is_visible("5 below the benchmark of 33.")
+
+    expect tab.texts(css("blockquote")) == ["Two workers died overnight."]
+    expect tab.is_visible(
+      "As paragraph 4 it needed 15 words of room, so it missed the short and medium cuts."
+    )
+    expect tab.is_visible("Editor's note: Lives come first.")
+    expect not tab.has_text(css(".loss"), "No shame")
+
+    // The bars follow Ann's order, and the line is the benchmark's.
+    bars = tab.attribute(css(".plot"), "aria-label") else ""
+    expect bars.split_text("; ").list().map(bar => Text(bar.cut_text(", ").1 else ""))[1..]
+      == ["major, 3 words", "major, 6 words", "essential, 4 words", "background, 8 words"]
+    expect tab.attribute(css("polyline"), "points")
+      == "0,0 4,0 4,1 7,1 7,1 13,1 13,3 21,3 21,4 23,4"
+  })
+}
+
+test "a version can beat the benchmark, and is told when its loss was no mistake" with test_tabs {
+  play(() => {
+    (eve, ann) = (editor("eve"), joined("ann"))
+    id = opened(eve, ExerciseDraft { ..mill_fire, long_limit: 15 })
+    hand_in_as(ann, id, "Two Roads Ducks Police Built")
+    eve.send(Server.desk.close(id))
+    tab = ann.open_tab("/exercises/{id}")
+    expect tab.texts(css(".score .figure")) == ["33"]
+      and tab.is_visible("2 above the benchmark of 31.")
+    expect tab.texts(css("blockquote")) == ["Police suspect arson at the mill."]
+    expect tab.has_text(css(".loss"), "missed the short and medium cuts.")
+    expect tab.has_text(css(".loss"), "No shame")
+  })
+}
+
+test "the reveal uses what was handed in, and tells those who didn't hand in" with test_tabs {
+  play(() => {
+    (eve, ann, bo, cy) = (editor("eve"), joined("ann"), joined("bo"), joined("cy"))
+    id = opened(eve)
+    hand_in_as(ann, id, buried_lead)
+    ann.send(Server.versions.arrange(id, order_of(ann, id, "Two Roads Police Built Ducks")))
+    bo.send(Server.versions.arrange(id, order_of(bo, id, "Built Ducks Roads Police Two")))
+    eve.send(Server.desk.close(id))
+
+    (anns, bos) = (ann.open_tab("/exercises/{id}"), bo.open_tab("/exercises/{id}"))
+    expect anns.texts(css(".score .figure")) == ["28"]
+      and anns.has_text(css(".alert"), "later moves didn't count")
+    expect bos.texts(css(".score .figure")) == ["14"]
+      and bos.has_text(css(".alert"), "You didn't hand in.")
+    expect bos.has_text(css(".loss"), "needed 23 words of room, so it missed all three cuts.")
+    expect cy.open_tab("/exercises/{id}").is_visible("You didn't hand in a version of this story.")
+    expect cy.send(Server.results.get(id))?.versions.map(it => it.name) == ["ann"]
+  })
+}
+
+test "there are no results for anyone until the close" {
+  play(() => {
+    (eve, ann) = (editor("eve"), joined("ann"))
+    (id, other) = (opened(eve), opened(eve))
+    hand_in_as(ann, id, buried_lead)
+    eve.send(Server.desk.close(other))
+    expect ann.send(Server.results.get(other)) is some(results) and results.versions.is_empty()
+    for reader in [eve, ann, editor("ed"), signed_in("admin")] {
+      expect reader.send(Server.results.get(id)) is none
+    }
+  })
+}
