@@ -50,3 +50,6 @@ fieldset[name=code] { display: contents }
 
 /* A small heading above something larger. */
 .kicker { font: 700 0.75rem var(--font-sans); letter-spacing: 0.06em; text-transform: uppercase }
+
+.tags { display: inline-flex; flex-wrap: wrap; align-items: center; gap: 3px; white-space: pre }
+.results { gap: 2rem }

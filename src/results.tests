@@ -1,5 +1,5 @@
-import test_tabs { becomes_true, css }
-import server/scenarios
+import test_tabs { BrowserTab, becomes_true, css }
+import server/scenarios { TestClient }
 import ../share/exercise_draft { ExerciseDraft }
 import ./account { joined, signed_in }
 import ./desk
@@ -92,5 +92,77 @@ test "there are no results for anyone until the close" {
     for reader in [eve, ann, editor("ed"), signed_in("admin")] {
       expect reader.send(Server.results.get(id)) is none
     }
+  })
+}
+
+// Returns a closed exercise to which Ann, Bo and Cy handed in, with its editor and Ann.
+fn finished_class() -> (Text, TestClient, TestClient) {
+  (eve, ann) = (editor("eve"), joined("ann"))
+  id = opened(eve)
+  hand_in_as(ann, id, buried_lead)
+  hand_in_as(joined("bo"), id, "Two Roads Police Built Ducks")
+  hand_in_as(joined("cy"), id, "Two Police Ducks Built Roads")
+  eve.send(Server.desk.close(id))
+  (id, eve, ann)
+}
+
+fn column_of(tab: BrowserTab, number: Int) -> List<Text> {
+  tab.texts(css("tbody tr > :nth-child({number})"))
+}
+
+// The letters of the paragraphs that begin with these words.
+fn letters(reader: TestClient, id: Str, first_words: Str) -> Text {
+  order_of(reader, id, first_words).map(place => letter(place)).join(" ")
+}
+
+test "the class's table has each version's points, the best first" with test_tabs {
+  play(() => {
+    (id, eve, _) = finished_class()
+    tab = eve.open_tab("/exercises/{id}")
+    expect not tab.is_visible("Your story")
+    expect tab.texts(css(".stats dd")) == ["3", "29.3", "33", "1"]
+    expect column_of(tab, 1) == ["bo", "ann", "cy"]
+    expect column_of(tab, 2)[1] == letters(eve, id, buried_lead)
+    (police, two) = (letters(eve, id, "Police"), letters(eve, id, "Two"))
+    expect column_of(tab, 3) == ["{police} Major", "{two} Essential", "{police} Major"]
+    expect [4, 5, 6, 7].map(number => column_of(tab, number).join(" "))
+      == ["9 5 5", "9 9 10", "15 14 12", "33 28 27"]
+  })
+}
+
+test "a trainee reads through their classmates' versions" with test_tabs {
+  play(() => {
+    (id, _, ann) = finished_class()
+    tab = ann.open_tab("/exercises/{id}")
+    tab.click("The class")
+    tab.click("bo")
+    expect tab.is_visible("bo's version") and tab.is_visible("Level with the benchmark.")
+    tab.click("cy")
+    expect tab.is_visible("cy's version") and tab.texts(css(".score .figure")) == ["27"]
+    tab.click("← Mill fire")
+    expect tab.is_visible("Average score")
+    tab.visit("/exercises/{id}/versions/nobody")
+    expect tab.is_visible("That person didn't hand in a version.")
+  })
+}
+
+test "a version's address shows nothing while the exercise is open" with test_tabs {
+  play(() => {
+    eve = editor("eve")
+    id = opened(eve)
+    hand_in_as(joined("ann"), id, buried_lead)
+    ann_id = copy eve.send(Server.desk.roll(id))[0].id
+    tab = joined("bo").open_tab("/exercises/{id}/versions/{ann_id}")
+    expect tab.is_visible("Versions stay hidden until the exercise is closed.")
+  })
+}
+
+test "an exercise can be closed with nothing handed in" with test_tabs {
+  play(() => {
+    eve = editor("eve")
+    tab = eve.open_tab("/exercises/{opened(eve)}")
+    tab.click("Close and reveal")
+    tab.click("Close it")
+    expect tab.is_visible("Nobody handed in before this exercise was closed.")
   })
 }

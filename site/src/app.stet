@@ -11,6 +11,7 @@ import ./new_draft_screen
 import ./people_screen
 import ./reset_screens
 import ./sign_in { SignInForm }
+import ./version_screen
 
 const config = site.Config {}
 

@@ -2,12 +2,12 @@
 import ../../src/exercises
 import ./editors_desk { EditorsDesk }
 import ./layout { Shell }
-import ./reveal_tabs { MyStory }
+import ./reveal_tabs { RevealTabs, Tab }
 import ./workbench { Workbench }
 import ../../src/versions
 import ../../src/results
 
-view ExerciseScreen(id: Text) at "/exercises/{id}" in Shell {
+view ExerciseScreen(id: Text, edit tab: Tab = :story) at "/exercises/{id}" in Shell {
   live exercise = await Server.exercises.get(id)
   live work = await Server.versions.mine(id)
   live results = await Server.results.get(id)
@@ -20,7 +20,7 @@ view ExerciseScreen(id: Text) at "/exercises/{id}" in Shell {
     </hgroup>
   </header>
   if @results is some(results) {
-    <MyStory headline={@exercise.headline} answers={results.answers} work={@work}/>
+    <RevealTabs exercise={@exercise} results={results} work={@work} tab={edit @tab}/>
   } else if @exercise.is_mine {
     <EditorsDesk id={id}/>
   } else {

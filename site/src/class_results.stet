@@ -1,0 +1,96 @@
+// Every version that was handed in, side by side.
+import fields
+import extra/data_table { column }
+import ../../share/answers { Answers }
+import ../../share/cutting { benchmark, cut_to, points_kept, score }
+import ../../src/results { ClassVersion, Results }
+import ./paragraph_parts { Tag }
+
+pub view ClassResults(id: Text, results: Results) {
+  live answers = results.answers
+  live standings = results.versions.map(version => Standing(@answers, version))
+  live par = score(benchmark(@answers.paragraphs), @answers.limits)
+
+  if @standings.is_empty() {
+    <p class="empty">"Nobody handed in before this exercise was closed."</p>
+  } else {
+    average = F64(@standings.sum(it => it.score)) / F64(@standings.size)
+    <dl class="stats">
+      <div><dt>"Handed in"</dt><dd>"{@standings.size}"</dd></div>
+      <div><dt>"Average score"</dt><dd>{average.to_fixed(1)}</dd></div>
+      <div><dt>"Benchmark"</dt><dd>"{@par}"</dd></div>
+      <div>
+        <dt>"Reached the benchmark"</dt><dd>"{@standings.count(it => it.score >= @par)}"</dd>
+      </div>
+    </dl>
+    <StandingsTable id={id} answers={@answers} standings={@standings}/>
+  }
+}
+
+// `short`, `medium` and `long` are the points that survived each cut.
+data Standing {
+  trainee_id: Text,
+  name: Text,
+  order: List<Size>,
+  short: Int,
+  medium: Int,
+  long: Int,
+  score: Int,
+}
+
+Standing is fields.Fields
+
+fn Standing.new(answers: Answers, version: ClassVersion) -> Standing {
+  (story, limits) = (answers.story(version.order), answers.limits)
+  Standing {
+    trainee_id: version.trainee_id,
+    name: version.name,
+    order: version.order,
+    short: points_kept(story, limits.short),
+    medium: points_kept(story, limits.medium),
+    long: points_kept(story, limits.long),
+    score: score(story, limits),
+  }
+}
+
+view StandingsTable(id: Text, answers: Answers, standings: List<Standing>) {
+  live columns = [
+    column("name", "Reporter"),
+    column("story", "Order, from the top", cell_class: "wrap", has_data: false),
+    column("loss", "Worst loss", has_data: false),
+    column("short", "Short"),
+    column("medium", "Medium"),
+    column("long", "Long"),
+    column("score", "Score", cell_class: "card-top"),
+  ]
+  live table = data_table.table(
+    standings,
+    it => it.trainee_id,
+    @columns,
+    default_sort: "-score,name",
+    is_paged: false,
+  )
+
+  <data_table.Table table={@table} label="Versions" class="standings">
+    view cell(standing, field) {
+      story = answers.story(standing.order)
+      match field {
+        "name" => <a class="row-link" href="/exercises/{id}/versions/{standing.trainee_id}">
+          {standing.name}
+        </a>
+        "story" => <span class="tags">
+          for paragraph in story { <Tag paragraph={paragraph}/> }
+        </span>
+        "loss" => {
+          if cut_to(story, answers.limits.short).most_serious_loss() is some(worst) {
+            <span class="tags"><Tag paragraph={worst}/>" {worst.importance.label}"</span>
+          } else {
+            "None"
+          }
+        }
+        "score" => <strong>"{standing.score}"</strong>
+        else => "{@table.cell_text(standing, field)}"
+      }
+    }
+  </data_table.Table>
+}
