@@ -166,3 +166,23 @@ test "an exercise can be closed with nothing handed in" with test_tabs {
     expect tab.is_visible("Nobody handed in before this exercise was closed.")
   })
 }
+
+test "the answer key has each rating, and how many versions got it into print" with test_tabs {
+  play(() => {
+    (id, _, ann) = finished_class()
+    tab = ann.open_tab("/exercises/{id}")
+    tab.click("Answer key")
+    expect tab.has_text(css(".key-limits"), "The limits were 7, 12 and 21 words.")
+    expect tab.texts(css(".noted p")).map(text => Text(text.cut(' ').0))
+      == ["Two", "Roads", "Police", "Built", "Ducks"]
+    expect tab.texts(css(".noted small")) == ["Lives come first."]
+    expect column_of(tab, 2) == ["Essential", "Major", "Major", "Background", "Filler"]
+    expect column_of(tab, 3) == ["4", "3", "6", "8", "2"]
+    expect column_of(tab, 4) == out_of_three([2, 0, 0, 0, 1])
+    expect column_of(tab, 5) == out_of_three([2, 2, 0, 0, 1])
+    expect column_of(tab, 6) == out_of_three([2, 2, 2, 0, 2])
+    expect column_of(tab, 7) == out_of_three([3, 2, 3, 2, 2])
+  })
+}
+
+fn out_of_three(counts: [Int]) -> List<Text> { counts.map(count => "{count} of 3") }

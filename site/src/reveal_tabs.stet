@@ -5,12 +5,14 @@ import ../../share/order { as_dealt }
 import ../../src/exercises { ShownExercise }
 import ../../src/results { Results }
 import ../../src/versions { MyWork }
+import ./answer_key { AnswerKey }
 import ./class_results { ClassResults }
 import ./story_report { StoryReport }
 
 pub table Tab | label: Str {
   story       | "Your story"
   class       | "The class"
+  answers     | "Answer key"
 }
 
 pub view RevealTabs(exercise: ShownExercise, results: Results, work: MyWork, edit tab: Tab) {
@@ -31,6 +33,7 @@ pub view RevealTabs(exercise: ShownExercise, results: Results, work: MyWork, edi
     match @selected {
       :story => <MyStory headline={exercise.headline} answers={results.answers} work={work}/>
       :class => <ClassResults id={exercise.id} results={results}/>
+      :answers => <AnswerKey results={results}/>
     }
   </tabs.Panel>
 }
