@@ -53,7 +53,7 @@ fn set_up_users(name: Str) -> Customer {
   id = opened(clerk)
   user.send(Server.versions.arrange(id, [4, 3, 2, 1, 0]))
   user.send(Server.versions.hand_in(id, [3, 4, 2, 1, 0]))
-  _ = clerk.send(Server.desk.roll(id))
+  _ = (clerk.send(Server.desk.roll(id)), clerk.send(Server.desk.answers(id)))
   clerk.send(Server.desk.close(opened(clerk)))
   Customer {
     people: [user],

@@ -1,8 +1,10 @@
 // What an editor does with an exercise while it's open. These take any `User`, so that someone who
 // is no longer an editor can still finish what they began.
 import server/backend { Tx, User }
+import ../share/answers { Answers }
 import ./access
 import ./account
+import ./results
 import ./roles
 import ./state { database, Exercise, State }
 
@@ -30,6 +32,11 @@ export query roll(user: User, id: Text) -> List<RollEntry> {
 fn stage_of(db: State, id: Str, trainee_id: Str) -> Stage {
   if db.handed_in.has((id, trainee_id)) { return :handed_in }
   if db.in_progress.has((id, trainee_id)) { :arranging } else { :not_started }
+}
+
+export query answers(user: User, db: State, id: Text) -> Answers {
+  exercise = access.own_exercise(db, user.id, id)
+  results.answers_for(db, user.id, id, exercise) else panic("an editor can read their own answers")
 }
 
 export mutation close(edit db: State, edit tx: Tx, id: Text) {

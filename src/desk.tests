@@ -36,12 +36,25 @@ test "the editor watches the class hand in, and is warned before closing early" 
   })
 }
 
-test "nobody else can close an exercise, or see who has handed in" {
+test "the answers stay off the editor's screen until they ask" with test_tabs {
+  play(() => {
+    eve = editor("eve")
+    tab = eve.open_tab("/exercises/{opened(eve)}")
+    expect not tab.has_text(css("main"), "words") and not tab.has_text(css("main"), "Essential")
+    tab.click("Show the answers")
+    expect tab.texts(css(".cuts h3")) == ["Short: 7 words", "Medium: 12 words", "Long: 21 words"]
+    expect tab.texts(css(".cut-short .printed p"))
+      == ["Two workers died overnight.", "Roads are shut."]
+  })
+}
+
+test "nobody else can close an exercise, or see its roll or its answers" {
   play(() => {
     id = opened(editor("eve"))
     for other in [joined("ann"), editor("ed"), signed_in("admin")] {
       expect other.send(Server.desk.close(id)) fails e and e.kind is :forbidden
       expect other.send(Server.desk.roll(id)) fails e and e.kind is :forbidden
+      expect other.send(Server.desk.answers(id)) fails e and e.kind is :forbidden
     }
   })
 }

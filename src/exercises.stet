@@ -1,8 +1,10 @@
 // The exercises that have been opened, which everyone with an account can see.
 import server/backend { User }
+import ../share/cutting { benchmark, score }
 import ../share/passage { Passage }
 import ./access
 import ./account
+import ./results
 import ./state { Exercise, State }
 import ./versions { Progress }
 
@@ -32,6 +34,8 @@ export query get(user: User, db: State, id: Text) -> ShownExercise {
   }
 }
 
+pub data Mark { score: Int, benchmark: Int }
+
 pub data ListedExercise {
   key id: Text,
   headline: Text,
@@ -40,6 +44,7 @@ pub data ListedExercise {
   paragraph_count: Int,
   my_progress: Progress,
   handed_in_count: Int,
+  my_mark: Mark?,
   opened_at: Moment,
   closed_at: Moment?,
 }
@@ -58,7 +63,18 @@ fn listed(db: State, user_id: Str, id: Str, exercise: Exercise) -> ListedExercis
     paragraph_count: exercise.passages.size,
     my_progress: versions.progress(db, user_id, id),
     handed_in_count: db.handed_in.count_under(id),
+    my_mark: mark(db, user_id, id, exercise),
     opened_at: exercise.opened_at,
     closed_at: exercise.closed_at,
+  }
+}
+
+// This is none until the exercise is closed, since a score would give its answers away.
+fn mark(db: State, user_id: Str, id: Str, exercise: Exercise) -> Mark? {
+  version = try access.own_version(db, user_id, id)
+  answers = try results.answers_for(db, user_id, id, exercise)
+  Mark {
+    score: score(answers.story(version.order), answers.limits),
+    benchmark: score(benchmark(answers.paragraphs), answers.limits),
   }
 }

@@ -7,6 +7,7 @@ import ./drafts { editor, mill_fire }
 import ./main { play }
 import ./opening { opened }
 import ./versions { hand_in_as, order_of }
+import ./exercises
 
 with scenarios
 
@@ -186,3 +187,16 @@ test "the answer key has each rating, and how many versions got it into print" w
 }
 
 fn out_of_three(counts: [Int]) -> List<Text> { counts.map(count => "{count} of 3") }
+
+test "the list has a trainee's score, but only for an exercise that's closed" with test_tabs {
+  play(() => {
+    (_, eve, ann) = finished_class()
+    hand_in_as(ann, opened(eve, ExerciseDraft { ..mill_fire, headline: "Still open" }), buried_lead)
+    tab = ann.open_tab("/")
+    expect tab.texts(css(".open h3")) == ["Still open"]
+      and tab.texts(css(".closed h3")) == ["Mill fire"]
+    expect tab.has_text(css(".closed"), "From eve, 3 handed in")
+    expect tab.texts(css(".closed .badge")) == ["You scored 28 · benchmark 33"]
+    expect ann.send(Server.exercises.list())[0].my_mark is none
+  })
+}

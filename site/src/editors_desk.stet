@@ -3,9 +3,13 @@ import avatar { Avatar }
 import icons { Icon }
 import locale
 import widgets/dialog
+import ../../share/cutting { benchmark }
 import ../../src/desk { RollEntry, Stage }
+import ./chart { Chart }
+import ./three_cuts { ThreeCuts }
 
-pub view EditorsDesk(id: Text) {
+pub view EditorsDesk(id: Text, headline: Str) {
+  var is_peeking = false
   live loaded = Server.desk.roll(id)
 
   if @loaded is some(roll) {
@@ -33,6 +37,28 @@ pub view EditorsDesk(id: Text) {
         }
       </div>
     }
+  }
+  <section class="stack">
+    <header>
+      <hgroup>
+        <h2>"The answers"</h2>
+        <p>"These are folded away in case the class can see your screen."</p>
+      </hgroup>
+      <button aria-expanded={@is_peeking} on.click={@is_peeking = not @is_peeking}>
+        if @is_peeking { "Hide the answers" } else { "Show the answers" }
+      </button>
+    </header>
+    if @is_peeking { <Peek id={id} headline={headline}/> }
+  </section>
+}
+
+view Peek(id: Text, headline: Str) {
+  live loaded = Server.desk.answers(id)
+
+  if @loaded is some(answers) {
+    story = benchmark(answers.paragraphs)
+    <Chart story={story} limits={answers.limits}/>
+    <ThreeCuts headline={headline} story={story} limits={answers.limits}/>
   }
 }
 

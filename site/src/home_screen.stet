@@ -11,6 +11,7 @@ view HomeScreen() at "/" in Shell {
   live is_editor = await Server.account.is_editor()
   live all = await Server.exercises.list()
   live open = @all.filter(it => it.closed_at is none)
+  live closed = @all.filter(it => it.closed_at is not none)
 
   <header>
     <hgroup>
@@ -38,6 +39,14 @@ view HomeScreen() at "/" in Shell {
     }
   </section>
   if @is_editor { <Drafts/> }
+  if not @closed.is_empty() {
+    <section class="closed">
+      <h2>"Revealed"</h2>
+      <ul class="list">
+        for exercise in @closed { <ClosedRow exercise={exercise}/> }
+      </ul>
+    </section>
+  }
 }
 
 view OpenCard(exercise: ListedExercise) {
@@ -62,6 +71,25 @@ view ProgressBadge(progress: Progress) {
     :handed_in => <span class="badge success">"Handed in"</span>
     :changed_since => <span class="badge warning">"Changed since you handed in"</span>
   }
+}
+
+view ClosedRow(exercise: ListedExercise) {
+  <li>
+    <div>
+      <h3><a href="/exercises/{exercise.id}">{exercise.headline}</a></h3>
+      <small>
+        "From {exercise.editor_name}, {exercise.handed_in_count} handed in"
+        if exercise.closed_at is some(closed_at) {
+          ", closed " <RelativeTime at={closed_at} is_past={true}/>
+        }
+      </small>
+    </div>
+    if exercise.my_mark is some(mark) {
+      <span class="badge" class.success={mark.score >= mark.benchmark}>
+        "You scored {mark.score} · benchmark {mark.benchmark}"
+      </span>
+    }
+  </li>
 }
 
 view Drafts() {
