@@ -31,11 +31,11 @@ h2, h3 { font-family: var(--font-serif) }
 fieldset[name=code] { display: contents }
 
 /* Each importance has a tone, which gets hotter as it rises. */
-.importance-1 { --tone: #ddd6c8; --on-tone: #2b2620 }
-.importance-2 { --tone: #e8cb94; --on-tone: #2b2620 }
-.importance-3 { --tone: #e9a255; --on-tone: #2b2620 }
+.importance-1 { --tone: light-dark(#ddd6c8, #4d4943); --on-tone: var(--foreground) }
+.importance-2 { --tone: light-dark(#e8cb94, #6f5f3d); --on-tone: var(--foreground) }
+.importance-3 { --tone: light-dark(#e9a255, #96631f); --on-tone: var(--foreground) }
 .importance-4 { --tone: #c4501f; --on-tone: #fff }
-.importance-5 { --tone: light-dark(#861418, #b3202a); --on-tone: #fff }
+.importance-5 { --tone: light-dark(#861418, #d61f34); --on-tone: #fff }
 .toned, .tag { background: var(--tone, var(--muted)); color: var(--on-tone, var(--foreground)) }
 
 .tag {
@@ -52,4 +52,5 @@ fieldset[name=code] { display: contents }
 .kicker { font: 700 0.75rem var(--font-sans); letter-spacing: 0.06em; text-transform: uppercase }
 
 .tags { display: inline-flex; flex-wrap: wrap; align-items: center; gap: 3px; white-space: pre }
-.results { gap: 2rem }
+.results { gap: 1.5rem }
+.results > p { max-width: none }

@@ -12,12 +12,12 @@ pub view AnswerKey(results: Results) {
   live rows = @paragraphs.map(it => KeyRow(it, results.answers, @stories))
   live columns = [
     column("text", "Paragraph", sortable: false, cell_class: "wrap"),
-    column("points", "Importance"),
-    column("words", "Words"),
-    column("leads", "As the lead"),
-    column("short", "In short"),
-    column("medium", "In medium"),
-    column("long", "In long"),
+    column("points", "Importance", width: 130),
+    column("words", "Words", width: 90),
+    column("leads", "As the lead", width: 120),
+    column("short", "In short", width: 100),
+    column("medium", "In medium", width: 115),
+    column("long", "In long", width: 100),
   ]
   live table = data_table.table(@rows, it => it.label, @columns, is_paged: false)
 

@@ -23,6 +23,7 @@ figure { display: grid; grid-template-columns: auto minmax(0, 1fr); gap: 0 0.75r
   transition: opacity 120ms;
 }
 
+.bar span { position: relative; z-index: 1; background: var(--tone) }
 .faded { opacity: 0.3 }
 
 .plot svg { position: absolute; inset: 0; width: 100%; height: 100%; overflow: visible; pointer-events: none }
@@ -30,6 +31,7 @@ polyline { fill: none; stroke: var(--benchmark); stroke-width: 3; vector-effect:
 
 .limit { position: absolute; top: -0.6rem; bottom: 0; border-left: 2px dashed var(--foreground); translate: -1px }
 .limit > span { position: absolute; bottom: 100%; translate: -50%; white-space: nowrap; font-size: 0.8rem; font-weight: 700 }
+.raised { top: -1.6rem }
 
 .word-axis { grid-column: 2 }
 

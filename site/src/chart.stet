@@ -12,6 +12,9 @@ pub view Chart(story: List<Paragraph>, limits: Limits) {
   live limit = (@chosen_limit else @total).clamp(0, @total)
   live kept_count = cut_to(story, @limit).kept.size
 
+  // The middle label moves up if it would run into a neighbor.
+  live is_crowded = min(limits.medium - limits.short, limits.long - limits.medium) * 8 < @total
+
   <figure class="card">
     <div class="importance-axis" aria-hidden="true">
       for importance in Importance.all.reversed() { <span>{importance.label}</span> }
@@ -25,7 +28,11 @@ pub view Chart(story: List<Paragraph>, limits: Limits) {
       </svg>
       for length in Length.all if limits.of_length(length) <= @total {
         words = limits.of_length(length)
-        <div class="limit" style.left="{percent(words, @total)}%">
+        <div
+          class="limit"
+          class.raised={length is :medium and @is_crowded}
+          style.left="{percent(words, @total)}%"
+        >
           <span><span class="wide-only">"{length.label} "</span>"{words}"</span>
         </div>
       }
@@ -66,7 +73,7 @@ view Bar(paragraph: Paragraph, total: Int, is_lost: Bool) {
     style.width="{percent(paragraph.words, total)}%"
     style.height="{percent(paragraph.importance.points, top_points)}%"
   >
-    {paragraph.label}
+    <span>{paragraph.label}</span>
   </div>
 }
 

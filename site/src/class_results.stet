@@ -23,6 +23,9 @@ pub view ClassResults(id: Text, results: Results) {
         <dt>"Reached the benchmark"</dt><dd>"{@standings.count(it => it.score >= @par)}"</dd>
       </div>
     </dl>
+    <p class="muted">
+      "Choose a reporter to read their cuts. The numbers are the points that survived."
+    </p>
     <StandingsTable id={id} answers={@answers} standings={@standings}/>
   }
 }
@@ -55,23 +58,23 @@ fn Standing.new(answers: Answers, version: ClassVersion) -> Standing {
 
 view StandingsTable(id: Text, answers: Answers, standings: List<Standing>) {
   live columns = [
-    column("name", "Reporter"),
+    column("name", "Reporter", width: 200),
     column("story", "Order, from the top", cell_class: "wrap", has_data: false),
-    column("loss", "Worst loss", has_data: false),
-    column("short", "Short"),
-    column("medium", "Medium"),
-    column("long", "Long"),
-    column("score", "Score", cell_class: "card-top"),
+    column("loss", "Worst loss", width: 160, has_data: false),
+    column("short", "Short", width: 90),
+    column("medium", "Medium", width: 100),
+    column("long", "Long", width: 90),
+    column("score", "Score", width: 100, cell_class: "card-top"),
   ]
   live table = data_table.table(
     standings,
     it => it.trainee_id,
     @columns,
-    default_sort: "-score,name",
+    default_sort: "-score",
     is_paged: false,
   )
 
-  <data_table.Table table={@table} label="Versions" class="standings">
+  <data_table.Table table={@table} label="Versions">
     view cell(standing, field) {
       story = answers.story(standing.order)
       match field {

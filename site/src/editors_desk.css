@@ -3,4 +3,5 @@
 .tally h2 { font-size: 1.75rem }
 progress { width: 100% }
 .columns { --column-width: 14rem }
+li { align-items: center }
 .name { overflow-wrap: anywhere }

@@ -23,7 +23,7 @@ view HomeScreen() at "/" in Shell {
     }
   </header>
   <section class="open">
-    <h2>"Open now"</h2>
+    <h2 class="kicker">"Open now"</h2>
     if @open.is_empty() {
       <p class="empty">
         if @is_editor {
@@ -41,7 +41,7 @@ view HomeScreen() at "/" in Shell {
   if @is_editor { <Drafts/> }
   if not @closed.is_empty() {
     <section class="closed">
-      <h2>"Revealed"</h2>
+      <h2 class="kicker">"Revealed"</h2>
       <ul class="list">
         for exercise in @closed { <ClosedRow exercise={exercise}/> }
       </ul>
@@ -97,7 +97,7 @@ view Drafts() {
 
   if @mine is some(listed) and not listed.is_empty() {
     <section class="drafts">
-      <h2>"Your drafts"</h2>
+      <h2 class="kicker">"Your drafts"</h2>
       <ul class="list">
         for draft in listed {
           <li>

@@ -13,7 +13,7 @@ pub view StoryReport(headline: Str, story: List<Paragraph>, limits: Limits) {
     <hgroup>
       <h2>"Importance against words"</h2>
       <p>
-        "Each bar is a paragraph, from the top of the story. One that cuts well steps down to the right."
+        "Each bar is a paragraph, from the top of the story. A well-ordered story steps down to the right."
       </p>
     </hgroup>
     <Chart story={story} limits={limits}/>

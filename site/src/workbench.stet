@@ -1,6 +1,6 @@
 // Where a trainee puts the paragraphs in order.
+import locale
 import extra/sortable { Sortable }
-import widgets/relative_time { RelativeTime }
 import ../../share/order { Order }
 import ../../share/passage { Passage, letter }
 import ../../src/exercises { ShownExercise }
@@ -19,7 +19,6 @@ pub view Workbench(exercise: ShownExercise, work: MyWork) {
 
   <div class="workbench">
     <Sortable
-      class="slips"
       items={@order}
       id={place => place}
       name={place => "paragraph {letter(place)}"}
@@ -34,17 +33,22 @@ pub view Workbench(exercise: ShownExercise, work: MyWork) {
         />
       }
     </Sortable>
-    <aside class="card stack">
-      <h2>"How much room?"</h2>
-      <p>
-        "You won't know until {exercise.editor_name} closes the exercise. Your story will then be cut from the bottom to three lengths."
-      </p>
-      <p class="muted">
-        "A cut keeps whole paragraphs, and stops at the first that doesn't fit. Drag what matters most to the top."
-      </p>
-      <hr/>
-      <HandIn id={exercise.id} order={@order} handed_in={work.handed_in}/>
+    <aside>
+      <Instructions editor_name={exercise.editor_name}/>
+      <div class="stack">
+        <HandIn id={exercise.id} order={@order} handed_in={work.handed_in}/>
+      </div>
     </aside>
+  </div>
+}
+
+view Instructions(editor_name: Str) {
+  <div class="card stack instructions">
+    <h2>"What has to survive?"</h2>
+    <p>
+      "Drag the paragraphs into order. When {editor_name} closes the exercise, your story will be cut from the bottom to three secret lengths."
+    </p>
+    <p class="muted">"A cut keeps whole paragraphs, and stops at the first that doesn't fit."</p>
   </div>
 }
 
@@ -53,11 +57,7 @@ view HandIn(id: Text, order: Order, handed_in: HandedIn?) {
     if handed_in is some(version) {
       if version.order == order {
         <p class="alert success">
-          <span>
-            "Handed in "
-            <RelativeTime at={version.at} is_past={true}/>
-            ". You can change it until the exercise closes."
-          </span>
+          "Handed in on {locale.date_time(version.at)}. You can change it until the exercise closes."
         </p>
       } else {
         <p class="alert warning">
