@@ -7,8 +7,9 @@ import server/store
 import ../share/cutting { Limits }
 import ../share/entries { Importance }
 import ../share/exercise_draft { ExerciseDraft }
-import ../share/order { Order, is_complete }
+import ../share/order { Order }
 import ../share/passage { Passage }
+import ./change_rules
 import ./roles { Role }
 
 // A form shows the message that follows each `where`.
@@ -76,63 +77,60 @@ pub State is saved_state.Stored {
   // This runs after every change, whichever mutation, job or sign-up made it. If a rule is broken,
   // nothing is saved. Each `proved require` shows that no mutation ever breaks its rule.
   fn rules(before: State, after: State, edit tx: saved_state.Tx) {
-    State { names, drafts, exercises, answer_keys, in_progress, handed_in } = after
-    is_editor = tx.role >= Role.editor.rank()
+    // A new table won't compile until it's listed here, so give it a rule.
+    State { names: _, drafts: _, exercises: _, answer_keys: _, in_progress, handed_in } = after
+    author = change_rules.Author { id: tx.user_id, is_editor: tx.role >= Role.editor.rank() }
 
-    only_own_name = names.all_changes(before.names, (member_id, _, _) => member_id == tx.user_id)
-    tx.guard_rule("only an editor can set someone else's name", only_own_name or is_editor)
+    tx.guard_rule(
+      "only an editor can set someone else's name",
+      change_rules.only_own_name(before, after, author),
+    )
 
-    only_own_drafts = drafts.all_changes(before.drafts, ((editor_id, _), _, draft) => {
-      is_editor and editor_id == tx.user_id and (draft is none or draft?.owner == editor_id)
-    })
-
-    kept_drafts =
-      tx.keeps_rule("only an editor has drafts, and only they change them", only_own_drafts)
+    kept_drafts = tx.keeps_rule(
+      "only an editor has drafts, and only they change them",
+      change_rules.only_own_drafts(before, after, author),
+    )
     proved require kept_drafts
 
-    only_own_exercises = exercises.all_changes(before.exercises, (_, was, now) => match was {
-      some(exercise) => exercise.editor_id == tx.user_id
-      none => is_editor and now?.editor_id == tx.user_id
-    })
-
-    kept_editors = tx.keeps_rule("only its editor opens or closes an exercise", only_own_exercises)
+    kept_editors = tx.keeps_rule(
+      "only its editor opens or closes an exercise",
+      change_rules.only_own_exercises(before, after, author),
+    )
     proved require kept_editors
 
-    only_closing = exercises.all_changes(before.exercises, (_, was, now) => {
-      previous = was else return true
-      previous.closed_at is none and now == Exercise { ..previous, closed_at: now?.closed_at }
-    })
-
-    kept_exercises = tx.keeps_rule("an exercise only ever changes by being closed", only_closing)
+    kept_exercises = tx.keeps_rule(
+      "an exercise only ever changes by being closed",
+      change_rules.exercises_only_close(before, after),
+    )
     proved require kept_exercises
 
-    keys_are_fixed = answer_keys.all_changes(before.answer_keys, (id, was, now) => {
-      was is none and not before.exercises.has(id) and now?.owner == exercises.get(id)?.editor_id
-    })
-
-    kept_keys =
-      tx.keeps_rule("an answer key comes with its exercise, and never changes", keys_are_fixed)
+    kept_keys = tx.keeps_rule(
+      "an answer key comes with its exercise, and never changes",
+      change_rules.keys_are_fixed(before, after),
+    )
     proved require kept_keys
 
-    only_while_open = before.is_open_for_changes(before.in_progress, in_progress)
-      and before.is_open_for_changes(before.handed_in, handed_in)
-    kept_deadline = tx.keeps_rule("no order changes once its exercise is closed", only_while_open)
+    kept_deadline = tx.keeps_rule(
+      "no order changes once its exercise is closed",
+      change_rules.only_while_open(before, after),
+    )
     proved require kept_deadline
 
-    only_own_orders = after.has_only_own_changes(before.in_progress, in_progress, tx.user_id)
-      and after.has_only_own_changes(before.handed_in, handed_in, tx.user_id)
-    kept_owners =
-      tx.keeps_rule("only a trainee changes their order, and never the editor", only_own_orders)
+    kept_owners = tx.keeps_rule(
+      "only a trainee changes their order, and never the editor",
+      change_rules.only_own_orders(before, after, author),
+    )
     proved require kept_owners
 
+    // This looks inside private rows, which main.stet lets no helper do.
     orders_are_complete = in_progress.all_changes(before.in_progress, ((id, _), _, now) => {
       stored = now else return true
-      after.is_complete(id, stored.read(private_rows.read_as(stored.owner)))
+      change_rules.fits_exercise(after, id, stored.read(private_rows.read_as(stored.owner)))
     })
 
     versions_are_complete = handed_in.all_changes(before.handed_in, ((id, _), _, now) => {
       stored = now else return true
-      after.is_complete(id, stored.read(private_rows.read_as(stored.owner)))
+      change_rules.fits_exercise(after, id, stored.read(private_rows.read_as(stored.owner)))
     })
 
     kept_paragraphs = tx.keeps_rule(
@@ -141,22 +139,4 @@ pub State is saved_state.Stored {
     )
     proved require kept_paragraphs
   }
-}
-
-fn State.is_open_for_changes(self, before: Versions, after: Versions) -> Bool {
-  after.all_changes(before, ((id, _), _, _) => {
-    @exercises.get(id) is some(exercise) and exercise.closed_at is none
-  })
-}
-
-fn State.has_only_own_changes(self, before: Versions, after: Versions, user_id: Str) -> Bool {
-  after.all_changes(before, ((id, trainee_id), _, now) => {
-    trainee_id == user_id and now?.owner == user_id and @exercises.get(id)?.editor_id != user_id
-  })
-}
-
-fn State.is_complete(self, id: Str, saved: Version?) -> Bool {
-  @exercises.get(id) is some(exercise)
-    and saved is some(version)
-    and is_complete(version.order, exercise.passages.size)
 }

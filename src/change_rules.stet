@@ -1,0 +1,70 @@
+// The tests behind `State.rules`. Each compares the State before a change with the State after it.
+// A row is none before it's added, and after it's removed.
+import ../share/order { is_complete }
+import ./state { Exercise, State, Version, Versions }
+
+// Who is making the change.
+pub data Author { id: Text, is_editor: Bool }
+
+pub fn only_own_name(before: State, after: State, author: Author) -> Bool {
+  author.is_editor or after.names.all_changes(before.names, (user_id, _, _) => user_id == author.id)
+}
+
+pub fn only_own_drafts(before: State, after: State, author: Author) -> Bool {
+  after.drafts.all_changes(before.drafts, ((editor_id, _), _, now) => {
+    author.is_editor and editor_id == author.id and (now is none or now?.owner == editor_id)
+  })
+}
+
+// ## Exercises
+
+pub fn only_own_exercises(before: State, after: State, author: Author) -> Bool {
+  after.exercises.all_changes(before.exercises, (_, was, now) => match was {
+    some(exercise) => exercise.editor_id == author.id
+    none => author.is_editor and now?.editor_id == author.id
+  })
+}
+
+pub fn exercises_only_close(before: State, after: State) -> Bool {
+  after.exercises.all_changes(before.exercises, (_, was, now) => {
+    previous = was else return true
+    previous.closed_at is none and now == Exercise { ..previous, closed_at: now?.closed_at }
+  })
+}
+
+pub fn keys_are_fixed(before: State, after: State) -> Bool {
+  after.answer_keys.all_changes(before.answer_keys, (id, was, now) => {
+    was is none and not before.exercises.has(id) and now?.owner == after.exercises.get(id)?.editor_id
+  })
+}
+
+// ## Orders
+// These hold both for orders in progress and for those that have been handed in.
+
+pub fn only_while_open(before: State, after: State) -> Bool {
+  changed_while_open(before, before.in_progress, after.in_progress)
+    and changed_while_open(before, before.handed_in, after.handed_in)
+}
+
+fn changed_while_open(db: State, before: Versions, after: Versions) -> Bool {
+  after.all_changes(before, ((id, _), _, _) => {
+    db.exercises.get(id) is some(exercise) and exercise.closed_at is none
+  })
+}
+
+pub fn only_own_orders(before: State, after: State, author: Author) -> Bool {
+  changed_by_owner(after, before.in_progress, after.in_progress, author)
+    and changed_by_owner(after, before.handed_in, after.handed_in, author)
+}
+
+fn changed_by_owner(db: State, before: Versions, after: Versions, author: Author) -> Bool {
+  after.all_changes(before, ((id, trainee_id), _, now) => {
+    trainee_id == author.id and now?.owner == author.id and db.exercises.get(id)?.editor_id != author.id
+  })
+}
+
+pub fn fits_exercise(db: State, id: Str, saved: Version?) -> Bool {
+  db.exercises.get(id) is some(exercise)
+    and saved is some(version)
+    and is_complete(version.order, exercise.passages.size)
+}
