@@ -18,7 +18,8 @@
 4. The order in which the editor typed the paragraphs is never given away.
 5. Once an exercise is closed, no order is added, changed or removed, and it never reopens.
 6. Only its editor closes an exercise.
-7. Once an exercise is open, its paragraphs, importances and limits don't change.
+7. Once an exercise is open, its paragraphs, importances and limits don't change. Its editor can
+   only take it back whole, as a draft, and only while it's open and nobody has handed in.
 8. A version has each of the exercise's paragraphs exactly once.
 9. Only you can change your order, and an editor can't hand in to their own exercise.
 10. Only an editor or an admin writes an exercise, and only its author sees or changes a draft.
@@ -43,5 +44,9 @@
 - An exercise has 3 to 26 paragraphs and three different limits. A limit may be so long that it cuts
   nothing, or so short that it keeps nothing.
 - Opening an exercise shuffles its paragraphs once and letters them, the same for everyone.
+- Taking an exercise back discards any orders in progress. The draft has the shuffled order.
+- Everyone can see how many have handed in. Only the editor sees who, until the close.
+- Someone who arranged but didn't hand in gets a private reveal of their last order.
+- An editor who is demoted can still close the exercises that they opened.
 - Each move is saved, but only an order that's handed in counts. A trainee can hand in again until
   the exercise is closed, and the last one stands.

@@ -37,7 +37,8 @@ pub fn draft(db: State, editor_id: Str, id: Str) -> ExerciseDraft {
 
 // Everyone with an account may read an exercise, since its secrets are in other tables.
 pub fn exercise(db: State, id: Str) -> Exercise {
-  db.exercises.get(id) else fail calls.not_found("There's no such exercise.")
+  db.exercises.get(id)
+    else fail calls.not_found("There's no such exercise. Its editor may have taken it back.")
 }
 
 pub fn is_editor_of(exercise: Exercise, user_id: Str) -> Bool { exercise.editor_id == user_id }

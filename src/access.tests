@@ -55,6 +55,7 @@ fn set_up_users(name: Str) -> Customer {
   user.send(Server.versions.hand_in(id, [3, 4, 2, 1, 0]))
   _ = (clerk.send(Server.desk.roll(id)), clerk.send(Server.desk.answers(id)))
   clerk.send(Server.desk.close(opened(clerk)))
+  _ = clerk.send(Server.opening.take_back(opened(clerk)))
   Customer {
     people: [user],
     staff: [copy admin, copy clerk],  // They may see every user's data.

@@ -27,14 +27,21 @@ pub fn only_own_exercises(before: State, after: State, author: Author) -> Bool {
 
 pub fn exercises_only_close(before: State, after: State) -> Bool {
   after.exercises.all_changes(before.exercises, (_, was, now) => {
-    previous = was else return true
-    previous.closed_at is none and now == Exercise { ..previous, closed_at: now?.closed_at }
+    (some(previous), some(current)) = (was, now) else return true
+    previous.closed_at is none and current == Exercise { ..previous, closed_at: current.closed_at }
+  })
+}
+
+pub fn only_unanswered_are_removed(before: State, after: State) -> Bool {
+  after.exercises.all_changes(before.exercises, (id, was, now) => {
+    now is not none or (was?.closed_at is none and before.handed_in.count_under(id) == 0)
   })
 }
 
 pub fn keys_are_fixed(before: State, after: State) -> Bool {
   after.answer_keys.all_changes(before.answer_keys, (id, was, now) => {
-    was is none and not before.exercises.has(id) and now?.owner == after.exercises.get(id)?.editor_id
+    key = now else return not after.exercises.has(id)
+    was is none and not before.exercises.has(id) and after.exercises.get(id)?.editor_id == key.owner
   })
 }
 
@@ -59,7 +66,9 @@ pub fn only_own_orders(before: State, after: State, author: Author) -> Bool {
 
 fn changed_by_owner(db: State, before: Versions, after: Versions, author: Author) -> Bool {
   after.all_changes(before, ((id, trainee_id), _, now) => {
-    trainee_id == author.id and now?.owner == author.id and db.exercises.get(id)?.editor_id != author.id
+    // An order is only removed along with its exercise.
+    exercise = db.exercises.get(id) else return now is none
+    trainee_id == author.id and now?.owner == author.id and exercise.editor_id != author.id
   })
 }
 

@@ -38,7 +38,8 @@ export mutation create_sample(_: Staff, edit db: State, edit tx: Tx) -> Text {
   add(edit db, edit tx, sample.ferry_story())
 }
 
-fn add(edit db: State, edit tx: Tx, draft: ExerciseDraft) -> Text {
+// Returns the new draft's id.
+pub fn add(edit db: State, edit tx: Tx, draft: ExerciseDraft) -> Text {
   id = tx.new_id()
   db.drafts.insert((tx.user_id, id), Private(tx.user_id, draft))
   id

@@ -1,11 +1,12 @@
-// Turning a draft into an exercise that the class can work on.
+// Turning a draft into an exercise that the class can work on, and back again.
 import calls { Seen }
 import random
 import server/backend { After, Staff, Tx }
 import server/private_rows { Private }
-import ../share/exercise_draft { ExerciseDraft }
+import ../share/exercise_draft { DraftParagraph, ExerciseDraft }
 import ../share/passage { Passage }
 import ./access
+import ./drafts
 import ./state { AnswerKey, Exercise, Rating, State }
 
 // Returns the exercise's id. A transaction can't draw a random number, so this does that first.
@@ -42,5 +43,37 @@ Opening is backend.Change {
     db.answer_keys.insert(id, Private(tx.user_id, AnswerKey { ratings, limits }))
     db.drafts.remove((tx.user_id, @draft_id))
     id
+  }
+}
+
+// For an exercise that was opened with a mistake in it. Returns the new draft's id.
+export mutation take_back(_: Staff, edit db: State, edit tx: Tx, id: Text) -> Text {
+  exercise = access.own_exercise(db, tx.user_id, id)
+  if exercise.closed_at is not none {
+    fail calls.invalid("This exercise has been closed, so it can't be taken back.")
+  }
+
+  if db.handed_in.count_under(id) > 0 {
+    fail calls.invalid("Someone has handed in, so this exercise can't be taken back.")
+  }
+
+  key = access.answer_key(db, tx.user_id, id) else panic("an editor can read their own key")
+  db.exercises.remove(id)
+  db.answer_keys.remove(id)
+  for started in db.in_progress.keys_in(:under(id)) { db.in_progress.remove(started) }
+  drafts.add(edit db, edit tx, as_draft(exercise, key))
+}
+
+fn as_draft(exercise: Exercise, key: AnswerKey) -> ExerciseDraft {
+  ExerciseDraft {
+    headline: exercise.headline,
+    briefing: exercise.briefing,
+    paragraphs: List.filled_by(exercise.passages.size, id => {
+      Rating { importance, note } = key.ratings[id]
+      DraftParagraph { id, text: exercise.passages[id].text, importance, note }
+    }),
+    short_limit: key.limits.short,
+    medium_limit: key.limits.medium,
+    long_limit: key.limits.long,
   }
 }

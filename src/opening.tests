@@ -4,6 +4,8 @@ import ./account { joined }
 import ./drafts { editor, mill_fire, write }
 import ./main { play }
 import ./exercises
+import ./versions
+import ./desk
 
 with scenarios
 
@@ -64,5 +66,49 @@ test "a draft is opened once, by its author, and as they last saw it" {
     _ = eve.send(opening)
     expect eve.send(opening) fails e and e.kind is :not_found
     expect ed.send(Server.exercises.list()).size == 1
+  })
+}
+
+test "an editor takes an exercise back, and gets all of it as a draft" with test_tabs {
+  play(() => {
+    (eve, ann) = (editor("eve"), joined("ann"))
+    original = ExerciseDraft { ..mill_fire, briefing: "For the front page." }
+    id = opened(eve, original)
+    ann.send(Server.versions.arrange(id, [4, 3, 2, 1, 0]))
+    (desk, class) = (eve.open_tab("/exercises/{id}"), ann.open_tab("/exercises/{id}"))
+    desk.click("Take back to edit")
+    desk.click("Take it back")
+
+    draft_id = copy eve.send(Server.drafts.list())[0].id
+    expect desk.address() == "/drafts/{draft_id}/edit"
+    expect ignoring_order(eve.send(Server.drafts.get(draft_id))) == ignoring_order(original)
+    expect test_tabs.becomes_true(
+      15s,
+      () => class.has_text(css("h1"), "Its editor may have taken it back."),
+    )
+  })
+}
+
+fn ignoring_order(take draft: ExerciseDraft) -> ExerciseDraft {
+  draft.paragraphs.sort_by(it => it.text[..])
+  for edit paragraph in draft.paragraphs { paragraph.id = 0 }
+  draft
+}
+
+test "an exercise can't be taken back by a colleague, after a hand-in or after the close"
+    with test_tabs {
+  play(() => {
+    eve = editor("eve")
+    (answered, closed) = (opened(eve), opened(eve))
+    expect editor("ed").send(Server.opening.take_back(answered)) fails e and e.kind is :forbidden
+
+    joined("ann").send(Server.versions.hand_in(answered, [0, 1, 2, 3, 4]))
+    expect not eve.open_tab("/exercises/{answered}").is_visible("Take back to edit")
+    expect eve.send(Server.opening.take_back(answered)) fails e
+      and e.message.starts_with("Someone has handed in")
+
+    eve.send(Server.desk.close(closed))
+    expect eve.send(Server.opening.take_back(closed)) fails e
+      and e.message.contains("has been closed")
   })
 }

@@ -104,6 +104,12 @@ pub State is saved_state.Stored {
     )
     proved require kept_exercises
 
+    kept_work = tx.keeps_rule(
+      "an exercise is only taken back while it's open and nobody has handed in",
+      change_rules.only_unanswered_are_removed(before, after),
+    )
+    proved require kept_work
+
     kept_keys = tx.keeps_rule(
       "an answer key comes with its exercise, and never changes",
       change_rules.keys_are_fixed(before, after),

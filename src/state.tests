@@ -134,3 +134,20 @@ test "an order has each paragraph exactly once" {
   order: Order = each([0, 1], [0, 1, 1], [0, 1, 3])
   expect not may_edit_orders("ann", orders => put_order(edit orders, "open", "ann", order))
 }
+
+fn take_back(edit db: State, id: Str) {
+  db.exercises.remove(id)
+  db.answer_keys.remove(id)
+  db.in_progress.remove((id, "ann"))
+}
+
+test "an exercise is only taken back while it's open and nobody has handed in" {
+  expect not is_allowed(classroom(), "eve", db => take_back(edit db, "open"))
+
+  var unanswered = classroom()
+  unanswered.handed_in.clear()
+  expect is_allowed(unanswered, "eve", db => take_back(edit db, "open"))
+  expect not is_allowed(unanswered, "ed", db => take_back(edit db, "open"))
+  unanswered.in_progress.clear()
+  expect not is_allowed(unanswered, "eve", db => take_back(edit db, "closed"))
+}

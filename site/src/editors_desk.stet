@@ -2,9 +2,11 @@
 import avatar { Avatar }
 import icons { Icon }
 import locale
+import router
 import widgets/dialog
 import ../../share/cutting { benchmark }
 import ../../src/desk { RollEntry, Stage }
+import ../../src/opening
 import ./chart { Chart }
 import ./three_cuts { ThreeCuts }
 
@@ -22,6 +24,9 @@ pub view EditorsDesk(id: Text, headline: Str) {
           value={count_done(roll)}
         ></progress>
       </div>
+      if count_done(roll) == 0 {
+        <button class="ghost" on.click={await take_back(id)}>"Take back to edit"</button>
+      }
       <button class="primary" on.click={await close(id, roll)}>
         <Icon name={icons.scissors}/>"Close and reveal"
       </button>
@@ -75,6 +80,15 @@ fn close(id: Text, roll: List<RollEntry>) {
   detail = "{warning}Everyone will see the cuts, and no order can change. This can't be undone."
   if await dialog.confirm("Close this exercise?", detail: detail, accept: "Close it") {
     await Server.desk.close(id)
+  }
+}
+
+fn take_back(id: Text) {
+  detail =
+    "It becomes a draft again, and anyone who has begun arranging it will have to start over."
+  if await dialog.confirm("Take this exercise back?", detail: detail, accept: "Take it back") {
+    draft_id = await Server.opening.take_back(id)
+    router.replace("/drafts/{draft_id}/edit")
   }
 }
 
