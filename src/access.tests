@@ -1,7 +1,10 @@
+import calls { Edit, Seen }
 import server/access_test { Customer }
 import server/scenarios { anonymous }
 import server/two_worlds
+import ../share/exercise_draft { ExerciseDraft }
 import ./account { joined, signed_in }
+import ./drafts { editor, mill_fire, write }
 import ./main { play }
 import ./opening { opened }
 import ./people { invited }
@@ -34,6 +37,72 @@ test "only staff can tell what a member's email address is" with scenarios {
       () => admin.post_call(Server.people.invite("Ann", "ann@example.com", :trainee)),
       () => admin.post_call(Server.people.invite("Ann", "amy@example.com", :trainee)),
     )
+  })
+}
+
+test "nothing gives away an open exercise's importances, notes or limits" with scenarios {
+  set_time_limit(5m)
+  two_worlds.run(play, worlds => {
+    (eve, ann) = (editor("eve"), joined("ann"))
+    draft_id = write(eve, mill_fire)
+    _ = worlds.secretly_either(
+      owner: eve,
+      outsiders: [ann, editor("ed"), signed_in("admin"), anonymous()],
+      () => eve.post_call(Server.drafts.save(draft_id, Edit.of(mill_fire, mill_fire))),
+      () => eve.post_call(
+        Server.drafts.save(draft_id, Edit.of(mill_fire, with_other_answers(mill_fire)))
+      ),
+    )
+
+    id = eve.send(Server.opening.open(draft_id, Seen.of(eve.send(Server.drafts.get(draft_id)))))
+    ann.send(Server.versions.arrange(id, [0, 1, 2, 3, 4]))
+    ann.send(Server.versions.hand_in(id, [4, 3, 2, 1, 0]))
+  })
+}
+
+fn with_other_answers(take draft: ExerciseDraft) -> ExerciseDraft {
+  for edit paragraph in draft.paragraphs {
+    (paragraph.importance, paragraph.note) = (:useful, "Hmm.")
+  }
+
+  ExerciseDraft { ..draft, short_limit: 1, medium_limit: 2, long_limit: 3 }
+}
+
+// The editor is an outsider here too, though they may of course close the exercise and look.
+test "nothing gives away a classmate's version before the close" with scenarios {
+  set_time_limit(5m)
+  two_worlds.run(
+    play,
+    worlds => {
+      (eve, ann, bo) = (editor("eve"), joined("ann"), joined("bo"))
+      id = opened(eve)
+      _ = worlds.secretly_either(
+        owner: ann,
+        outsiders: [bo, eve, signed_in("admin"), anonymous()],
+        () => ann.post_call(Server.versions.hand_in(id, [0, 1, 2, 3, 4])),
+        () => ann.post_call(Server.versions.hand_in(id, [4, 3, 2, 1, 0])),
+      )
+
+      bo.send(Server.versions.arrange(id, [4, 3, 2, 1, 0]))
+      bo.send(Server.versions.hand_in(id, [0, 1, 2, 3, 4]))
+    },
+    except: ["POST /_calls/desk/close"],
+  )
+}
+
+test "an order that wasn't handed in stays private even after the close" with scenarios {
+  set_time_limit(5m)
+  two_worlds.run(play, worlds => {
+    (eve, ann) = (editor("eve"), joined("ann"))
+    id = opened(eve)
+    _ = worlds.secretly_either(
+      owner: ann,
+      outsiders: [joined("bo"), eve],
+      () => ann.post_call(Server.versions.arrange(id, [0, 1, 2, 3, 4])),
+      () => ann.post_call(Server.versions.arrange(id, [4, 3, 2, 1, 0])),
+    )
+
+    eve.send(Server.desk.close(id))
   })
 }
 

@@ -1,6 +1,6 @@
 import tasks
 import test_tabs { becomes_true, css }
-import server/scenarios { wait }
+import server/scenarios { kill, start, wait }
 import ./account { joined, signed_in }
 import ./drafts { editor }
 import ./main { play }
@@ -84,6 +84,25 @@ test "no order changes after the close" {
       expect trainee.send(Server.versions.hand_in(id, [4, 3, 2, 1, 0])) fails e
         and e.message == too_late
     }
+  })
+}
+
+test "a close and its versions survive crashes and disk failures" {
+  play(() => {
+    (eve, ann) = (editor("eve"), joined("ann"))
+    id = opened(eve)
+    ann.send(Server.versions.hand_in(id, [4, 3, 2, 1, 0]))
+    reply = simulate(() => eve.post_call(Server.desk.close(id)))
+
+    // A crash can leave no reply at all. If there was a 200, it has to hold without a second try.
+    if reply.end is not :status(200) { eve.send(Server.desk.close(id)) }
+
+    kill()
+    start([])
+    expect ann.send(Server.versions.hand_in(id, [0, 1, 2, 3, 4])) fails e and e.message == too_late
+    expect ann.send(Server.results.get(id)) is some(revealed)
+      and revealed.versions.size == 1
+      and revealed.versions[0].order == [4, 3, 2, 1, 0]
   })
 }
 

@@ -42,6 +42,19 @@ test "the paragraphs are shuffled, so any of them can come first" {
   })
 }
 
+test "an exercise is opened once, even if the reply is lost" with test_tabs {
+  play(() => {
+    eve = editor("eve")
+    tab = eve.open_tab("/drafts/{write(eve, mill_fire)}")
+    tab.click("Open to the class")
+    tab.set_network(each(:lost_request(1), :lost_reply(1), :repeat(5s)))
+    tab.click("Open it")
+    test_tabs.wait(45s)
+    [only] = eve.send(Server.exercises.list()) else panic("there should be one exercise")
+    expect tab.address() == "/exercises/{only.id}"
+  })
+}
+
 test "an unfinished draft can't be opened" with test_tabs {
   play(() => {
     eve = editor("eve")

@@ -1,6 +1,6 @@
 import test_tabs { BrowserTab, becomes_true, css }
 import server/scenarios { TestClient }
-import ../share/exercise_draft { ExerciseDraft }
+import ../share/exercise_draft { DraftParagraph, ExerciseDraft }
 import ./account { joined, signed_in }
 import ./desk
 import ./drafts { editor, mill_fire }
@@ -198,5 +198,40 @@ test "the list has a trainee's score, but only for an exercise that's closed" wi
     expect tab.has_text(css(".closed"), "From eve, 3 handed in")
     expect tab.texts(css(".closed .badge")) == ["You scored 28 · benchmark 33"]
     expect ann.send(Server.exercises.list())[0].my_mark is none
+  })
+}
+
+test "the largest exercise gets through to its reveal, and fits on a phone" with test_tabs {
+  play(() => {
+    (eve, ann) = (editor("eve"), joined("ann"))
+    paragraphs = List.filled_by(26, id => DraftParagraph {
+      id,
+      text: "long ".repeat(200),
+      importance: :useful,
+      note: "n".repeat(500),
+    })
+
+    id = opened(eve, ExerciseDraft {
+      headline: "W".repeat(120),
+      briefing: "b".repeat(500),
+      paragraphs,
+      short_limit: 200,
+      medium_limit: 2_599,
+      long_limit: 5_200,
+    })
+
+    ann.send(Server.versions.hand_in(id, List.filled_by(26, i => 25 - i)))
+    tab = ann.open_tab("/exercises/{id}")
+    tab.resize(390, 800)
+    expect not tab.overflows_horizontally(css("html"))
+
+    eve.send(Server.desk.close(id))
+    tab.reload()
+    expect tab.texts(css(".points")) == [3, 36, 78].map(points => "{points} of 78 points")
+    expect tab.texts(css(".cut-short .printed .tag")) == ["Z"]
+    for name in ["Your story", "The class", "Answer key"] {
+      tab.click(name)
+      expect not tab.overflows_horizontally(css("html"))
+    }
   })
 }

@@ -68,6 +68,19 @@ test "quick moves on a bad connection end in the order that was shown" with test
   })
 }
 
+test "a paragraph can be dragged with the mouse" with test_tabs {
+  play(() => {
+    (id, ann) = (opened(editor("eve")), joined("ann"))
+    tab = ann.open_tab("/exercises/{id}")
+    tab.hover(css(".slip .tag", text: "D"))
+    tab.pointer_down()
+    tab.point_at(css(".slip .tag", text: "A"), 5.0, 0.0)
+    tab.pointer_up()
+    expect letters_on(tab) == "DABCE"
+      and ann.send(Server.versions.mine(id)).order == [3, 0, 1, 2, 4]
+  })
+}
+
 test "an order that drops, repeats or invents a paragraph is refused" {
   play(() => {
     (id, ann) = (opened(editor("eve")), joined("ann"))
@@ -118,6 +131,34 @@ test "what was handed in counts until the trainee hands in again" with test_tabs
     move_up(tab, "D")
     tab.click("Hand in again")
     expect counted_order(ann, id) == [1, 0, 3, 2, 4]
+  })
+}
+
+test "handing in takes the order on the screen, even if its moves are still on their way"
+    with test_tabs {
+  play(() => {
+    (id, ann) = (opened(editor("eve")), joined("ann"))
+    tab = ann.open_tab("/exercises/{id}")
+    tab.set_network(each(:late_request(5s), :lost_request(1), :lost_reply(1)))
+    move_up(tab, "C")
+    tab.set_network(:ok)
+    move_up(tab, "C")
+    tab.click("Hand in")
+    wait(45s)
+    expect counted_order(ann, id) == [2, 0, 1, 3, 4]
+    expect letters_on(tab) == "CABDE" and tab.has_text(css(".hand-in"), "Handed in on")
+  })
+}
+
+test "a trainee who is offline is never told that they've handed in" with test_tabs {
+  play(() => {
+    (id, ann) = (opened(editor("eve")), joined("ann"))
+    tab = ann.open_tab("/exercises/{id}")
+    tab.set_network(:offline)
+    tab.click("Hand in")
+    wait(1m)
+    expect tab.has_text(css("body"), "The server can't be reached")
+    expect not tab.has_text(css(".hand-in"), "Handed in") and counted_order(ann, id) is none
   })
 }
 
