@@ -227,5 +227,7 @@ test "the chart draws each bar and limit to scale" with test_tabs {
     // The long limit is past the end of the story.
     expect tab.texts(css(".limit")) == ["Short 5", "Medium 12"]
     expect tab.attribute(css(".limit", text: "Medium 12"), "style") == "left: 60%;"
+    tab.visit("/drafts/{write(eve, ExerciseDraft { ..draft, long_limit: 20 })}")
+    expect tab.attribute(css(".limit", text: "Long 20"), "style") == "left: 100%;"
   })
 }

@@ -140,6 +140,8 @@ test "a trainee reads through their classmates' versions" with test_tabs {
     expect tab.is_visible("bo's version") and tab.is_visible("Level with the benchmark.")
     tab.click("cy")
     expect tab.is_visible("cy's version") and tab.texts(css(".score .figure")) == ["27"]
+    expect tab.texts(css("blockquote")) == ["Police suspect arson at the mill."]
+    expect tab.is_visible("As paragraph 2 it needed 10 words of room, so it missed the short cut.")
     tab.click("← Mill fire")
     expect tab.is_visible("Average score")
     tab.visit("/exercises/{id}/versions/nobody")
