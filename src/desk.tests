@@ -121,10 +121,10 @@ test "a trainee whose hand-in is overtaken by the close is told so" with test_ta
 
 test "when hand-ins race the close, exactly those that were accepted count" {
   play(() => {
+    eve = editor("eve")
+    id = opened(eve)
+    trainees = ["ann", "bo", "cy", "di"].map(name => joined(name))
     simulate(only: [], () => {
-      eve = editor("eve")
-      id = opened(eve)
-      trainees = ["ann", "bo", "cy", "di"].map(name => joined(name))
       replies = tasks.map_index(trainees.size + 1, i => match trainees.get(i) {
         some(trainee) => trainee.post_call(Server.versions.hand_in(id, [4, 3, 2, 1, 0]))
         none => eve.post_call(Server.desk.close(id))
