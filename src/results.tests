@@ -3,10 +3,11 @@ import server/scenarios { TestClient }
 import ../share/exercise_draft { DraftParagraph, ExerciseDraft }
 import ./account { joined, signed_in }
 import ./desk
-import ./drafts { editor, mill_fire }
+import ./drafts { editor, mill_fire, rated }
 import ./main { play }
 import ./opening { opened }
-import ./versions { hand_in_as, order_of }
+import ./sample { ferry_story }
+import ./versions { hand_in_as, order_of, order_of_openings }
 import ./exercises
 
 with scenarios
@@ -60,6 +61,133 @@ test "a version can beat the benchmark, and is told when its loss was no mistake
     expect tab.texts(css("blockquote")) == ["Police suspect arson at the mill."]
     expect tab.has_text(css(".loss"), "missed the short and medium cuts.")
     expect tab.has_text(css(".loss"), "No shame")
+  })
+}
+
+// These paragraphs have 4, 4, 3 and 5 words, so the short cut can't hold both essential facts.
+const two_essentials = ExerciseDraft {
+  headline: "Mill fire",
+  paragraphs: [
+    rated(0, "Two workers died overnight.", :essential),
+    rated(1, "Residents must leave now.", :essential),
+    rated(2, "Roads are shut.", :useful),
+    rated(3, "Ducks fled the pond today.", :filler),
+  ],
+  short_limit: 6,
+  medium_limit: 9,
+  long_limit: 12,
+}
+
+// Returns the reveal of a trainee who handed in the paragraphs that begin in these ways.
+fn reveal_of(draft: ExerciseDraft, openings: [Str]) -> BrowserTab {
+  (eve, ann) = (editor("eve"), joined("ann"))
+  id = opened(eve, draft)
+  ann.send(Server.versions.hand_in(id, order_of_openings(ann, id, openings)))
+  eve.send(Server.desk.close(id))
+  ann.open_tab("/exercises/{id}")
+}
+
+fn shows_loss(tab: BrowserTab, opening: Str, score: Int) -> Bool {
+  tab.texts(css("blockquote")) is [named]
+    and named.starts_with(opening)
+    and tab.texts(css(".score .figure")) == ["{score}"]
+}
+
+// Whatever is said below the fact that was lost, apart from the editor's note.
+fn remarks(tab: BrowserTab) -> List<Text> { tab.texts(css(".loss > p:not(.note)")) }
+
+const no_shame = "No shame in that. Even with the most important first, a fact this big is cut."
+
+test "a trainee who buried the news isn't excused" with test_tabs {
+  play(() => {
+    tab = reveal_of(two_essentials, ["Ducks", "Roads", "Two", "Residents"])
+    expect shows_loss(tab, "Two", 14) and remarks(tab) == []
+  })
+}
+
+test "a trainee who led with the news is excused, even below the benchmark" with test_tabs {
+  play(() => {
+    tab = reveal_of(two_essentials, ["Two", "Residents", "Ducks", "Roads"])
+    expect shows_loss(tab, "Residents", 25) and remarks(tab) == [no_shame]
+    expect tab.is_visible("3 below the benchmark of 28.")
+  })
+}
+
+test "a version that falls behind in just the medium cut isn't excused" with test_tabs {
+  play(() => {
+    tab = reveal_of(two_essentials, ["Two", "Roads", "Residents", "Ducks"])
+    expect shows_loss(tab, "Residents", 26) and remarks(tab) == []
+  })
+}
+
+test "a version that falls behind in just the long cut isn't excused" with test_tabs {
+  play(() => {
+    tight = ExerciseDraft { ..two_essentials, short_limit: 4, medium_limit: 5, long_limit: 8 }
+    tab = reveal_of(tight, ["Two", "Roads", "Residents", "Ducks"])
+    expect shows_loss(tab, "Residents", 18) and remarks(tab) == []
+  })
+}
+
+test "a story that lost nothing gets no excuse" with test_tabs {
+  play(() => {
+    roomy = ExerciseDraft { ..two_essentials, short_limit: 16, medium_limit: 17, long_limit: 18 }
+    tab = reveal_of(roomy, ["Two", "Residents", "Roads", "Ducks"])
+    expect remarks(tab) == ["Nothing was lost. The whole story fit at every length."]
+  })
+}
+
+const ferry_leads: List<Str> = ["Fourteen", "All crossings"]
+const ferry_rest: List<Str> = ["Mayor", "A crate", "The route", "The ferry", "Federal", "“There"]
+
+test "in the sample story, major facts that were left to the end aren't excused" with test_tabs {
+  play(() => {
+    tab = reveal_of(ferry_story(), ferry_leads + ferry_rest + ["The coast", "Crew"])
+    expect shows_loss(tab, "The coast guard", 46) and remarks(tab) == []
+    expect tab.has_text(css(".loss"), "missed all three cuts.")
+  })
+}
+
+test "in the sample story, major facts that follow the essential ones are excused" with test_tabs {
+  play(() => {
+    tab = reveal_of(ferry_story(), ferry_leads + ["Crew", "The coast"] + ferry_rest)
+    expect shows_loss(tab, "Crew members", 53) and remarks(tab) == [no_shame]
+  })
+}
+
+test "the editor and classmates see an excuse only on a version that earned it" with test_tabs {
+  play(() => {
+    (eve, ann, bo, cy) = (editor("eve"), joined("ann"), joined("bo"), joined("cy"))
+    id = opened(eve, two_essentials)
+    hand_in_as(ann, id, "Ducks Roads Two Residents")
+    hand_in_as(bo, id, "Two Residents Ducks Roads")
+    eve.send(Server.desk.close(id))
+    versions = eve.send(Server.results.get(id))?.versions else []
+    expect versions.size == 2
+    for reader in [eve, cy] {
+      for version in versions {
+        tab = reader.open_tab("/exercises/{id}/versions/{version.trainee_id}")
+        if version.name == "ann" {
+          expect shows_loss(tab, "Two", 14) and remarks(tab) == []
+        } else {
+          expect shows_loss(tab, "Residents", 25) and remarks(tab) == [no_shame]
+        }
+      }
+    }
+  })
+}
+
+test "a private reveal has an excuse only if the last order earned it" with test_tabs {
+  play(() => {
+    (eve, ann, bo) = (editor("eve"), joined("ann"), joined("bo"))
+    id = opened(eve, two_essentials)
+    ann.send(Server.versions.arrange(id, order_of(ann, id, "Ducks Roads Two Residents")))
+    bo.send(Server.versions.arrange(id, order_of(bo, id, "Two Residents Ducks Roads")))
+    eve.send(Server.desk.close(id))
+
+    (anns, bos) = (ann.open_tab("/exercises/{id}"), bo.open_tab("/exercises/{id}"))
+    expect anns.has_text(css(".alert"), "You didn't hand in.")
+    expect shows_loss(anns, "Two", 14) and remarks(anns) == []
+    expect shows_loss(bos, "Residents", 25) and remarks(bos) == [no_shame]
   })
 }
 

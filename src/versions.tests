@@ -10,9 +10,14 @@ with scenarios
 
 // The order whose paragraphs begin with these words, wherever the shuffle has put them.
 pub fn order_of(reader: TestClient, id: Str, first_words: Str) -> Order {
+  order_of_openings(reader, id, first_words.split_text(" ").list())
+}
+
+// The same, for a story in which one word isn't enough to tell the paragraphs apart.
+pub fn order_of_openings(reader: TestClient, id: Str, openings: [Str]) -> Order {
   passages = reader.send(Server.exercises.get(id)).passages
-  first_words.split_text(" ").list().map(word => {
-    passages.find_where(it => it.text.starts_with(word)) else panic("no paragraph begins so")
+  openings.map(opening => {
+    passages.find_where(it => it.text.starts_with(opening)) else panic("no paragraph begins so")
   })
 }
 
