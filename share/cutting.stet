@@ -93,3 +93,32 @@ pub fn benchmark(paragraphs: [Paragraph]) -> List<Paragraph> {
 
   paragraphs.sorted_by(it => (-it.importance.points, it.words))
 }
+
+// Whether the most serious fact lost, which is the short cut's, was no fault of the story's order.
+pub fn is_loss_excused(story: [Paragraph], limits: Limits) -> Bool {
+  spec named = cut_to(story, limits.short).most_serious_loss()
+  spec points = named?.importance.points else 0
+
+  // It's excused just when every cut prints as many facts this big as the benchmark's does.
+  claim result
+    == (named is not none
+      and (every length: Length {
+        cut_to(story, limits.of_length(length)).kept.count(it => it.importance.points >= points)
+          >= cut_to(benchmark(story), limits.of_length(length)).kept
+            .count(it => it.importance.points >= points)
+      }))
+
+  // Nobody is told that a fact this big had to go, unless the benchmark loses one wherever they do.
+  claim if result {
+    every length: Length {
+      if cut_to(story, limits.of_length(length)).lost.any(it => it.importance.points >= points) {
+        cut_to(benchmark(story), limits.of_length(length)).lost
+          .any(it => it.importance.points >= points)
+      }
+    }
+  }
+
+  worst = cut_to(story, limits.short).most_serious_loss() else return false
+  cut_to(benchmark(story), limits.short).lost
+    .any(it => it.importance.points >= worst.importance.points)
+}

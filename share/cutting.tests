@@ -48,3 +48,50 @@ test "cutting agrees with taking paragraphs off the end until the rest fit" (
   while words_in(rest) > limit { _ = rest.pop() }
   expect cut_to(whole, limit).kept == rest
 }
+
+// These are small, so that ties and exact fits are common.
+type FewWords = Size where 1 <= it <= 6
+type Outline = List<(FewWords, Importance)> where it.size <= 8
+
+fn limits_of(steps: (FewWords, FewWords, FewWords)) -> Limits {
+  short = 2 * steps.0
+  Limits { short, medium: short + steps.1, long: short + steps.1 + steps.2 }
+}
+
+test "a loss isn't excused if lesser paragraphs took the room that such a fact needed" (
+  outline: Outline,
+  steps: (FewWords, FewWords, FewWords),
+) {
+  (version, limits) = (story_of(outline.map(it => (Size(it.0), it.1))), limits_of(steps))
+  if not is_loss_excused(version, limits) { return }
+  worst = cut_to(version, limits.short).most_serious_loss() else panic("nothing was lost")
+  for limit in [limits.short, limits.medium, limits.long] {
+    cut = cut_to(version, limit)
+    well_spent = words_in(cut.kept.filter(it => it.importance.points >= worst.importance.points))
+    for lost in cut.lost {
+      expect lost.importance.points < worst.importance.points or well_spent + lost.words > limit
+    }
+  }
+}
+
+test "the benchmark's own order is excused for whatever it loses" (
+  outline: Outline,
+  steps: (FewWords, FewWords, FewWords),
+) {
+  (best, limits) = (benchmark(story_of(outline.map(it => (Size(it.0), it.1)))), limits_of(steps))
+  expect is_loss_excused(best, limits) == (words_in(best) > limits.short)
+}
+
+test "of the mill story's 24 orders, just the four that lead with the news are excused" {
+  mill = story_of([(4, :essential), (4, :essential), (3, :useful), (5, :filler)])
+  limits = Limits { short: 6, medium: 9, long: 12 }
+  var excused = List<Text>()
+  for number in 0..256 {
+    order = [number / 64, number / 16 % 4, number / 4 % 4, number % 4]
+    if order.sorted() != [0, 1, 2, 3] { continue }
+    version = order.map(place => mill[place])
+    if is_loss_excused(version, limits) { excused.push(labels(version)) }
+  }
+
+  expect excused == ["0 1 2 3", "0 1 3 2", "1 0 2 3", "1 0 3 2"]
+}

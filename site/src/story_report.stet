@@ -1,5 +1,5 @@
 // How one version fared: what it lost, its chart, and its three cuts.
-import ../../share/cutting { Length, Limits, Paragraph, benchmark, cut_to, score, words_in }
+import ../../share/cutting { Length, Limits, Paragraph, benchmark, cut_to, is_loss_excused, score, words_in }
 import ./chart { Chart }
 import ./paragraph_parts { ImportanceBadge, Tag, word_count }
 import ./three_cuts { ThreeCuts }
@@ -38,7 +38,7 @@ view MostSeriousLoss(story: List<Paragraph>, limits: Limits) {
       if not worst.note.is_blank() {
         <p class="note"><strong>"Editor's note: "</strong>{worst.note}</p>
       }
-      if is_lost_by_benchmark(story, limits, worst) {
+      if is_loss_excused(story, limits) {
         <p class="success">
           "No shame in that. Even with the most important first, a fact this big is cut."
         </p>
@@ -60,11 +60,6 @@ fn explain_loss(story: [Paragraph], limits: Limits, lost: Paragraph) -> Text {
   }
 
   "As paragraph {number} it needed {word_count(needed)} of room, so it missed {cuts}."
-}
-
-fn is_lost_by_benchmark(story: [Paragraph], limits: Limits, lost: Paragraph) -> Bool {
-  cut_to(benchmark(story), limits.short).lost
-    .any(it => it.importance.points >= lost.importance.points)
 }
 
 view Score(story: List<Paragraph>, limits: Limits) {
