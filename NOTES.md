@@ -23,6 +23,9 @@
 8. A version has each of the exercise's paragraphs exactly once.
 9. Only you can change your order, and an editor can't hand in to their own exercise.
 10. Only an editor or an admin writes an exercise, and only its author sees or changes a draft.
+11. A loss is excused ("No shame in that") only if, at every length, the version printed as many
+    facts as the benchmark did that are at least as important as its most serious fact lost.
+12. A version that did so, and still lost something, is always excused.
 
 ## Who may do what
 - **A visitor** can only sign in or join. Everyone who joins is a trainee.
@@ -41,6 +44,8 @@
   can beat the benchmark.
 - The most serious fact lost is the most important paragraph below the cut. In a tie, it's the one
   nearest to the top.
+- If a loss isn't excused, nothing is said in the excuse's place. A private reveal and a classmate's
+  version are judged like a trainee's own.
 - An exercise has 3 to 26 paragraphs and three different limits. A limit may be so long that it cuts
   nothing, or so short that it keeps nothing.
 - Opening an exercise shuffles its paragraphs once and letters them, the same for everyone.

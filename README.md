@@ -13,6 +13,7 @@ An admin makes others editors under **People**, and can demote or disable any ot
 - A cut keeps whole paragraphs from the top, stays within its limit, and stops only at a paragraph that doesn't fit. More room never keeps less.
 - No paragraph lost in a cut is more important than the one that's named as its most serious loss.
 - The benchmark has every paragraph, with the most important first.
+- A version's most serious loss is excused exactly when, at all three lengths, it printed as many facts of that importance or higher as the benchmark did. A version that lost nothing isn't excused, and nor is one that lost such a fact at a length where the benchmark printed them all. Showing "No shame in that" for an excused loss is only tested.
 - Only its editor closes an exercise, and it never reopens. Its paragraphs and answer key never change, and it can only be taken back while it's open and nobody has handed in.
 - No order is added, changed or removed once its exercise is closed.
 - Only you can save your order, it has each paragraph exactly once, and an editor has none in their own exercise.
@@ -22,13 +23,14 @@ An admin makes others editors under **People**, and can demote or disable any ot
 ## What's only tested
 - That each query asks those functions about the right person and exercise. For this, scenes are played twice with different secrets, and everything that an outsider is sent has to match.
 - Counting words, shuffling, keeping each rating with its paragraph, breaking ties, and the scores.
+- That a loss is never excused if lesser paragraphs took the room that such a fact needed. This is tried on generated stories.
 - That a valid order is saved, and that it survives races, lost replies and crashes.
 - Everything on the screens. Page tests read back the cuts, the chart and the tables, and compare them with answers worked out by hand.
 
 `stet test` runs the tests, which need Node 22.15 or later and Chromium. .ci/run has the full gate.
 
 ## Finding your way
-- share/cutting.stet has the cut and the score. share/ is used by both sides, so anyone can read it.
+- share/cutting.stet has the cut, the score and the rule for excusing a loss. share/ is used by both sides, so anyone can read it.
 - src/ is the server. state.stet has the data, change_rules.stet says how it may change, and access.stet says who may see it. An exercise passes through drafts, opening, versions, desk and results.stet.
 - site/src/ is the page, which starts in app.stet. It uses Stet's look, sortable list, data table, tabs, dialogs and toasts. The chart is drawn by hand, since Stet has no part for one. extra/undo was left out because "Undo my changes" just goes back to the order that the server has.
 

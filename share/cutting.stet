@@ -97,28 +97,36 @@ pub fn benchmark(paragraphs: [Paragraph]) -> List<Paragraph> {
 // Whether the most serious fact lost, which is the short cut's, was no fault of the story's order.
 pub fn is_loss_excused(story: [Paragraph], limits: Limits) -> Bool {
   spec named = cut_to(story, limits.short).most_serious_loss()
-  spec points = named?.importance.points else 0
 
   // It's excused just when every cut prints as many facts this big as the benchmark's does.
   claim result
-    == (named is not none
+    == (named is some(loss)
       and (every length: Length {
-        cut_to(story, limits.of_length(length)).kept.count(it => it.importance.points >= points)
-          >= cut_to(benchmark(story), limits.of_length(length)).kept
-            .count(it => it.importance.points >= points)
+        count_as_big(cut_to(story, limits.of_length(length)).kept, loss)
+          >= count_as_big(cut_to(benchmark(story), limits.of_length(length)).kept, loss)
       }))
 
   // Nobody is told that a fact this big had to go, unless the benchmark loses one wherever they do.
-  claim if result {
+  claim if result and named is some(loss) {
     every length: Length {
-      if cut_to(story, limits.of_length(length)).lost.any(it => it.importance.points >= points) {
-        cut_to(benchmark(story), limits.of_length(length)).lost
-          .any(it => it.importance.points >= points)
+      if count_as_big(cut_to(story, limits.of_length(length)).lost, loss) > 0 {
+        count_as_big(cut_to(benchmark(story), limits.of_length(length)).lost, loss) > 0
       }
     }
   }
 
   worst = cut_to(story, limits.short).most_serious_loss() else return false
-  cut_to(benchmark(story), limits.short).lost
-    .any(it => it.importance.points >= worst.importance.points)
+  best = benchmark(story)
+  Length.all.all(length => {
+    limit = limits.of_length(length)
+    count_printed(story, limit, worst.importance) >= count_printed(best, limit, worst.importance)
+  })
+}
+
+fn count_printed(story: [Paragraph], limit: Size, at_least: Importance) -> Size {
+  cut_to(story, limit).kept.count(it => it.importance.points >= at_least.points)
+}
+
+spec fn count_as_big(paragraphs: [Paragraph], loss: Paragraph) -> Int {
+  paragraphs.count(it => it.importance.points >= loss.importance.points)
 }
