@@ -1,23 +1,18 @@
 # Notes
 
 ## Open questions
-- **Is one server one class?** The brief doesn't mention classes, so everyone with an account sees
-  every exercise that has been opened, and counts as a classmate. To keep strangers out, make the
-  server invitation-only in share/joining.stet.
-- **May the editor read versions before closing?** The brief only hides them from classmates. Here
-  the editor can't either, since their screen is often the one on the projector.
-- **Who closes an exercise whose editor has left?** Nobody can, since the brief gives that to the
-  editor alone. It stays open, and its secrets stay hidden.
+There are none.
 
 ## Rules that must always hold
 1. A cut keeps only whole paragraphs from the top, and stops at the first that doesn't fit, even if
    a later one would. A paragraph that ends exactly on the limit fits.
 2. Until an exercise is closed, nobody but its editor can learn its importances, notes or limits.
    That includes other editors and admins.
-3. Until an exercise is closed, nobody can learn the order that someone else has chosen.
+3. Until an exercise is closed, nobody can learn the order that someone else has chosen. That
+   includes its editor.
 4. The order in which the editor typed the paragraphs is never given away.
 5. Once an exercise is closed, no order is added, changed or removed, and it never reopens.
-6. Only its editor closes an exercise.
+6. Only its editor closes an exercise. If they have left, it stays open, with its secrets hidden.
 7. Once an exercise is open, its paragraphs, importances and limits don't change. Its editor can
    only take it back whole, as a draft, and only while it's open and nobody has handed in.
 8. A version has each of the exercise's paragraphs exactly once.
@@ -36,6 +31,9 @@
 - **An admin** is an editor who also gives out roles.
 
 ## Other rules
+- One server is one class. Everyone with an account sees every exercise that has been opened, and
+  counts as a classmate. To keep strangers out, make the server invitation-only in
+  share/joining.stet.
 - A word is a run of characters between spaces that has a letter or a digit. So "well-known" is one
   word, and a dash by itself is none. The headline isn't counted.
 - Importance runs from 1 point (filler) to 5 (essential).

@@ -6,7 +6,7 @@ A classroom exercise for trainee reporters. An editor pastes in a story's paragr
 
 Open http://127.0.0.1:8081, sign in with those, and choose **New exercise**, then **Use a sample story**. To play a trainee, create an account in a private window. The code to join is printed in the terminal. The server also starts with no settings, but then has no editor.
 
-An admin makes others editors under **People**, and can demote or disable any other admin. NOTES.md has the rules, and the questions that the brief left open.
+An admin makes others editors under **People**, and can demote or disable any other admin. NOTES.md has the rules.
 
 ## What's proved
 `stet prove` shows these for every input. Those about saved data hold for every mutation, and assume that Stet's store works.
