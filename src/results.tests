@@ -359,6 +359,7 @@ test "the largest exercise gets through to its reveal, and fits on a phone" with
     tab.reload()
     expect tab.texts(css(".points")) == [3, 36, 78].map(points => "{points} of 78 points")
     expect tab.texts(css(".cut-short .printed .tag")) == ["Z"]
+    expect remarks(tab) == [no_shame]
     for name in ["Your story", "The class", "Answer key"] {
       tab.click(name)
       expect not tab.overflows_horizontally(css("html"))
