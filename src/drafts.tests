@@ -24,7 +24,12 @@ pub const mill_fire = ExerciseDraft {
   long_limit: 21,
 }
 
-pub fn rated(id: Int, text: ParagraphText, importance: Importance, note: Str = "") -> DraftParagraph {
+pub fn rated(
+  id: Int,
+  text: ParagraphText,
+  importance: Importance,
+  note: Str = "",
+) -> DraftParagraph {
   DraftParagraph { id, text, importance, note }
 }
 

@@ -1,5 +1,7 @@
 // How one version fared: what it lost, its chart, and its three cuts.
-import ../../share/cutting { Length, Limits, Paragraph, benchmark, cut_to, is_loss_excused, score, words_in }
+import ../../share/cutting {
+  Length, Limits, Paragraph, benchmark, cut_to, is_loss_excused, score, words_in,
+}
 import ./chart { Chart }
 import ./paragraph_parts { ImportanceBadge, Tag, word_count }
 import ./three_cuts { ThreeCuts }
