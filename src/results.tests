@@ -211,6 +211,17 @@ test "the reveal uses what was handed in, and tells those who didn't hand in" wi
   })
 }
 
+test "a trainee who moved a paragraph and moved it back gets a private reveal" with test_tabs {
+  play(() => {
+    (eve, ann) = (editor("eve"), joined("ann"))
+    id = opened(eve)
+    ann.send(Server.versions.arrange(id, [1, 0, 2, 3, 4]))
+    ann.send(Server.versions.arrange(id, [0, 1, 2, 3, 4]))
+    eve.send(Server.desk.close(id))
+    expect ann.open_tab("/exercises/{id}").is_visible("The most serious fact lost")
+  })
+}
+
 test "there are no results for anyone until the close" {
   play(() => {
     (eve, ann) = (editor("eve"), joined("ann"))
