@@ -222,6 +222,33 @@ test "a trainee who moved a paragraph and moved it back gets a private reveal" w
   })
 }
 
+test "every order that can be left gets its own private reveal" with test_tabs {
+  play(() => {
+    eve = editor("eve")
+    three = two_essentials.paragraphs.filter(it => not it.text.starts_with("Residents"))
+    id = opened(eve, ExerciseDraft { ..two_essentials, paragraphs: three })
+    orders_and_scores = [
+      ("Two Roads Ducks", 5 + 8 + 9),
+      ("Two Ducks Roads", 5 + 6 + 9),
+      ("Roads Two Ducks", 3 + 8 + 9),
+      ("Roads Ducks Two", 3 + 4 + 9),
+      ("Ducks Two Roads", 1 + 6 + 9),
+      ("Ducks Roads Two", 1 + 4 + 9),
+    ]
+
+    trainees = List.filled_by(orders_and_scores.size, i => joined("trainee{i}"))
+    for i, trainee in trainees {
+      trainee.send(Server.versions.arrange(id, order_of(trainee, id, orders_and_scores[i].0)))
+    }
+
+    eve.send(Server.desk.close(id))
+    for i, trainee in trainees {
+      tab = trainee.open_tab("/exercises/{id}")
+      expect tab.texts(css(".score .figure")) == ["{orders_and_scores[i].1}"]
+    }
+  })
+}
+
 test "there are no results for anyone until the close" {
   play(() => {
     (eve, ann) = (editor("eve"), joined("ann"))
