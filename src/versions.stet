@@ -9,7 +9,7 @@ import ./state { State, Version }
 pub data HandedIn { order: Order, at: Moment }
 
 // `order` is as they last left it, which may not be what they handed in.
-pub data MyWork { order: Order, handed_in: HandedIn? }
+pub data MyWork { order: Order, handed_in: HandedIn?, progress: Progress }
 
 export query mine(user: User, db: State, id: Text) -> MyWork {
   exercise = access.exercise(db, id)
@@ -17,6 +17,7 @@ export query mine(user: User, db: State, id: Text) -> MyWork {
     order: access.in_progress(db, user.id, id)?.order else as_dealt(exercise.passages.size),
     handed_in: access.own_version(db, user.id, id)
       .map(it => HandedIn { order: it.order, at: it.saved_at }),
+    progress: progress(db, user.id, id),
   }
 }
 

@@ -1,7 +1,6 @@
 // A closed exercise.
 import widgets/tabs
 import ../../share/answers { Answers }
-import ../../share/order { as_dealt }
 import ../../src/exercises { ShownExercise }
 import ../../src/results { Results }
 import ../../src/versions { MyWork }
@@ -44,7 +43,7 @@ view MyStory(headline: Str, answers: Answers, work: MyWork) {
       <p class="alert">"This is the version that you handed in. Your later moves didn't count."</p>
     }
     <StoryReport headline={headline} story={answers.story(version.order)} limits={answers.limits}/>
-  } else if work.order != as_dealt(work.order.size) {
+  } else if work.progress is :arranging {
     <p class="alert warning">
       "You didn't hand in. This is how your last order would have done, and only you can see it."
     </p>
