@@ -14,6 +14,9 @@ pub table Length | label: Str {
 }
 
 pub fn Limits.of_length(self, length: Length) -> WordLimit {
+  // The other claims find their limits with this, so only this one would notice a mix-up.
+  claim result == [@short, @medium, @long][Int(length)]
+
   match length {
     :short => @short
     :medium => @medium
@@ -59,11 +62,15 @@ pub proof fn more_room_keeps_more(story: [Paragraph], less: Size, more: Size) {
   }
 }
 
-// In a tie this is the one nearest to the top, which came closest to being printed.
 pub fn Cut.most_serious_loss(self) -> Paragraph? {
   claim (result is none) == @lost.is_empty()
   claim if result is some(worst) {
     @lost.has(worst) and every other in @lost { other.importance.points <= worst.importance.points }
+  }
+
+  // In a tie it's the one nearest to the top, which came closest to being printed.
+  claim if result is some(worst) {
+    @lost.first_where(it => it.importance.points >= worst.importance.points) == worst
   }
 
   var worst: Paragraph? = none
@@ -74,12 +81,61 @@ pub fn Cut.most_serious_loss(self) -> Paragraph? {
   worst
 }
 
+// The most serious fact lost at any length. The short cut loses all that the others do.
+pub fn worst_loss(story: [Paragraph], limits: Limits) -> Paragraph? {
+  // It's the short cut's own most serious loss, so that the screens agree.
+  claim result == cut_to(story, limits.short).most_serious_loss()
+
+  // No cut loses anything more important, and if this is none, no cut loses anything.
+  claim every length: Length {
+    every lost in cut_to(story, limits.of_length(length)).lost {
+      result is some(worst) and lost.importance.points <= worst.importance.points
+    }
+  }
+
+  cut_to(story, limits.short).most_serious_loss()
+}
+
 pub fn words_in(paragraphs: [Paragraph]) -> Int { paragraphs.sum(it => it.words) }
 pub fn points_in(paragraphs: [Paragraph]) -> Int { paragraphs.sum(it => it.importance.points) }
-pub fn points_kept(story: [Paragraph], limit: Size) -> Int { points_in(cut_to(story, limit).kept) }
+
+pub fn points_kept(story: [Paragraph], limit: Size) -> Int {
+  claim result == range_list(0, story.size).sum(i => points_within(story, i, limit))
+  claim 0 <= result <= story.sum(it => it.importance.points)
+  claim (result == story.sum(it => it.importance.points)) == (story.sum(it => it.words) <= limit)
+
+  spec count = cut_to(story, limit).kept.size
+  prove every i in 0..story.size { (story[..i + 1].sum(it => it.words) <= limit) == (i < count) }
+  prove every n in 0..story.size + 1 {
+    range_list(0, n).sum(i => points_within(story, i, limit))
+      == story[..min(n, count)].sum(it => it.importance.points)
+  }
+
+  points_in(cut_to(story, limit).kept)
+}
+
+// What paragraph `i` earns at one length. This goes by where it ends, and doesn't use `cut_to`.
+spec fn points_within(story: [Paragraph], i: Int, limit: Int) -> Int {
+  if 0 <= i < story.size and story[..i + 1].sum(it => it.words) <= limit {
+    story[i].importance.points
+  } else {
+    0
+  }
+}
 
 // A paragraph earns its points once for each of the three cuts that it survives.
 pub fn score(story: [Paragraph], limits: Limits) -> Int {
+  claim result == range_list(0, story.size).sum(i => {
+    points_within(story, i, limits.short)
+      + points_within(story, i, limits.medium)
+      + points_within(story, i, limits.long)
+  })
+
+  // Nobody scores below zero, and only a story that loses nothing gets full marks.
+  spec full_marks = 3 * story.sum(it => it.importance.points)
+  claim 0 <= result <= full_marks
+  claim (result == full_marks) == (story.sum(it => it.words) <= limits.short)
+
   Length.all.sum(length => points_kept(story, limits.of_length(length)))
 }
 
@@ -89,6 +145,13 @@ pub fn benchmark(paragraphs: [Paragraph]) -> List<Paragraph> {
   claim is_permutation(result, paragraphs)
   claim every i in 1..result.size {
     result[i - 1].importance.points >= result[i].importance.points
+  }
+
+  // Of two that are equally important, the longer never comes first.
+  claim every j in 0..result.size {
+    every i in 0..j {
+      if result[i].importance == result[j].importance { result[i].words <= result[j].words }
+    }
   }
 
   paragraphs.sorted_by(it => (-it.importance.points, it.words))
@@ -115,7 +178,7 @@ pub fn is_loss_excused(story: [Paragraph], limits: Limits) -> Bool {
     }
   }
 
-  worst = cut_to(story, limits.short).most_serious_loss() else return false
+  worst = worst_loss(story, limits) else return false
   best = benchmark(story)
   Length.all.all(length => {
     limit = limits.of_length(length)

@@ -1,3 +1,5 @@
+import random
+
 fn story_of(outline: [(Size, Importance)]) -> List<Paragraph> {
   List.filled_by(outline.size, place => {
     (words, importance) = outline[place]
@@ -30,6 +32,11 @@ test "the most serious loss is the most important, and in a tie the highest" {
   expect cut_to(story, 45).most_serious_loss()?.label == "3"
   tied = story_of([(9, :filler), (9, :major), (1, :major)])
   expect cut_to(tied, 5).most_serious_loss()?.label == "1"
+}
+
+test "the worst loss of all is the short cut's" {
+  expect worst_loss(story, Limits { short: 10, medium: 45, long: 50 })?.label == "2"
+  expect worst_loss(story, Limits { short: 50, medium: 51, long: 52 }) is none
 }
 
 test "a score adds up the points that survive each cut" {
@@ -94,4 +101,16 @@ test "of the mill story's 24 orders, just the four that lead with the news are e
   }
 
   expect excused == ["0 1 2 3", "0 1 3 2", "1 0 2 3", "1 0 3 2"]
+}
+
+// The reveal works it out from each trainee's own order, and the list from the dealt order.
+test "the benchmark scores the same whichever order it's made from" (
+  outline: Outline,
+  steps: (FewWords, FewWords, FewWords),
+  seed: u8,
+) {
+  (dealt, limits) = (story_of(outline.map(it => (Size(it.0), it.1))), limits_of(steps))
+  var version = copy dealt, shuffler = random.new(seed)
+  shuffler.shuffle(edit version)
+  expect score(benchmark(version), limits) == score(benchmark(dealt), limits)
 }

@@ -2,7 +2,7 @@
 import fields
 import extra/data_table { column }
 import ../../share/answers { Answers }
-import ../../share/cutting { benchmark, cut_to, points_kept, score }
+import ../../share/cutting { benchmark, points_kept, score, worst_loss }
 import ../../src/results { ClassVersion, Results }
 import ./paragraph_parts { Tag }
 
@@ -85,7 +85,7 @@ view StandingsTable(id: Text, answers: Answers, standings: List<Standing>) {
           for paragraph in story { <Tag paragraph={paragraph}/> }
         </span>
         "loss" => {
-          if cut_to(story, answers.limits.short).most_serious_loss() is some(worst) {
+          if worst_loss(story, answers.limits) is some(worst) {
             <span class="tags"><Tag paragraph={worst}/>" {worst.importance.label}"</span>
           } else {
             "None"

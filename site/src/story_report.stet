@@ -1,6 +1,6 @@
 // How one version fared: what it lost, its chart, and its three cuts.
 import ../../share/cutting {
-  Length, Limits, Paragraph, benchmark, cut_to, is_loss_excused, score, words_in,
+  Length, Limits, Paragraph, benchmark, is_loss_excused, score, words_in, worst_loss,
 }
 import ./chart { Chart }
 import ./paragraph_parts { ImportanceBadge, Tag, word_count }
@@ -26,11 +26,10 @@ pub view StoryReport(headline: Str, story: List<Paragraph>, limits: Limits) {
   </section>
 }
 
-// The short cut loses all that the others do, so the worst loss of all is among its losses.
 view MostSeriousLoss(story: List<Paragraph>, limits: Limits) {
   <div class="card stack loss">
     <h2 class="kicker">"The most serious fact lost"</h2>
-    if cut_to(story, limits.short).most_serious_loss() is some(worst) {
+    if worst_loss(story, limits) is some(worst) {
       <blockquote class="prose">{worst.text}</blockquote>
       <div class="row">
         <Tag paragraph={worst}/>
