@@ -1,4 +1,6 @@
 // Cutting a story from the bottom, and what that costs. A story is its paragraphs, top first.
+part cutting_proofs
+
 import ./entries { Importance, WordLimit }
 
 // `label` is the paragraph's letter, or in a draft its number.
