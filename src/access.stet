@@ -101,9 +101,9 @@ pub fn revealed_versions(db: State, id: Str) -> List<(Text, Version)>? {
   claim (result is not none) == is_closed(db, id)
 
   if db.exercises.get(id)?.closed_at is none { return none }
-  db.handed_in.all().under(id).map(row => {
-    stored = row.value()
+  db.handed_in.keys_in(:under(id)).map(key => {
+    stored = db.handed_in.get(key) else panic("that key was just listed")
     version = stored.read(private_rows.read_as(stored.owner)) else panic("that's its owner")
-    (row.key().1, version)
+    (key.1, version)
   })
 }

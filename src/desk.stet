@@ -40,6 +40,13 @@ export query answers(user: User, db: State, id: Text) -> Answers {
 }
 
 export mutation close(edit db: State, edit tx: Tx, id: Text) {
+  // Its editor can always close an exercise, and that closes no other.
+  claim succeeds == (old db.exercises.row(id)?.editor_id == old tx.user_id)
+  claim if succeeds { db.exercises.row(id)?.closed_at is not none }
+  claim every other: Text {
+    other == id or db.exercises.row(other) == (old db).exercises.row(other)
+  }
+
   exercise = access.own_exercise(db, tx.user_id, id)
   if exercise.closed_at is none {
     db.exercises.put(id, Exercise { ..exercise, closed_at: tx.now })

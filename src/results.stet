@@ -7,13 +7,39 @@ import ../share/order { Order }
 import ../share/passage { letter }
 import ./access
 import ./account
-import ./state { Exercise, State }
+import ./state { Exercise, State, inside }
 
 pub data ClassVersion { key trainee_id: Text, name: Text, order: Order }
 pub data Results { answers: Answers, versions: List<ClassVersion> }
 
 // This is none while the exercise is open, even for its editor.
 export query get(user: User, db: State, id: Text) -> Results? {
+  claim succeeds == db.exercises.has(id)
+  claim if succeeds {
+    (result is not none) == (db.exercises.row(id)?.closed_at is not none and db.answer_keys.has(id))
+  }
+
+  // Each version that's shown was handed in to this exercise, by the person that it names.
+  claim if succeeds and result is some(results) {
+    every shown in results.versions {
+      inside(db.handed_in.row((id, shown.trainee_id)))?.order == shown.order
+        and shown.name == (db.names.row(shown.trainee_id) else "")
+    }
+  }
+
+  // No version is left out, and none is shown twice.
+  claim if succeeds and result is some(results) {
+    every trainee_id: Text {
+      if db.handed_in.has((id, trainee_id)) {
+        any shown in results.versions { shown.trainee_id == trainee_id }
+      }
+    }
+  }
+
+  claim if succeeds and result is some(results) {
+    results.versions.size == db.handed_in.count_under(id)
+  }
+
   exercise = access.exercise(db, id)
   revealed = try access.revealed_versions(db, id)
   Results {

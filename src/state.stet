@@ -57,6 +57,12 @@ pub type State {
 
 pub State is store.Tables
 
+// What's in a private row, whoever owns it. Only claims can call this.
+pub spec fn inside<T: Copy>(row: Private<T>?) -> T? {
+  stored = try row
+  stored.read(private_rows.read_as(stored.owner))
+}
+
 pub const database = saved_state.Database<State>.new()
 
 // Users sign in with an email address that they've shown is theirs. Their session is in a cookie.
