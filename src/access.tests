@@ -68,6 +68,26 @@ fn with_other_answers(take draft: ExerciseDraft) -> ExerciseDraft {
   ExerciseDraft { ..draft, short_limit: 1, medium_limit: 2, long_limit: 3 }
 }
 
+// Both worlds draw the same random numbers, so a shuffle alone wouldn't pass this.
+test "nothing gives away the typed order, even after the close" with scenarios {
+  set_time_limit(5m)
+  backwards = ExerciseDraft { ..mill_fire, paragraphs: mill_fire.paragraphs.reversed() }
+  two_worlds.run(play, worlds => {
+    (eve, ann) = (editor("eve"), joined("ann"))
+    draft_id = write(eve, mill_fire)
+    _ = worlds.secretly_either(
+      owner: eve,
+      outsiders: [ann, signed_in("admin")],
+      () => eve.post_call(Server.drafts.save(draft_id, Edit.of(mill_fire, mill_fire))),
+      () => eve.post_call(Server.drafts.save(draft_id, Edit.of(mill_fire, backwards))),
+    )
+
+    id = eve.send(Server.opening.open(draft_id, Seen.of(eve.send(Server.drafts.get(draft_id)))))
+    ann.send(Server.versions.hand_in(id, [4, 3, 2, 1, 0]))
+    eve.send(Server.desk.close(id))
+  })
+}
+
 // The editor is an outsider here too, though they may of course close the exercise and look.
 test "nothing gives away a classmate's version before the close" with scenarios {
   set_time_limit(5m)

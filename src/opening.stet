@@ -1,11 +1,12 @@
 // Turning a draft into an exercise that the class can work on, and back again.
 import calls { Seen }
-import random
 import server/backend { After, Staff, Tx }
 import server/private_rows { Private }
 import ../share/exercise_draft { DraftParagraph, ExerciseDraft }
 import ../share/passage { Passage }
+import ../share/words { count_words }
 import ./access
+import ./dealing { deal }
 import ./drafts
 import ./state { AnswerKey, Exercise, Rating, State }
 
@@ -24,19 +25,19 @@ Opening is backend.Change {
     if draft.problems().first() is some(problem) { fail calls.invalid(problem) }
     limits = draft.limits() else panic("a draft with no problems has its limits")
 
-    // Editors tend to type the best paragraph first, so their order is thrown away here.
-    var paragraphs = draft.rated_paragraphs(), shuffler = random.new(@seed)
-    shuffler.shuffle(edit paragraphs)
-
+    cards = deal(draft, @seed)
     exercise = Exercise {
       editor_id: tx.user_id,
       headline: draft.headline,
       briefing: draft.briefing,
-      passages: paragraphs.map(it => Passage { text: it.text, words: it.words }),
+      passages: cards.map(it => Passage { text: it.text, words: count_words(it.text) }),
       opened_at: tx.now,
     }
 
-    ratings = paragraphs.map(it => Rating { importance: it.importance, note: it.note })
+    ratings = cards.map(it => Rating {
+      importance: it.importance else panic("a draft with no problems is fully rated"),
+      note: it.note,
+    })
 
     id = tx.new_id()
     db.exercises.insert(id, exercise)

@@ -42,6 +42,19 @@ test "the paragraphs are shuffled, so any of them can come first" {
   })
 }
 
+test "each opening is shuffled afresh, so three paragraphs come in all six orders" {
+  play(() => {
+    eve = editor("eve")
+    three = ExerciseDraft { ..mill_fire, paragraphs: mill_fire.paragraphs[..3] }
+    var orders = Set<List<Text>>()
+    for _ in 0..80 {
+      orders.add(eve.send(Server.exercises.get(opened(eve, three))).passages.map(it => it.text))
+    }
+
+    expect orders.size == 6
+  })
+}
+
 test "an exercise is opened once, even if the reply is lost" with test_tabs {
   play(() => {
     eve = editor("eve")
