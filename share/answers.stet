@@ -5,5 +5,8 @@ import ./cutting { Limits, Paragraph }
 pub data Answers { paragraphs: List<Paragraph>, limits: Limits }
 
 pub fn Answers.story(self, order: [Size]) -> List<Paragraph> {
+  claim result.size == order.size
+  claim every i, place in order { @paragraphs.get(place) == result[i] }
+
   order.map(place => @paragraphs[place])
 }

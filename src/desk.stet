@@ -35,6 +35,11 @@ fn stage_of(db: State, id: Str, trainee_id: Str) -> Stage {
 }
 
 export query answers(user: User, db: State, id: Text) -> Answers {
+  claim succeeds == (db.exercises.row(id)?.editor_id == user.id)
+  claim if succeeds {
+    db.exercises.row(id) is some(row) and results.are_answers(db, id, row, result)
+  }
+
   exercise = access.own_exercise(db, user.id, id)
   results.answers_for(db, user.id, id, exercise) else panic("an editor can read their own answers")
 }

@@ -6,9 +6,9 @@ import ../share/exercise_draft { DraftParagraph, ExerciseDraft }
 import ../share/passage { Passage }
 import ../share/words { count_words }
 import ./access
-import ./dealing { deal }
+import ./dealing { Card, deal, typed_cards }
 import ./drafts
-import ./state { AnswerKey, Exercise, Rating, State }
+import ./state { AnswerKey, Exercise, Rating, State, inside }
 
 // Returns the exercise's id. A transaction can't draw a random number, so this does that first.
 // allow(mass-assignment): `seen` is only compared.
@@ -20,6 +20,23 @@ data Opening { draft_id: Text, seen: Seen<ExerciseDraft>, seed: Int }
 
 Opening is backend.Change {
   fn save(self, _: Staff, edit db: State, edit tx: Tx) -> Text {
+    spec row = old db.drafts.row((old tx.user_id, @draft_id))
+
+    // A draft is opened just if it's the caller's, it's finished, and it's as they last saw it.
+    claim succeeds == (inside(row) is some(typed) and typed == @seen.value and is_finished(typed))
+
+    // The exercise and its key are the cards as they were dealt, and each keeps its own rating.
+    claim if succeeds {
+      inside(row) is some(typed) and holds(db, result, typed, deal(typed, @seed))
+    }
+
+    // It starts out open, and each paragraph's length is that of its own text.
+    claim if succeeds {
+      db.exercises.row(result) is some(opened)
+        and opened.closed_at is none
+        and (every passage in opened.passages { passage.words == count_words(passage.text) })
+    }
+
     draft = access.draft(db, tx.user_id, @draft_id)
     @seen.check_unchanged(draft)
     if draft.problems().first() is some(problem) { fail calls.invalid(problem) }
@@ -49,6 +66,18 @@ Opening is backend.Change {
 
 // For an exercise that was opened with a mistake in it. Returns the new draft's id.
 export mutation take_back(_: Staff, edit db: State, edit tx: Tx, id: Text) -> Text {
+  claim succeeds
+    == (old db.exercises.row(id) is some(open)
+      and open.editor_id == old tx.user_id
+      and open.closed_at is none
+      and old db.handed_in.count_under(id) == 0)
+
+  // The new draft has all that the exercise did, and each paragraph keeps its own rating.
+  claim if succeeds {
+    inside(db.drafts.row((old tx.user_id, result))) is some(draft)
+      and holds(old db, id, draft, typed_cards(draft))
+  }
+
   exercise = access.own_exercise(db, tx.user_id, id)
   if exercise.closed_at is not none {
     fail calls.invalid("This exercise has been closed, so it can't be taken back.")
@@ -77,4 +106,30 @@ fn as_draft(exercise: Exercise, key: AnswerKey) -> ExerciseDraft {
     medium_limit: key.limits.medium,
     long_limit: key.limits.long,
   }
+}
+
+spec fn is_finished(draft: ExerciseDraft) -> Bool {
+  draft.paragraphs.size >= 3
+    and (every paragraph in draft.paragraphs { paragraph.importance is not none })
+    and (draft.short_limit, draft.medium_limit, draft.long_limit)
+      is (some(short), some(medium), some(long))
+    and short < medium < long
+}
+
+// Whether exercise `id` has this draft's headline, briefing and limits, and these cards in order.
+spec fn holds(db: State, id: Text, draft: ExerciseDraft, cards: [Card]) -> Bool {
+  exercise = db.exercises.row(id) else return false
+  key = inside(db.answer_keys.row(id)) else return false
+  exercise.headline == draft.headline
+    and exercise.briefing == draft.briefing
+    and draft.short_limit == key.limits.short
+    and draft.medium_limit == key.limits.medium
+    and draft.long_limit == key.limits.long
+    and exercise.passages.size == cards.size
+    and (every i, card in cards {
+      exercise.passages[i].text == card.text
+        and key.ratings.get(i) is some(rating)
+        and card.importance == rating.importance
+        and card.note == rating.note
+    })
 }

@@ -4,10 +4,10 @@ import server/backend { User }
 import ../share/answers { Answers }
 import ../share/cutting { Paragraph }
 import ../share/order { Order }
-import ../share/passage { letter }
+import ../share/passage { Passage, letter }
 import ./access
 import ./account
-import ./state { Exercise, State, inside }
+import ./state { Exercise, Rating, State, inside }
 
 pub data ClassVersion { key trainee_id: Text, name: Text, order: Order }
 pub data Results { answers: Answers, versions: List<ClassVersion> }
@@ -17,6 +17,11 @@ export query get(user: User, db: State, id: Text) -> Results? {
   claim succeeds == db.exercises.has(id)
   claim if succeeds {
     (result is not none) == (db.exercises.row(id)?.closed_at is not none and db.answer_keys.has(id))
+  }
+
+  // Each paragraph comes with its own rating.
+  claim if succeeds and result is some(results) {
+    db.exercises.row(id) is some(exercise) and are_answers(db, id, exercise, results.answers)
   }
 
   // Each version that's shown was handed in to this exercise, by the person that it names.
@@ -54,6 +59,8 @@ export query get(user: User, db: State, id: Text) -> Results? {
 
 // Returns none if they're still hidden from this user.
 pub fn answers_for(db: State, user_id: Str, id: Str, exercise: Exercise) -> Answers? {
+  claim if result is some(answers) { are_answers(db, id, exercise, answers) }
+
   key = try access.answer_key(db, user_id, id)
   paragraphs = List.filled_by(exercise.passages.size, place => {
     (passage, rating) = (exercise.passages[place], key.ratings[place])
@@ -67,4 +74,18 @@ pub fn answers_for(db: State, user_id: Str, id: Str, exercise: Exercise) -> Answ
   })
 
   Answers { paragraphs, limits: key.limits }
+}
+
+// Whether these are the exercise's limits, and its paragraphs, each with its own letter and rating.
+pub spec fn are_answers(db: State, id: Text, exercise: Exercise, answers: Answers) -> Bool {
+  key = inside(db.answer_keys.row(id)) else return false
+  answers.limits == key.limits
+    and answers.paragraphs.size == exercise.passages.size
+    and (every place, paragraph in answers.paragraphs {
+      exercise.passages[place] == Passage { text: paragraph.text, words: paragraph.words }
+        and key.ratings.get(place)
+          == Rating { importance: paragraph.importance, note: paragraph.note }
+        and paragraph.label.size == 1
+        and paragraph.label[0] == 'A' + place
+    })
 }
