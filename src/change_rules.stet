@@ -1,5 +1,5 @@
-// The tests behind `State.rules`. Each compares the State before a change with the State after it.
-// A row is none before it's added, and after it's removed.
+// The tests behind `State.rules` and `State.invariants`. Each compares the State before a change
+// with the State after it. A row is none before it's added, and after it's removed.
 import ../share/order { is_complete }
 import ./state { Exercise, State, Version, Versions }
 
@@ -42,6 +42,19 @@ pub fn keys_are_fixed(before: State, after: State) -> Bool {
   after.answer_keys.all_changes(before.answer_keys, (id, was, now) => {
     key = now else return not after.exercises.has(id)
     was is none and not before.exercises.has(id) and after.exercises.get(id)?.editor_id == key.owner
+  })
+}
+
+pub fn sizes_are_allowed(before: State, after: State) -> Bool {
+  after.exercises.all_new_values(before.exercises, it => it.passages.size, size => 3 <= size <= 26)
+}
+
+pub fn nothing_is_left_behind(before: State, after: State) -> Bool {
+  after.exercises.all_changes(before.exercises, (id, _, now) => {
+    now is not none
+      or (not after.answer_keys.has(id)
+        and after.in_progress.count_under(id) == 0
+        and after.handed_in.count_under(id) == 0)
   })
 }
 

@@ -23,6 +23,7 @@ claim never uses private_rows.read_as except [
   access.answer_key,
   access.revealed_versions,
   state.State.rules,
+  state.State.invariants,
 ]
 
 fn main() {

@@ -70,7 +70,7 @@ export mutation take_back(_: Staff, edit db: State, edit tx: Tx, id: Text) -> Te
     == (old db.exercises.row(id) is some(open)
       and open.editor_id == old tx.user_id
       and open.closed_at is none
-      and old db.handed_in.count_under(id) == 0)
+      and old db.handed_in.count_in(:under(id)) == 0)
 
   // The new draft has all that the exercise did, and each paragraph keeps its own rating.
   claim if succeeds {
@@ -90,7 +90,7 @@ export mutation take_back(_: Staff, edit db: State, edit tx: Tx, id: Text) -> Te
   key = access.answer_key(db, tx.user_id, id) else panic("an editor can read their own key")
   db.exercises.remove(id)
   db.answer_keys.remove(id)
-  for started in db.in_progress.keys_in(:under(id)) { db.in_progress.remove(started) }
+  _ = db.in_progress.remove_range(:under(id))
   drafts.add(edit db, edit tx, as_draft(exercise, key))
 }
 

@@ -151,4 +151,32 @@ pub State is saved_state.Stored {
     )
     proved require kept_paragraphs
   }
+
+  // These run after every change too, and a new release tests them on the rows that it starts with.
+  fn invariants(before: State, after: State, edit checks: saved_state.Checks) {
+    // New rows are enough, since `rules` lets neither the passages nor the key change.
+    keys_fit = after.exercises.all_changes(before.exercises, (id, was, now) => {
+      (none, some(exercise)) = (was, now) else return true
+      stored = after.answer_keys.get(id) else return false
+      stored.read(private_rows.read_as(exercise.editor_id))?.ratings.size == exercise.passages.size
+    })
+
+    kept_ratings = checks.keeps_rule(
+      "an exercise has its editor's key, with one rating for each paragraph",
+      keys_fit,
+    )
+    proved require kept_ratings
+
+    kept_size = checks.keeps_rule(
+      "an exercise has 3 to 26 paragraphs",
+      change_rules.sizes_are_allowed(before, after),
+    )
+    proved require kept_size
+
+    kept_together = checks.keeps_rule(
+      "an exercise's key and orders go when it does",
+      change_rules.nothing_is_left_behind(before, after),
+    )
+    proved require kept_together
+  }
 }

@@ -1,13 +1,17 @@
-// These tests break each rule in `State.rules` on purpose. The mutations never do, so nothing else
-// would notice if a rule were weakened or removed.
+// These tests break each rule in `State.rules` and `State.invariants` on purpose. The mutations
+// never do, so nothing else would notice if a rule were weakened or removed.
 
 // Eve and Ed are editors, and everyone else is a trainee.
-fn is_allowed(before: State, user_id: Str, make_edit: fn(edit State)) -> Bool {
+fn first_broken_rule(before: State, user_id: Str, make_edit: fn(edit State)) -> Text? {
   role = if user_id is "eve" | "ed" { Role.editor } else { Role.trainee }
   var after = copy before, tx = saved_state.fake_tx(user_id, Moment.epoch(), role.rank())
   make_edit(edit after)
   saved_state.run_rules(before, after, edit tx)
-  tx.broken_rule is none
+  tx.broken_rule.map(name => "{name}")
+}
+
+fn is_allowed(before: State, user_id: Str, make_edit: fn(edit State)) -> Bool {
+  first_broken_rule(before, user_id, make_edit) is none
 }
 
 test "only an editor can set someone else's name" {
@@ -31,16 +35,16 @@ test "only an editor has drafts, and only they change them" {
   expect not is_allowed(drafted, "ed", db => db.drafts.remove(("eve", "1")))
 }
 
-fn put_key(edit db: State, id: Str, owner: Str, short: Int = 1) {
-  ratings = List.filled(3, Rating { importance: :major, note: "" })
+fn put_key(edit db: State, id: Str, owner: Str, short: Int = 1, count: Size = 3) {
+  ratings = List.filled(count, Rating { importance: :major, note: "" })
   db.answer_keys.put(id, Private(owner, AnswerKey {
     ratings,
     limits: Limits { short, medium: 5, long: 9 },
   }))
 }
 
-fn open(edit db: State, id: Str, editor_id: Str) {
-  passages = List.filled(3, Passage { text: "Two died.", words: 2 })
+fn open(edit db: State, id: Str, editor_id: Str, paragraphs: Size = 3) {
+  passages = List.filled(paragraphs, Passage { text: "Two died.", words: 2 })
   db.exercises.put(id, Exercise {
     editor_id,
     headline: "Fire",
@@ -83,12 +87,33 @@ test "only its editor opens or closes an exercise" {
 
 test "an exercise only ever changes by being closed" {
   id = each("open", "closed")
-  expect not is_allowed(classroom(), "eve", db => {
+  expect first_broken_rule(classroom(), "eve", db => {
     _ = db.exercises.update(id, it => it.passages.truncate(2))
-  })
+  }) == "an exercise only ever changes by being closed"
 
   expect not is_allowed(classroom(), "eve", db => open(edit db, "closed", "eve"))
   expect not is_allowed(classroom(), "eve", db => db.exercises.remove("closed"))
+}
+
+// Opens an exercise with this many paragraphs, and a key with this many ratings.
+fn may_open(paragraphs: Size, ratings: Size) -> Bool {
+  is_allowed(State {}, "eve", db => {
+    open(edit db, "new", "eve", paragraphs: paragraphs)
+    put_key(edit db, "new", "eve", count: ratings)
+  })
+}
+
+test "an exercise has its editor's key, with one rating for each paragraph" {
+  expect may_open(4, 4) and not may_open(4, each(0, 3, 5))
+  expect not is_allowed(State {}, "eve", db => {
+    open(edit db, "new", "eve")
+    db.answer_keys.remove("new")
+  })
+}
+
+test "an exercise has 3 to 26 paragraphs" {
+  expect may_open(3, 3) and may_open(26, 26)
+  expect not may_open(2, 2) and not may_open(27, 27)
 }
 
 test "an answer key comes with its exercise, and never changes" {
@@ -96,10 +121,10 @@ test "an answer key comes with its exercise, and never changes" {
   expect not is_allowed(classroom(), "eve", db => put_key(edit db, id, "eve", short: 2))
   expect not is_allowed(classroom(), "eve", db => db.answer_keys.remove(id))
   expect not is_allowed(classroom(), "eve", db => put_key(edit db, "new", "eve"))
-  expect not is_allowed(classroom(), "eve", db => {
+  expect first_broken_rule(classroom(), "eve", db => {
     open(edit db, "new", "eve")
     put_key(edit db, "new", "ann")
-  })
+  }) == "an answer key comes with its exercise, and never changes"
 }
 
 // Returns whether the rules let `user_id` make this edit to the orders. Both tables have to agree.
@@ -142,7 +167,9 @@ fn take_back(edit db: State, id: Str) {
 }
 
 test "an exercise is only taken back while it's open and nobody has handed in" {
-  expect not is_allowed(classroom(), "eve", db => take_back(edit db, "open"))
+  // Ann's version would be left behind too, so this checks which rule refused.
+  expect first_broken_rule(classroom(), "eve", db => take_back(edit db, "open"))
+    == "an exercise is only taken back while it's open and nobody has handed in"
 
   var unanswered = classroom()
   unanswered.handed_in.clear()
@@ -150,4 +177,18 @@ test "an exercise is only taken back while it's open and nobody has handed in" {
   expect not is_allowed(unanswered, "ed", db => take_back(edit db, "open"))
   unanswered.in_progress.clear()
   expect not is_allowed(unanswered, "eve", db => take_back(edit db, "closed"))
+}
+
+test "an exercise's key and orders go when it does" {
+  var unanswered = classroom()
+  unanswered.handed_in.clear()
+  expect not is_allowed(unanswered, "eve", db => {
+    db.exercises.remove("open")
+    db.answer_keys.remove("open")
+  })
+
+  expect not is_allowed(unanswered, "eve", db => {
+    db.exercises.remove("open")
+    db.in_progress.remove(("open", "ann"))
+  })
 }
