@@ -87,10 +87,11 @@ pub State is saved_state.Stored {
     State { names: _, drafts: _, exercises: _, answer_keys: _, in_progress, handed_in } = after
     author = change_rules.Author { id: tx.user_id, is_editor: tx.role >= Role.editor.rank() }
 
-    tx.guard_rule(
+    kept_names = tx.keeps_rule(
       "only an editor can set someone else's name",
       change_rules.only_own_name(before, after, author),
     )
+    proved require kept_names
 
     kept_drafts = tx.keeps_rule(
       "only an editor has drafts, and only they change them",
