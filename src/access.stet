@@ -18,13 +18,10 @@ pub fn own<T>(user_id: Str, stored: Private<T>) -> read T? {
 
 // An editor's drafts with their ids, the newest first.
 pub fn drafts(db: State, editor_id: Str) -> List<(Text, ExerciseDraft)> {
-  var found = List<(Text, ExerciseDraft)>()
-  for row in db.drafts.all().under(editor_id).reversed() {
-    stored = row.value()
-    if own(editor_id, stored) is some(draft) { found.push((row.key().1, draft)) }
-  }
-
-  found
+  db.drafts.keys_in(:under(editor_id)).reversed().map(((_, id)) => {
+    stored = db.drafts.get((editor_id, id)) else panic("that key was just listed")
+    (id, own(editor_id, stored) else panic("a draft is kept under its owner's id"))
+  })
 }
 
 pub fn draft(db: State, editor_id: Str, id: Str) -> ExerciseDraft {

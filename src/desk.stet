@@ -1,6 +1,7 @@
 // What an editor does with an exercise while it's open. These take any `User`, so that someone who
 // is no longer an editor can still finish what they began.
 import server/backend { Tx, User }
+import server/members { Member }
 import ../share/answers { Answers }
 import ./access
 import ./account
@@ -13,20 +14,21 @@ pub data RollEntry { key id: Text, name: Text, stage: Stage }
 
 // Lists every trainee, and any colleague who has joined in. It doesn't look inside their orders.
 export query roll(user: User, id: Text) -> List<RollEntry> {
-  db = database.state()
+  roll_of(user, database.state(), id, database.members().list().items)
+}
+
+// The secrecy proofs can't call a query that reads the accounts, so put all of its logic here.
+pub fn roll_of(user: User, db: State, id: Str, members: [Member]) -> List<RollEntry> {
   _ = access.own_exercise(db, user.id, id)
+  members.map(member => roll_entry(db, user.id, id, member)).filter_map(entry => entry)
+}
 
-  var entries = List<RollEntry>()
-  for member in database.members().list().items {
-    stage = stage_of(db, id, member.id)
-    is_expected =
-      roles.with_rank(member.role) is :trainee and not member.disabled and member.id != user.id
-    if is_expected or stage is not :not_started {
-      entries.push(RollEntry { id: member.id, name: account.name_of(db, member.id), stage })
-    }
-  }
-
-  entries
+fn roll_entry(db: State, editor_id: Str, id: Str, member: Member) -> RollEntry? {
+  stage = stage_of(db, id, member.id)
+  is_expected =
+    roles.with_rank(member.role) is :trainee and not member.disabled and member.id != editor_id
+  if not is_expected and stage is :not_started { return none }
+  RollEntry { id: member.id, name: account.name_of(db, member.id), stage }
 }
 
 fn stage_of(db: State, id: Str, trainee_id: Str) -> Stage {

@@ -51,7 +51,9 @@ pub data ListedExercise {
 
 // The newest come first.
 export query list(user: User, db: State) -> List<ListedExercise> {
-  db.exercises.all().reversed().map(row => listed(db, user.id, row.key(), row.value()))
+  db.exercises.all().reversed().keys().map(id => {
+    listed(db, user.id, id, db.exercises.get(id) else panic("that key was just listed"))
+  })
 }
 
 fn listed(db: State, user_id: Str, id: Str, exercise: Exercise) -> ListedExercise {

@@ -1,0 +1,187 @@
+// Proves that no query's reply depends on a secret that's hidden from its caller. Each proof makes
+// the same call twice, on data that differs in just one secret. Nothing runs this code.
+//
+// The proofs say who may know a secret without asking access.stet, so a mistake there fails them.
+import server/backend { Staff, User }
+import server/members { Member }
+import server/private_rows { Private }
+import server/store
+import ../share/answers { Answers }
+import ../share/exercise_draft { ExerciseDraft }
+import ./access
+import ./desk { RollEntry }
+import ./drafts { ListedDraft }
+import ./exercises { ListedExercise, ShownExercise }
+import ./results { Results }
+import ./state { AnswerKey, Exercise, State, Version }
+import ./versions { MyWork }
+
+// Every query about exercises, orders or drafts, with its arguments. Add a case for each new one.
+pub type Query =
+  | exercise(user: User, id: Text)
+  | exercise_list(user: User)
+  | results(user: User, id: Text)
+  | my_work(user: User, id: Text)
+  | answers(user: User, id: Text)
+  | roll(user: User, id: Text, members: List<Member>)
+  | draft(editor: Staff, id: Text)
+  | draft_list(editor: Staff)
+
+fn Query.caller_id(self) -> Text {
+  match self {
+    :exercise(user, _) | :exercise_list(user) | :results(user, _) => user.id
+    :my_work(user, _) | :answers(user, _) | :roll(user, _, _) => user.id
+    :draft(editor, _) | :draft_list(editor) => editor.id
+  }
+}
+
+type Reply =
+  | exercise(ShownExercise)
+  | exercise_list(List<ListedExercise>)
+  | results(Results?)
+  | my_work(MyWork)
+  | answers(Answers)
+  | roll(List<RollEntry>)
+  | draft(ExerciseDraft)
+  | draft_list(List<ListedDraft>)
+
+fn reply_to(db: State, query: Query) -> Reply {
+  match query {
+    :exercise(user, id) => :exercise(exercises.get(user, db, id))
+    :exercise_list(user) => :exercise_list(exercises.list(user, db))
+    :results(user, id) => :results(results.get(user, db, id))
+    :my_work(user, id) => :my_work(versions.mine(user, db, id))
+    :answers(user, id) => :answers(desk.answers(user, db, id))
+    :roll(user, id, members) => :roll(desk.roll_of(user, db, id, members))
+    :draft(editor, id) => :draft(drafts.get(editor, db, id))
+    :draft_list(editor) => :draft_list(drafts.list(editor, db))
+  }
+}
+
+// A refusal can give a secret away too, so those are compared as well.
+pub type Outcome<T, E> = replied(T) | refused(E)
+
+pub fn outcome<T, E>(call: fn() -> T fails E) -> Outcome<T, E> {
+  :replied(call() catch refusal { return :refused(refusal) })
+}
+
+// Until the close, only its editor can tell which importances, notes and limits an exercise has.
+pub fn key_is_hidden(
+  edit db: State,
+  query: Query,
+  id: Text,
+  one: AnswerKey,
+  other: AnswerKey,
+) -> ProofOnly<Bool> fails nothing {
+  claim result
+
+  Exercise { editor_id, closed_at, .. } = db.exercises.get(id) else return proof_only(true)
+  if query.caller_id() == editor_id or closed_at is not none { return proof_only(true) }
+
+  db.answer_keys.put(id, Private(editor_id, one))
+  before = outcome(() => reply_to(db, query))
+  db.answer_keys.put(id, Private(editor_id, other))
+  after = outcome(() => reply_to(db, query))
+  proof_only(identical(before, after))
+}
+
+// Until the close, only a trainee can tell which order they handed in.
+pub fn version_is_hidden(
+  edit db: State,
+  query: Query,
+  id: Text,
+  trainee_id: Text,
+  one: Version,
+  other: Version,
+) -> ProofOnly<Bool> fails nothing {
+  claim result
+
+  is_closed = db.exercises.get(id)?.closed_at is not none
+  if query.caller_id() == trainee_id or is_closed { return proof_only(true) }
+
+  db.handed_in.put((id, trainee_id), Private(trainee_id, one))
+  before = outcome(() => reply_to(db, query))
+  spec first = db
+  db.handed_in.put((id, trainee_id), Private(trainee_id, other))
+  after = outcome(() => reply_to(db, query))
+
+  // Another exercise's reveal walks the table that has changed, but finds the same rows.
+  if query is :results(_, asked) {
+    proof same_keys_are_listed(first.handed_in, db.handed_in, asked)
+    prove if access.revealed_versions(first, asked) returns was
+        and access.revealed_versions(db, asked) returns now {
+      identical(was, now)
+    }
+
+    prove identical(before, after)
+  }
+
+  prove if query is :exercise_list(_) { identical(before, after) }
+  prove if query is :roll(_, _, _) { identical(before, after) }
+  proof_only(identical(before, after))
+}
+
+// Only a trainee can tell how they last left the paragraphs, even after the close.
+pub fn order_in_progress_is_hidden(
+  edit db: State,
+  query: Query,
+  id: Text,
+  trainee_id: Text,
+  one: Version,
+  other: Version,
+) -> ProofOnly<Bool> fails nothing {
+  claim result
+
+  if query.caller_id() == trainee_id { return proof_only(true) }
+
+  db.in_progress.put((id, trainee_id), Private(trainee_id, one))
+  before = outcome(() => reply_to(db, query))
+  db.in_progress.put((id, trainee_id), Private(trainee_id, other))
+  after = outcome(() => reply_to(db, query))
+  proof_only(identical(before, after))
+}
+
+// Only its author can tell that a draft was added, changed or removed.
+pub fn draft_is_hidden(
+  edit db: State,
+  query: Query,
+  editor_id: Text,
+  id: Text,
+  other: ExerciseDraft?,
+) -> ProofOnly<Bool> fails nothing {
+  claim result
+
+  if query.caller_id() == editor_id { return proof_only(true) }
+
+  before = outcome(() => reply_to(db, query))
+  spec first = db
+  match other {
+    some(draft) => db.drafts.put((editor_id, id), Private(editor_id, draft))
+    none => db.drafts.remove((editor_id, id))
+  }
+
+  after = outcome(() => reply_to(db, query))
+  if query is :draft_list(caller) {
+    proof same_keys_are_listed(first.drafts, db.drafts, caller.id)
+    prove identical(before, after)
+  }
+
+  proof_only(identical(before, after))
+}
+
+proof fn same_keys_are_listed<V: Copy + Owned>(
+  a: store.Table<(Text, Text), V>,
+  b: store.Table<(Text, Text), V>,
+  id: Text,
+) {
+  require every key: (Text, Text) { key.0 != id or (a.row(key) is none) == (b.row(key) is none) }
+  claim identical(a.keys_in(:under(id)), b.keys_in(:under(id)))
+
+  (xs, ys) = (a.keys_in(:under(id)), b.keys_in(:under(id)))
+  prove every i in 1..xs.size { xs[i - 1] < xs[i] }
+  prove xs.strictly_sorted((x, y) => x < y)
+  prove ys.strictly_sorted((x, y) => x < y)
+  prove every x in xs { ys.has(x) }
+  prove every y in ys { xs.has(y) }
+  same_members_sorted(xs, ys, (x, y) => x < y)
+}
