@@ -13,16 +13,40 @@ import server/http
 import server/private_rows
 import server/saved_state
 import ./access
+import ./desk
+import ./drafts
+import ./exercises
+import ./opening
 import ./people
+import ./results
 import ./routes
 import ./secrecy
 import ./state { database }
+import ./versions
+import ./write_secrecy
 
 // Only these functions can look inside a private row.
 claim never uses private_rows.read_as except [
   access.own,
   access.answer_key,
   access.revealed_versions,
+  state.State.rules,
+  state.State.invariants,
+]
+
+// And only these can get to them. Before you list an export here, add it to secrecy.stet or
+// write_secrecy.stet, so that it's proved to keep the secrets.
+claim never uses private_rows.read_as except [
+  desk.answers,
+  drafts.delete,
+  drafts.get,
+  drafts.list,
+  drafts.save,
+  exercises.list,
+  opening.Opening.save,
+  opening.take_back,
+  results.get,
+  versions.mine,
   state.State.rules,
   state.State.invariants,
 ]

@@ -16,9 +16,9 @@ export mutation open(_: Staff, draft_id: Text, seen: Seen<ExerciseDraft>) -> Aft
   After(Opening { draft_id, seen, seed: Random.below(Int.max_value()) })
 }
 
-data Opening { draft_id: Text, seen: Seen<ExerciseDraft>, seed: Int }
+pub data Opening { draft_id: Text, seen: Seen<ExerciseDraft>, seed: Int }
 
-Opening is backend.Change {
+pub Opening is backend.Change {
   fn save(self, _: Staff, edit db: State, edit tx: Tx) -> Text {
     spec row = old db.drafts.row((old tx.user_id, @draft_id))
 
@@ -76,6 +76,16 @@ export mutation take_back(_: Staff, edit db: State, edit tx: Tx, id: Text) -> Te
   claim if succeeds {
     inside(db.drafts.row((old tx.user_id, result))) is some(draft)
       and holds(old db, id, draft, typed_cards(draft))
+  }
+
+  // The exercise goes with its orders in progress, and no other exercise's orders are touched.
+  claim if succeeds {
+    db.exercises.row(id) is none and every key: (Text, Text) {
+      identical(
+        db.in_progress.row(key),
+        if key.0 == id { none } else { (old db).in_progress.row(key) },
+      )
+    }
   }
 
   exercise = access.own_exercise(db, tx.user_id, id)
