@@ -85,8 +85,12 @@ pub fn Cut.most_serious_loss(self) -> Paragraph? {
 
 // The most serious fact lost at any length. The short cut loses all that the others do.
 pub fn worst_loss(story: [Paragraph], limits: Limits) -> Paragraph? {
-  // It's the short cut's own most serious loss, so that the screens agree.
-  claim result == cut_to(story, limits.short).most_serious_loss()
+  // The short cut really did lose it, and lost nothing as important from nearer the top.
+  claim if result is some(worst) {
+    cut_to(story, limits.short).lost
+        .first_where(it => it.importance.points >= worst.importance.points)
+      == worst
+  }
 
   // No cut loses anything more important, and if this is none, no cut loses anything.
   claim every length: Length {
