@@ -110,6 +110,22 @@ test "nothing gives away a classmate's version before the close" with scenarios 
   )
 }
 
+test "until the close, only the editor can tell who has handed in" with scenarios {
+  set_time_limit(5m)
+  two_worlds.run(play, worlds => {
+    (eve, ann, bo, cy) = (editor("eve"), joined("ann"), joined("bo"), joined("cy"))
+    id = opened(eve)
+    _ = worlds.secretly_either(
+      owner: eve,
+      outsiders: [cy, signed_in("admin")],
+      () => ann.post_call(Server.versions.hand_in(id, [0, 1, 2, 3, 4])),
+      () => bo.post_call(Server.versions.hand_in(id, [0, 1, 2, 3, 4])),
+    )
+
+    cy.send(Server.versions.arrange(id, [4, 3, 2, 1, 0]))
+  })
+}
+
 test "an order that wasn't handed in stays private even after the close" with scenarios {
   set_time_limit(5m)
   two_worlds.run(play, worlds => {

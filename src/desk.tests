@@ -72,6 +72,22 @@ test "an editor who has been demoted can still close their exercise, and twice d
   })
 }
 
+test "an exercise whose editor has left stays open, with its secrets hidden" {
+  play(() => {
+    ((eve, eve_id), ann, admin) = (invited("eve", :editor), joined("ann"), signed_in("admin"))
+    id = opened(eve)
+    admin.send(Server.people.set_disabled(eve_id, true))
+    expect eve.post_call(Server.desk.close(id)).status() == 401
+    ann.send(Server.versions.hand_in(id, [4, 3, 2, 1, 0]))
+    for other in [ann, editor("ed"), admin] {
+      expect other.send(Server.desk.close(id)) fails e and e.kind is :forbidden
+      expect other.send(Server.desk.answers(id)) fails e and e.kind is :forbidden
+      expect other.send(Server.results.get(id)) is none
+      expect other.send(Server.exercises.get(id)).closed_at is none
+    }
+  })
+}
+
 test "no order changes after the close" {
   play(() => {
     (eve, ann, bo) = (editor("eve"), joined("ann"), joined("bo"))

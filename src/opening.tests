@@ -1,11 +1,13 @@
 import test_tabs { css }
 import server/scenarios { TestClient }
+import ../share/entries { Importance }
 import ./account { joined }
-import ./drafts { editor, mill_fire, write }
+import ./drafts { editor, mill_fire, rated, write }
 import ./main { play }
 import ./exercises
 import ./versions
 import ./desk
+import ./results
 
 with scenarios
 
@@ -112,6 +114,34 @@ test "an editor takes an exercise back, and gets all of it as a draft" with test
       15s,
       () => class.has_text(css("h1"), "Its editor may have taken it back."),
     )
+  })
+}
+
+// The claims say nothing of a call that panics, as one might at the limit of a field.
+test "the largest exercise can be taken back and opened again, with every rating in place" {
+  play(() => {
+    eve = editor("eve")
+    largest = ExerciseDraft {
+      headline: "É".repeat(120),
+      briefing: "é".repeat(500),
+      paragraphs: List.filled_by(26, id => {
+        number = id.zero_pad(2)
+        rated(id, number + "é".repeat(998), Importance.all[id % 5], note: number + "é".repeat(498))
+      }),
+      short_limit: 1,
+      medium_limit: 9_999,
+      long_limit: 10_000,
+    }
+
+    draft_id = eve.send(Server.opening.take_back(opened(eve, largest)))
+    draft = eve.send(Server.drafts.get(draft_id))
+    expect ignoring_order(draft) == ignoring_order(largest)
+
+    id = eve.send(Server.opening.open(draft_id, Seen.of(draft)))
+    eve.send(Server.desk.close(id))
+    revealed = joined("ann").send(Server.results.get(id))?.answers.paragraphs else []
+    expect revealed.sorted_by(it => it.text[..]).map(it => (it.text, some(it.importance), it.note))
+      == largest.paragraphs.map(it => (Text(it.text), it.importance, Text(it.note)))
   })
 }
 

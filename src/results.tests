@@ -369,6 +369,19 @@ test "the list has a trainee's score, but only for an exercise that's closed" wi
   })
 }
 
+test "the list scores what was handed in, and not a later move or an order that never was" {
+  play(() => {
+    (eve, ann, bo) = (editor("eve"), joined("ann"), joined("bo"))
+    id = opened(eve)
+    hand_in_as(ann, id, buried_lead)
+    best = order_of(ann, id, "Two Roads Police Built Ducks")
+    for trainee in [copy ann, copy bo] { trainee.send(Server.versions.arrange(id, best)) }
+    eve.send(Server.desk.close(id))
+    expect ann.send(Server.exercises.list())[0].my_mark?.score == 28
+    expect bo.send(Server.exercises.list())[0].my_mark is none
+  })
+}
+
 test "the largest exercise gets through to its reveal, and fits on a phone" with test_tabs {
   play(() => {
     (eve, ann) = (editor("eve"), joined("ann"))
