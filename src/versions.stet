@@ -42,6 +42,7 @@ pub fn progress(db: State, user_id: Str, id: Str) -> Progress {
 
 // The page calls this after each move, so that work can go on from another device.
 export mutation arrange(edit db: State, edit tx: Tx, id: Text, order: Order) {
+  claim never panics
   claim succeeds == is_valid(old db, old tx.user_id, id, order)
 
   // It saves that order as the caller's, and leaves what they handed in, and all else, alone.
@@ -56,6 +57,7 @@ export mutation arrange(edit db: State, edit tx: Tx, id: Text, order: Order) {
 // This takes the order that's on the trainee's screen, since another tab may have saved a different
 // one.
 export mutation hand_in(edit db: State, edit tx: Tx, id: Text, order: Order) {
+  claim never panics
   claim succeeds == is_valid(old db, old tx.user_id, id, order)
 
   // It saves that order as the caller's in both tables, and changes nothing else.
