@@ -1,7 +1,9 @@
 # Notes
 
 ## Open questions
-There are none.
+- Do rules 2 and 4 apply to the sample story? Every editor can start a draft from it, so a colleague
+  can read the answers and the typed order of one that was opened unchanged. For now that's allowed,
+  since the sample is only for trying the app.
 
 ## Rules that must always hold
 1. A cut keeps only whole paragraphs from the top, and stops at the first that doesn't fit, even if

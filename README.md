@@ -9,29 +9,57 @@ Open http://127.0.0.1:8081, sign in with those, and choose **New exercise**, the
 An admin makes others editors under **People**, and can demote or disable any other admin. NOTES.md has the rules.
 
 ## What's proved
-`stet prove` shows these for every input. Those about saved data hold for every mutation, and assume that Stet's store works.
+`stet prove` shows these for every input. They're about calls that don't panic, and assume that Stet's store works and that sign-in finds the right person.
+
+**Cuts and scores**
 - A cut keeps whole paragraphs from the top, stays within its limit, and stops only at a paragraph that doesn't fit. More room never keeps less.
-- No paragraph lost in a cut is more important than the one that's named as its most serious loss.
-- The benchmark has every paragraph, with the most important first.
-- A version's most serious loss is excused exactly when, at all three lengths, it printed as many facts of that importance or higher as the benchmark did. A version that lost nothing isn't excused, and nor is one that lost such a fact at a length where the benchmark printed them all. Showing "No shame in that" for an excused loss is only tested.
+- A cut's most serious loss is the most important paragraph that it lost, and in a tie the one nearest to the top. None of the three cuts loses anything more important than the short cut's.
+- A paragraph scores its points once for each limit that it ends within. Only a story that loses nothing gets full marks.
+- The benchmark has every paragraph, with the most important first, and of equals the shortest.
+- A version's most serious loss is excused exactly when, at all three lengths, it printed as many facts of that importance or higher as the benchmark did. A version that lost nothing isn't excused. Nor is one that lost such a fact where the benchmark printed them all, or where it would have fitted in place of the lesser paragraphs that were printed.
+
+**Opening, handing in and the reveal**
+- A draft is opened exactly when it's yours, finished, and as you last saw it. The exercise gets its limits and each of its paragraphs once, with that paragraph's own importance and note.
+- Taking an exercise back, the editor's answers and the reveal all keep each rating with its own paragraph.
+- The paragraphs are dealt in the same way whichever order they were typed in, and whatever their ratings.
+- An order is saved exactly when it's complete, the exercise is open, and you aren't its editor. It's saved as you sent it, and nothing else changes. Neither moving nor handing in can panic.
+- Its editor can always close an exercise. The reveal then has exactly the versions that were handed in to it, each once, under its own author's name.
+
+**Saved data,** for every mutation, including any that's added later. None may skip its proof, and each rule is also checked before a change is saved.
 - Only its editor closes an exercise, and it never reopens. Its paragraphs and answer key never change, and it can only be taken back while it's open and nobody has handed in.
+- An exercise has 3 to 26 paragraphs, and an answer key with one rating for each. Its key and orders go when it does.
 - No order is added, changed or removed once its exercise is closed.
 - Only you can save your order, it has each paragraph exactly once, and an editor has none in their own exercise.
-- Only an editor or an admin opens an exercise or saves a draft, and only its author changes a draft.
-- Answer keys, drafts and orders can only be opened by the store's rules and three functions in src/access.stet. One gives a row just to its owner, one gives a key just to its owner until the close, and one gives no versions until the close.
+- Only an editor or an admin opens an exercise, saves a draft or sets someone else's name, and only its author changes a draft.
+
+These are about changes. Of rows that come from a backup or another release, only the paragraphs' number and the key's owner and size are checked, when a new release starts.
+
+**Secrets**
+- No reply or refusal from a query about exercises, orders or drafts depends on:
+  - an open exercise's importances, notes or limits, unless you're its editor;
+  - the order that someone else has handed in to an open exercise;
+  - someone else's order in progress, even after the close;
+  - someone else's draft, or whether there is one.
+- No mutation of those gives a reply or a refusal that depends on what's in someone else's key, order or draft, or copies any of it to another row.
+- No other export can open a key, an order or a draft, which the compiler checks.
+
+These proofs say nothing about how long a reply takes, or about the counter that ids begin with. They cover the exports listed in src/secrecy.stet and src/write_secrecy.stet, to which a new one has to be added by hand. For the editor's roll they leave out the line that fetches the accounts.
 
 ## What's only tested
-- That each query asks those functions about the right person and exercise. For this, scenes are played twice with different secrets, and everything that an outsider is sent has to match.
-- Counting words, shuffling, keeping each rating with its paragraph, breaking ties, and the scores.
-- That a loss is never excused if lesser paragraphs took the room that such a fact needed. This is tried on generated stories.
-- That a valid order is saved, and that it survives races, lost replies and crashes.
-- Everything on the screens. Page tests read back the cuts, the chart and the tables, and compare them with answers worked out by hand.
+- That the whole running server keeps those secrets, including its routes for accounts, and that only the editor can tell who has handed in. For this, scenes are played twice with different secrets, and everything that an outsider is sent has to match.
+- That the paragraphs are shuffled at all, fairly, and afresh at each opening.
+- Counting words, the points that each importance is worth, a draft's preview, and the scores and progress in the list of exercises.
+- That opening, taking back, closing and the reveal don't panic, even on the largest exercise.
+- That a saved order survives races, lost replies and crashes.
+- Accounts and roles.
+- Everything on the screens, including "No shame in that" for an excused loss. Page tests read back the cuts, the chart and the tables, and compare them with answers worked out by hand.
 
 `stet test` runs the tests, which need Node 22.15 or later and Chromium. .ci/run has the full gate.
 
 ## Finding your way
 - share/cutting.stet has the cut, the score and the rule for excusing a loss. share/ is used by both sides, so anyone can read it.
-- src/ is the server. state.stet has the data, change_rules.stet says how it may change, and access.stet says who may see it. An exercise passes through drafts, opening, versions, desk and results.stet.
+- src/ is the server. state.stet has the data, change_rules.stet says how it may change, and access.stet says who may see it. An exercise passes through drafts, opening (with dealing), versions, desk and results.stet. secrecy.stet, write_secrecy.stet and the files that end in _proofs have only proofs.
+- proofs/found/ has the proofs that took a long search. Commit it when `stet prove` changes it.
 - site/src/ is the page, which starts in app.stet. It uses Stet's look, sortable list, data table, tabs, dialogs and toasts. The chart is drawn by hand, since Stet has no part for one. extra/undo was left out because "Undo my changes" just goes back to the order that the server has.
 
 ## Putting it online
