@@ -1,4 +1,4 @@
-import test_tabs { css, in_row }
+import test_tabs { BrowserTab, css, in_row }
 import server/scenarios { TestClient }
 import ../share/entries { Importance }
 import ./account { joined }
@@ -104,6 +104,33 @@ test "an editor rates the paragraphs, adds and removes some, and picks the limit
       ("Roads are shut — for now.", none, ""),
     ]
     expect saved.short_limit == 3 and saved.medium_limit is none
+  })
+}
+
+// Only Chromium moves between radio buttons as a person's browser does. Asking about the layout
+// sends a test there.
+fn rating_tab(author: TestClient, id: Str) -> BrowserTab {
+  tab = author.open_tab("/drafts/{id}/edit")
+  expect not tab.overflows_horizontally(css("html"))
+  tab
+}
+
+fn choice(number: Int, importance: Importance) -> Text {
+  in_row("Importance of paragraph {number}", importance.label)
+}
+
+fn saved_ratings(author: TestClient, id: Str) -> List<Importance?> {
+  author.send(Server.drafts.get(id)).paragraphs.map(it => it.importance)
+}
+
+test "an arrow key past Essential doesn't rate the next paragraph" with test_tabs {
+  play(() => {
+    eve = editor("eve")
+    id = write(eve, mill_fire)
+    tab = rating_tab(eve, id)
+    tab.press_in(choice(1, :essential), "right")
+    tab.click("Save and preview")
+    expect saved_ratings(eve, id)[1] == :major
   })
 }
 
