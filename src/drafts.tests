@@ -134,6 +134,43 @@ test "an arrow key past Essential doesn't rate the next paragraph" with test_tab
   })
 }
 
+fn shown_ratings(tab: BrowserTab) -> List<Text> { tab.texts(css("label:has(input:checked)")) }
+
+test "the arrow keys go round one paragraph's ratings, and leave every other's alone"
+    with test_tabs {
+  play(() => {
+    eve = editor("eve")
+    id = write(eve, mill_fire)
+    tab = rating_tab(eve, id)
+
+    // These renumber the paragraphs, and add two that the server doesn't know.
+    tab.click("Remove paragraph 2")
+    for number in 5..=6 {
+      tab.click("Add a paragraph")
+      tab.paste("Paragraph {number}", "More follows.")
+      tab.click(choice(number, :useful))
+    }
+
+    var ratings: List<Importance> = [:essential, :major, :background, :filler, :useful, :useful]
+    for i in 0..ratings.size {
+      tab.focus(choice(i + 1, ratings[i]))
+      for (arrow, step) in [("right", 1), ("up", -1)] {
+        for _ in Importance.all {
+          tab.press(arrow)
+          ratings[i] = Importance.all[(Int(ratings[i]) + step).floor_mod(Importance.all.size)]
+          expect shown_ratings(tab) == ratings.map(it => Text(it.label))
+        }
+      }
+
+      tab.press("tab")
+      expect tab.is_focused("Why paragraph {i + 1} matters")
+    }
+
+    tab.click("Save and preview")
+    expect saved_ratings(eve, id) == ratings.map(it => some(it))
+  })
+}
+
 test "a mistake in a draft is explained at its field, and nothing is saved" with test_tabs {
   play(() => {
     eve = editor("eve")
