@@ -113,11 +113,17 @@ view ParagraphFields(number: Int, edit paragraph: Draft<DraftParagraph>, on.remo
         value={edit @paragraph.text}
       ></textarea>
     </div>
+    // Without a name of their own, the arrow keys would run on into the next paragraph's buttons.
     <fieldset class="importance-choices">
       <legend class="sr-only">"Importance of paragraph {number}"</legend>
       for importance in Importance.all {
         <label class="importance-{importance.points}">
-          <input type="radio" value={importance} checked={edit @paragraph.importance}/>
+          <input
+            type="radio"
+            name="importance-{@paragraph.id.text()}"
+            value={importance}
+            checked={edit @paragraph.importance}
+          />
           {importance.label}
         </label>
       }
