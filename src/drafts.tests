@@ -115,11 +115,11 @@ fn rating_tab(author: TestClient, id: Str) -> BrowserTab {
   tab
 }
 
-fn choice(number: Int, importance: Importance) -> Text {
+pub fn choice(number: Int, importance: Importance) -> Text {
   in_row("Importance of paragraph {number}", importance.label)
 }
 
-fn saved_ratings(author: TestClient, id: Str) -> List<Importance?> {
+pub fn saved_ratings(author: TestClient, id: Str) -> List<Importance?> {
   author.send(Server.drafts.get(id)).paragraphs.map(it => it.importance)
 }
 
