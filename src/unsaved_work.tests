@@ -1,7 +1,7 @@
 // What happens to an editor's work before they've saved it.
-import test_tabs { BrowserTab, css, in_row }
-import server/scenarios
-import ./drafts { choice, editor, saved_ratings }
+import test_tabs { BrowserTab }
+import server/scenarios { TestClient, wait }
+import ./drafts { choice, editor, mill_fire, saved_ratings, write }
 import ./main { play }
 
 with scenarios, test_tabs
@@ -16,5 +16,91 @@ test "ratings that haven't been saved are still there after a look at the exerci
     for link in ["Exercises", "Mill fire", "Edit"] { tab.click(link) }
     tab.click("Save and preview")
     expect saved_ratings(eve, id) == [some(:essential), some(:filler)]
+  })
+}
+
+type Interruption = reload | back | links | closed_tab | sample_story
+
+// Returns a tab that's at the same screen as before.
+fn interrupt(
+  author: TestClient,
+  tab: BrowserTab,
+  how: Interruption,
+  links_back: [Str],
+) -> BrowserTab {
+  address = tab.address()
+  wait(2s)
+  match how {
+    :reload => tab.reload()
+    :back => {
+      tab.click("People")
+      tab.back()
+    }
+    :links => {
+      tab.click("Exercises")
+      for link in links_back { tab.click(link) }
+    }
+    :closed_tab => {
+      tab.close()
+      return author.open_tab(address)
+    }
+    :sample_story => {
+      if address != "/new" { tab.visit("/new") }
+      tab.click("Use a sample story")
+      tab.visit(address)
+    }
+  }
+
+  tab
+}
+
+test "every kind of edit to a draft outlasts every way of leaving it" {
+  play(() => {
+    eve = editor("eve")
+    id = write(eve, mill_fire)
+    tab = eve.open_tab("/drafts/{id}/edit")
+    tab.type("Headline", "Blaze")
+    tab.type("Briefing", "For the front page.")
+    tab.type("Paragraph 1", "Three died.")
+    tab.click(choice(2, :essential))
+    tab.click(choice(5, :useful))
+    tab.type("Why paragraph 5 matters", "Readers like ducks.")
+    tab.click("Remove paragraph 3")
+    tab.click("Add a paragraph")
+    tab.type("Paragraph 5", "More follows.")
+    tab.click(choice(5, :major))
+    tab.type("Short limit", "3")
+    tab.type("Long limit", "")
+
+    resumed = interrupt(eve, tab, each(Interruption.all), ["Mill fire", "Edit"])
+    resumed.click("Save and preview")
+    saved = eve.send(Server.drafts.get(id))
+    expect saved.headline == "Blaze" and saved.briefing == "For the front page."
+    expect saved.short_limit == 3 and saved.medium_limit == 12 and saved.long_limit is none
+    expect saved.paragraphs.map(it => (it.text, it.importance, it.note)) == [
+      ("Three died.", some(:essential), "Lives come first."),
+      ("Police suspect arson at the mill.", some(:essential), ""),
+      ("Built in 1890, it once employed six hundred.", some(:background), ""),
+      ("Ducks fled.", some(:useful), "Readers like ducks."),
+      ("More follows.", some(:major), ""),
+    ]
+  })
+}
+
+test "a story that's typed into a new exercise outlasts every way of leaving it" {
+  play(() => {
+    eve = editor("eve")
+    tab = eve.open_tab("/new")
+    tab.type("Headline", "Mill fire")
+    tab.paste("Paragraphs", "Two died.\nDucks fled.")
+
+    resumed = interrupt(eve, tab, each(Interruption.all), ["New exercise"])
+    expect resumed.value("Headline") == "Mill fire"
+    expect resumed.value("Paragraphs") == "Two died.\nDucks fled."
+
+    // Once it's a draft, it mustn't be offered again.
+    resumed.click("Create draft")
+    resumed.visit("/new")
+    expect resumed.value("Headline") == "" and resumed.value("Paragraphs") == ""
   })
 }
