@@ -48,6 +48,9 @@
   version are judged like a trainee's own.
 - An exercise has 3 to 26 paragraphs and three different limits. A limit may be so long that it cuts
   nothing, or so short that it keeps nothing.
+- What an editor has entered and not saved stays on their device, through a reload or a closed tab.
+  It doesn't count until they save it. Since it has the answers, it's erased when they sign out,
+  which asks first, or when someone else signs in there, and it may go if their session expires.
 - Opening an exercise shuffles its paragraphs once and letters them, the same for everyone.
 - Taking an exercise back discards any orders in progress. The draft has the shuffled order.
 - Everyone can see how many have handed in. Only the editor sees who, until the close.

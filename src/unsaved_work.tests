@@ -1,8 +1,10 @@
 // What happens to an editor's work before they've saved it.
-import test_tabs { BrowserTab }
+import calls { Seen }
+import test_tabs { BrowserTab, css }
 import server/scenarios { TestClient, wait }
 import ./drafts { choice, editor, mill_fire, saved_ratings, write }
 import ./main { play }
+import ./opening
 
 with scenarios, test_tabs
 
@@ -102,5 +104,56 @@ test "a story that's typed into a new exercise outlasts every way of leaving it"
     resumed.click("Create draft")
     resumed.visit("/new")
     expect resumed.value("Headline") == "" and resumed.value("Paragraphs") == ""
+  })
+}
+
+fn with_unsaved_rating(author: TestClient) -> BrowserTab {
+  tab = author.open_tab("/drafts/{write(author, mill_fire)}/edit")
+  tab.click(choice(2, :filler))
+  wait(2s)
+  expect tab.stored_keys(:unsent).size == 1
+  tab
+}
+
+test "signing out asks before it erases unsaved ratings, and leaves none for the next person" {
+  play(() => {
+    tab = with_unsaved_rating(editor("eve"))
+    if each(false, true) { tab.click("Exercises") }
+    tab.click("Sign out")
+    tab.click("Cancel")
+    expect tab.stored_keys(:unsent).size == 1
+
+    wait(1s)
+    tab.click("Sign out")
+    tab.click("Erase them")
+    expect tab.is_visible("Sign in")
+    for area in test_tabs.TabStorageArea.all { expect tab.stored_keys(area).is_empty() }
+  })
+}
+
+test "once a draft is saved or deleted, nothing is kept, and signing out doesn't ask" {
+  play(() => {
+    tab = with_unsaved_rating(editor("eve"))
+    for button in each(["Save and preview"][..], ["Delete draft", "Delete"][..]) {
+      tab.click(button)
+    }
+
+    wait(2s)
+    expect tab.stored_keys(:unsent).is_empty()
+    tab.click("Sign out")
+    expect tab.is_visible("Sign in")
+  })
+}
+
+test "unsaved work can still be read if its draft is opened elsewhere" {
+  play(() => {
+    eve = editor("eve")
+    id = write(eve, mill_fire)
+    tab = eve.open_tab("/drafts/{id}/edit")
+    tab.type("Why paragraph 2 matters", "It points to a cause.")
+    _ = eve.send(Server.opening.open(id, Seen.of(mill_fire)))
+    wait(5s)
+    expect tab.has_text(css("h1"), "There's no such draft.")
+    expect tab.has_text(css("body"), "It points to a cause.")
   })
 }

@@ -13,7 +13,8 @@ import ./reset_screens
 import ./version_screen
 import ./welcome { Welcome }
 
-const config = site.Config {}
+// An editor's unsaved ratings are kept on the device, which a trainee may be the next to use.
+const config = site.Config { erase_unsent_at_sign_out: true }
 
 // This takes a screen's place if there's no such address, or if a query that the screen awaits is
 // refused.

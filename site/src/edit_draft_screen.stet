@@ -1,5 +1,6 @@
 // Where an editor writes the paragraphs, rates them and picks the limits.
 import calls
+import drafts as unsaved
 import editing { Draft }
 import icons { Icon }
 import router
@@ -19,6 +20,10 @@ view EditDraftScreen(id: Text) at "/drafts/{id}/edit" in Shell {
   fn delete() {
     if await dialog.confirm("Delete this draft?", accept: "Delete", is_destructive: true) {
       await Server.drafts.delete(id, @decision.seen)
+      for edits in unsaved.all.filter(it => it.path == "/drafts/{id}/edit") {
+        unsaved.discard(edits)
+      }
+
       router.replace("/")
     }
   }
@@ -45,6 +50,7 @@ view EditDraftScreen(id: Text) at "/drafts/{id}/edit" in Shell {
     }
   >
     <div class="stack">
+      <unsaved.Autosave name="draft"/>
       <Field label="Headline" class="prose" value={edit @draft.headline} required/>
       <div>
         <label>

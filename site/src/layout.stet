@@ -1,5 +1,6 @@
 // What the screens share.
 import avatar { Avatar }
+import drafts as unsaved
 import icons { Icon }
 import router
 import widgets/dialog
@@ -13,7 +14,10 @@ pub view Layout(children: view()) {
   if Server.session_ended { <SignInAgain/> }
 
   // An invisible screen keeps its typing and its scroll position.
-  <div class.signed-out={Server.session_ended}>children()</div>
+  <div class.signed-out={Server.session_ended}>
+    children()
+    <unsaved.UnsavedDrafts/>
+  </div>
   <dialog.ConfirmDialog/>
   <toasts.ToastList/>
 
@@ -51,11 +55,21 @@ pub view Shell(children: view()) in Layout {
       </nav>
       <div class="row">
         <Avatar name={@name} title={@name} class="wide-only"/>
-        <button class="ghost small" on.click={Server.sign_out("/")}>"Sign out"</button>
+        <button class="ghost small" on.click={await sign_out()}>"Sign out"</button>
       </div>
     </header>
     <main class="flow">children()</main>
   </div>
+}
+
+// Signing out erases what's kept on the device, so an editor is asked first.
+fn sign_out() {
+  if not unsaved.all.is_empty() {
+    detail = "You have changes to an exercise that haven't been saved. Signing out erases them."
+    if not await dialog.confirm("Sign out?", detail: detail, accept: "Erase them") { return }
+  }
+
+  Server.sign_out("/")
 }
 
 // An input and its label. If what's typed is refused, Stet puts the reason after the label, inside

@@ -1,11 +1,20 @@
 // Where an editor starts an exercise, usually by pasting a published story.
+import drafts as unsaved
+import editing { Draft }
 import router
+import ../../share/entries { Headline }
 import ../../src/drafts
 import ./layout { Field, Shell }
+
+data Story { headline: Headline, pasted: Text }
 
 fn open_editor(id: Str) { router.replace("/drafts/{id}/edit") }
 
 view NewDraftScreen() at "/new" in Shell {
+  var story = Draft<Story>.blank()
+
+  fn create(typed: Story) -> Text { await Server.drafts.create(typed.headline, typed.pasted) }
+
   <title>"New exercise"</title>
   <header>
     <hgroup>
@@ -16,13 +25,23 @@ view NewDraftScreen() at "/new" in Shell {
       "Use a sample story"
     </button>
   </header>
-  <form class="card" on.submit={open_editor(await Server.drafts.create(form))}>
-    <Field label="Headline" name="headline" required autocomplete="off" autofocus/>
+  <form
+    class="card"
+    edits={edit @story}
+    key={1}
+    on.submit={
+      id = await create(form)
+      form.reset()
+      open_editor(id)
+    }
+  >
+    <unsaved.Autosave name="story"/>
+    <Field label="Headline" value={edit @story.headline} required autocomplete="off" autofocus/>
     <div>
       <label>
         "Paragraphs"
         <textarea
-          name="pasted"
+          value={edit @story.pasted}
           class="prose pasted"
           placeholder="One paragraph to a line, in any order. Trainees get them shuffled."
         ></textarea>
