@@ -72,6 +72,17 @@ test "an editor who has been demoted can still close their exercise, and twice d
   })
 }
 
+test "an editor who has been demoted isn't offered a take-back that would be refused"
+    with test_tabs {
+  play(() => {
+    (eve, eve_id) = invited("eve", :editor)
+    id = opened(eve)
+    signed_in("admin").send(Server.people.set_role(eve_id, :trainee))
+    tab = eve.open_tab("/exercises/{id}")
+    expect tab.is_visible("Close and reveal") and not tab.is_visible("Take back to edit")
+  })
+}
+
 test "an exercise whose editor has left stays open, with its secrets hidden" {
   play(() => {
     ((eve, eve_id), ann, admin) = (invited("eve", :editor), joined("ann"), signed_in("admin"))
