@@ -1,11 +1,13 @@
 import tasks
 import test_tabs { becomes_true, css }
 import server/scenarios { kill, start, wait }
+import ../share/order { Order }
 import ./account { joined, signed_in }
 import ./drafts { editor }
 import ./main { play }
 import ./opening { opened }
 import ./people { invited }
+import ./roles { Role }
 import ./versions
 import ./exercises
 
@@ -80,6 +82,23 @@ test "an editor who has been demoted isn't offered a take-back that would be ref
     signed_in("admin").send(Server.people.set_role(eve_id, :trainee))
     tab = eve.open_tab("/exercises/{id}")
     expect tab.is_visible("Close and reveal") and not tab.is_visible("Take back to edit")
+  })
+}
+
+test "the desk offers a take-back exactly when the server would allow it" with test_tabs {
+  play(() => {
+    ((eve, eve_id), ann) = (invited("eve", :editor), joined("ann"))
+    id = opened(eve)
+    tab = eve.open_tab("/exercises/{id}")
+    signed_in("admin").send(Server.people.set_role(eve_id, each(Role.all)))
+    if each(false, true) {
+      order: Order = [4, 3, 2, 1, 0]
+      ann.send(each(Server.versions.arrange(id, order), Server.versions.hand_in(id, order)))
+    }
+
+    wait(5s)
+    is_offered = tab.is_visible("Take back to edit")
+    expect is_offered == (eve.post_call(Server.opening.take_back(id)).status() == 200)
   })
 }
 
