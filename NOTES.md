@@ -55,6 +55,6 @@
 - Taking an exercise back discards any orders in progress. The draft has the shuffled order.
 - Everyone can see how many have handed in. Only the editor sees who, until the close.
 - Someone who arranged but didn't hand in gets a private reveal of their last order.
-- An editor who is demoted can still close the exercises that they opened.
+- An editor who is demoted can still close the exercises that they opened, but not take them back.
 - Each move is saved, but only an order that's handed in counts. A trainee can hand in again until
   the exercise is closed, and the last one stands.

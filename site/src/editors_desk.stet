@@ -5,6 +5,7 @@ import locale
 import router
 import widgets/dialog
 import ../../share/cutting { benchmark }
+import ../../src/account
 import ../../src/desk { RollEntry, Stage }
 import ../../src/opening
 import ./chart { Chart }
@@ -13,6 +14,7 @@ import ./three_cuts { ThreeCuts }
 pub view EditorsDesk(id: Text, headline: Str) {
   var is_peeking = false
   live loaded = Server.desk.roll(id)
+  live is_still_editor = Server.account.is_editor()
 
   if @loaded is some(roll) {
     <div class="card row tally">
@@ -24,7 +26,7 @@ pub view EditorsDesk(id: Text, headline: Str) {
           value={count_done(roll)}
         ></progress>
       </div>
-      if count_done(roll) == 0 {
+      if @is_still_editor == true and count_done(roll) == 0 {
         <button class="ghost" on.click={await take_back(id)}>"Take back to edit"</button>
       }
       <button class="primary" on.click={await close(id, roll)}>
