@@ -3,7 +3,16 @@
 ## Open questions
 - Do rules 2 and 4 apply to the sample story? Every editor can start a draft from it, so a colleague
   can read the answers and the typed order of one that was opened unchanged. For now that's allowed,
-  since the sample is only for trying the app.
+  since the sample is only for trying the app. The alternative is a sample that comes unrated.
+- Should an admin be able to close an exercise whose editor has left? For now nobody can (rule 6),
+  so it stays open for good, and those who handed in never get their reveal.
+- Should names be unique, or fixed at the close? For now anyone can take a classmate's name, even
+  after the close, and the reveal then has two versions under that name and can't tell them apart.
+- Should joining need an invitation? For now any stranger can join, and read the class's names and
+  revealed versions. If they hand in, the exercise can't be taken back, even once they're disabled.
+- Of two equally important losses, should the reveal name the one that missed more cuts? For now it
+  names the one nearer the top, which may have missed only the short cut while the other missed all
+  three.
 
 ## Rules that must always hold
 1. A cut keeps only whole paragraphs from the top, and stops at the first that doesn't fit, even if

@@ -43,13 +43,14 @@ These are about changes. Of rows that come from a backup or another release, onl
 - No mutation of those gives a reply or a refusal that depends on what's in someone else's key, order or draft, or copies any of it to another row.
 - No other export can open a key, an order or a draft, which the compiler checks.
 
-These proofs say nothing about how long a reply takes, or about the counter that ids begin with. They cover the exports listed in src/secrecy.stet and src/write_secrecy.stet, to which a new one has to be added by hand. For the editor's roll they leave out the line that fetches the accounts.
+These proofs say nothing about how long a reply takes, or about the time that each id begins with. Nor do they protect the sample story, whose answers every editor can load, or what's kept in an editor's browser. They cover the exports listed in src/secrecy.stet and src/write_secrecy.stet, to which a new one has to be added by hand. For the editor's roll they leave out the line that fetches the accounts.
 
 ## What's only tested
 - That the whole running server keeps those secrets, including its routes for accounts, and that only the editor can tell who has handed in. For this, scenes are played twice with different secrets, and everything that an outsider is sent has to match.
 - That the paragraphs are shuffled at all, fairly, and afresh at each opening.
 - Counting words, the points that each importance is worth, a draft's preview, and the scores and progress in the list of exercises.
 - That opening, taking back, closing and the reveal don't panic, even on the largest exercise.
+- Saving and deleting a draft, and that an editor's unsaved work outlasts a reload or a closed tab, and is erased when they sign out.
 - That a saved order survives races, lost replies and crashes.
 - Accounts and roles.
 - Everything on the screens, including "No shame in that" for an excused loss. Page tests read back the cuts, the chart and the tables, and compare them with answers worked out by hand.
@@ -60,7 +61,7 @@ These proofs say nothing about how long a reply takes, or about the counter that
 - share/cutting.stet has the cut, the score and the rule for excusing a loss. share/ is used by both sides, so anyone can read it.
 - src/ is the server. state.stet has the data, change_rules.stet says how it may change, and access.stet says who may see it. An exercise passes through drafts, opening (with dealing), versions, desk and results.stet. secrecy.stet, write_secrecy.stet and the files that end in _proofs have only proofs.
 - proofs/found/ has the proofs that took a long search. Commit it when `stet prove` changes it.
-- site/src/ is the page, which starts in app.stet. It uses Stet's look, sortable list, data table, tabs, dialogs and toasts. The chart is drawn by hand, since Stet has no part for one. extra/undo was left out because "Undo my changes" just goes back to the order that the server has.
+- site/src/ is the page, which starts in app.stet. It uses Stet's look, sortable list, data table, tabs, dialogs, toasts and autosave. The chart is drawn by hand, since Stet has no part for one. extra/undo was left out because "Undo my changes" just goes back to the order that the server has.
 
 ## Putting it online
 Stet's pages are experimental, and `stet doc KNOWN.pages` lists their known bugs.
