@@ -2,6 +2,7 @@
 import calls { Seen }
 import test_tabs { BrowserTab, css }
 import server/scenarios { TestClient, wait }
+import ./account { sign_in_by_form }
 import ./drafts { choice, editor, mill_fire, saved_ratings, write }
 import ./main { play }
 import ./opening
@@ -128,6 +129,10 @@ test "signing out asks before it erases unsaved ratings, and leaves none for the
     tab.click("Erase them")
     expect tab.is_visible("Sign in")
     for area in test_tabs.TabStorageArea.all { expect tab.stored_keys(area).is_empty() }
+
+    // A visitor isn't shown an account's keys, so only signing in again tells that they're gone.
+    sign_in_by_form(tab, "eve", "a-password")
+    expect tab.is_visible("Sign out") and tab.stored_keys(:unsent).is_empty()
   })
 }
 
