@@ -1,15 +1,8 @@
 # Notes
 
 ## Open questions
-- Do rules 2 and 4 apply to the sample story? Every editor can start a draft from it, so a colleague
-  can read the answers and the typed order of one that was opened unchanged. For now that's allowed,
-  since the sample is only for trying the app. The alternative is a sample that comes unrated.
-- Should an admin be able to close an exercise whose editor has left? For now nobody can (rule 6),
-  so it stays open for good, and those who handed in never get their reveal.
 - Should names be unique, or fixed at the close? For now anyone can take a classmate's name, even
   after the close, and the reveal then has two versions under that name and can't tell them apart.
-- Should joining need an invitation? For now any stranger can join, and read the class's names and
-  revealed versions. If they hand in, the exercise can't be taken back, even once they're disabled.
 - Of two equally important losses, should the reveal name the one that missed more cuts? For now it
   names the one nearer the top, which may have missed only the short cut while the other missed all
   three.
@@ -18,12 +11,14 @@
 1. A cut keeps only whole paragraphs from the top, and stops at the first that doesn't fit, even if
    a later one would. A paragraph that ends exactly on the limit fits.
 2. Until an exercise is closed, nobody but its editor can learn its importances, notes or limits.
-   That includes other editors and admins.
+   That includes other editors and admins. The sample story's answers are no secret among editors.
 3. Until an exercise is closed, nobody can learn the order that someone else has chosen. That
    includes its editor.
-4. The order in which the editor typed the paragraphs is never given away.
+4. The order in which the editor typed the paragraphs is never given away. The sample story's is no
+   secret among editors.
 5. Once an exercise is closed, no order is added, changed or removed, and it never reopens.
-6. Only its editor closes an exercise. If they have left, it stays open, with its secrets hidden.
+6. Only its editor closes an exercise, and an admin can't. If the editor has left, it stays open,
+   with its secrets hidden.
 7. Once an exercise is open, its paragraphs, importances and limits don't change. Its editor can
    only take it back whole, as a draft, and only while it's open and nobody has handed in.
 8. A version has each of the exercise's paragraphs exactly once.
@@ -62,6 +57,7 @@
   which asks first, or when someone else signs in there, and it may go if their session expires.
 - Opening an exercise shuffles its paragraphs once and letters them, the same for everyone.
 - Taking an exercise back discards any orders in progress. The draft has the shuffled order.
+- Any hand-in blocks a take-back, even a stranger's whose account has since been disabled.
 - Everyone can see how many have handed in. Only the editor sees who, until the close.
 - Someone who arranged but didn't hand in gets a private reveal of their last order.
 - An editor who is demoted can still close the exercises that they opened, but not take them back.

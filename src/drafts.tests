@@ -56,6 +56,7 @@ test "an editor pastes a story, and each line becomes a paragraph" with test_tab
 test "an editor can start from the sample story" with test_tabs {
   play(() => {
     tab = editor("eve").open_tab("/new")
+    expect tab.is_visible("Every editor can see this story's answers.")
     tab.click("Use a sample story")
     expect tab.value("Headline") == "Ferry hits pier at Port Ellery"
     expect tab.is_visible("10 paragraphs, 220 words")

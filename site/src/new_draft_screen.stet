@@ -21,9 +21,12 @@ view NewDraftScreen() at "/new" in Shell {
       <h1>"New exercise"</h1>
       <p>"Paste a story or your own loose facts. Next you'll rate them and pick the limits."</p>
     </hgroup>
-    <button on.click={open_editor(await Server.drafts.create_sample())}>
-      "Use a sample story"
-    </button>
+    <div class="row">
+      <button on.click={open_editor(await Server.drafts.create_sample())}>
+        "Use a sample story"
+      </button>
+      <small class="muted">"Every editor can see this story's answers."</small>
+    </div>
   </header>
   <form
     class="card"
