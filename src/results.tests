@@ -98,6 +98,27 @@ fn remarks(tab: BrowserTab) -> List<Text> { tab.texts(css(".loss > p:not(.note)"
 
 const no_shame = "No shame in that. Even with the most important first, a fact this big is cut."
 
+test "of two essential facts, the reveal names the one that missed more cuts" with test_tabs {
+  play(() => {
+    var noted = copy two_essentials
+    (noted.paragraphs[0].note, noted.paragraphs[1].note) = ("Lives come first.", "It's a warning.")
+    tab = reveal_of(noted, ["Roads", "Two", "Ducks", "Residents"])
+    expect shows_loss(tab, "Residents", 20) and remarks(tab) == []
+    expect tab.is_visible("As paragraph 4 it needed 16 words of room, so it missed all three cuts.")
+    expect tab.texts(css(".loss .note")) == ["Editor's note: It's a warning."]
+
+    // Each cut by itself, and the slider, still name the highest of equals.
+    expect tab.texts(css(".losses .worst")).map(text => Text(text.cut(' ').0))
+      == ["Two", "Residents", "Residents"]
+    tab.type("Try any length", "6")
+    expect tab.texts(css("figcaption .prose")) == ["Two workers died overnight."]
+
+    residents = copy tab.texts(css(".loss .tag"))[0]
+    tab.click("The class")
+    expect column_of(tab, 3) == ["{residents} Essential"]
+  })
+}
+
 test "a trainee who buried the news isn't excused" with test_tabs {
   play(() => {
     tab = reveal_of(two_essentials, ["Ducks", "Roads", "Two", "Residents"])
