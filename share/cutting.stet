@@ -99,7 +99,28 @@ pub fn worst_loss(story: [Paragraph], limits: Limits) -> Paragraph? {
     }
   }
 
+  // Nothing as important missed more cuts, or missed as many from nearer the top.
+  claim if result is some(worst) {
+    any at in 0..story.size { story[at] == worst and is_worst_loss(story, limits, at) }
+  }
+
   cut_to(story, limits.short).most_serious_loss()
+}
+
+// Whether paragraph `at` missed a cut, and no other loss ranks above it.
+spec fn is_worst_loss(story: [Paragraph], limits: Limits, at: Int) -> Bool {
+  (points, missed) = (story[at].importance.points, cuts_missed(story, limits, at))
+  missed > 0 and every i, other in story {
+    if cuts_missed(story, limits, i) > 0 {
+      (other.importance.points, cuts_missed(story, limits, i), -i) <= (points, missed, -at)
+    }
+  }
+}
+
+// This goes by where paragraph `i` ends, and doesn't use `cut_to`.
+spec fn cuts_missed(story: [Paragraph], limits: Limits, i: Int) -> Int {
+  needed = story[..i + 1].sum(it => it.words)
+  [limits.short, limits.medium, limits.long].count(limit => limit < needed)
 }
 
 pub fn words_in(paragraphs: [Paragraph]) -> Int { paragraphs.sum(it => it.words) }

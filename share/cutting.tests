@@ -65,6 +65,18 @@ fn limits_of(steps: (FewWords, FewWords, FewWords)) -> Limits {
   Limits { short, medium: short + steps.1, long: short + steps.1 + steps.2 }
 }
 
+test "of the losses that matter most, the worst is the highest of those printed least" (
+  outline: Outline,
+  steps: (FewWords, FewWords, FewWords),
+) {
+  (version, limits) = (story_of(outline.map(it => (Size(it.0), it.1))), limits_of(steps))
+  cuts = [limits.short, limits.medium, limits.long].map(limit => cut_to(version, limit))
+  ranked = version
+    .filter(it => cuts.any(cut => cut.lost.has(it)))
+    .sorted_by(it => (-it.importance.points, cuts.count(cut => cut.kept.has(it))))
+  expect worst_loss(version, limits) == ranked.first()
+}
+
 test "a loss isn't excused if lesser paragraphs took the room that such a fact needed" (
   outline: Outline,
   steps: (FewWords, FewWords, FewWords),
