@@ -3,9 +3,6 @@
 ## Open questions
 - Should names be unique, or fixed at the close? For now anyone can take a classmate's name, even
   after the close, and the reveal then has two versions under that name and can't tell them apart.
-- Of two equally important losses, should the reveal name the one that missed more cuts? For now it
-  names the one nearer the top, which may have missed only the short cut while the other missed all
-  three.
 
 ## Rules that must always hold
 1. A cut keeps only whole paragraphs from the top, and stops at the first that doesn't fit, even if
@@ -27,6 +24,8 @@
 11. A loss is excused ("No shame in that") only if, at every length, the version printed as many
     facts as the benchmark did that are at least as important as its most serious fact lost.
 12. A version that did so, and still lost something, is always excused.
+13. No lost fact is more important than the one that the reveal names, and none that's as important
+    missed more cuts.
 
 ## Who may do what
 - **A visitor** can only sign in or join. Everyone who joins is a trainee.
@@ -46,8 +45,9 @@
 - A version's score is the points that survive each of the three cuts, added up. It's shown beside a
   benchmark, which puts the most important paragraphs first, and of equals the shortest. A version
   can beat the benchmark.
-- The most serious fact lost is the most important paragraph below the cut. In a tie, it's the one
-  nearest to the top.
+- Of the losses that rule 13 leaves tied, every reveal and the class's table name the one nearest to
+  the top. Under a single cut, or the chart's slider, the worst loss is the most important paragraph
+  below that cut, and in a tie the one nearest to the top.
 - If a loss isn't excused, nothing is said in the excuse's place. A private reveal and a classmate's
   version are judged like a trainee's own.
 - An exercise has 3 to 26 paragraphs and three different limits. A limit may be so long that it cuts

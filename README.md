@@ -13,7 +13,8 @@ An admin makes others editors under **People**, and can demote or disable any ot
 
 **Cuts and scores**
 - A cut keeps whole paragraphs from the top, stays within its limit, and stops only at a paragraph that doesn't fit. More room never keeps less.
-- A cut's most serious loss is the most important paragraph that it lost, and in a tie the one nearest to the top. None of the three cuts loses anything more important than the short cut's.
+- A cut's most serious loss is the most important paragraph that it lost, and in a tie the one nearest to the top.
+- A version's most serious loss is the most important paragraph that any of its three cuts lost. Of equals it's the one that missed the most cuts, and of those the one nearest to the top.
 - A paragraph scores its points once for each limit that it ends within. Only a story that loses nothing gets full marks.
 - The benchmark has every paragraph, with the most important first, and of equals the shortest.
 - A version's most serious loss is excused exactly when, at all three lengths, it printed as many facts of that importance or higher as the benchmark did. A version that lost nothing isn't excused. Nor is one that lost such a fact where the benchmark printed them all, or where it would have fitted in place of the lesser paragraphs that were printed.

@@ -83,14 +83,9 @@ pub fn Cut.most_serious_loss(self) -> Paragraph? {
   worst
 }
 
-// The most serious fact lost at any length. The short cut loses all that the others do.
+// The most serious fact lost at any length.
 pub fn worst_loss(story: [Paragraph], limits: Limits) -> Paragraph? {
-  // The short cut really did lose it, and lost nothing as important from nearer the top.
-  claim if result is some(worst) {
-    cut_to(story, limits.short).lost
-        .first_where(it => it.importance.points >= worst.importance.points)
-      == worst
-  }
+  claim result?.importance == cut_to(story, limits.short).most_serious_loss()?.importance
 
   // No cut loses anything more important, and if this is none, no cut loses anything.
   claim every length: Length {
@@ -99,12 +94,29 @@ pub fn worst_loss(story: [Paragraph], limits: Limits) -> Paragraph? {
     }
   }
 
-  // Nothing as important missed more cuts, or missed as many from nearer the top.
+  // It really was lost, and nothing as important missed more cuts, or as many from nearer the top.
   claim if result is some(worst) {
     any at in 0..story.size { story[at] == worst and is_worst_loss(story, limits, at) }
   }
 
-  cut_to(story, limits.short).most_serious_loss()
+  // What a longer cut loses has missed the shorter ones too, so the longest cut that loses a fact
+  // this big has the worst.
+  proof short_cut_loses_most(story, limits)
+  biggest = try cut_to(story, limits.short).most_serious_loss()
+  limit = if loses_as_big(story, limits.long, biggest) {
+    limits.long
+  } else if loses_as_big(story, limits.medium, biggest) {
+    limits.medium
+  } else {
+    limits.short
+  }
+
+  proof longest_cut_has_worst(story, limits, limit, biggest)
+  cut_to(story, limit).most_serious_loss()
+}
+
+fn loses_as_big(story: [Paragraph], limit: Size, loss: Paragraph) -> Bool {
+  cut_to(story, limit).lost.any(it => it.importance == loss.importance)
 }
 
 // Whether paragraph `at` missed a cut, and no other loss ranks above it.
@@ -184,20 +196,21 @@ pub fn benchmark(paragraphs: [Paragraph]) -> List<Paragraph> {
   paragraphs.sorted_by(it => (-it.importance.points, it.words))
 }
 
-// Whether the most serious fact lost, which is the short cut's, was no fault of the story's order.
+// Whether the most serious fact lost was no fault of the story's order.
 pub fn is_loss_excused(story: [Paragraph], limits: Limits) -> Bool {
-  spec named = cut_to(story, limits.short).most_serious_loss()
+  // Only the loss's importance matters here, and no cut loses anything bigger than the short one.
+  spec biggest = cut_to(story, limits.short).most_serious_loss()
 
   // It's excused just when every cut prints as many facts this big as the benchmark's does.
   claim result
-    == (named is some(loss)
+    == (biggest is some(loss)
       and (every length: Length {
         count_as_big(cut_to(story, limits.of_length(length)).kept, loss)
           >= count_as_big(cut_to(benchmark(story), limits.of_length(length)).kept, loss)
       }))
 
   // Nobody is told that a fact this big had to go, unless the benchmark loses one wherever they do.
-  claim if result and named is some(loss) {
+  claim if result and biggest is some(loss) {
     every length: Length {
       if count_as_big(cut_to(story, limits.of_length(length)).lost, loss) > 0 {
         count_as_big(cut_to(benchmark(story), limits.of_length(length)).lost, loss) > 0

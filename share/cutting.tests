@@ -34,8 +34,9 @@ test "the most serious loss is the most important, and in a tie the highest" {
   expect cut_to(tied, 5).most_serious_loss()?.label == "1"
 }
 
-test "the worst loss of all is the short cut's" {
+test "the worst loss of all is the most important, even if a lesser one missed more cuts" {
   expect worst_loss(story, Limits { short: 10, medium: 45, long: 50 })?.label == "2"
+  expect worst_loss(story, Limits { short: 10, medium: 45, long: 49 })?.label == "2"
   expect worst_loss(story, Limits { short: 50, medium: 51, long: 52 }) is none
 }
 

@@ -1,5 +1,72 @@
-// Proves that an excuse is never given for a loss that a better order would have avoided.
+// Proves that the right loss is named, and that an excuse is never given for one that a better
+// order would have avoided.
 part of cutting
+
+// `limit` is the longest of the three that loses a fact as important as `biggest`.
+proof fn longest_cut_has_worst(
+  story: [Paragraph],
+  limits: Limits,
+  limit: Size,
+  biggest: Paragraph,
+) {
+  require cut_to(story, limits.short).most_serious_loss() == biggest
+  require limit == limits.short or limit == limits.medium or limit == limits.long
+  require loses_as_big(story, limit, biggest)
+  require limit >= limits.medium or not loses_as_big(story, limits.medium, biggest)
+  require limit >= limits.long or not loses_as_big(story, limits.long, biggest)
+  claim cut_to(story, limit).most_serious_loss() is some(worst)
+    and worst.importance == biggest.importance
+    and (any at in 0..story.size { story[at] == worst and is_worst_loss(story, limits, at) })
+
+  lost_by_place(story, limits.short)
+  lost_by_place(story, limits.medium)
+  lost_by_place(story, limits.long)
+  cut = cut_to(story, limit)
+  worst = cut.most_serious_loss() else return
+  prove cut_to(story, limits.short).lost.has(worst)
+  prove worst.importance == biggest.importance
+  place = cut.lost.find_where(it => it.importance.points >= worst.importance.points) else return
+  at = cut.kept.size + place
+  prove story[at] == worst
+  prove every i in cut.kept.size..at { story[i].importance.points < worst.importance.points }
+  prove every i in 0..story.size {
+    if cuts_missed(story, limits, i) > 0 { story[i].importance.points <= worst.importance.points }
+  }
+
+  prove every i in 0..story.size {
+    if story[i].importance == worst.importance {
+      cuts_missed(story, limits, i) <= cuts_missed(story, limits, at)
+    }
+  }
+
+  prove every i in 0..at {
+    if story[i].importance == worst.importance {
+      cuts_missed(story, limits, i) < cuts_missed(story, limits, at)
+    }
+  }
+
+  prove is_worst_loss(story, limits, at)
+}
+
+proof fn short_cut_loses_most(story: [Paragraph], limits: Limits) {
+  claim every length: Length {
+    every lost in cut_to(story, limits.of_length(length)).lost {
+      cut_to(story, limits.short).most_serious_loss() is some(worst)
+        and lost.importance.points <= worst.importance.points
+    }
+  }
+}
+
+// A cut loses just the paragraphs that end past its limit.
+proof fn lost_by_place(story: [Paragraph], limit: Size) {
+  spec cut = cut_to(story, limit)
+  claim cut.lost == story[cut.kept.size..]
+  claim every i in 0..story.size {
+    (limit < story[..i + 1].sum(it => it.words)) == (i >= cut.kept.size)
+  }
+
+  claim every i in cut.kept.size..story.size { cut.lost.has(story[i]) }
+}
 
 // If a loss is excused, no cut loses a fact that big which would have fitted in place of the lesser
 // paragraphs that it printed. This doesn't mention the benchmark, so it fails if that's a poor one.

@@ -122,7 +122,15 @@ test "of two essential facts, the reveal names the one that missed more cuts" wi
 test "a trainee who buried the news isn't excused" with test_tabs {
   play(() => {
     tab = reveal_of(two_essentials, ["Ducks", "Roads", "Two", "Residents"])
-    expect shows_loss(tab, "Two", 14) and remarks(tab) == []
+    expect shows_loss(tab, "Residents", 14) and remarks(tab) == []
+  })
+}
+
+test "of two essential facts that missed every cut, the reveal names the higher" with test_tabs {
+  play(() => {
+    tight = ExerciseDraft { ..two_essentials, short_limit: 4, medium_limit: 5, long_limit: 8 }
+    tab = reveal_of(tight, ["Ducks", "Roads", "Two", "Residents"])
+    expect shows_loss(tab, "Two", 5) and remarks(tab) == []
   })
 }
 
@@ -130,6 +138,7 @@ test "a trainee who led with the news is excused, even below the benchmark" with
   play(() => {
     tab = reveal_of(two_essentials, ["Two", "Residents", "Ducks", "Roads"])
     expect shows_loss(tab, "Residents", 25) and remarks(tab) == [no_shame]
+    expect tab.is_visible("As paragraph 2 it needed 8 words of room, so it missed the short cut.")
     expect tab.is_visible("3 below the benchmark of 28.")
   })
 }
@@ -188,7 +197,7 @@ test "the editor and classmates see an excuse only on a version that earned it" 
       for version in versions {
         tab = reader.open_tab("/exercises/{id}/versions/{version.trainee_id}")
         if version.name == "ann" {
-          expect shows_loss(tab, "Two", 14) and remarks(tab) == []
+          expect shows_loss(tab, "Residents", 14) and remarks(tab) == []
         } else {
           expect shows_loss(tab, "Residents", 25) and remarks(tab) == [no_shame]
         }
@@ -207,7 +216,7 @@ test "a private reveal has an excuse only if the last order earned it" with test
 
     (anns, bos) = (ann.open_tab("/exercises/{id}"), bo.open_tab("/exercises/{id}"))
     expect anns.has_text(css(".alert"), "You didn't hand in.")
-    expect shows_loss(anns, "Two", 14) and remarks(anns) == []
+    expect shows_loss(anns, "Residents", 14) and remarks(anns) == []
     expect shows_loss(bos, "Residents", 25) and remarks(bos) == [no_shame]
   })
 }
@@ -311,8 +320,9 @@ test "the class's table has each version's points, the best first" with test_tab
     expect tab.texts(css(".stats dd")) == ["3", "29.3", "33", "1"]
     expect column_of(tab, 1) == ["bo", "ann", "cy"]
     expect column_of(tab, 2)[1] == letters(eve, id, buried_lead)
-    (police, two) = (letters(eve, id, "Police"), letters(eve, id, "Two"))
-    expect column_of(tab, 3) == ["{police} Major", "{two} Essential", "{police} Major"]
+    (police, two, roads) =
+      (letters(eve, id, "Police"), letters(eve, id, "Two"), letters(eve, id, "Roads"))
+    expect column_of(tab, 3) == ["{police} Major", "{two} Essential", "{roads} Major"]
     expect [4, 5, 6, 7].map(number => column_of(tab, number).join(" "))
       == ["9 5 5", "9 9 10", "15 14 12", "33 28 27"]
   })
@@ -327,8 +337,8 @@ test "a trainee reads through their classmates' versions" with test_tabs {
     expect tab.is_visible("bo's version") and tab.is_visible("Level with the benchmark.")
     tab.click("cy")
     expect tab.is_visible("cy's version") and tab.texts(css(".score .figure")) == ["27"]
-    expect tab.texts(css("blockquote")) == ["Police suspect arson at the mill."]
-    expect tab.is_visible("As paragraph 2 it needed 10 words of room, so it missed the short cut.")
+    expect tab.texts(css("blockquote")) == ["Roads are shut."]
+    expect tab.is_visible("As paragraph 5 it needed 23 words of room, so it missed all three cuts.")
     tab.click("← Mill fire")
     expect tab.is_visible("Average score")
     tab.visit("/exercises/{id}/versions/nobody")
