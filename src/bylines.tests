@@ -1,5 +1,7 @@
 // Whose version is whose.
 import calls { Edit }
+import random
+import tasks
 import test_tabs { BrowserTab, css }
 import server/scenarios { TestClient, kill, start }
 import ./account { UserName, joined }
@@ -8,6 +10,8 @@ import ./drafts { editor }
 import ./main { play }
 import ./opening { opened }
 import ./versions { hand_in_as }
+import ./people
+import ./results
 
 with scenarios
 
@@ -59,5 +63,88 @@ test "a trainee who takes a classmate's name after the close doesn't rename thei
 
     expect bo.open_tab("/account").value("Your name, as the class sees it") == "Ann"
     expect eve.open_tab("/exercises/{still_open}").texts(css(".stage-handed_in .name")) == ["Ann"]
+  })
+}
+
+type Trainee = ann | bo
+type Story = first | second
+
+type Step =
+  | rename(Trainee)
+  | invite_again(Trainee)
+  | hand_in(Trainee, Story)
+  | close(Story)
+  | restart
+
+// Every step twice, in an order that the seed picks.
+fn shuffled_steps(seed: Int) -> List<Step> {
+  var steps: List<Step> = [:close(:first), :close(:second), :restart]
+  for who in Trainee.all {
+    steps += [:rename(who), :invite_again(who), :hand_in(who, :first), :hand_in(who, :second)]
+  }
+
+  var twice = steps + steps, shuffler = random.new(seed)
+  shuffler.shuffle(edit twice)
+  twice
+}
+
+test "whatever happens, each version has the name that its author had at the close" {
+  set_time_limit(5m)
+  steps = shuffled_steps(each(0..20))
+  play(() => {
+    (eve, trainees) = (editor("eve"), Trainee.all.map(it => joined(it.name)))
+    ids = Story.all.map(_ => opened(eve))
+
+    // For each exercise that has been closed, the names of those who had handed in.
+    var at_close = Map<Text, List<Text>>()
+    for i, step in steps {
+      match step {
+        :rename(who) => rename(trainees[Int(who)], "Name {i}")
+        :invite_again(who) => {
+          _ = eve.post_call(Server.people.invite("Name {i}", "{who.name}@example.com", :trainee))
+        }
+        :hand_in(who, story) => {
+          _ = trainees[Int(who)].post_call(Server.versions.hand_in(ids[Int(story)], [
+            0, 1, 2, 3, 4,
+          ]))
+        }
+        :close(story) => {
+          id = ids[Int(story)]
+          done = eve.send(Server.desk.roll(id)).filter(it => it.stage is :handed_in)
+          eve.send(Server.desk.close(id))
+          _ = at_close.get_or_insert(id, done.sorted_by(it => it.id).map(it => it.name))
+        }
+        :restart => {
+          kill()
+          start([])
+        }
+      }
+
+      for id, names in at_close {
+        expect eve.send(Server.results.get(id))?.versions.map(it => it.name) == names
+      }
+    }
+  })
+}
+
+test "when renames race the close, the names that the reveal starts with are there to stay" {
+  play(() => {
+    (eve, trainees) = (editor("eve"), [joined("ann"), joined("bo")])
+    id = opened(eve)
+    for trainee in trainees { hand_in_as(trainee, id, best) }
+    simulate(only: [], () => {
+      seen = tasks.map_index(trainees.size + 1, i => {
+        match trainees.get(i) {
+          some(trainee) => rename(trainee, "Cy")
+          none => eve.send(Server.desk.close(id))
+        }
+
+        eve.send(Server.results.get(id))?.versions.map(it => it.name)
+      })
+
+      for trainee in trainees { rename(trainee, "Di") }
+      names = eve.send(Server.results.get(id))?.versions.map(it => it.name) else []
+      expect names is ["ann" | "Cy", "bo" | "Cy"] and seen.all(it => it is none or it == names)
+    })
   })
 }
