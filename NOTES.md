@@ -1,8 +1,7 @@
 # Notes
 
 ## Open questions
-- Should names be unique, or fixed at the close? For now anyone can take a classmate's name, even
-  after the close, and the reveal then has two versions under that name and can't tell them apart.
+None.
 
 ## Rules that must always hold
 1. A cut keeps only whole paragraphs from the top, and stops at the first that doesn't fit, even if
@@ -26,6 +25,7 @@
 12. A version that did so, and still lost something, is always excused.
 13. No lost fact is more important than the one that the reveal names, and none that's as important
     missed more cuts.
+14. Once an exercise is closed, the name on a version never changes.
 
 ## Who may do what
 - **A visitor** can only sign in or join. Everyone who joins is a trainee.
@@ -59,6 +59,8 @@
 - Taking an exercise back discards any orders in progress. The draft has the shuffled order.
 - Any hand-in blocks a take-back, even a stranger's whose account has since been disabled.
 - Everyone can see how many have handed in. Only the editor sees who, until the close.
+- A version has the name that its author had at the close, and a later name shows everywhere else.
+  If an earlier release closed it, it has the name that they had at the upgrade.
 - Someone who arranged but didn't hand in gets a private reveal of their last order.
 - An editor who is demoted can still close the exercises that they opened, but not take them back.
 - Each move is saved, but only an order that's handed in counts. A trainee can hand in again until

@@ -24,12 +24,13 @@ An admin makes others editors under **People**, and can demote or disable any ot
 - Taking an exercise back, the editor's answers and the reveal all keep each rating with its own paragraph.
 - The paragraphs are dealt in the same way whichever order they were typed in, and whatever their ratings.
 - An order is saved exactly when it's complete, the exercise is open, and you aren't its editor. It's saved as you sent it, and nothing else changes. Neither moving nor handing in can panic.
-- Its editor can always close an exercise. The reveal then has exactly the versions that were handed in to it, each once, under its own author's name.
+- Its editor can always close an exercise. The reveal then has exactly the versions that were handed in to it, each once, under the name that was saved for it.
 
 **Saved data,** for every mutation, including any that's added later. None may skip its proof, and each rule is also checked before a change is saved.
 - Only its editor closes an exercise, and it never reopens. Its paragraphs and answer key never change, and it can only be taken back while it's open and nobody has handed in.
 - An exercise has 3 to 26 paragraphs, and an answer key with one rating for each. Its key and orders go when it does.
 - No order is added, changed or removed once its exercise is closed.
+- Closing an exercise saves a name for each of its versions. That's the name that its author has then, and it's never changed or removed.
 - Only you can save your order, it has each paragraph exactly once, and an editor has none in their own exercise.
 - Only an editor or an admin opens an exercise, saves a draft or sets someone else's name, and only its author changes a draft.
 
@@ -52,6 +53,7 @@ These proofs say nothing about how long a reply takes, or about the time that ea
 - Counting words, the points that each importance is worth, a draft's preview, and the scores and progress in the list of exercises.
 - That opening, taking back, closing and the reveal don't panic, even on the largest exercise.
 - Saving and deleting a draft, and that an editor's unsaved work outlasts a reload or a closed tab, and is erased when they sign out.
+- That versions which an earlier release closed get their names when this one first starts.
 - That a saved order survives races, lost replies and crashes.
 - Accounts and roles.
 - Everything on the screens, including "No shame in that" for an excused loss. Page tests read back the cuts, the chart and the tables, and compare them with answers worked out by hand.
@@ -60,7 +62,8 @@ These proofs say nothing about how long a reply takes, or about the time that ea
 
 ## Finding your way
 - share/cutting.stet has the cut, the score and the rule for excusing a loss. share/ is used by both sides, so anyone can read it.
-- src/ is the server. state.stet has the data, change_rules.stet says how it may change, and access.stet says who may see it. An exercise passes through drafts, opening (with dealing), versions, desk and results.stet. secrecy.stet, write_secrecy.stet and the files that end in _proofs have only proofs.
+- src/ is the server. state.stet has the data, change_rules.stet says how it may change, and access.stet says who may see it. An exercise passes through drafts, opening (with dealing), versions, desk (with bylines) and results.stet. secrecy.stet, write_secrecy.stet and the files that end in _proofs have only proofs.
+- src/before_bylines/ has a small class's data as an earlier release saved it, which a test upgrades.
 - proofs/found/ has the proofs that took a long search. Commit it when `stet prove` changes it.
 - site/src/ is the page, which starts in app.stet. It uses Stet's look, sortable list, data table, tabs, dialogs, toasts and autosave. The chart is drawn by hand, since Stet has no part for one. extra/undo was left out because "Undo my changes" just goes back to the order that the server has.
 
@@ -70,6 +73,6 @@ Stet's pages are experimental, and `stet doc KNOWN.pages` lists their known bugs
 For a hosting service, run `stet release --verify --target x86_64-linux-gnu` and then `stet deploy docker`, which adds a Dockerfile and out/backup. Ship everything in out/, and give it these settings. `stet doc DEPLOY BACKUPS` has the rest.
 - HOST=0.0.0.0 serves other machines, and PORT is 8080 by default. HOSTS lists the names that people call it by, separated by commas, such as notes.example.com or a router's nas.lan or nas.fritz.box. The server refuses any other, apart from an address or a local name such as localhost.
 - STET_BEHIND_PROXY=https says that a proxy in front of it handles TLS. With no proxy, as on a local network, set it to `none`. Passwords and cookies then travel unencrypted.
-- DATA is the folder that it saves in, which has to be on a disk that lasts. After the first start, set DATA_THERE=1, so that it won't start empty if that disk is missing. Back it up with `out/backup --from FOLDER --to NEW_FOLDER`, and never with cp.
+- DATA is the folder that it saves in, which has to be on a disk that lasts. After the first start, set DATA_THERE=1, so that it won't start empty if that disk is missing. Back it up with `out/backup --from FOLDER --to NEW_FOLDER`, and never with cp. Do that before an upgrade, since a release that doesn't save versions' names won't start on data that has them.
 - ADMIN_EMAIL and ADMIN_PASSWORD add an admin. Use an address that's yours, since its mail can reset the password. If no admin can sign in, a new address adds another.
 - SMTP is the mail relay's HOST:PORT, and SMTP_LOGIN is user:password@HOST if it needs a login. MAIL_FROM is the sender's address, and SITE_URL is where a mail's links lead.

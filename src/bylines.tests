@@ -3,15 +3,16 @@ import calls { Edit }
 import random
 import tasks
 import test_tabs { BrowserTab, css }
-import server/scenarios { TestClient, kill, start }
-import ./account { UserName, joined }
+import server/scenarios { TestClient, kill, move_clock, start, write_file }
+import ./account { UserName, joined, signed_in }
 import ./desk
 import ./drafts { editor }
 import ./main { play }
 import ./opening { opened }
-import ./versions { hand_in_as }
+import ./versions { hand_in_as, order_of }
 import ./people
 import ./results
+import ./exercises
 
 with scenarios
 
@@ -63,6 +64,40 @@ test "a trainee who takes a classmate's name after the close doesn't rename thei
 
     expect bo.open_tab("/account").value("Your name, as the class sees it") == "Ann"
     expect eve.open_tab("/exercises/{still_open}").texts(css(".stage-handed_in .name")) == ["Ann"]
+  })
+}
+
+// The last release without bylines saved these files, in a scene. Eve had closed an exercise with
+// Ann's `best` and Bo's `middling`, and Bo had also handed in to one that was still open.
+const earlier_log: [u8] = embed "before_bylines/state.1"
+const earlier_log_end: [u8] = embed "before_bylines/state.end"
+
+test "versions that an earlier release closed keep the names that they had at the upgrade"
+    with test_tabs {
+  play(() => {
+    kill()
+    write_file("data/state.1", earlier_log)
+    write_file("data/state.end", earlier_log_end)
+    move_clock(48h)  // Or this scene's calls would be taken for repeats of that one's.
+    start([])
+    eve = signed_in("eve")
+    [still_open, id] =
+      eve.send(Server.exercises.list()).map(it => it.id) else panic("there were two")
+    rename(signed_in("bo"), "Ann")
+    if each(false, true) {
+      kill()
+      start([])
+    }
+
+    tab = class_tab(eve, id)
+    expect tab.texts(css(".row-link")) == ["Ann", "Bo"]
+      and tab.texts(css("td strong")) == ["33", "28"]
+    expect eve.send(Server.results.get(id))?.versions.map(it => it.order)
+      == [order_of(eve, id, best), order_of(eve, id, middling)]
+
+    // A version that was still open gets its name at its own close.
+    eve.send(Server.desk.close(still_open))
+    expect eve.send(Server.results.get(still_open))?.versions.map(it => it.name) == ["Ann"]
   })
 }
 

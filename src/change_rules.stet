@@ -90,3 +90,21 @@ pub fn fits_exercise(db: State, id: Str, saved: Version?) -> Bool {
     and saved is some(version)
     and is_complete(version.order, exercise.passages.size)
 }
+
+// ## Bylines
+
+pub fn bylines_are_fixed(before: State, after: State) -> Bool {
+  after.bylines.all_changes(before.bylines, ((id, trainee_id), was, now) => {
+    was is none
+      and now == (before.names.get(trainee_id) else "")
+      and after.exercises.get(id)?.closed_at is not none
+      and after.handed_in.has((id, trainee_id))
+  })
+}
+
+// This isn't an invariant, since an earlier release's rows only get their bylines after the start.
+pub fn closing_records_bylines(before: State, after: State) -> Bool {
+  after.exercises.all_changes(before.exercises, (id, _, now) => {
+    now?.closed_at is none or after.handed_in.keys_in(:under(id)).all(key => after.bylines.has(key))
+  })
+}

@@ -5,6 +5,7 @@ import server/members { Member }
 import ../share/answers { Answers }
 import ./access
 import ./account
+import ./bylines
 import ./results
 import ./roles
 import ./state { database, Exercise, State }
@@ -57,5 +58,6 @@ export mutation close(edit db: State, edit tx: Tx, id: Text) {
   exercise = access.own_exercise(db, tx.user_id, id)
   if exercise.closed_at is none {
     db.exercises.put(id, Exercise { ..exercise, closed_at: tx.now })
+    bylines.record(edit db, id)
   }
 }

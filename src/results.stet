@@ -6,7 +6,6 @@ import ../share/cutting { Paragraph }
 import ../share/order { Order }
 import ../share/passage { Passage, letter }
 import ./access
-import ./account
 import ./state { Exercise, Rating, State, inside }
 
 pub data ClassVersion { key trainee_id: Text, name: Text, order: Order }
@@ -24,11 +23,11 @@ export query get(user: User, db: State, id: Text) -> Results? {
     db.exercises.row(id) is some(exercise) and are_answers(db, id, exercise, results.answers)
   }
 
-  // Each version that's shown was handed in to this exercise, by the person that it names.
+  // Each version that's shown was handed in to this exercise, and has the byline that was saved.
   claim if succeeds and result is some(results) {
     every shown in results.versions {
       inside(db.handed_in.row((id, shown.trainee_id)))?.order == shown.order
-        and shown.name == (db.names.row(shown.trainee_id) else "")
+        and db.bylines.row((id, shown.trainee_id)) == shown.name
     }
   }
 
@@ -51,7 +50,7 @@ export query get(user: User, db: State, id: Text) -> Results? {
     answers: try answers_for(db, user.id, id, exercise),
     versions: revealed.map(((trainee_id, version)) => ClassVersion {
       trainee_id,
-      name: account.name_of(db, trainee_id),
+      name: db.bylines.get((id, trainee_id)) else panic("a closed version has a byline"),
       order: version.order,
     }),
   }

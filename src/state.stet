@@ -53,6 +53,9 @@ pub type State {
   // counts.
   pub in_progress: Versions = store.Table(),
   pub handed_in: Versions = store.Table(),
+
+  // The name on each version of a closed exercise, under the same key as the version.
+  pub bylines: store.Table<(Text, Text), Text> = store.Table(),
 }
 
 pub State is store.Tables
@@ -84,7 +87,16 @@ pub State is saved_state.Stored {
   // nothing is saved. Each `proved require` shows that no mutation ever breaks its rule.
   fn rules(before: State, after: State, edit tx: saved_state.Tx) {
     // A new table won't compile until it's listed here, so give it a rule.
-    State { names: _, drafts: _, exercises: _, answer_keys: _, in_progress, handed_in } = after
+    State {
+      names: _,
+      drafts: _,
+      exercises: _,
+      answer_keys: _,
+      in_progress,
+      handed_in,
+      bylines: _,
+    } = after
+
     author = change_rules.Author { id: tx.user_id, is_editor: tx.role >= Role.editor.rank() }
 
     kept_names = tx.keeps_rule(
@@ -134,6 +146,18 @@ pub State is saved_state.Stored {
       change_rules.only_own_orders(before, after, author),
     )
     proved require kept_owners
+
+    kept_bylines = tx.keeps_rule(
+      "a byline is the name of a closed version's author, and never changes",
+      change_rules.bylines_are_fixed(before, after),
+    )
+    proved require kept_bylines
+
+    kept_credit = tx.keeps_rule(
+      "closing an exercise gives each of its versions a byline",
+      change_rules.closing_records_bylines(before, after),
+    )
+    proved require kept_credit
 
     // This looks inside private rows, which main.stet lets no helper do.
     orders_are_complete = in_progress.all_changes(before.in_progress, ((id, _), _, now) => {

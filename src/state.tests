@@ -56,8 +56,13 @@ fn open(edit db: State, id: Str, editor_id: Str, paragraphs: Size = 3) {
   put_key(edit db, id, editor_id)
 }
 
-fn close(edit db: State, id: Str) {
+fn close_without_bylines(edit db: State, id: Str) {
   _ = db.exercises.update(id, exercise => { exercise.closed_at = Moment.epoch() })
+}
+
+fn close(edit db: State, id: Str) {
+  close_without_bylines(edit db, id)
+  db.bylines.put((id, "ann"), "Ann")
 }
 
 fn put_order(edit versions: Versions, id: Str, trainee_id: Str, order: Order, owner: Str? = none) {
@@ -70,6 +75,7 @@ fn put_order(edit versions: Versions, id: Str, trainee_id: Str, order: Order, ow
 // Eve has two exercises, whose ids are "open" and "closed". Ann has an order in each.
 fn classroom() -> State {
   var db = State {}
+  db.names.put("ann", "Ann")
   for id in ["open", "closed"] { open(edit db, id, "eve") }
   for id in ["open", "closed"] { put_order(edit db.in_progress, id, "ann", [0, 1, 2]) }
   for id in ["open", "closed"] { put_order(edit db.handed_in, id, "ann", [0, 1, 2]) }
@@ -191,4 +197,26 @@ test "an exercise's key and orders go when it does" {
     db.exercises.remove("open")
     db.in_progress.remove(("open", "ann"))
   })
+}
+
+test "a byline is the name of a closed version's author, and never changes" {
+  var renamed = classroom()
+  renamed.names.put("ann", "Bo")
+  user_id = each("ann", "eve", "")
+  expect not is_allowed(renamed, user_id, db => db.bylines.put(("closed", "ann"), "Bo"))
+  expect not is_allowed(renamed, user_id, db => db.bylines.remove(("closed", "ann")))
+
+  // This is how an earlier release left it.
+  var unnamed = classroom()
+  unnamed.bylines.clear()
+  unnamed.names.put("bo", "Bo")
+  expect is_allowed(unnamed, user_id, db => db.bylines.put(("closed", "ann"), "Ann"))
+  expect not is_allowed(unnamed, user_id, db => db.bylines.put(("closed", "ann"), "Bo"))
+  expect not is_allowed(unnamed, user_id, db => db.bylines.put(("closed", "bo"), "Bo"))
+  expect not is_allowed(unnamed, user_id, db => db.bylines.put(("open", "ann"), "Ann"))
+}
+
+test "closing an exercise gives each of its versions a byline" {
+  expect first_broken_rule(classroom(), "eve", db => close_without_bylines(edit db, "open"))
+    == "closing an exercise gives each of its versions a byline"
 }

@@ -149,7 +149,7 @@ spec fn are_alike<R, E>(
 
 spec fn differ_only_in(a: State, b: State, secret: Secret) -> Bool {
   // A new table won't compile until it's listed here.
-  State { names, drafts, exercises, answer_keys, in_progress, handed_in } = a
+  State { names, drafts, exercises, answer_keys, in_progress, handed_in, bylines } = a
   (every id: Text {
     identical(names.row(id), b.names.row(id))
       and identical(exercises.row(id), b.exercises.row(id))
@@ -163,5 +163,6 @@ spec fn differ_only_in(a: State, b: State, secret: Secret) -> Bool {
           or (secret is :in_progress(x, y, _, _) and key == (x, y)))
         and (identical(handed_in.row(key), b.handed_in.row(key))
           or (secret is :handed_in(x, y, _, _) and key == (x, y)))
+        and identical(bylines.row(key), b.bylines.row(key))
     })
 }

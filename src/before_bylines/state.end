@@ -1,0 +1,2 @@
+
+1127395607 19843 32 2 4968
