@@ -10,7 +10,7 @@ import ./drafts { editor }
 import ./main { play }
 import ./opening { opened }
 import ./versions { hand_in_as, order_of }
-import ./people
+import ./people { invited }
 import ./results
 import ./exercises
 
@@ -181,5 +181,51 @@ test "when renames race the close, the names that the reveal starts with are the
       names = eve.send(Server.results.get(id))?.versions.map(it => it.name) else []
       expect names is ["ann" | "Cy", "bo" | "Cy"] and seen.all(it => it is none or it == names)
     })
+  })
+}
+
+// Returns a closed exercise of Eve's, and its three trainees in the order of their scores. Their
+// addresses are ann@, bo@ and cy@example.com, whatever their names.
+fn class_named(eve: TestClient, names: [UserName]) -> (Text, List<TestClient>) {
+  id = opened(eve)
+  trainees = List.filled_by(3, i => joined_as(["ann", "bo", "cy"][i], names[i]))
+  for i, trainee in trainees { hand_in_as(trainee, id, [best, middling, worst][i]) }
+  eve.send(Server.desk.close(id))
+  (id, trainees)
+}
+
+// What each row of the class's table has in this part, or "" if it has no such part.
+fn in_each_row(tab: BrowserTab, part: Str) -> List<Text> {
+  List.filled_by(tab.count(css("tbody tr")), i => {
+    tab.texts(css("tbody tr:nth-child({i + 1}) {part}")).join(" ")
+  })
+}
+
+test "editors can tell namesakes apart by address, and trainees can find their own row"
+    with test_tabs {
+  play(() => {
+    eve = editor("eve")
+    (id, trainees) = class_named(eve, ["Ann Lee", "ann  lee", "Cy"])
+    for reader in [eve, editor("ed"), signed_in("admin")] {
+      tab = class_tab(reader, id)
+      expect in_each_row(tab, ".email") == ["ann@example.com", "bo@example.com", ""]
+      expect in_each_row(tab, ".you") == ["", "", ""]
+      tab.click("Ann Lee")
+      expect tab.texts(css("hgroup .email")) == ["ann@example.com"]
+      tab.click(css("a[rel=next]"))
+      expect tab.texts(css("hgroup .email")) == ["bo@example.com"]
+      tab.click(css("a[rel=next]"))
+      expect tab.is_visible("Cy's version") and not tab.screen().contains("@")
+      expect not tab.received_text().contains("cy@")
+    }
+
+    for place, trainee in trainees {
+      tab = class_tab(trainee, id)
+      expect in_each_row(tab, ".you")
+        == List.filled_by(3, i => Text(if i == place { "You" } else { "" }))
+      tab.click("Ann Lee")
+      expect tab.is_visible("Ann Lee's version")
+        and not tab.received_text().contains("@example.com")
+    }
   })
 }
