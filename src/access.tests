@@ -4,6 +4,7 @@ import server/scenarios { anonymous }
 import server/two_worlds
 import ../share/exercise_draft { ExerciseDraft }
 import ./account { joined, signed_in }
+import ./bylines { joined_as }
 import ./drafts { editor, mill_fire, write }
 import ./main { play }
 import ./opening { opened }
@@ -38,6 +39,30 @@ test "only staff can tell what a member's email address is" with scenarios {
       () => admin.post_call(Server.people.invite("Ann", "amy@example.com", :trainee)),
     )
   })
+}
+
+// Eve was the exercise's editor, and is now a trainee. Joining and signing in are left out,
+// since the outsiders would try them with the namesake's own address, code and password.
+test "nothing gives a trainee the address of a namesake's version" with scenarios {
+  set_time_limit(5m)
+  two_worlds.run(
+    play,
+    worlds => {
+      ((eve, eve_id), bo, admin) = (invited("eve", :editor), joined("bo"), signed_in("admin"))
+      id = opened(eve)
+      admin.send(Server.people.set_role(eve_id, :trainee))
+      bo.send(Server.versions.hand_in(id, [0, 1, 2, 3, 4]))
+      _ = worlds.secretly_either(
+        owner: admin,
+        outsiders: [bo, eve, anonymous()],
+        () => joined_as("ann", "Bo").post_call(Server.versions.hand_in(id, [4, 3, 2, 1, 0])),
+        () => joined_as("amy", "Bo").post_call(Server.versions.hand_in(id, [4, 3, 2, 1, 0])),
+      )
+
+      eve.send(Server.desk.close(id))
+    },
+    except: ["POST /_calls/account/join", "POST /_calls/account/sign_in"],
+  )
 }
 
 test "nothing gives away an open exercise's importances, notes or limits" with scenarios {

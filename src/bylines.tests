@@ -10,7 +10,7 @@ import ./drafts { editor }
 import ./main { play }
 import ./opening { opened }
 import ./versions { hand_in_as, order_of }
-import ./people { invited }
+import ./people { id_of, invited }
 import ./results
 import ./exercises
 
@@ -227,5 +227,67 @@ test "editors can tell namesakes apart by address, and trainees can find their o
       expect tab.is_visible("Ann Lee's version")
         and not tab.received_text().contains("@example.com")
     }
+  })
+}
+
+// Two names, and whether they count as the same.
+const pairs: List<(UserName, UserName, Bool)> = [
+  ("Ann", "Ann", true),
+  ("ANN", "ann", true),
+  ("  Ann Lee", "Ann Lee ", true),
+  ("Ann   Lee", "Ann\u{a0}Lee", true),
+  ("ÉLODIE", "élodie", true),
+  ("Élodie", "E\u{301}lodie", true),
+  ("Élodie", "Elodie", false),
+  ("Ann Lee", "AnnLee", false),
+  ("Ann", "Anne", false),
+  ("Ann", "\u{410}nn", false),
+  ("You", "You Cy", false),
+]
+
+test "an address is shown just to a current editor, for a namesake, and You just to the author"
+    with test_tabs {
+  set_time_limit(5m)
+  (one, other, are_same) = each(pairs)
+  play(() => {
+    (eve, eve_id) = invited("eve", :editor)
+    (id, trainees) = class_named(eve, [one, "Cy", other])
+    addresses: List<Text> = if are_same {
+      ["ann@example.com", "", "cy@example.com"]
+    } else {
+      ["", "", ""]
+    }
+
+    // Later names neither add a namesake nor hide one.
+    rename(trainees[0], "Cy")
+    expect in_each_row(class_tab(eve, id), ".email") == addresses
+
+    // What counts is the reader's role today, and not who opened the exercise or took part.
+    admin = signed_in("admin")
+    admin.send(Server.people.set_role(eve_id, :trainee))
+    admin.send(Server.people.set_role(id_of(admin, "cy"), :editor))
+    promoted = class_tab(trainees[2], id)
+    expect in_each_row(promoted, ".email") == addresses
+    expect in_each_row(promoted, ".you") == ["", "", "You"]
+
+    demoted = class_tab(eve, id)
+    expect in_each_row(demoted, ".you") == ["", "", ""]
+    expect in_each_row(class_tab(trainees[1], id), ".you") == ["", "You", ""]
+    for reader in [eve, copy trainees[0], copy trainees[1]] {
+      expect not reader.post_call(Server.results.get(id)).contains("@example.com")
+    }
+  })
+}
+
+test "a namesake who didn't hand in to this exercise doesn't bring out an address" {
+  play(() => {
+    (eve, ann, other) = (editor("eve"), joined_as("ann", "Ann"), joined_as("bo", "Ann"))
+    (id, elsewhere) = (opened(eve), opened(eve))
+    hand_in_as(ann, id, best)
+    hand_in_as(other, elsewhere, best)
+    other.send(Server.versions.arrange(id, [4, 3, 2, 1, 0]))
+    for exercise_id in [copy id, elsewhere] { eve.send(Server.desk.close(exercise_id)) }
+    reply = eve.post_call(Server.results.get(id))
+    expect reply.contains("Ann") and not reply.contains("@example.com")
   })
 }
