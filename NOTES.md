@@ -26,13 +26,15 @@ None.
 13. No lost fact is more important than the one that the reveal names, and none that's as important
     missed more cuts.
 14. Once an exercise is closed, the name on a version never changes.
+15. A trainee is never sent anyone else's email address. That includes an editor who was demoted.
 
 ## Who may do what
 - **A visitor** can only sign in or join. Everyone who joins is a trainee.
 - **A trainee** arranges and hands in any open exercise. Once it's closed, they see the answer key
   and every version that was handed in, with its author's name.
 - **An editor** also writes, opens and closes their own exercises, sees who has handed in to them,
-  and invites or disables trainees. In a colleague's exercise they're like any trainee.
+  and invites or disables trainees. In a colleague's exercise they're like any trainee, except
+  that they see namesakes' addresses.
 - **An admin** is an editor who also gives out roles.
 
 ## Other rules
@@ -61,6 +63,10 @@ None.
 - Everyone can see how many have handed in. Only the editor sees who, until the close.
 - A version has the name that its author had at the close, and a later name shows everywhere else.
   If an earlier release closed it, it has the name that they had at the upgrade.
+- Names needn't be unique. Where versions of one exercise have the same name, editors and admins see
+  those authors' addresses, in the class's table and under each version's heading. Other versions
+  show none, and trainees see none. README.md says which names count as the same.
+- The class's table marks the reader's own version with a "You" badge, which no name can imitate.
 - Someone who arranged but didn't hand in gets a private reveal of their last order.
 - An editor who is demoted can still close the exercises that they opened, but not take them back.
 - Each move is saved, but only an order that's handed in counts. A trainee can hand in again until

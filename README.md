@@ -8,6 +8,8 @@ Open http://127.0.0.1:8081, sign in with those, and choose **New exercise**, the
 
 An admin makes others editors under **People**, and can demote or disable any other admin. NOTES.md has the rules.
 
+If two versions of an exercise have the same name, editors also see their authors' email addresses. Names are compared without regard to capitals, spaces at the ends, repeated spaces, or whether an accented letter was typed as one character or two. Names that only look alike count as different, so "Ann" with a Cyrillic А, or with an invisible character in it, gets no address.
+
 ## What's proved
 `stet prove` shows these for every input. They're about calls that don't panic, and assume that Stet's store works and that sign-in finds the right person.
 
@@ -24,7 +26,8 @@ An admin makes others editors under **People**, and can demote or disable any ot
 - Taking an exercise back, the editor's answers and the reveal all keep each rating with its own paragraph.
 - The paragraphs are dealt in the same way whichever order they were typed in, and whatever their ratings.
 - An order is saved exactly when it's complete, the exercise is open, and you aren't its editor. It's saved as you sent it, and nothing else changes. Neither moving nor handing in can panic.
-- Its editor can always close an exercise. The reveal then has exactly the versions that were handed in to it, each once, under the name that was saved for it.
+- Its editor can always close an exercise. The reveal then has exactly the versions that were handed in to it, each once, under the name that was saved for it. Just the reader's own is flagged as theirs.
+- A version comes with its author's address exactly when the reader is an editor or an admin, and another version there has the same name. Which names count as the same is only tested.
 
 **Saved data,** for every mutation, including any that's added later. None may skip its proof, and each rule is also checked before a change is saved.
 - Only its editor closes an exercise, and it never reopens. Its paragraphs and answer key never change, and it can only be taken back while it's open and nobody has handed in.
@@ -45,7 +48,7 @@ These are about changes. Of rows that come from a backup or another release, onl
 - No mutation of those gives a reply or a refusal that depends on what's in someone else's key, order or draft, or copies any of it to another row.
 - No other export can open a key, an order or a draft, which the compiler checks.
 
-These proofs say nothing about how long a reply takes, or about the time that each id begins with. Nor do they protect the sample story, whose answers every editor can load, or what's kept in an editor's browser. They cover the exports listed in src/secrecy.stet and src/write_secrecy.stet, to which a new one has to be added by hand. For the editor's roll they leave out the line that fetches the accounts.
+These proofs say nothing about how long a reply takes, or about the time that each id begins with. Nor do they protect the sample story, whose answers every editor can load, or what's kept in an editor's browser. They cover the exports listed in src/secrecy.stet and src/write_secrecy.stet, to which a new one has to be added by hand. For the editor's roll and the reveal they leave out the line that fetches the accounts.
 
 ## What's only tested
 - That the whole running server keeps those secrets, including its routes for accounts, and that only the editor can tell who has handed in. For this, scenes are played twice with different secrets, and everything that an outsider is sent has to match.

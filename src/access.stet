@@ -1,8 +1,11 @@
 // Who may see and do what. Queries and mutations get their rows from these functions, and don't
 // test the user themselves.
 import calls
+import server/backend { User }
+import server/members { Members }
 import server/private_rows { Private }
 import ../share/exercise_draft { ExerciseDraft }
+import ./roles { Role }
 import ./state { AnswerKey, Exercise, State, Version }
 
 // Returns none if the row is someone else's.
@@ -12,6 +15,12 @@ pub fn own<T>(user_id: Str, stored: Private<T>) -> read T? {
   claim (result is not none) == (stored.owner == user_id)
 
   stored.read(private_rows.read_as(user_id))
+}
+
+// Returns none unless the user is an editor or an admin today.
+pub fn email(user: User, accounts: Members, member_id: Str) -> Text? {
+  if user.role < Role.editor.rank() { return none }
+  accounts.get(member_id)?.name
 }
 
 // ## Drafts

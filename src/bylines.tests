@@ -10,7 +10,7 @@ import ./drafts { editor }
 import ./main { play }
 import ./opening { opened }
 import ./versions { hand_in_as, order_of }
-import ./people { id_of, invited }
+import ./people { id_of }
 import ./results
 import ./exercises
 
@@ -196,8 +196,8 @@ fn class_named(eve: TestClient, names: [UserName]) -> (Text, List<TestClient>) {
 
 // What each row of the class's table has in this part, or "" if it has no such part.
 fn in_each_row(tab: BrowserTab, part: Str) -> List<Text> {
-  List.filled_by(tab.count(css("tbody tr")), i => {
-    tab.texts(css("tbody tr:nth-child({i + 1}) {part}")).join(" ")
+  List.filled_by(tab.count(css(".row-link")), i => {
+    tab.texts(css("tr:nth-child({i + 1} of :has(.row-link)) {part}")).join(" ")
   })
 }
 
@@ -245,37 +245,51 @@ const pairs: List<(UserName, UserName, Bool)> = [
   ("You", "You Cy", false),
 ]
 
-test "an address is shown just to a current editor, for a namesake, and You just to the author"
-    with test_tabs {
-  set_time_limit(5m)
+// Changes Eve into a trainee and Cy into an editor. What counts is the reader's role today, and not
+// who opened the exercise or took part.
+fn swap_roles() {
+  admin = signed_in("admin")
+  admin.send(Server.people.set_role(id_of(admin, "eve"), :trainee))
+  admin.send(Server.people.set_role(id_of(admin, "cy"), :editor))
+}
+
+fn emails_sent(reader: TestClient, id: Str) -> List<Text>? {
+  reader.send(Server.results.get(id))?.versions.filter_map(it => it.email)
+}
+
+test "an address is sent just to a current editor, and just for a namesake" {
   (one, other, are_same) = each(pairs)
   play(() => {
-    (eve, eve_id) = invited("eve", :editor)
+    eve = editor("eve")
     (id, trainees) = class_named(eve, [one, "Cy", other])
-    addresses: List<Text> = if are_same {
-      ["ann@example.com", "", "cy@example.com"]
-    } else {
-      ["", "", ""]
-    }
+    addresses: List<Text> = if are_same { ["ann@example.com", "cy@example.com"] } else { [] }
 
     // Later names neither add a namesake nor hide one.
     rename(trainees[0], "Cy")
-    expect in_each_row(class_tab(eve, id), ".email") == addresses
+    expect emails_sent(eve, id) == addresses
 
-    // What counts is the reader's role today, and not who opened the exercise or took part.
-    admin = signed_in("admin")
-    admin.send(Server.people.set_role(eve_id, :trainee))
-    admin.send(Server.people.set_role(id_of(admin, "cy"), :editor))
-    promoted = class_tab(trainees[2], id)
-    expect in_each_row(promoted, ".email") == addresses
-    expect in_each_row(promoted, ".you") == ["", "", "You"]
-
-    demoted = class_tab(eve, id)
-    expect in_each_row(demoted, ".you") == ["", "", ""]
-    expect in_each_row(class_tab(trainees[1], id), ".you") == ["", "You", ""]
+    swap_roles()
+    expect emails_sent(trainees[2], id) == addresses
     for reader in [eve, copy trainees[0], copy trainees[1]] {
       expect not reader.post_call(Server.results.get(id)).contains("@example.com")
     }
+  })
+}
+
+test "only the reader's own row is marked You, whatever their role and whatever the names"
+    with test_tabs {
+  play(() => {
+    eve = editor("eve")
+    (id, trainees) = class_named(eve, ["You", "You Cy", "you"])
+    swap_roles()
+    promoted = class_tab(trainees[2], id)
+    expect in_each_row(promoted, ".email") == ["ann@example.com", "", "cy@example.com"]
+    expect in_each_row(promoted, ".you") == ["", "", "You"]
+    expect in_each_row(class_tab(trainees[1], id), ".you") == ["", "You", ""]
+
+    demoted = class_tab(eve, id)
+    expect in_each_row(demoted, ".you") == ["", "", ""]
+    expect not demoted.received_text().contains("@example.com")
   })
 }
 

@@ -1,18 +1,36 @@
 // What everyone gets once an exercise is closed. The page does the cutting, with
 // share/cutting.stet.
 import server/backend { User }
+import server/members { Members }
 import ../share/answers { Answers }
 import ../share/cutting { Paragraph }
 import ../share/order { Order }
 import ../share/passage { Passage, letter }
 import ./access
-import ./state { Exercise, Rating, State, inside }
+import ./bylines
+import ./bylines { name_key }
+import ./roles { Role }
+import ./state { database, Exercise, Rating, State, inside }
 
-pub data ClassVersion { key trainee_id: Text, name: Text, order: Order }
+// `email` tells its author from a namesake. Others have none, since the screen may be on a
+// projector.
+pub data ClassVersion {
+  key trainee_id: Text,
+  name: Text,
+  email: Text? = none,
+  is_mine: Bool,
+  order: Order,
+}
+
 pub data Results { answers: Answers, versions: List<ClassVersion> }
 
 // This is none while the exercise is open, even for its editor.
-export query get(user: User, db: State, id: Text) -> Results? {
+export query get(user: User, id: Text) -> Results? {
+  results_of(user, database.state(), id, database.members())
+}
+
+// The secrecy proofs can't call a query that reads the accounts, so put all of its logic here.
+pub fn results_of(user: User, db: State, id: Text, accounts: Members) -> Results? {
   claim succeeds == db.exercises.has(id)
   claim if succeeds {
     (result is not none) == (db.exercises.row(id)?.closed_at is not none and db.answer_keys.has(id))
@@ -28,6 +46,7 @@ export query get(user: User, db: State, id: Text) -> Results? {
     every shown in results.versions {
       inside(db.handed_in.row((id, shown.trainee_id)))?.order == shown.order
         and db.bylines.row((id, shown.trainee_id)) == shown.name
+        and shown.is_mine == (shown.trainee_id == user.id)
     }
   }
 
@@ -46,14 +65,40 @@ export query get(user: User, db: State, id: Text) -> Results? {
 
   exercise = access.exercise(db, id)
   revealed = try access.revealed_versions(db, id)
+  versions = revealed.map(((trainee_id, version)) => ClassVersion {
+    trainee_id,
+    name: db.bylines.get((id, trainee_id)) else panic("a closed version has a byline"),
+    is_mine: trainee_id == user.id,
+    order: version.order,
+  })
+
   Results {
     answers: try answers_for(db, user.id, id, exercise),
-    versions: revealed.map(((trainee_id, version)) => ClassVersion {
-      trainee_id,
-      name: db.bylines.get((id, trainee_id)) else panic("a closed version has a byline"),
-      order: version.order,
-    }),
+    versions: with_emails(user, accounts, versions),
   }
+}
+
+fn with_emails(user: User, accounts: Members, versions: [ClassVersion]) -> List<ClassVersion> {
+  // An editor gets the author's address just where another version has the same name.
+  claim result.size == versions.size
+  claim every i, version in versions {
+    is_shown = user.role >= Role.editor.rank()
+      and versions.count(it => name_key(it.name) == name_key(version.name)) > 1
+    result[i] == ClassVersion {
+      ..version,
+      email: if is_shown { accounts.get(version.trainee_id)?.name } else { none },
+    }
+  }
+
+  shared = bylines.shared_keys(versions.map(it => it.name))
+  versions.map(version => ClassVersion {
+    ..version,
+    email: if shared.has(name_key(version.name)) {
+      access.email(user, accounts, version.trainee_id)
+    } else {
+      none
+    },
+  })
 }
 
 // Returns none if they're still hidden from this user.

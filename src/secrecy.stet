@@ -3,7 +3,7 @@
 //
 // The proofs say who may know a secret without asking access.stet, so a mistake there fails them.
 import server/backend { Staff, User }
-import server/members { Member }
+import server/members { Member, Members }
 import server/private_rows { Private }
 import server/store
 import ../share/answers { Answers }
@@ -20,7 +20,7 @@ import ./versions { MyWork }
 pub type Query =
   | exercise(user: User, id: Text)
   | exercise_list(user: User)
-  | results(user: User, id: Text)
+  | results(user: User, id: Text, accounts: Members)
   | my_work(user: User, id: Text)
   | answers(user: User, id: Text)
   | roll(user: User, id: Text, members: List<Member>)
@@ -29,7 +29,7 @@ pub type Query =
 
 fn Query.caller_id(self) -> Text {
   match self {
-    :exercise(user, _) | :exercise_list(user) | :results(user, _) => user.id
+    :exercise(user, _) | :exercise_list(user) | :results(user, _, _) => user.id
     :my_work(user, _) | :answers(user, _) | :roll(user, _, _) => user.id
     :draft(editor, _) | :draft_list(editor) => editor.id
   }
@@ -49,7 +49,7 @@ fn reply_to(db: State, query: Query) -> Reply {
   match query {
     :exercise(user, id) => :exercise(exercises.get(user, db, id))
     :exercise_list(user) => :exercise_list(exercises.list(user, db))
-    :results(user, id) => :results(results.get(user, db, id))
+    :results(user, id, accounts) => :results(results.results_of(user, db, id, accounts))
     :my_work(user, id) => :my_work(versions.mine(user, db, id))
     :answers(user, id) => :answers(desk.answers(user, db, id))
     :roll(user, id, members) => :roll(desk.roll_of(user, db, id, members))
@@ -106,7 +106,7 @@ pub fn version_is_hidden(
   after = outcome(() => reply_to(db, query))
 
   // Another exercise's reveal walks the table that has changed, but finds the same rows.
-  if query is :results(_, asked) {
+  if query is :results(_, asked, _) {
     proof same_keys_are_listed(first.handed_in, db.handed_in, asked)
     prove if access.revealed_versions(first, asked) returns was
         and access.revealed_versions(db, asked) returns now {

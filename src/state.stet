@@ -39,7 +39,7 @@ pub type Versions = store.Table<(Text, Text), Private<Version>>
 
 // Only access.stet can look inside a `Private` row.
 pub type State {
-  // By user id. Show these to others, and not email addresses.
+  // By user id. Show these to trainees, and not email addresses.
   pub names: store.Table<Text, UserName> = store.Table(),
 
   // By editor and draft id.

@@ -34,6 +34,8 @@ pub view ClassResults(id: Text, results: Results) {
 data Standing {
   trainee_id: Text,
   name: Text,
+  email: Text?,
+  is_mine: Bool,
   order: List<Size>,
   short: Int,
   medium: Int,
@@ -48,6 +50,8 @@ fn Standing.new(answers: Answers, version: ClassVersion) -> Standing {
   Standing {
     trainee_id: version.trainee_id,
     name: version.name,
+    email: version.email,
+    is_mine: version.is_mine,
     order: version.order,
     short: points_kept(story, limits.short),
     medium: points_kept(story, limits.medium),
@@ -58,7 +62,7 @@ fn Standing.new(answers: Answers, version: ClassVersion) -> Standing {
 
 view StandingsTable(id: Text, answers: Answers, standings: List<Standing>) {
   live columns = [
-    column("name", "Reporter", width: 200),
+    column("name", "Reporter", width: 200, cell_class: "wrap"),
     column("story", "Order, from the top", cell_class: "wrap", has_data: false),
     column("loss", "Worst loss", width: 160, has_data: false),
     column("short", "Short", width: 90),
@@ -78,9 +82,7 @@ view StandingsTable(id: Text, answers: Answers, standings: List<Standing>) {
     view cell(standing, field) {
       story = answers.story(standing.order)
       match field {
-        "name" => <a class="row-link" href="/exercises/{id}/versions/{standing.trainee_id}">
-          {standing.name}
-        </a>
+        "name" => <Reporter id={id} standing={standing}/>
         "story" => <span class="tags">
           for paragraph in story { <Tag paragraph={paragraph}/> }
         </span>
@@ -96,4 +98,13 @@ view StandingsTable(id: Text, answers: Answers, standings: List<Standing>) {
       }
     }
   </data_table.Table>
+}
+
+// A name is only ever the link's text, so it can't pass for the badge or the address.
+view Reporter(id: Text, standing: Standing) {
+  <div class="reporter">
+    if standing.is_mine { <span class="badge you">"You"</span> }
+    <a class="row-link" href="/exercises/{id}/versions/{standing.trainee_id}">{standing.name}</a>
+  </div>
+  if standing.email is some(email) { <div class="email muted">{email}</div> }
 }

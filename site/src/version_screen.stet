@@ -29,7 +29,10 @@ view VersionScreen(id: Text, trainee_id: Text) at "/exercises/{id}/versions/{tra
 
 view VersionHeader(id: Text, versions: List<ClassVersion>, position: Size) {
   <header>
-    <h1>"{versions[position].name}'s version"</h1>
+    <hgroup>
+      <h1>"{versions[position].name}'s version"</h1>
+      if versions[position].email is some(email) { <p class="email">{email}</p> }
+    </hgroup>
     if versions.get(position - 1) is some(previous) {
       <a class="button" href="/exercises/{id}/versions/{previous.trainee_id}" rel="prev">
         <Icon name={icons.arrow_left}/>{previous.name}
