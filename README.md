@@ -45,13 +45,15 @@ These are about changes. Of rows that come from a backup or another release, onl
   - the order that someone else has handed in to an open exercise;
   - someone else's order in progress, even after the close;
   - someone else's draft, or whether there is one.
-- No mutation of those gives a reply or a refusal that depends on what's in someone else's key, order or draft, or copies any of it to another row.
+- Neither the reveal nor the roll sends a trainee anything that depends on an email address, even if they're a demoted editor.
+- No mutation of exercises, orders or drafts gives a reply or a refusal that depends on what's in someone else's key, order or draft, or copies any of it to another row.
 - No other export can open a key, an order or a draft, which the compiler checks.
 
 These proofs say nothing about how long a reply takes, or about the time that each id begins with. Nor do they protect the sample story, whose answers every editor can load, or what's kept in an editor's browser. They cover the exports listed in src/secrecy.stet and src/write_secrecy.stet, to which a new one has to be added by hand. For the editor's roll and the reveal they leave out the line that fetches the accounts.
 
 ## What's only tested
 - That the whole running server keeps those secrets, including its routes for accounts, and that only the editor can tell who has handed in. For this, scenes are played twice with different secrets, and everything that an outsider is sent has to match.
+- That no other route sends a trainee someone else's email address.
 - That the paragraphs are shuffled at all, fairly, and afresh at each opening.
 - Counting words, the points that each importance is worth, a draft's preview, and the scores and progress in the list of exercises.
 - That opening, taking back, closing and the reveal don't panic, even on the largest exercise.

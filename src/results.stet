@@ -63,6 +63,12 @@ pub fn results_of(user: User, db: State, id: Text, accounts: Members) -> Results
     results.versions.size == db.handed_in.count_under(id)
   }
 
+  claim if succeeds and result is some(results) {
+    every shown in results.versions {
+      shown.email == email_due(user, accounts, results.versions, shown)
+    }
+  }
+
   exercise = access.exercise(db, id)
   revealed = try access.revealed_versions(db, id)
   versions = revealed.map(((trainee_id, version)) => ClassVersion {
@@ -72,6 +78,12 @@ pub fn results_of(user: User, db: State, id: Text, accounts: Members) -> Results
     order: version.order,
   })
 
+  prove every trainee_id: Text {
+    if db.handed_in.has((id, trainee_id)) {
+      any shown in versions { shown.trainee_id == trainee_id }
+    }
+  }
+
   Results {
     answers: try answers_for(db, user.id, id, exercise),
     versions: with_emails(user, accounts, versions),
@@ -79,15 +91,9 @@ pub fn results_of(user: User, db: State, id: Text, accounts: Members) -> Results
 }
 
 fn with_emails(user: User, accounts: Members, versions: [ClassVersion]) -> List<ClassVersion> {
-  // An editor gets the author's address just where another version has the same name.
   claim result.size == versions.size
   claim every i, version in versions {
-    is_shown = user.role >= Role.editor.rank()
-      and versions.count(it => name_key(it.name) == name_key(version.name)) > 1
-    result[i] == ClassVersion {
-      ..version,
-      email: if is_shown { accounts.get(version.trainee_id)?.name } else { none },
-    }
+    result[i] == ClassVersion { ..version, email: email_due(user, accounts, result, version) }
   }
 
   shared = bylines.shared_keys(versions.map(it => it.name))
@@ -99,6 +105,21 @@ fn with_emails(user: User, accounts: Members, versions: [ClassVersion]) -> List<
       none
     },
   })
+}
+
+// An editor gets the author's address just where another version has the same name.
+spec fn email_due(
+  user: User,
+  accounts: Members,
+  versions: [ClassVersion],
+  version: ClassVersion,
+) -> Text? {
+  is_shared = versions.count(it => name_key(it.name) == name_key(version.name)) > 1
+  if is_shared and user.role >= Role.editor.rank() {
+    accounts.get(version.trainee_id)?.name
+  } else {
+    none
+  }
 }
 
 // Returns none if they're still hidden from this user.

@@ -13,6 +13,7 @@ import ./desk { RollEntry }
 import ./drafts { ListedDraft }
 import ./exercises { ListedExercise, ShownExercise }
 import ./results { Results }
+import ./roles { Role }
 import ./state { AnswerKey, Exercise, State, Version }
 import ./versions { MyWork }
 
@@ -166,6 +167,33 @@ pub fn draft_is_hidden(
     prove identical(before, after)
   }
 
+  proof_only(identical(before, after))
+}
+
+// A trainee gets the same reveal whatever the accounts hold.
+pub fn reveal_hides_emails(
+  db: State,
+  user: User,
+  id: Text,
+  one: Members,
+  other: Members,
+) -> ProofOnly<Bool> fails nothing {
+  claim result
+
+  if user.role >= Role.editor.rank() { return proof_only(true) }
+
+  before = outcome(() => results.results_of(user, db, id, one))
+  after = outcome(() => results.results_of(user, db, id, other))
+  proof_only(identical(before, after))
+}
+
+// An editor who was demoted still gets their roll, which is the same whatever anyone's address is.
+pub fn roll_hides_emails(db: State, user: User, id: Text, members: List<Member>) -> ProofOnly<Bool>
+    fails nothing {
+  claim result
+
+  before = outcome(() => desk.roll_of(user, db, id, members))
+  after = outcome(() => desk.roll_of(user, db, id, members.map(it => Member { ..it, name: "" })))
   proof_only(identical(before, after))
 }
 
