@@ -1,8 +1,9 @@
 // What has to fit on a wide screen and on a phone.
 import test_tabs { BoundingBox, BrowserTab, css }
 import server/scenarios
+import ../share/entries { WordLimit }
 import ../share/exercise_draft { ExerciseDraft }
-import ./drafts { editor, write }
+import ./drafts { editor, rated, write }
 import ./main { play }
 import ./sample { ferry_story }
 
@@ -15,13 +16,17 @@ fn is_inside(inner: BoundingBox, outer: BoundingBox) -> Bool {
     and inner.y + inner.height <= outer.y + outer.height
 }
 
-// Expects this many labels, all inside the chart's card, and none over another.
+// Expects this many labels, each above its own line, inside the chart's card and clear of other
+// words.
 fn expect_readable_labels(tab: BrowserTab, count: Int) {
   (card, labels) = (tab.bounding_box(css("figure")), tab.bounding_boxes(css(".limit > span")))
+  (lines, axis) =
+    (tab.bounding_boxes(css(".limit")), tab.bounding_boxes(css(".importance-axis span")))
   expect labels.size == count
   for i, label in labels {
     expect is_inside(label, card)
-    expect not labels[..i].any(other => other.overlaps(label))
+    expect not (axis + labels[..i]).any(other => other.overlaps(label))
+    expect label.x <= lines[i].x + lines[i].width and lines[i].x <= label.x + label.width
   }
 }
 
@@ -38,6 +43,34 @@ test "the chart's labels can be read when the limits are close" {
       for width in [1280, 390] {
         tab.resize(width, 800)
         expect_readable_labels(tab, 3)
+      }
+    }
+  })
+}
+
+// The longest has limits of five digits, which make the widest labels.
+fn story_of_length(words: Int) -> ExerciseDraft {
+  paragraphs = List.filled_by(20, id => rated(id, "a ".repeat(words / 20), :useful))
+  ExerciseDraft { headline: "Long", paragraphs }
+}
+
+test "every limit that the chart marks has a readable label, wherever it falls" {
+  set_time_limit(5m)
+  total = each(20, 10_000)
+  play(() => {
+    eve = editor("eve")
+    tab = eve.open_tab("/")
+    for gap in [1, total / 7, total / 3] {
+      for short in [1, total / 3, total - 2 * gap, total - gap, total] {
+        limits = (short, short + gap, short + 2 * gap)
+        if WordLimit.of(limits.2) is none { continue }
+        tab.visit("/drafts/{write(eve, with_limits(story_of_length(total), limits))}")
+
+        // At 641 pixels the labels only just have their words.
+        for width in [1280, 641, 390, 320] {
+          tab.resize(width, 800)
+          expect_readable_labels(tab, [limits.0, limits.1, limits.2].count(limit => limit <= total))
+        }
       }
     }
   })
