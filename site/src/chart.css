@@ -1,4 +1,4 @@
-figure { display: grid; grid-template-columns: auto minmax(0, 1fr); gap: 0 0.75rem; margin: 0; padding-top: 3rem }
+figure { display: grid; grid-template-columns: auto minmax(0, 1fr); gap: 0 0.75rem; margin: 0; padding-top: 5rem }
 
 .importance-axis { display: grid; grid-auto-rows: 1fr; font-size: 0.8rem; color: var(--muted-foreground); text-align: right }
 .importance-axis span { margin-top: -0.6rem }
@@ -30,8 +30,11 @@ figure { display: grid; grid-template-columns: auto minmax(0, 1fr); gap: 0 0.75r
 polyline { fill: none; stroke: var(--benchmark); stroke-width: 3; vector-effect: non-scaling-stroke }
 
 .limit { position: absolute; top: -0.6rem; bottom: 0; border-left: 2px dashed var(--foreground); translate: -1px }
-.limit > span { position: absolute; bottom: 100%; translate: -50%; white-space: nowrap; font-size: 0.8rem; font-weight: 700 }
-.raised { top: -1.6rem }
+.limit > span { position: absolute; bottom: 100%; background: var(--card); white-space: nowrap; font-size: 0.8rem; font-weight: 700; line-height: 1.125rem }
+
+/* Each label has a row to itself, however close the limits are. Longer lines pass behind it. */
+.limit:nth-last-child(2) { top: -1.85rem }
+.limit:nth-last-child(3) { top: -3.1rem }
 
 .word-axis { grid-column: 2 }
 

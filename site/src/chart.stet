@@ -12,9 +12,6 @@ pub view Chart(story: List<Paragraph>, limits: Limits) {
   live limit = (@chosen_limit else @total).clamp(0, @total)
   live kept_count = cut_to(story, @limit).kept.size
 
-  // The middle label moves up if it would run into a neighbor.
-  live is_crowded = min(limits.medium - limits.short, limits.long - limits.medium) * 8 < @total
-
   <figure class="card">
     <div class="importance-axis" aria-hidden="true">
       for importance in Importance.all.reversed() { <span>{importance.label}</span> }
@@ -28,12 +25,10 @@ pub view Chart(story: List<Paragraph>, limits: Limits) {
       </svg>
       for length in Length.all if limits.of_length(length) <= @total {
         words = limits.of_length(length)
-        <div
-          class="limit"
-          class.raised={length is :medium and @is_crowded}
-          style.left="{percent(words, @total)}%"
-        >
-          <span><span class="wide-only">"{length.label} "</span>"{words}"</span>
+        along = percent(words, @total)
+        <div class="limit" style.left="{along}%">
+          // A label slides left as its line moves right, so it never sticks out of the plot.
+          <span style.translate="{-along}%"><span class="wide-only">"{length.label} "</span>"{words}"</span>
         </div>
       }
     </div>
