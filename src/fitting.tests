@@ -3,9 +3,13 @@ import test_tabs { BoundingBox, BrowserTab, css }
 import server/scenarios
 import ../share/entries { WordLimit }
 import ../share/exercise_draft { ExerciseDraft }
+import ./bylines { joined_as }
+import ./desk
 import ./drafts { editor, rated, write }
 import ./main { play }
+import ./opening { opened }
 import ./sample { ferry_story }
+import ./versions
 
 with scenarios, test_tabs
 
@@ -73,5 +77,39 @@ test "every limit that the chart marks has a readable label, wherever it falls" 
         }
       }
     }
+  })
+}
+
+const widest_name = "W".repeat(100)
+
+// Expects a page that's no wider than its window, with this many arrows to other versions in view.
+fn expect_to_fit(tab: BrowserTab, arrows: Int = 0) {
+  for width in [1280, 390] {
+    tab.resize(width, 800)
+    expect not tab.overflows_horizontally(css("html"))
+    (buttons, icons) = (tab.bounding_boxes(css("a[rel]")), tab.bounding_boxes(css("a[rel] svg")))
+    expect icons.size == arrows
+    for i, icon in icons {
+      expect icon.width >= 12.0 and is_inside(icon, buttons[i])
+      expect 0.0 <= buttons[i].x and buttons[i].x + buttons[i].width <= F64(width)
+    }
+  }
+}
+
+test "the button that leads to a version fits, with its arrow, however long its name is" {
+  play(() => {
+    eve = editor("eve")
+    id = opened(eve)
+    for trainee in [joined_as("ann", "Ann"), joined_as("bo", widest_name)] {
+      trainee.send(Server.versions.hand_in(id, [0, 1, 2, 3, 4]))
+    }
+
+    eve.send(Server.desk.close(id))
+    tab = eve.open_tab("/exercises/{id}")
+    tab.click("Ann")
+    expect_to_fit(tab, arrows: 1)
+    tab.click(css("a[rel]"))
+    expect tab.is_visible("{widest_name}'s version")
+    expect_to_fit(tab, arrows: 1)
   })
 }
