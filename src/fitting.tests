@@ -3,13 +3,14 @@ import test_tabs { BoundingBox, BrowserTab, css }
 import server/scenarios
 import ../share/entries { WordLimit }
 import ../share/exercise_draft { ExerciseDraft }
-import ./bylines { joined_as }
+import ./bylines { joined_as, rename }
 import ./desk
 import ./drafts { editor, rated, write }
 import ./main { play }
 import ./opening { opened }
 import ./sample { ferry_story }
 import ./versions
+import ./results
 
 with scenarios, test_tabs
 
@@ -87,6 +88,8 @@ fn expect_to_fit(tab: BrowserTab, arrows: Int = 0) {
   for width in [1280, 390] {
     tab.resize(width, 800)
     expect not tab.overflows_horizontally(css("html"))
+    expect tab.count(css("a[rel]")) == arrows
+    if arrows == 0 { continue }
     (buttons, icons) = (tab.bounding_boxes(css("a[rel]")), tab.bounding_boxes(css("a[rel] svg")))
     expect icons.size == arrows
     for i, icon in icons {
@@ -111,5 +114,35 @@ test "the button that leads to a version fits, with its arrow, however long its 
     tab.click(css("a[rel]"))
     expect tab.is_visible("{widest_name}'s version")
     expect_to_fit(tab, arrows: 1)
+  })
+}
+
+// Everyone is a namesake, so the longest addresses are shown too.
+test "every screen that shows a name fits, when everyone has the widest" {
+  set_time_limit(5m)
+  screen = each("list", "workbench", "roll", "people", "account", "class", "versions")
+  play(() => {
+    eve = editor("eve")
+    rename(eve, widest_name)
+    trainees = ["a", "b", "c"].map(letter => joined_as("w".repeat(63) + letter, widest_name))
+    (id, still_open) = (opened(eve), opened(eve))
+    for trainee in trainees { trainee.send(Server.versions.hand_in(id, [0, 1, 2, 3, 4])) }
+    eve.send(Server.desk.close(id))
+    match screen {
+      "list" => expect_to_fit(trainees[0].open_tab("/"))
+      "workbench" => expect_to_fit(trainees[0].open_tab("/exercises/{still_open}"))
+      "roll" => expect_to_fit(eve.open_tab("/exercises/{still_open}"))
+      "class" => {
+        expect_to_fit(eve.open_tab("/exercises/{id}"))
+        expect_to_fit(trainees[0].open_tab("/exercises/{id}?tab=class"))
+      }
+      "versions" => {
+        for i, version in eve.send(Server.results.get(id))?.versions else [] {
+          tab = eve.open_tab("/exercises/{id}/versions/{version.trainee_id}")
+          expect_to_fit(tab, arrows: [1, 2, 1][i])
+        }
+      }
+      else => expect_to_fit(eve.open_tab("/{screen}"))
+    }
   })
 }
