@@ -88,6 +88,13 @@ fn expect_to_fit(tab: BrowserTab, arrows: Int = 0) {
   for width in [1280, 390] {
     tab.resize(width, 800)
     expect not tab.overflows_horizontally(css("html"))
+
+    // The class's table would hide what sticks out of it.
+    for part in [".row-link", ".email", ".you"] {
+      if tab.count(css(part)) == 0 { continue }
+      expect tab.bounding_boxes(css(part)).all(it => it.x + it.width <= F64(width))
+    }
+
     expect tab.count(css("a[rel]")) == arrows
     if arrows == 0 { continue }
     (buttons, icons) = (tab.bounding_boxes(css("a[rel]")), tab.bounding_boxes(css("a[rel] svg")))

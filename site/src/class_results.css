@@ -1,6 +1,6 @@
-.reporter { display: flex; align-items: center; gap: 0.4rem }
-.reporter a { overflow: hidden; text-overflow: ellipsis; white-space: nowrap }
+.reporter { display: flex; align-items: baseline; gap: 0.4rem }
 .you { flex: none; border: 1px solid var(--foreground); background: var(--foreground); color: var(--background) }
+.email { font-size: 0.8rem; font-weight: 400 }
 
-/* An address is never shortened, since two may differ only at the end. */
-.email { font-size: 0.8rem; font-weight: 400; overflow-wrap: anywhere }
+/* Names and addresses are never shortened, since two may differ only at the end. */
+.reporter, .email { overflow-wrap: anywhere }

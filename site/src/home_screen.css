@@ -11,7 +11,7 @@ h3 a { color: inherit; text-decoration: none }
 h3 a::after { content: ""; position: absolute; inset: 0 }
 li:hover h3 { color: var(--primary-text) }
 li::after { content: "→"; color: var(--muted-foreground) }
-small { white-space: normal }
+small { white-space: normal; overflow-wrap: anywhere }
 .kicker { margin-bottom: 0.75rem }
 
 @media (max-width: 40rem) {

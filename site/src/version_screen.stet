@@ -35,12 +35,12 @@ view VersionHeader(id: Text, versions: List<ClassVersion>, position: Size) {
     </hgroup>
     if versions.get(position - 1) is some(previous) {
       <a class="button" href="/exercises/{id}/versions/{previous.trainee_id}" rel="prev">
-        <Icon name={icons.arrow_left}/>{previous.name}
+        <Icon name={icons.arrow_left}/><span>{previous.name}</span>
       </a>
     }
     if versions.get(position + 1) is some(next) {
       <a class="button" href="/exercises/{id}/versions/{next.trainee_id}" rel="next">
-        {next.name}<Icon name={icons.arrow_right}/>
+        <span>{next.name}</span><Icon name={icons.arrow_right}/>
       </a>
     }
   </header>

@@ -2,6 +2,7 @@
 aside { position: sticky; top: 5rem; display: grid; gap: 1rem }
 .stack { --gap: 0.75rem }
 aside button { width: 100% }
+.instructions { overflow-wrap: anywhere }
 
 .slip { display: flex; flex: 1; gap: 0.75rem; min-width: 0; padding-block: 0.5rem }
 .slip p { flex: 1; margin: 0; max-width: none }
