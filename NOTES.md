@@ -66,7 +66,8 @@ None.
 - Names needn't be unique. Where versions of one exercise have the same name, editors and admins see
   those authors' addresses, in the class's table and under each version's heading. Other versions
   show none, and trainees see none. README.md says which names count as the same.
-- The class's table marks the reader's own version with a "You" badge, which no name can imitate.
+- The class's table marks the reader's own version with a "You" badge and a colored row, which no
+  name can imitate.
 - Someone who arranged but didn't hand in gets a private reveal of their last order.
 - An editor who is demoted can still close the exercises that they opened, but not take them back.
 - Each move is saved, but only an order that's handed in counts. A trainee can hand in again until

@@ -4,3 +4,6 @@
 
 /* Names and addresses are never shortened, since two may differ only at the end. */
 .reporter, .email { overflow-wrap: anywhere }
+
+/* Some characters look like a badge, but none can color a row. */
+:global(tr):has(.you) { --row-background: color-mix(in srgb, var(--primary-text) 10%, var(--background)) }
