@@ -61,12 +61,12 @@ These proofs say nothing about how long a reply takes, or about the time that ea
 - That versions which an earlier release closed get their names when this one first starts.
 - That a saved order survives races, lost replies and crashes.
 - Accounts and roles.
-- Everything on the screens, including "No shame in that" for an excused loss. Page tests read back the cuts, the chart and the tables, and compare them with answers worked out by hand.
+- Everything on the screens, including "No shame in that" for an excused loss. Page tests read back the cuts, the chart and the tables, and compare them with answers worked out by hand. Others measure the chart's labels and the longest names, on a wide screen and on a phone.
 
 `stet test` runs the tests, which need Node 22.15 or later and Chromium. .ci/run has the full gate.
 
 ## Finding your way
-- share/cutting.stet has the cut, the score and the rule for excusing a loss. share/ is used by both sides, so anyone can read it.
+- share/cutting.stet has the cut, the score, and the rules for naming and excusing a loss. share/ is used by both sides, so anyone can read it.
 - src/ is the server. state.stet has the data, change_rules.stet says how it may change, and access.stet says who may see it. An exercise passes through drafts, opening (with dealing), versions, desk (with bylines) and results.stet. secrecy.stet, write_secrecy.stet and the files that end in _proofs have only proofs.
 - src/before_bylines/ has a small class's data as an earlier release saved it, which a test upgrades.
 - proofs/found/ has the proofs that took a long search. Commit it when `stet prove` changes it.

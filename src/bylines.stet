@@ -1,5 +1,5 @@
 // The name on each version. It's saved at the close, so that nobody can later pass their version
-// off as a classmate's.
+// off as a classmate's. Two versions may still have the same one.
 import unicode
 import server/rules
 import ./account

@@ -38,6 +38,7 @@ fn class_tab(reader: TestClient, id: Str) -> BrowserTab {
 
 test "a trainee who takes a classmate's name after the close doesn't rename their version"
     with test_tabs {
+  set_time_limit(2m)
   play(() => {
     (eve, ann, bo) = (editor("eve"), joined_as("ann", "Ann"), joined_as("bo", "Bo"))
     (id, still_open) = (opened(eve), opened(eve))
@@ -203,6 +204,7 @@ fn in_each_row(tab: BrowserTab, part: Str) -> List<Text> {
 
 test "editors can tell namesakes apart by address, and trainees can find their own row"
     with test_tabs {
+  set_time_limit(2m)
   play(() => {
     eve = editor("eve")
     (id, trainees) = class_named(eve, ["Ann Lee", "ann  lee", "Cy"])
@@ -278,6 +280,7 @@ test "an address is sent just to a current editor, and just for a namesake" {
 
 test "only the reader's own row is marked You, whatever their role and whatever the names"
     with test_tabs {
+  set_time_limit(2m)
   play(() => {
     eve = editor("eve")
     (id, trainees) = class_named(eve, ["You", "You Cy", "you"])

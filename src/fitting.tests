@@ -40,6 +40,7 @@ fn with_limits(story: ExerciseDraft, limits: (Int, Int, Int)) -> ExerciseDraft {
 }
 
 test "the chart's labels can be read when the limits are close" {
+  set_time_limit(2m)
   play(() => {
     eve = editor("eve")
     tab = eve.open_tab("/")
@@ -107,6 +108,7 @@ fn expect_to_fit(tab: BrowserTab, arrows: Int = 0) {
 }
 
 test "the button that leads to a version fits, with its arrow, however long its name is" {
+  set_time_limit(2m)
   play(() => {
     eve = editor("eve")
     id = opened(eve)

@@ -12,8 +12,7 @@ import ./bylines { name_key }
 import ./roles { Role }
 import ./state { database, Exercise, Rating, State, inside }
 
-// `email` tells its author from a namesake. Others have none, since the screen may be on a
-// projector.
+// Only a namesake's version has an `email`, since the screen may be on a projector.
 pub data ClassVersion {
   key trainee_id: Text,
   name: Text,

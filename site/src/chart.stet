@@ -28,7 +28,9 @@ pub view Chart(story: List<Paragraph>, limits: Limits) {
         along = percent(words, @total)
         <div class="limit" style.left="{along}%">
           // A label slides left as its line moves right, so it never sticks out of the plot.
-          <span style.translate="{-along}%"><span class="wide-only">"{length.label} "</span>"{words}"</span>
+          <span style.translate="{-along}%">
+            <span class="wide-only">"{length.label} "</span>"{words}"
+          </span>
         </div>
       }
     </div>
