@@ -27,20 +27,45 @@ None.
     missed more cuts.
 14. Once an exercise is closed, the name on a version never changes.
 15. A trainee is never sent anyone else's email address. That includes an editor who was demoted.
+16. Someone who is neither a class's editor nor its member can learn nothing of it or its exercises,
+    and can change nothing there, except by joining. That includes other editors and admins.
+17. After the first start, a person becomes a member only by entering the class's current code
+    themselves.
+18. Only a class's editor is sent its code or its marks, and only they change it. A class is never
+    deleted, and an exercise stays in the class that it was opened in.
+19. Removing a member replaces the code, and leaves their orders as they were.
+20. The marks show only closed exercises, with the same scores as their reveals.
 
 ## Who may do what
-- **A visitor** can only sign in or join. Everyone who joins is a trainee.
-- **A trainee** arranges and hands in any open exercise. Once it's closed, they see the answer key
-  and every version that was handed in, with its author's name.
-- **An editor** also writes, opens and closes their own exercises, sees who has handed in to them,
-  and invites or disables trainees. In a colleague's exercise they're like any trainee, except
-  that they see namesakes' addresses.
+- **A visitor** can only sign in or create an account. A new account is a trainee, in no class.
+- **A trainee** joins any number of classes by their codes, and arranges and hands in their open
+  exercises. Once one is closed, they see the answer key and every version that was handed in, with
+  its author's name, even if they joined later.
+- **An editor** also creates classes, renames them, replaces their codes, removes their members and
+  sees their marks. They write, open and close their own exercises, see who has handed in to them,
+  and invite or disable trainees. In a colleague's class they're like any trainee, except that they
+  see namesakes' addresses.
+- **An editor who was demoted** still sees their classes, with the codes and the marks, and closes
+  their exercises. They can't create or change a class, or take an exercise back. People can still
+  join by the code.
 - **An admin** is an editor who also gives out roles.
 
 ## Other rules
-- One server is one class. Everyone with an account sees every exercise that has been opened, and
-  counts as a classmate. To keep strangers out, make the server invitation-only in
-  share/joining.stet.
+- A class's name isn't blank, and has up to 60 characters. Two classes may have the same one.
+- A code is 12 random letters and digits, with no 0, 1, I, L or O. Capitals and spaces don't matter.
+  Entering the code of a class that you're in, or edit, changes nothing. Replacing it keeps the
+  members, and nobody can leave a class by themselves.
+- A draft is opened in one of its editor's classes. If it's taken back, it can go to any of them.
+- Someone who is removed loses sight of the class at once. Their hand-ins still count, block a
+  take-back and are revealed, and their work is there if they rejoin.
+- The roll has everyone who has handed in, any member who has begun, and any other member who is a
+  trainee and isn't disabled.
+- The marks have a row for each member, even a colleague or a disabled account, under today's name.
+  They have a column for each closed exercise, in the order of closing. A total sets the scores
+  against the benchmarks of just the exercises that were handed in.
+- At the first start of a release that has classes, each person with an open or closed exercise gets
+  an "Original class" that holds them. Every other account that existed by then is a member, even
+  one that's disabled or only invited.
 - A word is a run of characters between spaces that has a letter or a digit. So "well-known" is one
   word, and a dash by itself is none. The headline isn't counted.
 - Importance runs from 1 point (filler) to 5 (essential).
@@ -60,15 +85,15 @@ None.
 - Opening an exercise shuffles its paragraphs once and letters them, the same for everyone.
 - Taking an exercise back discards any orders in progress. The draft has the shuffled order.
 - Any hand-in blocks a take-back, even a stranger's whose account has since been disabled.
-- Everyone can see how many have handed in. Only the editor sees who, until the close.
+- The whole class can see how many have handed in. Only the editor sees who, until the close.
 - A version has the name that its author had at the close, and a later name shows everywhere else.
   If an earlier release closed it, it has the name that they had at the upgrade.
 - Names needn't be unique. Where versions of one exercise have the same name, editors and admins see
   those authors' addresses, in the class's table and under each version's heading. Other versions
-  show none, and trainees see none. README.md says which names count as the same.
+  show none, and trainees see none. The marks do the same for members who have the same name today.
+  README.md says which names count as the same.
 - The class's table marks the reader's own version with a "You" badge and a colored row, which no
   name can imitate.
 - Someone who arranged but didn't hand in gets a private reveal of their last order.
-- An editor who is demoted can still close the exercises that they opened, but not take them back.
 - Each move is saved, but only an order that's handed in counts. A trainee can hand in again until
   the exercise is closed, and the last one stands.
