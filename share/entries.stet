@@ -9,6 +9,9 @@ pub table Importance | points: Int | label: Str {
   essential          | 5           | "Essential"
 }
 
+pub type ClassName = Text
+  where not it.is_blank() and it.char_count() <= 60, "Enter a name of up to 60 characters."
+
 pub type Headline = Text
   where not it.is_blank() and it.char_count() <= 120, "Enter a headline of up to 120 characters."
 

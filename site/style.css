@@ -24,6 +24,11 @@ h2, h3 { font-family: var(--font-serif) }
 .pasted { min-height: 16rem }
 .form-card { max-width: 28rem }
 
+/* One field with its button beside it, which stays put when a message appears below. */
+.inline-form { display: flex; flex-flow: row wrap; align-items: start; gap: 0.5rem; max-width: 28rem }
+.inline-form > div { flex: 1 1 10rem; min-width: 0 }
+.inline-form > button { margin-top: 1.65rem }
+
 .sign-in { width: 100%; max-width: 24rem; margin-inline: auto }
 .signed-out { visibility: hidden }
 .sign-in-again { width: 26rem; border: 0; background: none; box-shadow: none }

@@ -6,7 +6,7 @@ import server/members { Members }
 import server/private_rows { Private }
 import ../share/exercise_draft { ExerciseDraft }
 import ./roles { Role }
-import ./state { AnswerKey, Exercise, State, Version }
+import ./state { AnswerKey, Class, Exercise, State, Version }
 
 // Returns none if the row is someone else's.
 pub fn own<T>(user_id: Str, stored: Private<T>) -> read T? {
@@ -21,6 +21,25 @@ pub fn own<T>(user_id: Str, stored: Private<T>) -> read T? {
 pub fn email(user: User, accounts: Members, member_id: Str) -> Text? {
   if user.role < Role.editor.rank() { return none }
   accounts.get(member_id)?.name
+}
+
+// ## Classes
+
+pub fn edits_class(class: Class, user_id: Str) -> Bool { class.editor_id == user_id }
+
+// Returns none if there's no such class, or if it's hidden from this user.
+fn visible_class(db: State, user_id: Str, id: Str) -> Class? {
+  class = try db.classes.get(id)
+  if edits_class(class, user_id) { class } else { none }
+}
+
+// The classes that a user can see, with their ids.
+pub fn classes(db: State, user_id: Str) -> List<(Text, Class)> {
+  db.classes.keys_in(:all).filter_map(id => (id, try visible_class(db, user_id, id)))
+}
+
+pub fn own_class(db: State, user_id: Str, id: Str) -> Class {
+  visible_class(db, user_id, id) else fail calls.not_found("There's no such class.")
 }
 
 // ## Drafts

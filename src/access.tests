@@ -5,6 +5,7 @@ import server/two_worlds
 import ../share/exercise_draft { ExerciseDraft }
 import ./account { joined, signed_in }
 import ./bylines { joined_as }
+import ./classes
 import ./drafts { editor, mill_fire, write }
 import ./main { play }
 import ./opening { opened }
@@ -180,6 +181,7 @@ fn set_up_users(name: Str) -> Customer {
   expect signed_out.post("/_calls/sign_out", "").status() == 204
   ((clerk, _), (leaver, leaver_id)) =
     (invited("clerk-{name}", :editor), invited("left-{name}", :editor))
+  _ = clerk.send(Server.classes.name(clerk.send(Server.classes.create("Class of {name}"))))
   id = opened(clerk)
   user.send(Server.versions.arrange(id, [4, 3, 2, 1, 0]))
   user.send(Server.versions.hand_in(id, [3, 4, 2, 1, 0]))
@@ -189,7 +191,13 @@ fn set_up_users(name: Str) -> Customer {
   Customer {
     people: [user],
     staff: [copy admin, copy clerk],  // They may see every user's data.
-    staff_only: ["/_calls/people/*", "/_calls/drafts/*", "/_calls/opening/*", "/_calls/desk/*"],
+    staff_only: [
+      "/_calls/people/*",
+      "/_calls/drafts/*",
+      "/_calls/opening/*",
+      "/_calls/desk/*",
+      "/_calls/classes/* except /_calls/classes/list",
+    ],
     refused: [(signed_out, "/_calls/account/my_name"), (clerk, only_for_admins)],
     leavers: [(leaver, admin.new_call(Server.people.set_disabled(leaver_id, true)))],
   }

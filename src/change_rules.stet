@@ -16,6 +16,16 @@ pub fn only_own_drafts(before: State, after: State, author: Author) -> Bool {
   })
 }
 
+// ## Classes
+
+pub fn only_own_classes(before: State, after: State, author: Author) -> Bool {
+  after.classes.all_changes(before.classes, (_, was, now) => {
+    author.is_editor
+      and now?.editor_id == author.id
+      and (was is none or was?.editor_id == author.id)
+  })
+}
+
 // ## Exercises
 
 pub fn only_own_exercises(before: State, after: State, author: Author) -> Bool {

@@ -3,6 +3,7 @@ import server/backend
 import server/http
 import ./account
 import ./account_mail
+import ./classes
 import ./desk
 import ./drafts
 import ./exercises
@@ -23,6 +24,7 @@ pub fn config() -> http.Config {
 // A file's add_routes serves its queries and mutations.
 pub fn add(edit router: backend.Router) {
   account.add_routes(edit router)
+  classes.add_routes(edit router)
   desk.add_routes(edit router)
   drafts.add_routes(edit router)
   exercises.add_routes(edit router)

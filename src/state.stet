@@ -5,7 +5,7 @@ import server/private_rows { Private }
 import server/saved_state
 import server/store
 import ../share/cutting { Limits }
-import ../share/entries { Importance }
+import ../share/entries { ClassName, Importance }
 import ../share/exercise_draft { ExerciseDraft }
 import ../share/order { Order }
 import ../share/passage { Passage }
@@ -15,6 +15,8 @@ import ./roles { Role }
 // A form shows the message that follows each `where`.
 pub type UserName = Text
   where not it.is_blank() and it.char_count() <= 100, "Enter a name of up to 100 characters."
+
+pub data Class { editor_id: Text, name: ClassName }
 
 // What the class is given. The passages were shuffled when it was opened.
 pub data Exercise {
@@ -41,6 +43,9 @@ pub type Versions = store.Table<(Text, Text), Private<Version>>
 pub type State {
   // By user id. Show these to trainees, and not email addresses.
   pub names: store.Table<Text, UserName> = store.Table(),
+
+  // By class id.
+  pub classes: store.Table<Text, Class> = store.Table(),
 
   // By editor and draft id.
   pub drafts: store.Table<(Text, Text), Private<ExerciseDraft>> = store.Table(),
@@ -89,6 +94,7 @@ pub State is saved_state.Stored {
     // A new table won't compile until it's listed here, so give it a rule.
     State {
       names: _,
+      classes: _,
       drafts: _,
       exercises: _,
       answer_keys: _,
@@ -104,6 +110,12 @@ pub State is saved_state.Stored {
       change_rules.only_own_name(before, after, author),
     )
     proved require kept_names
+
+    kept_classes = tx.keeps_rule(
+      "only its editor creates or changes a class, and it's never deleted or handed over",
+      change_rules.only_own_classes(before, after, author),
+    )
+    proved require kept_classes
 
     kept_drafts = tx.keeps_rule(
       "only an editor has drafts, and only they change them",

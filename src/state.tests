@@ -19,6 +19,25 @@ test "only an editor can set someone else's name" {
   expect not is_allowed(State {}, "bo", db => db.names.put("ann", "Ann"))
 }
 
+fn put_class(edit db: State, id: Str, editor_id: Str, name: ClassName = "Monday") {
+  db.classes.put(id, Class { editor_id, name })
+}
+
+test "only its editor creates or changes a class, and it's never deleted or handed over" {
+  expect is_allowed(State {}, "eve", db => put_class(edit db, "monday", "eve"))
+  expect not is_allowed(State {}, "ann", db => put_class(edit db, "monday", "ann"))
+  expect not is_allowed(State {}, "ed", db => put_class(edit db, "monday", "eve"))
+
+  var created = State {}
+  put_class(edit created, "monday", "eve")
+  put_class(edit created, "demoted", "ann")
+  expect is_allowed(created, "eve", db => put_class(edit db, "monday", "eve", name: "Friday"))
+  expect not is_allowed(created, "ed", db => put_class(edit db, "monday", "eve", name: "Friday"))
+  expect not is_allowed(created, "ann", db => put_class(edit db, "demoted", "ann", name: "Friday"))
+  expect not is_allowed(created, each("eve", "ed"), db => put_class(edit db, "monday", "ed"))
+  expect not is_allowed(created, "eve", db => db.classes.remove("monday"))
+}
+
 fn put_draft(edit db: State, editor_id: Str, owner: Str) {
   db.drafts.put((editor_id, "1"), Private(owner, ExerciseDraft { headline: "Fire" }))
 }

@@ -149,9 +149,10 @@ spec fn are_alike<R, E>(
 
 spec fn differ_only_in(a: State, b: State, secret: Secret) -> Bool {
   // A new table won't compile until it's listed here.
-  State { names, drafts, exercises, answer_keys, in_progress, handed_in, bylines } = a
+  State { names, classes, drafts, exercises, answer_keys, in_progress, handed_in, bylines } = a
   (every id: Text {
     identical(names.row(id), b.names.row(id))
+      and identical(classes.row(id), b.classes.row(id))
       and identical(exercises.row(id), b.exercises.row(id))
       and (identical(answer_keys.row(id), b.answer_keys.row(id))
         or (secret is :answer_key(at, _, _) and id == at))

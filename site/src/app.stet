@@ -3,6 +3,7 @@ import calls { CallError }
 import site
 import ./layout { Layout }
 import ./account_screen
+import ./class_screen
 import ./draft_screen
 import ./edit_draft_screen
 import ./exercise_screen

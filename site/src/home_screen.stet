@@ -1,15 +1,18 @@
-// The first screen, which lists the exercises.
+// The first screen, which lists the exercises and the classes.
 import icons { Icon }
 import widgets/relative_time { RelativeTime }
 import ../../src/account
+import ../../src/classes
 import ../../src/drafts
 import ../../src/exercises { ListedExercise }
 import ../../src/versions { Progress }
+import ./class_list { ClassList }
 import ./layout { Shell }
 
 view HomeScreen() at "/" in Shell {
   live is_editor = await Server.account.is_editor()
   live all = await Server.exercises.list()
+  live classes = await Server.classes.list()
   live open = @all.filter(it => it.closed_at is none)
   live closed = @all.filter(it => it.closed_at is not none)
 
@@ -38,6 +41,7 @@ view HomeScreen() at "/" in Shell {
       </div>
     }
   </section>
+  <ClassList classes={@classes} is_editor={@is_editor}/>
   if @is_editor { <Drafts/> }
   if not @closed.is_empty() {
     <section class="closed">

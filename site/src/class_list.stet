@@ -1,0 +1,52 @@
+// The first screen's list of someone's classes.
+import locale
+import router
+import ../../src/classes { ListedClass }
+import ./layout { Field }
+
+pub view ClassList(classes: List<ListedClass>, is_editor: Bool) {
+  <section class="classes stack">
+    <h2 class="kicker">"Your classes"</h2>
+    if classes.is_empty() {
+      <p class="muted">"You aren't in a class yet."</p>
+    } else {
+      <ul>
+        for class in by_name(classes) { <ClassRow listed={class}/> }
+      </ul>
+    }
+    <div class="columns">
+      if is_editor { <NewClassForm/> }
+    </div>
+  </section>
+}
+
+pub fn by_name(take classes: List<ListedClass>) -> List<ListedClass> {
+  locale.sort_by(edit classes, it => it.name)
+  classes
+}
+
+view ClassRow(listed: ListedClass) {
+  <li>
+    if listed.is_mine {
+      <a class="class-name" href="/classes/{listed.id}">{listed.name}</a>
+      <small class="muted">"Yours"</small>
+    } else {
+      <span class="class-name">{listed.name}</span>
+      <small class="muted">"With {listed.editor_name}"</small>
+    }
+  </li>
+}
+
+view NewClassForm() {
+  <form
+    class="inline-form"
+    on.submit={
+      id = await Server.classes.create(form)
+      form.reset()
+      router.push("/classes/{id}")
+    }
+  >
+    <Field label="Name of a new class" name="name" required autocomplete="off"/>
+    <button>"Create class"</button>
+  </form>
+}
