@@ -27,10 +27,12 @@ pub fn email(user: User, accounts: Members, member_id: Str) -> Text? {
 
 pub fn edits_class(class: Class, user_id: Str) -> Bool { class.editor_id == user_id }
 
+pub fn is_member(db: State, user_id: Str, id: Str) -> Bool { db.memberships.has((id, user_id)) }
+
 // Returns none if there's no such class, or if it's hidden from this user.
 fn visible_class(db: State, user_id: Str, id: Str) -> Class? {
   class = try db.classes.get(id)
-  if edits_class(class, user_id) { class } else { none }
+  if edits_class(class, user_id) or is_member(db, user_id, id) { class } else { none }
 }
 
 // The classes that a user can see, with their ids.
@@ -39,7 +41,18 @@ pub fn classes(db: State, user_id: Str) -> List<(Text, Class)> {
 }
 
 pub fn own_class(db: State, user_id: Str, id: Str) -> Class {
-  visible_class(db, user_id, id) else fail calls.not_found("There's no such class.")
+  class = visible_class(db, user_id, id) else fail calls.not_found("There's no such class.")
+  if not edits_class(class, user_id) {
+    fail calls.forbidden("Only this class's editor can do that.")
+  }
+
+  class
+}
+
+pub fn code(db: State, user_id: Str, id: Str) -> Text {
+  _ = own_class(db, user_id, id)
+  stored = db.codes.get(id) else panic("every class has a code")
+  own(user_id, stored) else panic("a code is its editor's")
 }
 
 // ## Drafts

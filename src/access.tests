@@ -5,7 +5,7 @@ import server/two_worlds
 import ../share/exercise_draft { ExerciseDraft }
 import ./account { joined, signed_in }
 import ./bylines { joined_as }
-import ./classes
+import ./classes { code_of, join_class }
 import ./drafts { editor, mill_fire, write }
 import ./main { play }
 import ./opening { opened }
@@ -23,7 +23,8 @@ test "each route keeps users apart" with scenarios {
     :shared("/_calls/exercises/get"),
     :shared("/_calls/exercises/list"),
     :shared("/_calls/results/get"),
-    :shared_input("/_calls/versions/*", "id"),  // The whole class works on the same exercise.
+    :shared_input("/_calls/classes/join", "code"),  // It works for whoever has it.
+    :shared_input("/_calls/versions/*", "id"),      // The whole class works on the same exercise.
   ])
 }
 
@@ -63,6 +64,28 @@ test "nothing gives a trainee the address of a namesake's version" with scenario
       eve.send(Server.desk.close(id))
     },
     except: ["POST /_calls/account/join", "POST /_calls/account/sign_in"],
+  )
+}
+
+// Ann is a member, and Ed has a class of his own. Joining is left out, since the outsiders would be
+// handed the code to try, and it's meant to work for whoever has it.
+test "only its editor can tell that a class's code was replaced" with scenarios {
+  set_time_limit(5m)
+  two_worlds.run(
+    play,
+    worlds => {
+      (eve, ed, ann) = (editor("eve"), editor("ed"), joined("ann"))
+      (monday, _) =
+        (eve.send(Server.classes.create("Monday")), ed.send(Server.classes.create("Friday")))
+      join_class(ann, eve, monday)
+      eve.send(Server.classes.replace_code(monday))
+      _ = worlds.secretly(
+        owner: eve,
+        outsiders: [ann, ed, signed_in("admin"), anonymous()],
+        () => eve.post_call(Server.classes.replace_code(monday)),
+      )
+    },
+    except: ["POST /_calls/classes/join"],
   )
 }
 
@@ -181,7 +204,8 @@ fn set_up_users(name: Str) -> Customer {
   expect signed_out.post("/_calls/sign_out", "").status() == 204
   ((clerk, _), (leaver, leaver_id)) =
     (invited("clerk-{name}", :editor), invited("left-{name}", :editor))
-  _ = clerk.send(Server.classes.name(clerk.send(Server.classes.create("Class of {name}"))))
+  class_id = clerk.send(Server.classes.create("Class of {name}"))
+  join_class(user, clerk, class_id)
   id = opened(clerk)
   user.send(Server.versions.arrange(id, [4, 3, 2, 1, 0]))
   user.send(Server.versions.hand_in(id, [3, 4, 2, 1, 0]))
@@ -196,7 +220,7 @@ fn set_up_users(name: Str) -> Customer {
       "/_calls/drafts/*",
       "/_calls/opening/*",
       "/_calls/desk/*",
-      "/_calls/classes/* except /_calls/classes/list",
+      "/_calls/classes/* except /_calls/classes/list /_calls/classes/join",
     ],
     refused: [(signed_out, "/_calls/account/my_name"), (clerk, only_for_admins)],
     leavers: [(leaver, admin.new_call(Server.people.set_disabled(leaver_id, true)))],

@@ -26,6 +26,22 @@ pub fn only_own_classes(before: State, after: State, author: Author) -> Bool {
   })
 }
 
+pub fn only_own_codes(before: State, after: State, author: Author) -> Bool {
+  after.classes.all_changes(before.classes, (id, was, _) => was is not none or after.codes.has(id))
+    and after.codes.all_changes(before.codes, (id, _, now) => {
+      author.is_editor and now?.owner == author.id and after.classes.get(id)?.editor_id == author.id
+    })
+}
+
+pub fn only_join_by_code(before: State, after: State, author: Author) -> Bool {
+  after.memberships.all_changes(before.memberships, ((id, member_id), was, now) => {
+    was is none
+      and now == before.codes.get(id)
+      and member_id == author.id
+      and before.classes.get(id)?.editor_id != author.id
+  })
+}
+
 // ## Exercises
 
 pub fn only_own_exercises(before: State, after: State, author: Author) -> Bool {

@@ -1,9 +1,11 @@
-// Each class has one editor, and its own exercises.
+// Each class has one editor, and its own members, code and exercises.
 import calls { Edit }
-import server/backend { Staff, Tx, User }
+import server/backend { After, Staff, Tx, User }
+import server/private_rows { Private }
 import ../share/entries { ClassName }
 import ./access
 import ./account
+import ./codes
 import ./state { Class, State }
 
 pub data ListedClass { key id: Text, name: Text, editor_name: Text, is_mine: Bool }
@@ -22,11 +24,23 @@ export query name(user: User, db: State, id: Text) -> ClassName {
   access.own_class(db, user.id, id).name
 }
 
-// Returns the new class's id.
-export mutation create(_: Staff, edit db: State, edit tx: Tx, name: ClassName) -> Text {
-  id = tx.new_id()
-  db.classes.insert(id, Class { editor_id: tx.user_id, name })
-  id
+// The page only asks for this when the editor does.
+export query code(user: User, db: State, id: Text) -> Text { access.code(db, user.id, id) }
+
+// Returns the new class's id. A transaction can't draw a code, so this does that first.
+export mutation create(_: Staff, name: ClassName) -> After<Creation, Text> {
+  After(Creation { name, code: codes.draw() })
+}
+
+pub data Creation { name: ClassName, code: Text }
+
+pub Creation is backend.Change {
+  fn save(self, _: Staff, edit db: State, edit tx: Tx) -> Text {
+    id = tx.new_id()
+    db.classes.insert(id, Class { editor_id: tx.user_id, name: @name })
+    db.codes.insert(id, Private(tx.user_id, @code))
+    id
+  }
 }
 
 export mutation rename(
@@ -40,4 +54,30 @@ export mutation rename(
   name = change.over(class.name)
   db.classes.put(id, Class { ..class, name })
   name
+}
+
+export mutation replace_code(_: Staff, id: Text) -> After<Replacement, ()> {
+  After(Replacement { id, code: codes.draw() })
+}
+
+pub data Replacement { id: Text, code: Text }
+
+pub Replacement is backend.Change {
+  fn save(self, _: Staff, edit db: State, edit tx: Tx) {
+    _ = access.own_class(db, tx.user_id, @id)
+    db.codes.put(@id, Private(tx.user_id, @code))
+  }
+}
+
+// Returns the class's name.
+export mutation join(edit db: State, edit tx: Tx, code: Text) -> Text {
+  entered = codes.as_saved(code)
+  (id, stored) = db.codes.find(it => it.code, entered)
+    else fail calls.invalid("No class has that code.", field: "code")
+  class = db.classes.get(id) else panic("a code is a class's")
+  if not access.edits_class(class, tx.user_id) and not access.is_member(db, tx.user_id, id) {
+    db.memberships.insert((id, tx.user_id), Private(stored.owner, entered))
+  }
+
+  class.name
 }

@@ -14,6 +14,7 @@ import server/private_rows
 import server/saved_state
 import ./access
 import ./bylines
+import ./classes
 import ./desk
 import ./drafts
 import ./exercises
@@ -38,6 +39,7 @@ claim never uses private_rows.read_as except [
 // And only these can get to them. Before you list an export here, add it to secrecy.stet or
 // write_secrecy.stet, so that it's proved to keep the secrets.
 claim never uses private_rows.read_as except [
+  classes.code,
   desk.answers,
   drafts.delete,
   drafts.get,

@@ -18,6 +18,17 @@ pub type UserName = Text
 
 pub data Class { editor_id: Text, name: ClassName }
 
+// A code that lets someone into a class. The class's editor owns it.
+pub type Code = Private<Text>
+
+pub data CodeIndexes { code: store.Index<Text> }
+
+pub CodeIndexes is store.Indexes<Text, Code> {
+  fn add_keys(edit self, _class_id: Text, stored: Code) {
+    @code.add_unique(copy stored.read_for_index(@code))
+  }
+}
+
 // What the class is given. The passages were shuffled when it was opened.
 pub data Exercise {
   editor_id: Text,
@@ -44,8 +55,12 @@ pub type State {
   // By user id. Show these to trainees, and not email addresses.
   pub names: store.Table<Text, UserName> = store.Table(),
 
-  // By class id.
+  // Both by class id.
   pub classes: store.Table<Text, Class> = store.Table(),
+  pub codes: store.Table<Text, Code, store.InMemory, CodeIndexes> = store.Table(),
+
+  // By class id and user id. Each has the code that was entered, for `rules` to check.
+  pub memberships: store.Table<(Text, Text), Code> = store.Table(),
 
   // By editor and draft id.
   pub drafts: store.Table<(Text, Text), Private<ExerciseDraft>> = store.Table(),
@@ -95,6 +110,8 @@ pub State is saved_state.Stored {
     State {
       names: _,
       classes: _,
+      codes: _,
+      memberships: _,
       drafts: _,
       exercises: _,
       answer_keys: _,
@@ -116,6 +133,18 @@ pub State is saved_state.Stored {
       change_rules.only_own_classes(before, after, author),
     )
     proved require kept_classes
+
+    kept_codes = tx.keeps_rule(
+      "a class has a code, which only its editor replaces",
+      change_rules.only_own_codes(before, after, author),
+    )
+    proved require kept_codes
+
+    kept_members = tx.keeps_rule(
+      "a person only joins a class by entering its current code themselves",
+      change_rules.only_join_by_code(before, after, author),
+    )
+    proved require kept_members
 
     kept_drafts = tx.keeps_rule(
       "only an editor has drafts, and only they change them",

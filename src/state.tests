@@ -21,6 +21,7 @@ test "only an editor can set someone else's name" {
 
 fn put_class(edit db: State, id: Str, editor_id: Str, name: ClassName = "Monday") {
   db.classes.put(id, Class { editor_id, name })
+  db.codes.put(id, Private(editor_id, id.upper_ascii()))
 }
 
 test "only its editor creates or changes a class, and it's never deleted or handed over" {
@@ -36,6 +37,54 @@ test "only its editor creates or changes a class, and it's never deleted or hand
   expect not is_allowed(created, "ann", db => put_class(edit db, "demoted", "ann", name: "Friday"))
   expect not is_allowed(created, each("eve", "ed"), db => put_class(edit db, "monday", "ed"))
   expect not is_allowed(created, "eve", db => db.classes.remove("monday"))
+}
+
+// Eve's class Monday has Ann in it, and its code is MONDAY. Ed's Friday is empty.
+fn two_classes() -> State {
+  var db = State {}
+  put_class(edit db, "monday", "eve")
+  put_class(edit db, "friday", "ed")
+  put_member(edit db, "ann")
+  db
+}
+
+fn put_member(edit db: State, member_id: Str, entered: Str = "MONDAY") {
+  db.memberships.put(("monday", member_id), Private("eve", Text(entered)))
+}
+
+fn put_code(edit db: State, id: Str, owner: Str) { db.codes.put(id, Private(owner, Text("NEW"))) }
+
+test "a class has a code, which only its editor replaces" {
+  expect is_allowed(two_classes(), "eve", db => put_code(edit db, "monday", "eve"))
+  other = each("ed", "ann")
+  expect not is_allowed(two_classes(), other, db => put_code(edit db, "monday", each("eve", other)))
+  expect not is_allowed(two_classes(), "eve", db => put_code(edit db, "monday", other))
+  expect not is_allowed(two_classes(), "eve", db => put_code(edit db, "sunday", "eve"))
+  expect not is_allowed(two_classes(), "eve", db => db.codes.remove("monday"))
+  expect not is_allowed(State {}, "eve", db => {
+    put_class(edit db, "monday", "eve")
+    db.codes.remove("monday")
+  })
+
+  var demoted = State {}
+  put_class(edit demoted, "monday", "ann")
+  expect not is_allowed(demoted, "ann", db => put_code(edit db, "monday", "ann"))
+}
+
+test "a person only joins a class by entering its current code themselves" {
+  newcomer = each("bo", "ed")
+  expect is_allowed(two_classes(), newcomer, db => put_member(edit db, newcomer))
+  expect not is_allowed(
+    two_classes(),
+    newcomer,
+    db => put_member(edit db, newcomer, entered: "FRIDAY"),
+  )
+  expect not is_allowed(two_classes(), each("eve", "ann", ""), db => put_member(edit db, newcomer))
+  expect not is_allowed(two_classes(), "eve", db => put_member(edit db, "eve"))
+
+  var replaced = two_classes()
+  put_code(edit replaced, "monday", "eve")
+  expect not is_allowed(replaced, newcomer, db => put_member(edit db, newcomer))
 }
 
 fn put_draft(edit db: State, editor_id: Str, owner: Str) {

@@ -149,10 +149,23 @@ spec fn are_alike<R, E>(
 
 spec fn differ_only_in(a: State, b: State, secret: Secret) -> Bool {
   // A new table won't compile until it's listed here.
-  State { names, classes, drafts, exercises, answer_keys, in_progress, handed_in, bylines } = a
+  State {
+    names,
+    classes,
+    codes,
+    memberships,
+    drafts,
+    exercises,
+    answer_keys,
+    in_progress,
+    handed_in,
+    bylines,
+  } = a
+
   (every id: Text {
     identical(names.row(id), b.names.row(id))
       and identical(classes.row(id), b.classes.row(id))
+      and identical(codes.row(id), b.codes.row(id))
       and identical(exercises.row(id), b.exercises.row(id))
       and (identical(answer_keys.row(id), b.answer_keys.row(id))
         or (secret is :answer_key(at, _, _) and id == at))
@@ -164,6 +177,7 @@ spec fn differ_only_in(a: State, b: State, secret: Secret) -> Bool {
           or (secret is :in_progress(x, y, _, _) and key == (x, y)))
         and (identical(handed_in.row(key), b.handed_in.row(key))
           or (secret is :handed_in(x, y, _, _) and key == (x, y)))
+        and identical(memberships.row(key), b.memberships.row(key))
         and identical(bylines.row(key), b.bylines.row(key))
     })
 }

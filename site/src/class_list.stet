@@ -1,6 +1,7 @@
 // The first screen's list of someone's classes.
 import locale
 import router
+import widgets/toasts
 import ../../src/classes { ListedClass }
 import ./layout { Field }
 
@@ -15,6 +16,7 @@ pub view ClassList(classes: List<ListedClass>, is_editor: Bool) {
       </ul>
     }
     <div class="columns">
+      <JoinForm/>
       if is_editor { <NewClassForm/> }
     </div>
   </section>
@@ -35,6 +37,29 @@ view ClassRow(listed: ListedClass) {
       <small class="muted">"With {listed.editor_name}"</small>
     }
   </li>
+}
+
+view JoinForm() {
+  // A code isn't kept on the device, where the next person to use it might find it.
+  <form
+    class="inline-form"
+    data-never-store=""
+    on.submit={
+      name = await Server.classes.join(form)
+      form.reset()
+      toasts.show("You're in {name}.", kind: :success)
+    }
+  >
+    <Field
+      label="Class code"
+      name="code"
+      required
+      autocomplete="off"
+      autocapitalize="characters"
+      spellcheck="false"
+    />
+    <button>"Join class"</button>
+  </form>
 }
 
 view NewClassForm() {

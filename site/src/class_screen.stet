@@ -2,6 +2,7 @@
 import editing { Draft }
 import icons { Icon }
 import widgets/dialog
+import widgets/toasts
 import ../../share/entries { ClassName }
 import ../../src/account
 import ../../src/classes
@@ -25,6 +26,43 @@ view ClassScreen(id: Text) at "/classes/{id}" in Shell {
   if @is_renaming {
     <RenameDialog id={id} name={@name} on.close={@is_renaming = false}/>
   }
+  <CodeSection id={id} may_change={@may_change}/>
+}
+
+view CodeSection(id: Text, may_change: Bool) {
+  var is_shown = false
+
+  fn replace_code() {
+    detail = "The old one will stop working. Everyone who has joined stays in the class."
+    if await dialog.confirm("Replace the code?", detail: detail, accept: "Replace it") {
+      await Server.classes.replace_code(id)
+      toasts.show("The code has been replaced.", kind: :success)
+    }
+  }
+
+  <section class="stack">
+    <header>
+      <hgroup>
+        <h2>"The code"</h2>
+        <p>"Anyone who has it can join, so it's folded away in case others can see your screen."</p>
+      </hgroup>
+      <div class="row">
+        <button aria-expanded={@is_shown} on.click={@is_shown = not @is_shown}>
+          if @is_shown { "Hide the code" } else { "Show the code" }
+        </button>
+        if may_change {
+          <button class="ghost" on.click={await replace_code()}>"Replace the code"</button>
+        }
+      </div>
+    </header>
+    if @is_shown { <Code id={id}/> }
+  </section>
+}
+
+view Code(id: Text) {
+  live loaded = Server.classes.code(id)
+
+  if @loaded is some(code) { <p class="code" translate="no">{code}</p> }
 }
 
 view RenameDialog(id: Text, name: ClassName, on.close) {
