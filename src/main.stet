@@ -19,6 +19,7 @@ import ./desk
 import ./drafts
 import ./exercises
 import ./opening
+import ./original_classes
 import ./people
 import ./results
 import ./routes
@@ -63,6 +64,7 @@ fn main() {
   with saved_state.Store = database.open(state.store_options) {
     // After a deploy, a returning visitor then downloads only what has changed in the scripts.
     earlier_pages.remember(edit page, database.upload_folder().path)
+    original_classes.create_once()
     people.add_first_admin()
     bylines.record_missing()
 

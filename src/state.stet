@@ -62,6 +62,9 @@ pub type State {
   // By class id and user id. Each has the code that was entered, for `rules` to check.
   pub memberships: store.Table<(Text, Text), Code> = store.Table(),
 
+  // The first start sets this, as it makes classes for an earlier release's exercises.
+  pub has_classes: Bool = false,
+
   // By editor and draft id.
   pub drafts: store.Table<(Text, Text), Private<ExerciseDraft>> = store.Table(),
 
@@ -112,6 +115,7 @@ pub State is saved_state.Stored {
       classes: _,
       codes: _,
       memberships: _,
+      has_classes: _,
       drafts: _,
       exercises: _,
       answer_keys: _,
@@ -127,6 +131,10 @@ pub State is saved_state.Stored {
       change_rules.only_own_name(before, after, author),
     )
     proved require kept_names
+
+    kept_first_start =
+      tx.keeps_rule("there's only one first start", after.has_classes or not before.has_classes)
+    proved require kept_first_start
 
     kept_classes = tx.keeps_rule(
       "only its editor creates or changes a class, and it's never deleted or handed over",

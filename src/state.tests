@@ -87,6 +87,21 @@ test "a person only joins a class by entering its current code themselves" {
   expect not is_allowed(replaced, newcomer, db => put_member(edit db, newcomer))
 }
 
+fn put_original_class(edit db: State) {
+  db.has_classes = true
+  put_class(edit db, "monday", "eve")
+  put_member(edit db, "bo")
+}
+
+test "only the first start puts people in a class, and there's only one" {
+  expect is_allowed(State {}, "", db => put_original_class(edit db))
+  expect not is_allowed(two_classes(), "", db => put_original_class(edit db))
+
+  started = State { has_classes: true }
+  expect not is_allowed(started, each("", "eve"), db => put_original_class(edit db))
+  expect not is_allowed(started, each("", "eve"), db => { db.has_classes = false })
+}
+
 fn put_draft(edit db: State, editor_id: Str, owner: Str) {
   db.drafts.put((editor_id, "1"), Private(owner, ExerciseDraft { headline: "Fire" }))
 }

@@ -154,6 +154,7 @@ spec fn differ_only_in(a: State, b: State, secret: Secret) -> Bool {
     classes,
     codes,
     memberships,
+    has_classes,
     drafts,
     exercises,
     answer_keys,
@@ -162,14 +163,15 @@ spec fn differ_only_in(a: State, b: State, secret: Secret) -> Bool {
     bylines,
   } = a
 
-  (every id: Text {
-    identical(names.row(id), b.names.row(id))
-      and identical(classes.row(id), b.classes.row(id))
-      and identical(codes.row(id), b.codes.row(id))
-      and identical(exercises.row(id), b.exercises.row(id))
-      and (identical(answer_keys.row(id), b.answer_keys.row(id))
-        or (secret is :answer_key(at, _, _) and id == at))
-  })
+  has_classes == b.has_classes
+    and (every id: Text {
+      identical(names.row(id), b.names.row(id))
+        and identical(classes.row(id), b.classes.row(id))
+        and identical(codes.row(id), b.codes.row(id))
+        and identical(exercises.row(id), b.exercises.row(id))
+        and (identical(answer_keys.row(id), b.answer_keys.row(id))
+          or (secret is :answer_key(at, _, _) and id == at))
+    })
     and (every key: (Text, Text) {
       (identical(drafts.row(key), b.drafts.row(key))
           or (secret is :draft(x, y, _, _) and key == (x, y)))

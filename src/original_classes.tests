@@ -1,0 +1,74 @@
+import server/scenarios { kill, move_clock, start, stored_rows, write_file }
+import ./account { joined, signed_in }
+import ./classes { class_names, code_of }
+import ./desk
+import ./exercises
+import ./main { play }
+
+with scenarios
+
+// The last release without classes saved these files, in a scene. Eve had closed "Mill fire", with
+// versions by Ann and Bo. Ed's "Still open" had a version by Ann, and Bo had begun it. The admin
+// had only a draft. Di had been invited, and Flo had been disabled.
+const earlier_log: [u8] = embed "before_classes/state.1"
+const earlier_log_end: [u8] = embed "before_classes/state.end"
+
+pub fn upgrade() {
+  kill()
+  write_file("data/state.1", earlier_log)
+  write_file("data/state.end", earlier_log_end)
+  move_clock(48h)  // Or this scene's calls would be taken for repeats of that one's.
+  start([])
+}
+
+fn editors_of_classes(name: Str) -> List<Text> {
+  signed_in(name).send(Server.classes.list()).map(it => it.editor_name)
+}
+
+test "at the first start, each editor with an exercise gets a class that everyone else is in" {
+  play(() => {
+    upgrade()
+    cy = joined("cy")
+    if each(false, true) {
+      kill()
+      start([])
+    }
+
+    for name in ["eve", "ed", "ann", "bo", "admin"] {
+      expect class_names(signed_in(name)) == ["Original class", "Original class"]
+      expect editors_of_classes(name) == ["eve", "ed"]
+    }
+
+    // Each has six of the seven accounts.
+    expect class_names(cy).is_empty() and stored_rows("memberships").size == 12
+    eve = signed_in("eve")
+    [eves] = eve.send(Server.classes.list()).filter(it => it.is_mine) else panic("she has one")
+    _ = cy.send(Server.classes.join(code_of(eve, eves.id)))
+    expect editors_of_classes("cy") == ["eve"]
+  })
+}
+
+// These are the answers that the earlier release gave.
+test "everyone's list, and the roll, are as they were before there were classes" {
+  play(() => {
+    upgrade()
+    for (name, progress, score) in [
+      ("ann", "handed_in handed_in", some(33)),
+      ("bo", "arranging handed_in", some(28)),
+      ("eve", "not_started not_started", none),
+      ("ed", "not_started not_started", none),
+      ("admin", "not_started not_started", none),
+    ] {
+      listed = signed_in(name).send(Server.exercises.list())
+      expect listed.map(it => (it.headline, it.handed_in_count))
+        == [("Still open", 1), ("Mill fire", 2)]
+      expect listed.map(it => it.my_progress.name).join(" ") == progress
+      expect listed.map(it => it.my_mark?.score) == [none, score]
+    }
+
+    ed = signed_in("ed")
+    roll = ed.send(Server.desk.roll(ed.send(Server.exercises.list())[0].id))
+    expect roll.map(it => (it.name, it.stage))
+      == [("Ann", :handed_in), ("Bo", :arranging), ("Di", :not_started)]
+  })
+}
