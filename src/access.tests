@@ -5,7 +5,7 @@ import server/two_worlds
 import ../share/exercise_draft { ExerciseDraft }
 import ./account { joined, signed_in }
 import ./bylines { joined_as }
-import ./classes { code_of, join_class }
+import ./classes { class_of, join_class }
 import ./drafts { editor, mill_fire, write }
 import ./main { play }
 import ./opening { opened }
@@ -103,7 +103,9 @@ test "nothing gives away an open exercise's importances, notes or limits" with s
       ),
     )
 
-    id = eve.send(Server.opening.open(draft_id, Seen.of(eve.send(Server.drafts.get(draft_id)))))
+    id = eve.send(
+      Server.opening.open(draft_id, class_of(eve), Seen.of(eve.send(Server.drafts.get(draft_id))))
+    )
     ann.send(Server.versions.arrange(id, [0, 1, 2, 3, 4]))
     ann.send(Server.versions.hand_in(id, [4, 3, 2, 1, 0]))
   })
@@ -131,7 +133,9 @@ test "nothing gives away the typed order, even after the close" with scenarios {
       () => eve.post_call(Server.drafts.save(draft_id, Edit.of(mill_fire, backwards))),
     )
 
-    id = eve.send(Server.opening.open(draft_id, Seen.of(eve.send(Server.drafts.get(draft_id)))))
+    id = eve.send(
+      Server.opening.open(draft_id, class_of(eve), Seen.of(eve.send(Server.drafts.get(draft_id))))
+    )
     ann.send(Server.versions.hand_in(id, [4, 3, 2, 1, 0]))
     eve.send(Server.desk.close(id))
   })

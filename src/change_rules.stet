@@ -59,6 +59,13 @@ pub fn only_own_exercises(before: State, after: State, author: Author) -> Bool {
   })
 }
 
+pub fn opened_in_own_class(before: State, after: State) -> Bool {
+  after.exercises.all_changes(before.exercises, (_, was, now) => {
+    (none, some(exercise)) = (was, now) else return true
+    after.classes.get(exercise.class_id)?.editor_id == exercise.editor_id
+  })
+}
+
 pub fn exercises_only_close(before: State, after: State) -> Bool {
   after.exercises.all_changes(before.exercises, (_, was, now) => {
     (some(previous), some(current)) = (was, now) else return true

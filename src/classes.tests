@@ -6,6 +6,12 @@ import ./main { play }
 
 with scenarios
 
+// The first class that this editor created. If they have none, this creates Monday.
+pub fn class_of(owner: TestClient) -> Text {
+  first = owner.send(Server.classes.list()).first_where(it => it.is_mine)
+  first?.id else owner.send(Server.classes.create("Monday"))
+}
+
 pub fn code_of(owner: TestClient, id: Str) -> Text { owner.send(Server.classes.code(id)) }
 
 pub fn join_class(person: TestClient, owner: TestClient, id: Str) {

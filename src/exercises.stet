@@ -39,6 +39,7 @@ pub data Mark { score: Int, benchmark: Int }
 pub data ListedExercise {
   key id: Text,
   headline: Text,
+  class_name: Text,
   editor_name: Text,
   is_mine: Bool,
   paragraph_count: Int,
@@ -60,6 +61,7 @@ fn listed(db: State, user_id: Str, id: Str, exercise: Exercise) -> ListedExercis
   ListedExercise {
     id,
     headline: exercise.headline,
+    class_name: db.classes.get(exercise.class_id)?.name else panic("an exercise has a class"),
     editor_name: account.name_of(db, exercise.editor_id),
     is_mine: access.is_editor_of(exercise, user_id),
     paragraph_count: exercise.passages.size,

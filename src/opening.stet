@@ -12,38 +12,51 @@ import ./state { AnswerKey, Exercise, Rating, State, inside }
 
 // Returns the exercise's id. A transaction can't draw a random number, so this does that first.
 // allow(mass-assignment): `seen` is only compared.
-export mutation open(_: Staff, draft_id: Text, seen: Seen<ExerciseDraft>) -> After<Opening, Text> {
-  After(Opening { draft_id, seen, seed: Random.below(Int.max_value()) })
+export mutation open(
+  _: Staff,
+  draft_id: Text,
+  class_id: Text,
+  seen: Seen<ExerciseDraft>,
+) -> After<Opening, Text> {
+  After(Opening { draft_id, class_id, seen, seed: Random.below(Int.max_value()) })
 }
 
-pub data Opening { draft_id: Text, seen: Seen<ExerciseDraft>, seed: Int }
+pub data Opening { draft_id: Text, class_id: Text, seen: Seen<ExerciseDraft>, seed: Int }
 
 pub Opening is backend.Change {
   fn save(self, _: Staff, edit db: State, edit tx: Tx) -> Text {
     spec row = old db.drafts.row((old tx.user_id, @draft_id))
 
-    // A draft is opened just if it's the caller's, it's finished, and it's as they last saw it.
-    claim succeeds == (inside(row) is some(typed) and typed == @seen.value and is_finished(typed))
+    // A draft is opened just if it's the caller's, it's finished, it's as they last saw it, and the
+    // class is theirs.
+    claim succeeds
+      == (inside(row) is some(typed)
+        and typed == @seen.value
+        and is_finished(typed)
+        and old db.classes.row(@class_id)?.editor_id == old tx.user_id)
 
     // The exercise and its key are the cards as they were dealt, and each keeps its own rating.
     claim if succeeds {
       inside(row) is some(typed) and holds(db, result, typed, deal(typed, @seed))
     }
 
-    // It starts out open, and each paragraph's length is that of its own text.
+    // It starts out open in that class, and each paragraph's length is that of its own text.
     claim if succeeds {
       db.exercises.row(result) is some(opened)
         and opened.closed_at is none
+        and opened.class_id == @class_id
         and (every passage in opened.passages { passage.words == count_words(passage.text) })
     }
 
     draft = access.draft(db, tx.user_id, @draft_id)
     @seen.check_unchanged(draft)
+    _ = access.own_class(db, tx.user_id, @class_id)
     if draft.problems().first() is some(problem) { fail calls.invalid(problem) }
     limits = draft.limits() else panic("a draft with no problems has its limits")
 
     cards = deal(draft, @seed)
     exercise = Exercise {
+      class_id: @class_id,
       editor_id: tx.user_id,
       headline: draft.headline,
       briefing: draft.briefing,

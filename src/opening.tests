@@ -2,6 +2,7 @@ import test_tabs { css }
 import server/scenarios { TestClient }
 import ../share/entries { Importance }
 import ./account { joined }
+import ./classes { class_names, class_of, join_class }
 import ./drafts { editor, mill_fire, rated, write }
 import ./main { play }
 import ./exercises
@@ -11,14 +12,19 @@ import ./results
 
 with scenarios
 
-// Opens an exercise with these contents, and returns its id.
+// Opens an exercise with these contents in its author's first class, and returns its id.
 pub fn opened(author: TestClient, draft: ExerciseDraft = mill_fire) -> Text {
-  author.send(Server.opening.open(write(author, draft), Seen.of(draft)))
+  opened_in(author, class_of(author), draft)
+}
+
+pub fn opened_in(author: TestClient, class_id: Str, draft: ExerciseDraft = mill_fire) -> Text {
+  author.send(Server.opening.open(write(author, draft), class_id, Seen.of(draft)))
 }
 
 test "an exercise reaches a trainee's screen when its editor opens it" with test_tabs {
   play(() => {
     eve = editor("eve")
+    _ = class_of(eve)
     (desk, class) = (eve.open_tab("/drafts/{write(eve, mill_fire)}"), joined("ann").open_tab("/"))
     expect not class.is_visible("Mill fire")
     desk.click("Open to the class")
@@ -26,6 +32,55 @@ test "an exercise reaches a trainee's screen when its editor opens it" with test
     expect test_tabs.becomes_true(15s, () => class.texts(css(".open h3")) == ["Mill fire"])
     expect class.has_text(css(".open"), "5 paragraphs from eve")
     expect desk.address().starts_with("/exercises/") and eve.send(Server.drafts.list()).is_empty()
+  })
+}
+
+fn classes_listed(reader: TestClient) -> List<Text> { reader.open_tab("/").texts(css(".in-class")) }
+
+test "an editor picks one of their own classes for a draft, and the list names it" with test_tabs {
+  play(() => {
+    (eve, ed) = (editor("eve"), editor("ed"))
+    _ = (eve.send(Server.classes.create("Thursday")), eve.send(Server.classes.create("Monday")))
+    join_class(eve, ed, ed.send(Server.classes.create("Friday")))
+    tab = eve.open_tab("/drafts/{write(eve, mill_fire)}")
+    expect tab.texts(css("option")) == ["Choose a class", "Monday", "Thursday"]
+    expect tab.is_disabled("Open to the class")
+    tab.type("Class", "Thursday")
+    tab.click("Open to the class")
+    expect tab.has_text(css("dialog"), "Everyone in Thursday will be able to arrange it.")
+    tab.click("Open it")
+    expect classes_listed(eve) == ["Thursday"]
+
+    // Once it's taken back, it can go to another.
+    for button in ["Take back to edit", "Take it back", "Save and preview"] { tab.click(button) }
+    tab.type("Class", "Monday")
+    for button in ["Open to the class", "Open it", "Close and reveal", "Close it"] {
+      tab.click(button)
+    }
+
+    expect classes_listed(eve) == ["Monday"]
+  })
+}
+
+test "an editor can create a class as they open a draft" with test_tabs {
+  play(() => {
+    (eve, has_one) = (editor("eve"), each(false, true))
+    if has_one { _ = class_of(eve) }
+    tab = eve.open_tab("/drafts/{write(eve, mill_fire)}")
+    if has_one { tab.click("New class") }
+    tab.type("Name of a new class", "Thursday")
+    for button in ["Create class", "Open to the class", "Open it"] { tab.click(button) }
+    expect classes_listed(eve) == ["Thursday"] and class_names(eve).last() == "Thursday"
+  })
+}
+
+test "a draft can't be opened in someone else's class, even by its member" {
+  play(() => {
+    (eve, ed) = (editor("eve"), editor("ed"))
+    expect opened_in(ed, each(class_of(eve), "nowhere")) fails e and e.kind is :not_found
+    join_class(ed, eve, class_of(eve))
+    expect opened_in(ed, class_of(eve)) fails e and e.kind is :forbidden
+    expect eve.send(Server.exercises.list()).is_empty()
   })
 }
 
@@ -60,6 +115,7 @@ test "each opening is shuffled afresh, so three paragraphs come in all six order
 test "an exercise is opened once, even if the reply is lost" with test_tabs {
   play(() => {
     eve = editor("eve")
+    _ = class_of(eve)
     tab = eve.open_tab("/drafts/{write(eve, mill_fire)}")
     tab.click("Open to the class")
     tab.set_network(each(:lost_request(1), :lost_reply(1), :repeat(5s)))
@@ -75,9 +131,9 @@ test "an unfinished draft can't be opened" with test_tabs {
     eve = editor("eve")
     var draft = copy mill_fire
     draft.paragraphs[2].importance = none
-    id = write(eve, draft)
+    (id, _) = (write(eve, draft), class_of(eve))
     expect eve.open_tab("/drafts/{id}").is_disabled("Open to the class")
-    expect eve.send(Server.opening.open(id, Seen.of(draft))) fails e
+    expect eve.send(Server.opening.open(id, class_of(eve), Seen.of(draft))) fails e
       and e.message == "Give paragraph 3 an importance."
   })
 }
@@ -87,9 +143,10 @@ test "a draft is opened once, by its author, and as they last saw it" {
     (eve, ed) = (editor("eve"), editor("ed"))
     id = write(eve, mill_fire)
     stale = Seen.of(ExerciseDraft { ..mill_fire, short_limit: 6 })
-    expect eve.send(Server.opening.open(id, stale)) fails e and e.code == "changed_elsewhere"
+    expect eve.send(Server.opening.open(id, class_of(eve), stale)) fails e
+      and e.code == "changed_elsewhere"
 
-    opening = Server.opening.open(id, Seen.of(mill_fire))
+    opening = Server.opening.open(id, class_of(eve), Seen.of(mill_fire))
     expect ed.send(opening) fails e and e.kind is :not_found
     _ = eve.send(opening)
     expect eve.send(opening) fails e and e.kind is :not_found
@@ -137,7 +194,7 @@ test "the largest exercise can be taken back and opened again, with every rating
     draft = eve.send(Server.drafts.get(draft_id))
     expect ignoring_order(draft) == ignoring_order(largest)
 
-    id = eve.send(Server.opening.open(draft_id, Seen.of(draft)))
+    id = eve.send(Server.opening.open(draft_id, class_of(eve), Seen.of(draft)))
     eve.send(Server.desk.close(id))
     revealed = joined("ann").send(Server.results.get(id))?.answers.paragraphs else []
     expect revealed.sorted_by(it => it.text[..]).map(it => (it.text, some(it.importance), it.note))

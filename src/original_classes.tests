@@ -62,6 +62,7 @@ test "everyone's list, and the roll, are as they were before there were classes"
       listed = signed_in(name).send(Server.exercises.list())
       expect listed.map(it => (it.headline, it.handed_in_count))
         == [("Still open", 1), ("Mill fire", 2)]
+      expect listed.all(it => it.class_name == "Original class")
       expect listed.map(it => it.my_progress.name).join(" ") == progress
       expect listed.map(it => it.my_mark?.score) == [none, score]
     }

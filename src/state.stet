@@ -31,6 +31,7 @@ pub CodeIndexes is store.Indexes<Text, Code> {
 
 // What the class is given. The passages were shuffled when it was opened.
 pub data Exercise {
+  class_id: Text,
   editor_id: Text,
   headline: Text,
   briefing: Text,
@@ -38,6 +39,34 @@ pub data Exercise {
   opened_at: Moment,
   closed_at: Moment? = none,
 }
+
+// An earlier release's exercise is in its editor's original class, which has their id.
+pub Exercise is store.Row {
+  version = 2
+
+  fn upgrade(take old: ExerciseV1) -> Exercise {
+    Exercise {
+      class_id: old.editor_id,
+      editor_id: old.editor_id,
+      headline: old.headline,
+      briefing: old.briefing,
+      passages: old.passages,
+      opened_at: old.opened_at,
+      closed_at: old.closed_at,
+    }
+  }
+}
+
+data ExerciseV1 {
+  editor_id: Text,
+  headline: Text,
+  briefing: Text,
+  passages: List<Passage>,
+  opened_at: Moment,
+  closed_at: Moment? = none,
+}
+
+pub ExerciseV1 is store.Row
 
 pub data Rating { importance: Importance, note: Text }
 
@@ -165,6 +194,12 @@ pub State is saved_state.Stored {
       change_rules.only_own_exercises(before, after, author),
     )
     proved require kept_editors
+
+    kept_places = tx.keeps_rule(
+      "an exercise is opened in one of its editor's own classes",
+      change_rules.opened_in_own_class(before, after),
+    )
+    proved require kept_places
 
     kept_exercises = tx.keeps_rule(
       "an exercise only ever changes by being closed",

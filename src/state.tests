@@ -126,9 +126,12 @@ fn put_key(edit db: State, id: Str, owner: Str, short: Int = 1, count: Size = 3)
   }))
 }
 
+// Opens it in a class that has its editor's id.
 fn open(edit db: State, id: Str, editor_id: Str, paragraphs: Size = 3) {
+  if not db.classes.has(editor_id) { put_class(edit db, editor_id, editor_id) }
   passages = List.filled(paragraphs, Passage { text: "Two died.", words: 2 })
   db.exercises.put(id, Exercise {
+    class_id: editor_id,
     editor_id,
     headline: "Fire",
     briefing: "",
@@ -159,6 +162,7 @@ fn put_order(edit versions: Versions, id: Str, trainee_id: Str, order: Order, ow
 fn classroom() -> State {
   var db = State {}
   db.names.put("ann", "Ann")
+  for editor_id in ["eve", "ed", "ann"] { put_class(edit db, editor_id, editor_id) }
   for id in ["open", "closed"] { open(edit db, id, "eve") }
   for id in ["open", "closed"] { put_order(edit db.in_progress, id, "ann", [0, 1, 2]) }
   for id in ["open", "closed"] { put_order(edit db.handed_in, id, "ann", [0, 1, 2]) }
@@ -172,6 +176,22 @@ test "only its editor opens or closes an exercise" {
   expect not is_allowed(classroom(), "ann", db => open(edit db, "new", "ann"))
   expect is_allowed(classroom(), "eve", db => close(edit db, "open"))
   expect not is_allowed(classroom(), each("ed", "ann"), db => close(edit db, "open"))
+}
+
+fn move_to(edit db: State, id: Str, class_id: Str) {
+  _ = db.exercises.update(id, exercise => { exercise.class_id = class_id })
+}
+
+test "an exercise is opened in one of its editor's own classes, and stays there" {
+  var before = classroom()
+  put_class(edit before, "friday", "eve")
+  class_id = each("friday", "ed", "nowhere")
+  expect (class_id == "friday") == is_allowed(before, "eve", db => {
+    open(edit db, "new", "eve")
+    move_to(edit db, "new", class_id)
+  })
+
+  expect not is_allowed(before, "eve", db => move_to(edit db, each("open", "closed"), class_id))
 }
 
 test "an exercise only ever changes by being closed" {

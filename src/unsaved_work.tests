@@ -3,6 +3,7 @@ import calls { Seen }
 import test_tabs { BrowserTab, css }
 import server/scenarios { TestClient, wait }
 import ./account { sign_in_by_form }
+import ./classes { class_of }
 import ./drafts { choice, editor, mill_fire, saved_ratings, write }
 import ./main { play }
 import ./opening
@@ -156,7 +157,7 @@ test "unsaved work can still be read if its draft is opened elsewhere" {
     id = write(eve, mill_fire)
     tab = eve.open_tab("/drafts/{id}/edit")
     tab.type("Why paragraph 2 matters", "It points to a cause.")
-    _ = eve.send(Server.opening.open(id, Seen.of(mill_fire)))
+    _ = eve.send(Server.opening.open(id, class_of(eve), Seen.of(mill_fire)))
     wait(5s)
     expect tab.has_text(css("h1"), "There's no such draft.")
     expect tab.has_text(css("body"), "It points to a cause.")

@@ -17,7 +17,9 @@ pub view ClassList(classes: List<ListedClass>, is_editor: Bool) {
     }
     <div class="columns">
       <JoinForm/>
-      if is_editor { <NewClassForm/> }
+      if is_editor {
+        <NewClassForm on.create={router.push("/classes/{value}")}/>
+      }
     </div>
   </section>
 }
@@ -62,13 +64,14 @@ view JoinForm() {
   </form>
 }
 
-view NewClassForm() {
+// `on.create` gets the new class's id.
+pub view NewClassForm(on.create: Text) {
   <form
     class="inline-form"
     on.submit={
       id = await Server.classes.create(form)
       form.reset()
-      router.push("/classes/{id}")
+      await on.create(id)
     }
   >
     <Field label="Name of a new class" name="name" required autocomplete="off"/>

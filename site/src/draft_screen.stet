@@ -4,21 +4,24 @@ import icons { Icon }
 import router
 import widgets/dialog
 import ../../share/cutting { benchmark }
+import ../../src/classes { ListedClass }
 import ../../src/drafts
 import ../../src/opening
 import ./chart { Chart }
+import ./class_list { NewClassForm, by_name }
 import ./layout { Shell }
 import ./three_cuts { ThreeCuts }
 
 view DraftScreen(id: Text) at "/drafts/{id}" in Shell {
   live draft = await Server.drafts.get(id)
+  live classes = await Server.classes.list()
   live problems = @draft.problems()
   live decision = calls.deciding_on(@draft)
 
-  fn open() {
-    detail = "Everyone will be able to arrange it. Its paragraphs, importances and limits can't change while it's open."
+  fn open(class: ListedClass) {
+    detail = "Everyone in {class.name} will be able to arrange it. Its paragraphs, importances and limits can't change while it's open."
     if await dialog.confirm("Open this exercise?", detail: detail, accept: "Open it") {
-      exercise_id = await Server.opening.open(id, @decision.seen)
+      exercise_id = await Server.opening.open(id, class.id, @decision.seen)
       router.replace("/exercises/{exercise_id}")
     }
   }
@@ -30,10 +33,12 @@ view DraftScreen(id: Text) at "/drafts/{id}" in Shell {
       <p>"This is a draft, which only you can see."</p>
     </hgroup>
     <a class="button" href="/drafts/{id}/edit"><Icon name={icons.pencil}/>"Edit"</a>
-    <button class="primary" disabled={not @problems.is_empty()} on.click={await open()}>
-      "Open to the class"
-    </button>
   </header>
+  <ClassPicker
+    classes={by_name(@classes.filter(it => it.is_mine))}
+    is_finished={@problems.is_empty()}
+    on.open={await open(value)}
+  />
   if @problems.is_empty() and @draft.limits() is some(limits) {
     story = benchmark(@draft.rated_paragraphs())
     <section class="stack">
@@ -52,4 +57,40 @@ view DraftScreen(id: Text) at "/drafts/{id}" in Shell {
       </ul>
     </section>
   }
+}
+
+// Where there's a choice, none is made for them, since the wrong class would see the story at once.
+view ClassPicker(classes: List<ListedClass>, is_finished: Bool, on.open: ListedClass) {
+  var picked = if classes is [only] { only.id } else { "" }
+  var wants_new = false
+  live chosen = classes.first_where(it => it.id == @picked)
+
+  <div class="card stack class-picker">
+    if not classes.is_empty() {
+      <div class="row">
+        <label>
+          "Class"
+          <select value={edit @picked}>
+            <option value="" disabled>"Choose a class"</option>
+            for class in classes { <option value={class.id}>{class.name}</option> }
+          </select>
+        </label>
+        <button class="ghost" aria-expanded={@wants_new} on.click={@wants_new = not @wants_new}>
+          <Icon name={icons.plus}/>"New class"
+        </button>
+        <button
+          class="primary end"
+          disabled={not is_finished or @chosen is none}
+          on.click={if @chosen is some(class) { await on.open(class) }}
+        >
+          "Open to the class"
+        </button>
+      </div>
+    } else {
+      <p>"An exercise is opened in a class, and you haven't created one yet."</p>
+    }
+    if @wants_new or classes.is_empty() {
+      <NewClassForm on.create={(@picked, @wants_new) = (value, false)}/>
+    }
+  </div>
 }

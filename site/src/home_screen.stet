@@ -55,6 +55,7 @@ view HomeScreen() at "/" in Shell {
 
 view OpenCard(exercise: ListedExercise) {
   <a class="card" href="/exercises/{exercise.id}" aria-label={exercise.headline}>
+    <small class="in-class">{exercise.class_name}</small>
     <h3>{exercise.headline}</h3>
     <small class="muted">
       "{exercise.paragraph_count} paragraphs from {exercise.editor_name}, opened "
@@ -80,6 +81,7 @@ view ProgressBadge(progress: Progress) {
 view ClosedRow(exercise: ListedExercise) {
   <li>
     <div>
+      <small class="in-class">{exercise.class_name}</small>
       <h3><a href="/exercises/{exercise.id}">{exercise.headline}</a></h3>
       <small>
         "From {exercise.editor_name}, {exercise.handed_in_count} handed in"
