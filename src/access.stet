@@ -73,16 +73,33 @@ pub fn draft(db: State, editor_id: Str, id: Str) -> ExerciseDraft {
 
 // ## Exercises
 
-// Everyone with an account may read an exercise, since its secrets are in other tables.
-pub fn exercise(db: State, id: Str) -> Exercise {
-  db.exercises.get(id)
+// Its whole class may read an exercise, since its secrets are in other tables. Returns none for
+// anyone else.
+fn visible_exercise(db: State, user_id: Str, id: Str) -> Exercise? {
+  found = try db.exercises.get(id)
+  if is_editor_of(found, user_id) or is_member(db, user_id, found.class_id) { found } else { none }
+}
+
+// The claims use this in place of the code above, so that a mistake there fails them.
+pub spec fn may_see(db: State, user_id: Text, id: Text) -> Bool {
+  db.exercises.row(id) is some(row)
+    and (row.editor_id == user_id or db.memberships.row((row.class_id, user_id)) is not none)
+}
+
+// The ids of the exercises that a user can see, the oldest first.
+pub fn exercise_ids(db: State, user_id: Str) -> List<Text> {
+  db.exercises.keys_in(:all).filter(id => visible_exercise(db, user_id, id) is not none)
+}
+
+pub fn exercise(db: State, user_id: Str, id: Str) -> Exercise {
+  visible_exercise(db, user_id, id)
     else fail calls.not_found("There's no such exercise. Its editor may have taken it back.")
 }
 
 pub fn is_editor_of(exercise: Exercise, user_id: Str) -> Bool { exercise.editor_id == user_id }
 
 pub fn own_exercise(db: State, user_id: Str, id: Str) -> Exercise {
-  found = exercise(db, id)
+  found = exercise(db, user_id, id)
   if not is_editor_of(found, user_id) {
     fail calls.forbidden("Only this exercise's editor can do that.")
   }
@@ -93,9 +110,12 @@ pub fn own_exercise(db: State, user_id: Str, id: Str) -> Exercise {
 // The rules would all hold if every order were refused, so this claims exactly when one is taken.
 pub fn exercise_to_work_on(db: State, user_id: Str, id: Str) -> Exercise {
   claim succeeds
-    == (db.exercises.row(id) is some(row) and row.closed_at is none and row.editor_id != user_id)
+    == (may_see(db, user_id, id)
+      and db.exercises.row(id) is some(row)
+      and row.closed_at is none
+      and row.editor_id != user_id)
 
-  found = exercise(db, id)
+  found = exercise(db, user_id, id)
   if is_editor_of(found, user_id) {
     fail calls.forbidden("You know the answers, so you can't take part in your own exercise.")
   }

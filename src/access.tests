@@ -5,11 +5,12 @@ import server/two_worlds
 import ../share/exercise_draft { ExerciseDraft }
 import ./account { joined, signed_in }
 import ./bylines { joined_as }
-import ./classes { class_of, join_class }
+import ./classes { class_of, enroll, enrolled, join_class }
 import ./drafts { editor, mill_fire, write }
 import ./main { play }
-import ./opening { opened }
-import ./people { invited }
+import ./opening { opened, opened_in }
+import ./people { id_of, invited }
+import ./exercises
 import ./versions
 import ./desk
 
@@ -20,11 +21,7 @@ test "each route keeps users apart" with scenarios {
   access_test.run(play, set_up_users, [
     :shared("/_calls/account/join"),
     :shared("/_calls/reset/*"),
-    :shared("/_calls/exercises/get"),
-    :shared("/_calls/exercises/list"),
-    :shared("/_calls/results/get"),
     :shared_input("/_calls/classes/join", "code"),  // It works for whoever has it.
-    :shared_input("/_calls/versions/*", "id"),      // The whole class works on the same exercise.
   ])
 }
 
@@ -50,7 +47,8 @@ test "nothing gives a trainee the address of a namesake's version" with scenario
   two_worlds.run(
     play,
     worlds => {
-      ((eve, eve_id), bo, admin) = (invited("eve", :editor), joined("bo"), signed_in("admin"))
+      ((eve, eve_id), bo, admin) =
+        (invited("eve", :editor), enrolled("bo"), enroll(signed_in("admin")))
       id = opened(eve)
       admin.send(Server.people.set_role(eve_id, :trainee))
       bo.send(Server.versions.hand_in(id, [0, 1, 2, 3, 4]))
@@ -64,6 +62,30 @@ test "nothing gives a trainee the address of a namesake's version" with scenario
       eve.send(Server.desk.close(id))
     },
     except: ["POST /_calls/account/join", "POST /_calls/account/sign_in"],
+  )
+}
+
+// Cy is in Eve's other class. The secret is a whole class, down to a version that's been revealed.
+// Joining is left out, since the outsiders would be handed its code to try.
+test "nothing tells an outsider that a class or its exercises exist" with scenarios {
+  set_time_limit(5m)
+  two_worlds.run(
+    play,
+    worlds => {
+      (eve, ed, ann, cy) = (editor("eve"), editor("ed"), joined("ann"), enrolled("cy"))
+      cy.send(Server.versions.hand_in(opened(eve), [0, 1, 2, 3, 4]))
+      cy.send(Server.versions.arrange(opened(eve), [0, 1, 2, 3, 4]))
+      _ = opened(ed)
+      _ = worlds.secretly(owner: ann, outsiders: [cy, ed, signed_in("admin"), anonymous()], () => {
+        hidden = eve.send(Server.classes.create("Hidden"))
+        join_class(ann, eve, hidden)
+        (id, closed) = (opened_in(eve, hidden), opened_in(eve, hidden))
+        for it in [id, copy closed] { ann.send(Server.versions.hand_in(it, [4, 3, 2, 1, 0])) }
+        eve.send(Server.desk.close(closed))
+        ann.post_call(Server.exercises.get(closed))
+      })
+    },
+    except: ["POST /_calls/classes/join"],
   )
 }
 
@@ -92,11 +114,11 @@ test "only its editor can tell that a class's code was replaced" with scenarios 
 test "nothing gives away an open exercise's importances, notes or limits" with scenarios {
   set_time_limit(5m)
   two_worlds.run(play, worlds => {
-    (eve, ann) = (editor("eve"), joined("ann"))
+    (eve, ann) = (editor("eve"), enrolled("ann"))
     draft_id = write(eve, mill_fire)
     _ = worlds.secretly_either(
       owner: eve,
-      outsiders: [ann, editor("ed"), signed_in("admin"), anonymous()],
+      outsiders: [ann, enroll(editor("ed")), enroll(signed_in("admin")), anonymous()],
       () => eve.post_call(Server.drafts.save(draft_id, Edit.of(mill_fire, mill_fire))),
       () => eve.post_call(
         Server.drafts.save(draft_id, Edit.of(mill_fire, with_other_answers(mill_fire)))
@@ -124,11 +146,11 @@ test "nothing gives away the typed order, even after the close" with scenarios {
   set_time_limit(5m)
   backwards = ExerciseDraft { ..mill_fire, paragraphs: mill_fire.paragraphs.reversed() }
   two_worlds.run(play, worlds => {
-    (eve, ann) = (editor("eve"), joined("ann"))
+    (eve, ann) = (editor("eve"), enrolled("ann"))
     draft_id = write(eve, mill_fire)
     _ = worlds.secretly_either(
       owner: eve,
-      outsiders: [ann, signed_in("admin")],
+      outsiders: [ann, enroll(signed_in("admin"))],
       () => eve.post_call(Server.drafts.save(draft_id, Edit.of(mill_fire, mill_fire))),
       () => eve.post_call(Server.drafts.save(draft_id, Edit.of(mill_fire, backwards))),
     )
@@ -147,11 +169,11 @@ test "nothing gives away a classmate's version before the close" with scenarios 
   two_worlds.run(
     play,
     worlds => {
-      (eve, ann, bo) = (editor("eve"), joined("ann"), joined("bo"))
+      (eve, ann, bo) = (editor("eve"), enrolled("ann"), enrolled("bo"))
       id = opened(eve)
       _ = worlds.secretly_either(
         owner: ann,
-        outsiders: [bo, eve, signed_in("admin"), anonymous()],
+        outsiders: [bo, eve, enroll(signed_in("admin")), anonymous()],
         () => ann.post_call(Server.versions.hand_in(id, [0, 1, 2, 3, 4])),
         () => ann.post_call(Server.versions.hand_in(id, [4, 3, 2, 1, 0])),
       )
@@ -166,11 +188,11 @@ test "nothing gives away a classmate's version before the close" with scenarios 
 test "until the close, only the editor can tell who has handed in" with scenarios {
   set_time_limit(5m)
   two_worlds.run(play, worlds => {
-    (eve, ann, bo, cy) = (editor("eve"), joined("ann"), joined("bo"), joined("cy"))
+    (eve, ann, bo, cy) = (editor("eve"), enrolled("ann"), enrolled("bo"), enrolled("cy"))
     id = opened(eve)
     _ = worlds.secretly_either(
       owner: eve,
-      outsiders: [cy, signed_in("admin")],
+      outsiders: [cy, enroll(signed_in("admin"))],
       () => ann.post_call(Server.versions.hand_in(id, [0, 1, 2, 3, 4])),
       () => bo.post_call(Server.versions.hand_in(id, [0, 1, 2, 3, 4])),
     )
@@ -182,11 +204,11 @@ test "until the close, only the editor can tell who has handed in" with scenario
 test "an order that wasn't handed in stays private even after the close" with scenarios {
   set_time_limit(5m)
   two_worlds.run(play, worlds => {
-    (eve, ann) = (editor("eve"), joined("ann"))
+    (eve, ann) = (editor("eve"), enrolled("ann"))
     id = opened(eve)
     _ = worlds.secretly_either(
       owner: ann,
-      outsiders: [joined("bo"), eve],
+      outsiders: [enrolled("bo"), eve],
       () => ann.post_call(Server.versions.arrange(id, [0, 1, 2, 3, 4])),
       () => ann.post_call(Server.versions.arrange(id, [4, 3, 2, 1, 0])),
     )
@@ -216,6 +238,8 @@ fn set_up_users(name: Str) -> Customer {
   _ = (clerk.send(Server.desk.roll(id)), clerk.send(Server.desk.answers(id)))
   clerk.send(Server.desk.close(opened(clerk)))
   _ = clerk.send(Server.opening.take_back(opened(clerk)))
+  admin.send(Server.people.invite("gone-{name}", "gone-{name}@example.com", :trainee))
+  admin.send(Server.people.withdraw(id_of(admin, "gone-{name}")))
   Customer {
     people: [user],
     staff: [copy admin, copy clerk],  // They may see every user's data.

@@ -4,7 +4,8 @@ import random
 import tasks
 import test_tabs { BrowserTab, css }
 import server/scenarios { TestClient, kill, move_clock, start, write_file }
-import ./account { UserName, joined, signed_in }
+import ./account { UserName, signed_in }
+import ./classes { enroll, enrolled }
 import ./desk
 import ./drafts { editor }
 import ./main { play }
@@ -20,9 +21,9 @@ pub fn rename(person: TestClient, name: UserName) {
   _ = person.send(Server.account.rename(Edit.of(person.send(Server.account.my_name()), name)))
 }
 
-// Someone whose address is `login`@example.com.
+// A trainee in Eve's class whose address is `login`@example.com.
 pub fn joined_as(login: Str, name: UserName) -> TestClient {
-  person = joined(login)
+  person = enrolled(login)
   rename(person, name)
   person
 }
@@ -128,7 +129,7 @@ test "whatever happens, each version has the name that its author had at the clo
   set_time_limit(5m)
   steps = shuffled_steps(each(0..20))
   play(() => {
-    (eve, trainees) = (editor("eve"), Trainee.all.map(it => joined(it.name)))
+    (eve, trainees) = (editor("eve"), Trainee.all.map(it => enrolled(it.name)))
     ids = Story.all.map(_ => opened(eve))
 
     // For each exercise that has been closed, the names of those who had handed in.
@@ -165,7 +166,7 @@ test "whatever happens, each version has the name that its author had at the clo
 
 test "when renames race the close, the names that the reveal starts with are there to stay" {
   play(() => {
-    (eve, trainees) = (editor("eve"), [joined("ann"), joined("bo")])
+    (eve, trainees) = (editor("eve"), [enrolled("ann"), enrolled("bo")])
     id = opened(eve)
     for trainee in trainees { hand_in_as(trainee, id, best) }
     simulate(only: [], () => {
@@ -208,7 +209,7 @@ test "editors can tell namesakes apart by address, and trainees can find their o
   play(() => {
     eve = editor("eve")
     (id, trainees) = class_named(eve, ["Ann Lee", "ann  lee", "Cy"])
-    for reader in [eve, editor("ed"), signed_in("admin")] {
+    for reader in [eve, enroll(editor("ed")), enroll(signed_in("admin"))] {
       tab = class_tab(reader, id)
       expect in_each_row(tab, ".email") == ["ann@example.com", "bo@example.com", ""]
       expect in_each_row(tab, ".you") == ["", "", ""]

@@ -122,7 +122,10 @@ fn changed_by_owner(db: State, before: Versions, after: Versions, author: Author
   after.all_changes(before, ((id, trainee_id), _, now) => {
     // An order is only removed along with its exercise.
     exercise = db.exercises.get(id) else return now is none
-    trainee_id == author.id and now?.owner == author.id and exercise.editor_id != author.id
+    trainee_id == author.id
+      and now?.owner == author.id
+      and exercise.editor_id != author.id
+      and db.memberships.has((exercise.class_id, author.id))
   })
 }
 

@@ -18,6 +18,16 @@ pub fn join_class(person: TestClient, owner: TestClient, id: Str) {
   _ = person.send(Server.classes.join(code_of(owner, id)))
 }
 
+// Has this person join Eve's first class, which is where `opened` puts her exercises.
+pub fn enroll(person: TestClient) -> TestClient {
+  eve = signed_in("eve")
+  join_class(person, eve, class_of(eve))
+  person
+}
+
+// A new trainee in that class.
+pub fn enrolled(name: Str) -> TestClient { enroll(joined(name)) }
+
 pub fn class_names(person: TestClient) -> List<Text> {
   person.send(Server.classes.list()).map(it => it.name)
 }

@@ -13,21 +13,22 @@ import ./state { database, Exercise, State }
 pub type Stage = not_started | arranging | handed_in
 pub data RollEntry { key id: Text, name: Text, stage: Stage }
 
-// Lists every trainee, and any colleague who has joined in. It doesn't look inside their orders.
+// Lists the class's trainees, any colleague in it who has joined in, and anyone who handed in
+// before they were removed. It doesn't look inside their orders.
 export query roll(user: User, id: Text) -> List<RollEntry> {
   roll_of(user, database.state(), id, database.members().list().items)
 }
 
 // The secrecy proofs can't call a query that reads the accounts, so put all of its logic here.
 pub fn roll_of(user: User, db: State, id: Str, members: [Member]) -> List<RollEntry> {
-  _ = access.own_exercise(db, user.id, id)
-  members.map(member => roll_entry(db, user.id, id, member)).filter_map(entry => entry)
+  exercise = access.own_exercise(db, user.id, id)
+  members.map(member => roll_entry(db, id, exercise.class_id, member)).filter_map(entry => entry)
 }
 
-fn roll_entry(db: State, editor_id: Str, id: Str, member: Member) -> RollEntry? {
+fn roll_entry(db: State, id: Str, class_id: Str, member: Member) -> RollEntry? {
   stage = stage_of(db, id, member.id)
-  is_expected =
-    roles.with_rank(member.role) is :trainee and not member.disabled and member.id != editor_id
+  if stage is not :handed_in and not access.is_member(db, member.id, class_id) { return none }
+  is_expected = roles.with_rank(member.role) is :trainee and not member.disabled
   if not is_expected and stage is :not_started { return none }
   RollEntry { id: member.id, name: account.name_of(db, member.id), stage }
 }

@@ -2,7 +2,8 @@ import tasks
 import test_tabs { becomes_true, css }
 import server/scenarios { kill, start, wait }
 import ../share/order { Order }
-import ./account { joined, signed_in }
+import ./account { signed_in }
+import ./classes { enroll, enrolled }
 import ./drafts { editor }
 import ./main { play }
 import ./opening { opened }
@@ -17,10 +18,12 @@ const too_late = "This exercise has been closed, so the order can't change any m
 
 test "the editor watches the class hand in, and is warned before closing early" with test_tabs {
   play(() => {
-    (eve, ed, _) = (editor("eve"), editor("ed"), editor("idle"))
+    (eve, ed, _) = (editor("eve"), enroll(editor("ed")), enroll(editor("idle")))
     id = opened(eve)
-    (cy, bo, ann, _) = (joined("cy"), joined("bo"), joined("ann"), joined("di"))
-    eve.send(Server.people.set_disabled(invited("gone").1, true))
+    (cy, bo, ann, _) = (enrolled("cy"), enrolled("bo"), enrolled("ann"), enrolled("di"))
+    (gone, gone_id) = invited("gone")
+    _ = enroll(gone)
+    eve.send(Server.people.set_disabled(gone_id, true))
     tab = eve.open_tab("/exercises/{id}")
     expect tab.is_visible("0 of 4 handed in")
 
@@ -53,7 +56,7 @@ test "the answers stay off the editor's screen until they ask" with test_tabs {
 test "nobody else can close an exercise, or see its roll or its answers" {
   play(() => {
     id = opened(editor("eve"))
-    for other in [joined("ann"), editor("ed"), signed_in("admin")] {
+    for other in [enrolled("ann"), enroll(editor("ed")), enroll(signed_in("admin"))] {
       expect other.send(Server.desk.close(id)) fails e and e.kind is :forbidden
       expect other.send(Server.desk.roll(id)) fails e and e.kind is :forbidden
       expect other.send(Server.desk.answers(id)) fails e and e.kind is :forbidden
@@ -87,7 +90,7 @@ test "an editor who has been demoted isn't offered a take-back that would be ref
 
 test "the desk offers a take-back exactly when the server would allow it" with test_tabs {
   play(() => {
-    ((eve, eve_id), ann) = (invited("eve", :editor), joined("ann"))
+    ((eve, eve_id), ann) = (invited("eve", :editor), enrolled("ann"))
     id = opened(eve)
     tab = eve.open_tab("/exercises/{id}")
     signed_in("admin").send(Server.people.set_role(eve_id, each(Role.all)))
@@ -104,12 +107,13 @@ test "the desk offers a take-back exactly when the server would allow it" with t
 
 test "an exercise whose editor has left stays open, with its secrets hidden" {
   play(() => {
-    ((eve, eve_id), ann, admin) = (invited("eve", :editor), joined("ann"), signed_in("admin"))
+    ((eve, eve_id), ann) = (invited("eve", :editor), enrolled("ann"))
+    (ed, admin) = (enroll(editor("ed")), enroll(signed_in("admin")))
     id = opened(eve)
     admin.send(Server.people.set_disabled(eve_id, true))
     expect eve.post_call(Server.desk.close(id)).status() == 401
     ann.send(Server.versions.hand_in(id, [4, 3, 2, 1, 0]))
-    for other in [ann, editor("ed"), admin] {
+    for other in [ann, ed, admin] {
       expect other.send(Server.desk.close(id)) fails e and e.kind is :forbidden
       expect other.send(Server.desk.answers(id)) fails e and e.kind is :forbidden
       expect other.send(Server.results.get(id)) is none
@@ -120,7 +124,7 @@ test "an exercise whose editor has left stays open, with its secrets hidden" {
 
 test "no order changes after the close" {
   play(() => {
-    (eve, ann, bo) = (editor("eve"), joined("ann"), joined("bo"))
+    (eve, ann, bo) = (editor("eve"), enrolled("ann"), enrolled("bo"))
     id = opened(eve)
     ann.send(Server.versions.hand_in(id, [0, 1, 2, 3, 4]))
     eve.send(Server.desk.close(id))
@@ -135,7 +139,7 @@ test "no order changes after the close" {
 
 test "a close and its versions survive crashes and disk failures" {
   play(() => {
-    (eve, ann) = (editor("eve"), joined("ann"))
+    (eve, ann) = (editor("eve"), enrolled("ann"))
     id = opened(eve)
     ann.send(Server.versions.hand_in(id, [4, 3, 2, 1, 0]))
     reply = simulate(() => eve.post_call(Server.desk.close(id)))
@@ -154,7 +158,7 @@ test "a close and its versions survive crashes and disk failures" {
 
 test "a trainee whose hand-in is overtaken by the close is told so" with test_tabs {
   play(() => {
-    (eve, ann) = (editor("eve"), joined("ann"))
+    (eve, ann) = (editor("eve"), enrolled("ann"))
     id = opened(eve)
     tab = ann.open_tab("/exercises/{id}")
     tab.set_network(:late_request(2s))
@@ -169,7 +173,7 @@ test "when hand-ins race the close, exactly those that were accepted count" {
   play(() => {
     eve = editor("eve")
     id = opened(eve)
-    trainees = ["ann", "bo", "cy", "di"].map(name => joined(name))
+    trainees = ["ann", "bo", "cy", "di"].map(name => enrolled(name))
     simulate(only: [], () => {
       replies = tasks.map_index(trainees.size + 1, i => match trainees.get(i) {
         some(trainee) => trainee.post_call(Server.versions.hand_in(id, [4, 3, 2, 1, 0]))

@@ -1,4 +1,4 @@
-// The exercises that have been opened, which everyone with an account can see.
+// The exercises that have been opened, which only their own class can see.
 import server/backend { User }
 import ../share/cutting { benchmark, score }
 import ../share/passage { Passage }
@@ -10,6 +10,7 @@ import ./versions { Progress }
 
 pub data ShownExercise {
   key id: Text,
+  class_id: Text,
   headline: Text,
   briefing: Text,
   editor_name: Text,
@@ -20,10 +21,11 @@ pub data ShownExercise {
 }
 
 export query get(user: User, db: State, id: Text) -> ShownExercise {
-  exercise = access.exercise(db, id)
-  Exercise { headline, briefing, passages, opened_at, closed_at, .. } = exercise
+  exercise = access.exercise(db, user.id, id)
+  Exercise { class_id, headline, briefing, passages, opened_at, closed_at, .. } = exercise
   ShownExercise {
     id,
+    class_id,
     headline,
     briefing,
     editor_name: account.name_of(db, exercise.editor_id),
@@ -52,7 +54,7 @@ pub data ListedExercise {
 
 // The newest come first.
 export query list(user: User, db: State) -> List<ListedExercise> {
-  db.exercises.all().reversed().keys().map(id => {
+  access.exercise_ids(db, user.id).reversed().map(id => {
     listed(db, user.id, id, db.exercises.get(id) else panic("that key was just listed"))
   })
 }

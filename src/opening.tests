@@ -1,8 +1,7 @@
 import test_tabs { css }
 import server/scenarios { TestClient }
 import ../share/entries { Importance }
-import ./account { joined }
-import ./classes { class_names, class_of, join_class }
+import ./classes { class_names, class_of, enroll, enrolled, join_class }
 import ./drafts { editor, mill_fire, rated, write }
 import ./main { play }
 import ./exercises
@@ -24,8 +23,8 @@ pub fn opened_in(author: TestClient, class_id: Str, draft: ExerciseDraft = mill_
 test "an exercise reaches a trainee's screen when its editor opens it" with test_tabs {
   play(() => {
     eve = editor("eve")
-    _ = class_of(eve)
-    (desk, class) = (eve.open_tab("/drafts/{write(eve, mill_fire)}"), joined("ann").open_tab("/"))
+    ann = enrolled("ann")
+    (desk, class) = (eve.open_tab("/drafts/{write(eve, mill_fire)}"), ann.open_tab("/"))
     expect not class.is_visible("Mill fire")
     desk.click("Open to the class")
     desk.click("Open it")
@@ -140,7 +139,7 @@ test "an unfinished draft can't be opened" with test_tabs {
 
 test "a draft is opened once, by its author, and as they last saw it" {
   play(() => {
-    (eve, ed) = (editor("eve"), editor("ed"))
+    (eve, ed) = (editor("eve"), enroll(editor("ed")))
     id = write(eve, mill_fire)
     stale = Seen.of(ExerciseDraft { ..mill_fire, short_limit: 6 })
     expect eve.send(Server.opening.open(id, class_of(eve), stale)) fails e
@@ -156,7 +155,7 @@ test "a draft is opened once, by its author, and as they last saw it" {
 
 test "an editor takes an exercise back, and gets all of it as a draft" with test_tabs {
   play(() => {
-    (eve, ann) = (editor("eve"), joined("ann"))
+    (eve, ann) = (editor("eve"), enrolled("ann"))
     original = ExerciseDraft { ..mill_fire, briefing: "For the front page." }
     id = opened(eve, original)
     ann.send(Server.versions.arrange(id, [4, 3, 2, 1, 0]))
@@ -196,7 +195,7 @@ test "the largest exercise can be taken back and opened again, with every rating
 
     id = eve.send(Server.opening.open(draft_id, class_of(eve), Seen.of(draft)))
     eve.send(Server.desk.close(id))
-    revealed = joined("ann").send(Server.results.get(id))?.answers.paragraphs else []
+    revealed = enrolled("ann").send(Server.results.get(id))?.answers.paragraphs else []
     expect revealed.sorted_by(it => it.text[..]).map(it => (it.text, some(it.importance), it.note))
       == largest.paragraphs.map(it => (Text(it.text), it.importance, Text(it.note)))
   })
@@ -213,9 +212,10 @@ test "an exercise can't be taken back by a colleague, after a hand-in or after t
   play(() => {
     eve = editor("eve")
     (answered, closed) = (opened(eve), opened(eve))
-    expect editor("ed").send(Server.opening.take_back(answered)) fails e and e.kind is :forbidden
+    expect enroll(editor("ed")).send(Server.opening.take_back(answered)) fails e
+      and e.kind is :forbidden
 
-    joined("ann").send(Server.versions.hand_in(answered, [0, 1, 2, 3, 4]))
+    enrolled("ann").send(Server.versions.hand_in(answered, [0, 1, 2, 3, 4]))
     expect not eve.open_tab("/exercises/{answered}").is_visible("Take back to edit")
     expect eve.send(Server.opening.take_back(answered)) fails e
       and e.message.starts_with("Someone has handed in")

@@ -39,6 +39,8 @@ test "at the first start, each editor with an exercise gets a class that everyon
       expect editors_of_classes(name) == ["eve", "ed"]
     }
 
+    expect cy.send(Server.exercises.list()).is_empty()
+
     // Each has six of the seven accounts.
     expect class_names(cy).is_empty() and stored_rows("memberships").size == 12
     eve = signed_in("eve")

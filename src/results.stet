@@ -1,4 +1,4 @@
-// What everyone gets once an exercise is closed. The page does the cutting, with
+// What the class gets once an exercise is closed. The page does the cutting, with
 // share/cutting.stet.
 import server/backend { User }
 import server/members { Members }
@@ -30,7 +30,7 @@ export query get(user: User, id: Text) -> Results? {
 
 // The secrecy proofs can't call a query that reads the accounts, so put all of its logic here.
 pub fn results_of(user: User, db: State, id: Text, accounts: Members) -> Results? {
-  claim succeeds == db.exercises.has(id)
+  claim succeeds == access.may_see(db, user.id, id)
   claim if succeeds {
     (result is not none) == (db.exercises.row(id)?.closed_at is not none and db.answer_keys.has(id))
   }
@@ -68,7 +68,7 @@ pub fn results_of(user: User, db: State, id: Text, accounts: Members) -> Results
     }
   }
 
-  exercise = access.exercise(db, id)
+  exercise = access.exercise(db, user.id, id)
   revealed = try access.revealed_versions(db, id)
   versions = revealed.map(((trainee_id, version)) => ClassVersion {
     trainee_id,

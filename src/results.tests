@@ -1,7 +1,8 @@
 import test_tabs { BrowserTab, becomes_true, css }
 import server/scenarios { TestClient }
 import ../share/exercise_draft { DraftParagraph, ExerciseDraft }
-import ./account { joined, signed_in }
+import ./account { signed_in }
+import ./classes { enroll, enrolled }
 import ./desk
 import ./drafts { editor, mill_fire, rated }
 import ./main { play }
@@ -18,7 +19,7 @@ const buried_lead = "Ducks Roads Police Two Built"
 
 test "at the close, a trainee's screen turns into their story at three lengths" with test_tabs {
   play(() => {
-    (eve, ann) = (editor("eve"), joined("ann"))
+    (eve, ann) = (editor("eve"), enrolled("ann"))
     id = opened(eve)
     hand_in_as(ann, id, buried_lead)
     tab = ann.open_tab("/exercises/{id}")
@@ -51,7 +52,7 @@ test "at the close, a trainee's screen turns into their story at three lengths" 
 
 test "a version can beat the benchmark, and is told when its loss was no mistake" with test_tabs {
   play(() => {
-    (eve, ann) = (editor("eve"), joined("ann"))
+    (eve, ann) = (editor("eve"), enrolled("ann"))
     id = opened(eve, ExerciseDraft { ..mill_fire, long_limit: 15 })
     hand_in_as(ann, id, "Two Roads Ducks Police Built")
     eve.send(Server.desk.close(id))
@@ -65,7 +66,7 @@ test "a version can beat the benchmark, and is told when its loss was no mistake
 }
 
 // These paragraphs have 4, 4, 3 and 5 words, so the short cut can't hold both essential facts.
-const two_essentials = ExerciseDraft {
+pub const two_essentials = ExerciseDraft {
   headline: "Mill fire",
   paragraphs: [
     rated(0, "Two workers died overnight.", :essential),
@@ -80,7 +81,7 @@ const two_essentials = ExerciseDraft {
 
 // Returns the reveal of a trainee who handed in the paragraphs that begin in these ways.
 fn reveal_of(draft: ExerciseDraft, openings: [Str]) -> BrowserTab {
-  (eve, ann) = (editor("eve"), joined("ann"))
+  (eve, ann) = (editor("eve"), enrolled("ann"))
   id = opened(eve, draft)
   ann.send(Server.versions.hand_in(id, order_of_openings(ann, id, openings)))
   eve.send(Server.desk.close(id))
@@ -186,7 +187,7 @@ test "in the sample story, major facts that follow the essential ones are excuse
 
 test "the editor and classmates see an excuse only on a version that earned it" with test_tabs {
   play(() => {
-    (eve, ann, bo, cy) = (editor("eve"), joined("ann"), joined("bo"), joined("cy"))
+    (eve, ann, bo, cy) = (editor("eve"), enrolled("ann"), enrolled("bo"), enrolled("cy"))
     id = opened(eve, two_essentials)
     hand_in_as(ann, id, "Ducks Roads Two Residents")
     hand_in_as(bo, id, "Two Residents Ducks Roads")
@@ -208,7 +209,7 @@ test "the editor and classmates see an excuse only on a version that earned it" 
 
 test "a private reveal has an excuse only if the last order earned it" with test_tabs {
   play(() => {
-    (eve, ann, bo) = (editor("eve"), joined("ann"), joined("bo"))
+    (eve, ann, bo) = (editor("eve"), enrolled("ann"), enrolled("bo"))
     id = opened(eve, two_essentials)
     ann.send(Server.versions.arrange(id, order_of(ann, id, "Ducks Roads Two Residents")))
     bo.send(Server.versions.arrange(id, order_of(bo, id, "Two Residents Ducks Roads")))
@@ -223,7 +224,7 @@ test "a private reveal has an excuse only if the last order earned it" with test
 
 test "the reveal uses what was handed in, and tells those who didn't hand in" with test_tabs {
   play(() => {
-    (eve, ann, bo, cy) = (editor("eve"), joined("ann"), joined("bo"), joined("cy"))
+    (eve, ann, bo, cy) = (editor("eve"), enrolled("ann"), enrolled("bo"), enrolled("cy"))
     id = opened(eve)
     hand_in_as(ann, id, buried_lead)
     ann.send(Server.versions.arrange(id, order_of(ann, id, "Two Roads Police Built Ducks")))
@@ -243,7 +244,7 @@ test "the reveal uses what was handed in, and tells those who didn't hand in" wi
 
 test "a trainee who moved a paragraph and moved it back gets a private reveal" with test_tabs {
   play(() => {
-    (eve, ann) = (editor("eve"), joined("ann"))
+    (eve, ann) = (editor("eve"), enrolled("ann"))
     id = opened(eve)
     ann.send(Server.versions.arrange(id, [1, 0, 2, 3, 4]))
     ann.send(Server.versions.arrange(id, [0, 1, 2, 3, 4]))
@@ -266,7 +267,7 @@ test "every order that can be left gets its own private reveal" with test_tabs {
       ("Ducks Roads Two", 1 + 4 + 9),
     ]
 
-    trainees = List.filled_by(orders_and_scores.size, i => joined("trainee{i}"))
+    trainees = List.filled_by(orders_and_scores.size, i => enrolled("trainee{i}"))
     for i, trainee in trainees {
       trainee.send(Server.versions.arrange(id, order_of(trainee, id, orders_and_scores[i].0)))
     }
@@ -281,12 +282,12 @@ test "every order that can be left gets its own private reveal" with test_tabs {
 
 test "there are no results for anyone until the close" {
   play(() => {
-    (eve, ann) = (editor("eve"), joined("ann"))
+    (eve, ann) = (editor("eve"), enrolled("ann"))
     (id, other) = (opened(eve), opened(eve))
     hand_in_as(ann, id, buried_lead)
     eve.send(Server.desk.close(other))
     expect ann.send(Server.results.get(other)) is some(results) and results.versions.is_empty()
-    for reader in [eve, ann, editor("ed"), signed_in("admin")] {
+    for reader in [eve, ann, enroll(editor("ed")), enroll(signed_in("admin"))] {
       expect reader.send(Server.results.get(id)) is none
     }
   })
@@ -294,11 +295,11 @@ test "there are no results for anyone until the close" {
 
 // Returns a closed exercise to which Ann, Bo and Cy handed in, with its editor and Ann.
 fn finished_class() -> (Text, TestClient, TestClient) {
-  (eve, ann) = (editor("eve"), joined("ann"))
+  (eve, ann) = (editor("eve"), enrolled("ann"))
   id = opened(eve)
   hand_in_as(ann, id, buried_lead)
-  hand_in_as(joined("bo"), id, "Two Roads Police Built Ducks")
-  hand_in_as(joined("cy"), id, "Two Police Ducks Built Roads")
+  hand_in_as(enrolled("bo"), id, "Two Roads Police Built Ducks")
+  hand_in_as(enrolled("cy"), id, "Two Police Ducks Built Roads")
   eve.send(Server.desk.close(id))
   (id, eve, ann)
 }
@@ -350,9 +351,9 @@ test "a version's address shows nothing while the exercise is open" with test_ta
   play(() => {
     eve = editor("eve")
     id = opened(eve)
-    hand_in_as(joined("ann"), id, buried_lead)
+    hand_in_as(enrolled("ann"), id, buried_lead)
     ann_id = copy eve.send(Server.desk.roll(id))[0].id
-    tab = joined("bo").open_tab("/exercises/{id}/versions/{ann_id}")
+    tab = enrolled("bo").open_tab("/exercises/{id}/versions/{ann_id}")
     expect tab.is_visible("Versions stay hidden until the exercise is closed.")
   })
 }
@@ -402,7 +403,7 @@ test "the list has a trainee's score, but only for an exercise that's closed" wi
 
 test "the list scores what was handed in, and not a later move or an order that never was" {
   play(() => {
-    (eve, ann, bo) = (editor("eve"), joined("ann"), joined("bo"))
+    (eve, ann, bo) = (editor("eve"), enrolled("ann"), enrolled("bo"))
     id = opened(eve)
     hand_in_as(ann, id, buried_lead)
     best = order_of(ann, id, "Two Roads Police Built Ducks")
@@ -415,7 +416,7 @@ test "the list scores what was handed in, and not a later move or an order that 
 
 test "the largest exercise gets through to its reveal, and fits on a phone" with test_tabs {
   play(() => {
-    (eve, ann) = (editor("eve"), joined("ann"))
+    (eve, ann) = (editor("eve"), enrolled("ann"))
     paragraphs = List.filled_by(26, id => DraftParagraph {
       id,
       text: "long ".repeat(200),

@@ -226,7 +226,7 @@ pub State is saved_state.Stored {
     proved require kept_deadline
 
     kept_owners = tx.keeps_rule(
-      "only a trainee changes their order, and never the editor",
+      "only a member of the class changes their order, and never the editor",
       change_rules.only_own_orders(before, after, author),
     )
     proved require kept_owners

@@ -158,11 +158,16 @@ fn put_order(edit versions: Versions, id: Str, trainee_id: Str, order: Order, ow
   }))
 }
 
-// Eve has two exercises, whose ids are "open" and "closed". Ann has an order in each.
+// Eve has two exercises, whose ids are "open" and "closed". Ann has an order in each, and Bo is in
+// the class too.
 fn classroom() -> State {
   var db = State {}
   db.names.put("ann", "Ann")
   for editor_id in ["eve", "ed", "ann"] { put_class(edit db, editor_id, editor_id) }
+  for member_id in ["ann", "bo"] {
+    db.memberships.put(("eve", member_id), Private("eve", Text("EVE")))
+  }
+
   for id in ["open", "closed"] { open(edit db, id, "eve") }
   for id in ["open", "closed"] { put_order(edit db.in_progress, id, "ann", [0, 1, 2]) }
   for id in ["open", "closed"] { put_order(edit db.handed_in, id, "ann", [0, 1, 2]) }
@@ -250,7 +255,8 @@ test "no order changes once its exercise is closed" {
   expect not may_edit_orders(each("ann", "eve"), orders => orders.remove(("closed", "ann")))
 }
 
-test "only a trainee changes their order, and never the editor" {
+test "only a member of the class changes their order, and never the editor" {
+  expect not may_edit_orders("cy", orders => put_order(edit orders, "open", "cy", [2, 1, 0]))
   other = each("bo", "eve")
   expect not may_edit_orders(
     other,

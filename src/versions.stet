@@ -12,7 +12,7 @@ pub data HandedIn { order: Order, at: Moment }
 pub data MyWork { order: Order, handed_in: HandedIn?, progress: Progress }
 
 export query mine(user: User, db: State, id: Text) -> MyWork {
-  claim succeeds == db.exercises.has(id)
+  claim succeeds == access.may_see(db, user.id, id)
 
   // It gives back what the user last saved and handed in, or the dealt order if they never moved.
   claim if succeeds {
@@ -23,7 +23,7 @@ export query mine(user: User, db: State, id: Text) -> MyWork {
       }
   }
 
-  exercise = access.exercise(db, id)
+  exercise = access.exercise(db, user.id, id)
   MyWork {
     order: access.in_progress(db, user.id, id)?.order else as_dealt(exercise.passages.size),
     handed_in: access.own_version(db, user.id, id)
@@ -86,6 +86,7 @@ spec fn is_valid(db: State, user_id: Str, id: Str, order: Order) -> Bool {
   db.exercises.row(id) is some(exercise)
     and exercise.closed_at is none
     and exercise.editor_id != user_id
+    and db.memberships.row((exercise.class_id, user_id)) is not none
     and is_complete(order, exercise.passages.size)
 }
 

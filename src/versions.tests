@@ -1,6 +1,6 @@
 import test_tabs { BrowserTab, css }
 import server/scenarios { TestClient, kill, start, wait }
-import ./account { joined }
+import ./classes { enroll, enrolled }
 import ./drafts { editor }
 import ./exercises
 import ./main { play }
@@ -36,20 +36,20 @@ pub fn move_up(tab: BrowserTab, label: Str) {
 
 test "a trainee's moves are saved, and are there on another device" with test_tabs {
   play(() => {
-    (id, ann) = (opened(editor("eve")), joined("ann"))
+    (id, ann) = (opened(editor("eve")), enrolled("ann"))
     tab = ann.open_tab("/exercises/{id}")
     expect letters_on(tab) == "ABCDE"
     move_up(tab, "C")
     move_up(tab, "E")
     expect letters_on(tab) == "ACBED"
     expect letters_on(ann.open_tab("/exercises/{id}", browser: "phone")) == "ACBED"
-    expect letters_on(joined("bo").open_tab("/exercises/{id}")) == "ABCDE"
+    expect letters_on(enrolled("bo").open_tab("/exercises/{id}")) == "ABCDE"
   })
 }
 
 test "each paragraph shows its length, and the story's length down to it" with test_tabs {
   play(() => {
-    (id, ann) = (opened(editor("eve")), joined("ann"))
+    (id, ann) = (opened(editor("eve")), enrolled("ann"))
     ann.send(Server.versions.arrange(id, order_of(ann, id, "Ducks Two Built Roads Police")))
     tab = ann.open_tab("/exercises/{id}")
     expect tab.texts(css(".slip p"))[..2] == ["Ducks fled.", "Two workers died overnight."]
@@ -60,7 +60,7 @@ test "each paragraph shows its length, and the story's length down to it" with t
 
 test "quick moves on a bad connection end in the order that was shown" with test_tabs {
   play(() => {
-    (id, ann) = (opened(editor("eve")), joined("ann"))
+    (id, ann) = (opened(editor("eve")), enrolled("ann"))
     tab = ann.open_tab("/exercises/{id}")
     tab.set_network(each(:late_request(5s), :lost_request(1), :lost_reply(1), :repeat(5s)))
     move_up(tab, "C")
@@ -75,7 +75,7 @@ test "quick moves on a bad connection end in the order that was shown" with test
 
 test "a paragraph can be dragged with the mouse" with test_tabs {
   play(() => {
-    (id, ann) = (opened(editor("eve")), joined("ann"))
+    (id, ann) = (opened(editor("eve")), enrolled("ann"))
     tab = ann.open_tab("/exercises/{id}")
     tab.hover(css(".slip .tag", text: "D"))
     tab.pointer_down()
@@ -88,7 +88,7 @@ test "a paragraph can be dragged with the mouse" with test_tabs {
 
 test "an order that drops, repeats or invents a paragraph is refused" {
   play(() => {
-    (id, ann) = (opened(editor("eve")), joined("ann"))
+    (id, ann) = (opened(editor("eve")), enrolled("ann"))
     bad_orders: List<Order> = [
       [],
       [0, 1, 2, 3],
@@ -109,7 +109,7 @@ test "an editor can take part in a colleague's exercise, but not in their own" {
     eve = editor("eve")
     (id, order) = (opened(eve), as_dealt(5))
     working = each(Server.versions.arrange(id, order), Server.versions.hand_in(id, order))
-    editor("ed").send(working)
+    enroll(editor("ed")).send(working)
     expect eve.send(working) fails e and e.kind is :forbidden
   })
 }
@@ -120,7 +120,7 @@ fn counted_order(trainee: TestClient, id: Str) -> Order? {
 
 test "what was handed in counts until the trainee hands in again" with test_tabs {
   play(() => {
-    (id, ann) = (opened(editor("eve")), joined("ann"))
+    (id, ann) = (opened(editor("eve")), enrolled("ann"))
     tab = ann.open_tab("/exercises/{id}")
     move_up(tab, "B")
     expect counted_order(ann, id) is none
@@ -142,7 +142,7 @@ test "what was handed in counts until the trainee hands in again" with test_tabs
 test "handing in takes the order on the screen, even if its moves are still on their way"
     with test_tabs {
   play(() => {
-    (id, ann) = (opened(editor("eve")), joined("ann"))
+    (id, ann) = (opened(editor("eve")), enrolled("ann"))
     tab = ann.open_tab("/exercises/{id}")
     tab.set_network(each(:late_request(5s), :lost_request(1), :lost_reply(1)))
     move_up(tab, "C")
@@ -157,7 +157,7 @@ test "handing in takes the order on the screen, even if its moves are still on t
 
 test "a trainee who is offline is never told that they've handed in" with test_tabs {
   play(() => {
-    (id, ann) = (opened(editor("eve")), joined("ann"))
+    (id, ann) = (opened(editor("eve")), enrolled("ann"))
     tab = ann.open_tab("/exercises/{id}")
     tab.set_network(:offline)
     tab.click("Hand in")
@@ -169,11 +169,11 @@ test "a trainee who is offline is never told that they've handed in" with test_t
 
 test "the list tells each person how far they've got" with test_tabs {
   play(() => {
-    (eve, ann) = (editor("eve"), joined("ann"))
+    (eve, ann) = (editor("eve"), enrolled("ann"))
     (_, started, done, changed) = (opened(eve), opened(eve), opened(eve), opened(eve))
     for id in [copy done, copy changed] { ann.send(Server.versions.hand_in(id, [0, 1, 2, 3, 4])) }
     for id in [started, changed] { ann.send(Server.versions.arrange(id, [4, 3, 2, 1, 0])) }
-    joined("bo").send(Server.versions.hand_in(done, [0, 1, 2, 3, 4]))
+    enrolled("bo").send(Server.versions.hand_in(done, [0, 1, 2, 3, 4]))
 
     expect ann.open_tab("/").texts(css(".open .badge"))
       == ["Changed since you handed in", "Handed in", "Not handed in yet", "Not started"]
@@ -184,7 +184,7 @@ test "the list tells each person how far they've got" with test_tabs {
 
 test "a version outlasts a crash, and a repeat of an old request doesn't replace it" {
   play(() => {
-    (id, ann) = (opened(editor("eve")), joined("ann"))
+    (id, ann) = (opened(editor("eve")), enrolled("ann"))
     first_try = ann.with_header("idempotency-key", "first")
     first_try.send(Server.versions.hand_in(id, [0, 1, 2, 3, 4]))
     ann.send(Server.versions.hand_in(id, [4, 3, 2, 1, 0]))

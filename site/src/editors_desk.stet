@@ -11,7 +11,7 @@ import ../../src/opening
 import ./chart { Chart }
 import ./three_cuts { ThreeCuts }
 
-pub view EditorsDesk(id: Text, headline: Str) {
+pub view EditorsDesk(id: Text, class_id: Text, headline: Str) {
   var is_peeking = false
   live loaded = Server.desk.roll(id)
   live is_still_editor = Server.account.is_editor()
@@ -35,7 +35,10 @@ pub view EditorsDesk(id: Text, headline: Str) {
     </div>
     if roll.is_empty() {
       <p class="empty">
-        "There are no trainees yet. Send them this site's address, or invite them under People."
+        <span>
+          "This class has no trainees yet. Give them "
+          <a href="/classes/{class_id}">"its code"</a> "."
+        </span>
       </p>
     } else {
       <div class="columns">

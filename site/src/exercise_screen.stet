@@ -22,7 +22,7 @@ view ExerciseScreen(id: Text, edit tab: Tab = :story) at "/exercises/{id}" in Sh
   if @results is some(results) {
     <RevealTabs exercise={@exercise} results={results} work={@work} tab={edit @tab}/>
   } else if @exercise.is_mine {
-    <EditorsDesk id={id} headline={@exercise.headline}/>
+    <EditorsDesk id={id} class_id={@exercise.class_id} headline={@exercise.headline}/>
   } else {
     <Workbench exercise={@exercise} work={@work}/>
   }
