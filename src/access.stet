@@ -6,7 +6,7 @@ import server/members { Members }
 import server/private_rows { Private }
 import ../share/exercise_draft { ExerciseDraft }
 import ./roles { Role }
-import ./state { AnswerKey, Class, Exercise, State, Version }
+import ./state { AnswerKey, Class, Exercise, State, Version, inside }
 
 // Returns none if the row is someone else's.
 pub fn own<T>(user_id: Str, stored: Private<T>) -> read T? {
@@ -164,4 +164,13 @@ pub fn revealed_versions(db: State, id: Str) -> List<(Text, Version)>? {
     version = stored.read(private_rows.read_as(stored.owner)) else panic("that's its owner")
     (key.1, version)
   })
+}
+
+// Returns none until the exercise is closed.
+pub fn revealed_version(db: State, id: Str, trainee_id: Str) -> Version? {
+  claim result == if is_closed(db, id) { inside(db.handed_in.row((id, trainee_id))) } else { none }
+
+  if db.exercises.read(id, it => it.closed_at is not none) != true { return none }
+  stored = try db.handed_in.get((id, trainee_id))
+  stored.read(private_rows.read_as(stored.owner))
 }

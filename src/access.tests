@@ -248,6 +248,7 @@ fn set_up_users(name: Str) -> Customer {
       "/_calls/drafts/*",
       "/_calls/opening/*",
       "/_calls/desk/*",
+      "/_calls/marks/*",
       "/_calls/classes/* except /_calls/classes/list /_calls/classes/join",
     ],
     refused: [(signed_out, "/_calls/account/my_name"), (clerk, only_for_admins)],

@@ -69,7 +69,9 @@ pub fn opened_in_own_class(before: State, after: State) -> Bool {
 pub fn exercises_only_close(before: State, after: State) -> Bool {
   after.exercises.all_changes(before.exercises, (_, was, now) => {
     (some(previous), some(current)) = (was, now) else return true
-    previous.closed_at is none and current == Exercise { ..previous, closed_at: current.closed_at }
+    previous.closed_at is none
+      and current
+        == Exercise { ..previous, closed_at: current.closed_at, closing_id: current.closing_id }
   })
 }
 

@@ -58,7 +58,8 @@ export mutation close(edit db: State, edit tx: Tx, id: Text) {
 
   exercise = access.own_exercise(db, tx.user_id, id)
   if exercise.closed_at is none {
-    db.exercises.put(id, Exercise { ..exercise, closed_at: tx.now })
+    closing_id = tx.new_id()
+    db.exercises.put(id, Exercise { ..exercise, closed_at: tx.now, closing_id })
     bylines.record(edit db, id)
   }
 }

@@ -18,6 +18,7 @@ import ./classes
 import ./desk
 import ./drafts
 import ./exercises
+import ./marks
 import ./opening
 import ./original_classes
 import ./people
@@ -32,6 +33,7 @@ import ./write_secrecy
 claim never uses private_rows.read_as except [
   access.own,
   access.answer_key,
+  access.revealed_version,
   access.revealed_versions,
   state.State.rules,
   state.State.invariants,
@@ -47,6 +49,7 @@ claim never uses private_rows.read_as except [
   drafts.list,
   drafts.save,
   exercises.list,
+  marks.get,
   opening.Opening.save,
   opening.take_back,
   results.get,

@@ -8,6 +8,7 @@ import ./desk
 import ./drafts { editor, mill_fire, write }
 import ./exercises
 import ./main { play }
+import ./marks
 import ./opening { opened_in }
 import ./people { id_of }
 import ./results { two_essentials }
@@ -87,6 +88,7 @@ pub fn refusals(
     caller.post_call(Server.desk.close(id)),
     caller.post_call(Server.opening.take_back(id)),
     caller.post_call(Server.opening.open(draft_id, class_id, Seen.of(mill_fire))),
+    caller.post_call(Server.marks.get(class_id)),
     caller.post_call(Server.classes.name(class_id)),
     caller.post_call(Server.classes.code(class_id)),
     caller.post_call(Server.classes.rename(class_id, Edit.of("Monday", "Mine"))),

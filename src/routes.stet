@@ -7,6 +7,7 @@ import ./classes
 import ./desk
 import ./drafts
 import ./exercises
+import ./marks
 import ./opening
 import ./people
 import ./reset
@@ -28,6 +29,7 @@ pub fn add(edit router: backend.Router) {
   desk.add_routes(edit router)
   drafts.add_routes(edit router)
   exercises.add_routes(edit router)
+  marks.add_routes(edit router)
   opening.add_routes(edit router)
   people.add_routes(edit router)
   reset.add_routes(edit router)

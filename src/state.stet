@@ -38,6 +38,10 @@ pub data Exercise {
   passages: List<Passage>,
   opened_at: Moment,
   closed_at: Moment? = none,
+
+  // This sorts in the order of closing, whatever the clock does. It's "" while the exercise is
+  // open, or if an earlier release closed it.
+  closing_id: Text = "",
 }
 
 // An earlier release's exercise is in its editor's original class, which has their id.

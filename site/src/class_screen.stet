@@ -6,10 +6,13 @@ import widgets/toasts
 import ../../share/entries { ClassName }
 import ../../src/account
 import ../../src/classes
+import ../../src/marks
 import ./layout { Field, Shell }
+import ./marks_table { MarksTable }
 
 view ClassScreen(id: Text) at "/classes/{id}" in Shell {
   live name = await Server.classes.name(id)
+  live marks = await Server.marks.get(id)
   live may_change = await Server.account.is_editor()
   var is_renaming = false
 
@@ -27,6 +30,19 @@ view ClassScreen(id: Text) at "/classes/{id}" in Shell {
     <RenameDialog id={id} name={@name} on.close={@is_renaming = false}/>
   }
   <CodeSection id={id} may_change={@may_change}/>
+  <section class="stack">
+    <hgroup>
+      <h2>"Marks"</h2>
+      <p>
+        "Each exercise appears once it's closed. A total sets someone's scores against the benchmarks of just the exercises that they handed in."
+      </p>
+    </hgroup>
+    if @marks.rows.is_empty() {
+      <p class="empty">"Nobody has joined yet. Give your trainees the code."</p>
+    } else {
+      <MarksTable marks={@marks}/>
+    }
+  </section>
 }
 
 view CodeSection(id: Text, may_change: Bool) {

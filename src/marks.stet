@@ -1,0 +1,89 @@
+// A class's scores in its closed exercises, for its editor.
+import server/backend { User }
+import server/members { Members }
+import ../share/cutting { benchmark, score }
+import ./access
+import ./account
+import ./bylines
+import ./bylines { name_key }
+import ./exercises { Mark }
+import ./results
+import ./state { database, Exercise, State }
+
+// There's a score for each row, which is none if that member didn't hand in.
+pub data MarksColumn { key id: Text, headline: Text, benchmark: Int, scores: List<Int?> }
+
+// Only a namesake's row has an `email`, as at a reveal.
+pub data MarksRow { key member_id: Text, name: Text, email: Text?, total: Mark? }
+
+pub data Marks { columns: List<MarksColumn>, rows: List<MarksRow> }
+
+// This takes any `User`, since a demoted editor still sees their classes.
+export query get(user: User, id: Text) -> Marks {
+  marks_of(user, database.state(), id, database.members())
+}
+
+// The secrecy proofs can't call a query that reads the accounts, so put all of its logic here.
+pub fn marks_of(user: User, db: State, class_id: Text, accounts: Members) -> Marks {
+  _ = access.own_class(db, user.id, class_id)
+  members = member_ids(db, class_id)
+  columns = closed_ids(db, user.id, class_id).map(id => column(db, user.id, id, members))
+  names = members.map(it => account.name_of(db, it))
+  shared = bylines.shared_keys(names)
+  rows = List.filled_by(members.size, i => MarksRow {
+    member_id: members[i],
+    name: names[i],
+    email: if shared.has(name_key(names[i])) {
+      access.email(user, accounts, members[i])
+    } else {
+      none
+    },
+    total: total(columns, i),
+  })
+
+  Marks { columns, rows }
+}
+
+// An original class may have an invitation that has since been withdrawn, which has no name.
+pub fn member_ids(db: State, class_id: Text) -> List<Text> {
+  db.memberships.keys_in(:under(class_id)).map(it => it.1).filter(it => db.names.has(it))
+}
+
+// In the order of closing.
+pub fn closed_ids(db: State, user_id: Text, class_id: Text) -> List<Text> {
+  access.exercise_ids(db, user_id)
+    .filter(
+      id => db.exercises.get(id) is some(it)
+        and it.class_id == class_id
+        and it.closed_at is not none
+    )
+    .sorted_by(id => place_in_closing(db, id))
+}
+
+fn place_in_closing(db: State, id: Text) -> (Text, Moment) {
+  exercise = db.exercises.get(id) else panic("that key was just listed")
+  (exercise.closing_id, exercise.closed_at else panic("it's closed"))
+}
+
+pub fn column(db: State, user_id: Text, id: Text, members: [Text]) -> MarksColumn {
+  exercise = db.exercises.get(id) else panic("that key was just listed")
+  answers = results.answers_for(db, user_id, id, exercise) else panic("it's closed")
+  MarksColumn {
+    id,
+    headline: exercise.headline,
+    benchmark: score(benchmark(answers.paragraphs), answers.limits),
+    scores: members.map(member_id => {
+      version = try access.revealed_version(db, id, member_id)
+      score(answers.story(version.order), answers.limits)
+    }),
+  }
+}
+
+// Only the exercises that they handed in count, and it's none if there aren't any.
+fn total(columns: [MarksColumn], row: Size) -> Mark? {
+  if columns.all(it => it.scores[row] is none) { return none }
+  Mark {
+    score: columns.sum(it => it.scores[row] else 0),
+    benchmark: columns.sum(it => if it.scores[row] is none { 0 } else { it.benchmark }),
+  }
+}

@@ -1,0 +1,155 @@
+import test_tabs { BrowserTab, css }
+import server/scenarios { TestClient, move_clock }
+import ./account { joined, signed_in }
+import ./bylines { joined_as, rename }
+import ./classes { class_of, enroll, enrolled, join_class }
+import ./desk
+import ./drafts { editor }
+import ./main { play }
+import ./opening { opened, opened_in }
+import ./original_classes { upgrade }
+import ./people { id_of }
+import ./results { two_essentials }
+import ./versions { hand_in_as }
+import ../share/entries { Headline }
+import ../share/exercise_draft { ExerciseDraft }
+
+with scenarios, test_tabs
+
+// With limits of 6, 9 and 12 words, these score 28 and 20.
+pub const news_first = "Two Residents Roads Ducks"
+pub const roads_first = "Roads Two Ducks Residents"
+
+pub fn marks_tab(owner: TestClient) -> BrowserTab { owner.open_tab("/classes/{class_of(owner)}") }
+pub fn rows_on(tab: BrowserTab) -> List<Text> { tab.texts(css("tbody tr:has(.member)")) }
+
+fn titled(headline: Headline) -> ExerciseDraft { ExerciseDraft { ..two_essentials, headline } }
+
+test "the marks have each member's scores and total, in the order of closing" {
+  set_time_limit(2m)
+  play(() => {
+    (eve, di, bo, ann) = (editor("eve"), enrolled("di"), joined_as("bo", "Bo"), enrolled("ann"))
+    x = opened(eve, ExerciseDraft {
+      ..titled("X"),
+      short_limit: 3,
+      medium_limit: 7,
+      long_limit: 16,
+    })
+
+    (y, z) = (opened(eve, titled("Y")), opened(eve, titled("Z")))
+    hand_in_as(ann, y, news_first)
+    hand_in_as(bo, y, roads_first)
+    hand_in_as(ann, x, roads_first)
+    bo.send(Server.versions.arrange(x, [1, 0, 2, 3]))
+    for member in [copy ann, bo, di] { hand_in_as(member, z, news_first) }
+
+    thursday = eve.send(Server.classes.create("Thursday"))
+    for member in [copy ann, joined("cy")] { join_class(member, eve, thursday) }
+    elsewhere = opened_in(eve, thursday, titled("Elsewhere"))
+    hand_in_as(ann, elsewhere, news_first)
+    for id in [y, x, elsewhere] { eve.send(Server.desk.close(id)) }
+
+    tab = marks_tab(eve)
+    expect tab.texts(css("th.exercise")) == ["Y Benchmark 28", "X Benchmark 19"]
+    expect rows_on(tab) == ["ann 28 25 53 of 47", "Bo 20 – 20 of 28", "di – – –"]
+    tab.click("25")
+    expect tab.is_visible("← X") and tab.is_visible("ann's version")
+    expect tab.texts(css(".score .figure")) == ["25"]
+  })
+}
+
+test "the columns keep the order of closing, even if the clock is set back" {
+  play(() => {
+    eve = editor("eve")
+    ids = [opened(eve), opened(eve), opened(eve)]
+    for i in [1, 2, 0] {
+      eve.send(Server.desk.close(ids[i]))
+      move_clock(each(-10s, -1h))
+    }
+
+    expect eve.send(Server.marks.get(class_of(eve))).columns.map(it => it.id)
+      == [ids[1], ids[2], ids[0]]
+  })
+}
+
+test "a version that scores nothing still counts toward the total" {
+  set_time_limit(2m)
+  play(() => {
+    (eve, ann) = (editor("eve"), enrolled("ann"))
+    id = opened(eve, ExerciseDraft {
+      ..two_essentials,
+      short_limit: 2,
+      medium_limit: 3,
+      long_limit: 4,
+    })
+
+    hand_in_as(ann, id, "Ducks Two Residents Roads")
+    eve.send(Server.desk.close(id))
+    expect rows_on(marks_tab(eve)) == ["ann 0 0 of 5"]
+  })
+}
+
+test "a class with no members or no closed exercises says so" {
+  set_time_limit(2m)
+  play(() => {
+    eve = editor("eve")
+    tab = marks_tab(eve)
+    expect tab.is_visible("Nobody has joined yet. Give your trainees the code.")
+    hand_in_as(enrolled("ann"), opened(eve, two_essentials), news_first)
+    expect test_tabs.becomes_true(15s, () => rows_on(tab) == ["ann –"])
+  })
+}
+
+test "the marks tell today's namesakes apart, but not for an editor who was demoted" {
+  set_time_limit(2m)
+  play(() => {
+    (eve, admin) = (editor("eve"), signed_in("admin"))
+    (ann, bo, cy) = (joined_as("ann", "Ann"), joined_as("bo", "Bo"), joined_as("cy", "Cy"))
+    id = opened(eve, two_essentials)
+    for member in [ann, cy] { hand_in_as(member, id, news_first) }
+    hand_in_as(bo, id, roads_first)
+    eve.send(Server.desk.close(id))
+    rename(bo, "ann")
+    rename(joined("outsider"), "Cy")
+
+    tab = marks_tab(eve)
+    expect rows_on(tab)
+      == ["ann bo@example.com 20 20 of 28", "Ann ann@example.com 28 28 of 28", "Cy 28 28 of 28"]
+    tab.click("20")
+    expect tab.is_visible("Bo's version") and not tab.received_text().contains("cy@")
+
+    another = opened(eve, two_essentials)
+    admin.send(Server.people.set_role(id_of(admin, "eve"), :trainee))
+    eve.send(Server.desk.close(another))
+
+    // Her first browser was sent the addresses while she was an editor.
+    demoted = eve.open_tab("/classes/{class_of(eve)}", browser: "phone")
+    expect rows_on(demoted) == ["ann 20 – 20 of 28", "Ann 28 – 28 of 28", "Cy 28 – 28 of 28"]
+    expect not demoted.received_text().contains("@example.com")
+  })
+}
+
+test "no member is sent the marks, whatever their role" {
+  play(() => {
+    monday = class_of(editor("eve"))
+    for member in [enrolled("ann"), enroll(editor("ed")), enroll(signed_in("admin"))] {
+      expect member.send(Server.marks.get(monday)) fails e and e.kind is :forbidden
+    }
+  })
+}
+
+test "an original class has its earlier marks, and no row for an invitation that's withdrawn" {
+  set_time_limit(2m)
+  play(() => {
+    upgrade()
+    eve = signed_in("eve")
+    expect rows_on(marks_tab(eve))
+      == ["Admin – –", "Ann 33 33 of 33", "Bo 28 28 of 33", "Di – –", "ed – –", "flo – –"]
+
+    eve.send(Server.people.withdraw(id_of(eve, "di")))
+    eve.send(Server.desk.close(opened(eve, two_essentials)))
+    marks = eve.send(Server.marks.get(class_of(eve)))
+    expect marks.rows.map(it => it.name).sorted() == ["Admin", "Ann", "Bo", "ed", "flo"]
+    expect marks.columns.map(it => it.benchmark) == [33, 28]
+  })
+}
