@@ -22,6 +22,9 @@ test "each route keeps users apart" with scenarios {
     :shared("/_calls/account/join"),
     :shared("/_calls/reset/*"),
     :shared_input("/_calls/classes/join", "code"),  // It works for whoever has it.
+
+    // The test has leavers join further classes, and being removed from one leaves them in those.
+    :outlives_removal("/_calls/classes/list"),
   ])
 }
 
@@ -232,6 +235,8 @@ fn set_up_users(name: Str) -> Customer {
     (invited("clerk-{name}", :editor), invited("left-{name}", :editor))
   class_id = clerk.send(Server.classes.create("Class of {name}"))
   join_class(user, clerk, class_id)
+  (removed, removed_id) = invited("removed-{name}")
+  join_class(removed, clerk, class_id)
   id = opened(clerk)
   user.send(Server.versions.arrange(id, [4, 3, 2, 1, 0]))
   user.send(Server.versions.hand_in(id, [3, 4, 2, 1, 0]))
@@ -252,6 +257,9 @@ fn set_up_users(name: Str) -> Customer {
       "/_calls/classes/* except /_calls/classes/list /_calls/classes/join",
     ],
     refused: [(signed_out, "/_calls/account/my_name"), (clerk, only_for_admins)],
-    leavers: [(leaver, admin.new_call(Server.people.set_disabled(leaver_id, true)))],
+    leavers: [
+      (leaver, admin.new_call(Server.people.set_disabled(leaver_id, true))),
+      (removed, clerk.new_call(Server.classes.remove(class_id, removed_id))),
+    ],
   }
 }

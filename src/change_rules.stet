@@ -43,10 +43,20 @@ pub fn only_own_codes(before: State, after: State, author: Author) -> Bool {
 pub fn only_join_by_code(before: State, after: State, author: Author) -> Bool {
   after.memberships.all_changes(before.memberships, ((id, member_id), was, now) => {
     if is_first_start(before, after) { return not before.classes.has(id) }
+    if now is none { return true }
     was is none
       and now == before.codes.get(id)
       and member_id == author.id
       and before.classes.get(id)?.editor_id != author.id
+  })
+}
+
+pub fn removal_replaces_code(before: State, after: State, author: Author) -> Bool {
+  after.memberships.all_changes(before.memberships, ((id, _), _, now) => {
+    now is not none
+      or (author.is_editor
+        and before.classes.get(id)?.editor_id == author.id
+        and after.codes.get(id) != before.codes.get(id))
   })
 }
 

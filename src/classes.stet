@@ -6,7 +6,7 @@ import ../share/entries { ClassName }
 import ./access
 import ./account
 import ./codes
-import ./state { Class, State }
+import ./state { Class, Code, State }
 
 pub data ListedClass { key id: Text, name: Text, editor_name: Text, is_mine: Bool }
 
@@ -65,8 +65,32 @@ pub data Replacement { id: Text, code: Text }
 pub Replacement is backend.Change {
   fn save(self, _: Staff, edit db: State, edit tx: Tx) {
     _ = access.own_class(db, tx.user_id, @id)
-    db.codes.put(@id, Private(tx.user_id, @code))
+    put_new_code(edit db, @id, Private(tx.user_id, @code))
   }
+}
+
+// This replaces the code too, since they know it. Their orders stay.
+export mutation remove(_: Staff, id: Text, member_id: Text) -> After<Removal, ()> {
+  After(Removal { id, member_id, code: codes.draw() })
+}
+
+pub data Removal { id: Text, member_id: Text, code: Text }
+
+pub Removal is backend.Change {
+  fn save(self, _: Staff, edit db: State, edit tx: Tx) {
+    _ = access.own_class(db, tx.user_id, @id)
+    if not access.is_member(db, @member_id, @id) {
+      fail calls.not_found("That person isn't in this class.")
+    }
+
+    db.memberships.remove((@id, @member_id))
+    put_new_code(edit db, @id, Private(tx.user_id, @code))
+  }
+}
+
+fn put_new_code(edit db: State, id: Text, code: Code) {
+  if db.codes.get(id) == code { panic("the same code isn't drawn twice") }
+  db.codes.put(id, code)
 }
 
 // Returns the class's name.

@@ -187,6 +187,12 @@ pub State is saved_state.Stored {
     )
     proved require kept_members
 
+    kept_removals = tx.keeps_rule(
+      "only its editor removes someone from a class, and that replaces its code",
+      change_rules.removal_replaces_code(before, after, author),
+    )
+    proved require kept_removals
+
     kept_drafts = tx.keeps_rule(
       "only an editor has drafts, and only they change them",
       change_rules.only_own_drafts(before, after, author),

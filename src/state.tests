@@ -87,6 +87,21 @@ test "a person only joins a class by entering its current code themselves" {
   expect not is_allowed(replaced, newcomer, db => put_member(edit db, newcomer))
 }
 
+fn remove_ann(edit db: State) {
+  db.memberships.remove(("monday", "ann"))
+  put_code(edit db, "monday", "eve")
+}
+
+test "only its editor removes someone from a class, and that replaces its code" {
+  expect is_allowed(two_classes(), "eve", db => remove_ann(edit db))
+  expect not is_allowed(two_classes(), each("ann", "ed"), db => remove_ann(edit db))
+  expect not is_allowed(
+    two_classes(),
+    each("ann", "ed", "eve"),
+    db => db.memberships.remove(("monday", "ann")),
+  )
+}
+
 fn put_original_class(edit db: State) {
   db.has_classes = true
   put_class(edit db, "monday", "eve")

@@ -8,13 +8,26 @@ import ../../src/account
 import ../../src/classes
 import ../../src/marks
 import ./layout { Field, Shell }
-import ./marks_table { MarksTable }
+import ./marks_table { MarksTable, Member }
 
 view ClassScreen(id: Text) at "/classes/{id}" in Shell {
   live name = await Server.classes.name(id)
   live marks = await Server.marks.get(id)
   live may_change = await Server.account.is_editor()
   var is_renaming = false
+
+  fn remove(member: Member) {
+    detail = "{member.label()} will lose sight of this class and its exercises. What they handed in still counts. The code will be replaced, so that they can't use it again."
+    if await dialog.confirm(
+      "Remove this member?",
+      detail: detail,
+      accept: "Remove them",
+      is_destructive: true,
+    ) {
+      await Server.classes.remove(id, member.member_id)
+      toasts.show("They've been removed, and the code has been replaced.", kind: :success)
+    }
+  }
 
   <title>{@name}</title>
   <header>
@@ -40,7 +53,7 @@ view ClassScreen(id: Text) at "/classes/{id}" in Shell {
     if @marks.rows.is_empty() {
       <p class="empty">"Nobody has joined yet. Give your trainees the code."</p>
     } else {
-      <MarksTable marks={@marks}/>
+      <MarksTable marks={@marks} may_remove={@may_change} on.remove={await remove(value)}/>
     }
   </section>
 }
