@@ -11,7 +11,7 @@
 }
 
 h1 { font-size: 2rem; line-height: 1.15; font-weight: 700 }
-h1, hgroup p, main > nav { overflow-wrap: anywhere }
+h1, hgroup p, main > nav, dialog p, .toast { overflow-wrap: anywhere }
 h2 { font-size: 1.35rem; font-weight: 700 }
 .brand { font-family: var(--font-serif); font-size: 1.2rem; font-weight: 700 }
 .brand svg { background: var(--primary); color: var(--primary-foreground) }

@@ -111,6 +111,7 @@ test "the code is folded away until it's asked for, and lets a trainee in" with 
     projector.click("Hide the code")
     expect not projector.screen().contains(shown)
 
+    expect tab.is_visible("Ask your editor for your class's code, and enter it below.")
     tab.type("Class code", shown[1..])
     tab.click("Join class")
     expect tab.is_visible(wrong_code) and tab.is_visible("You aren't in a class yet.")

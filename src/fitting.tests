@@ -1,11 +1,13 @@
 // What has to fit on a wide screen and on a phone.
 import test_tabs { BoundingBox, BrowserTab, css }
-import server/scenarios
+import server/scenarios { TestClient }
 import ../share/entries { WordLimit }
 import ../share/exercise_draft { ExerciseDraft }
 import ./bylines { joined_as, rename }
+import ./account { joined }
+import ./classes { join_class }
 import ./desk
-import ./drafts { editor, rated, write }
+import ./drafts { editor, mill_fire, rated, write }
 import ./main { play }
 import ./opening { opened }
 import ./sample { ferry_story }
@@ -152,6 +154,81 @@ test "every screen that shows a name fits, when everyone has the widest" {
         }
       }
       else => expect_to_fit(eve.open_tab("/{screen}"))
+    }
+  })
+}
+
+// Returns Eve, her class, and its member who has the widest name. There are 40 members, who have
+// all handed in to each of 30 closed exercises, and there's one that's open.
+fn full_class() -> (TestClient, Text, TestClient) {
+  eve = editor("eve")
+  class_id = eve.send(Server.classes.create("W".repeat(60)))
+  members = List.filled_by(40, i => joined("member{i.zero_pad(2)}"))
+  rename(members[39], widest_name)
+  for member in members { join_class(member, eve, class_id) }
+  for i in 0..30 {
+    id = opened(eve, ExerciseDraft {
+      ..mill_fire,
+      headline: if i == 1 { "W".repeat(120) } else { "Mill fire" },
+    })
+
+    for member in members { member.send(Server.versions.hand_in(id, [0, 1, 2, 3, 4])) }
+    eve.send(Server.desk.close(id))
+  }
+
+  _ = opened(eve, ExerciseDraft { ..mill_fire, headline: "W".repeat(120) })
+  (eve, class_id, copy members[39])
+}
+
+// Expects this part of a member's row to be within the table's width, with their name in view to
+// its left.
+fn expect_beside_name(tab: BrowserTab, name: Str, part: Str) {
+  target = css("tr:has([aria-label='Remove {name}']) {part}")
+  tab.hover(target)  // This scrolls to it, and fails if it's covered.
+  (box, found) = (tab.bounding_box(css(".marks")), tab.bounding_box(target))
+  label = tab.bounding_box(css(".member", text: name))
+  expect box.x <= label.x
+    and label.x + label.width <= found.x
+    and found.x + found.width <= box.x + box.width
+  expect label.y < found.y + found.height and found.y < label.y + label.height
+}
+
+test "a full class with the widest names fits, and all of its table can be reached" {
+  set_time_limit(10m)
+  play(() => {
+    (eve, class_id, widest) = full_class()
+    for tab in [
+      widest.open_tab("/"),
+      eve.open_tab("/"),
+      eve.open_tab("/drafts/{write(eve, mill_fire)}"),
+    ] {
+      expect_to_fit(tab)
+    }
+
+    for width in [1280, 390] {
+      tab = eve.open_tab("/classes/{class_id}")
+      tab.resize(width, 800)
+      tab.click("Show the code")
+      expect tab.count(css("th.exercise")) == 30
+      for name in ["member00", "member20", "member38", widest_name] {
+        // Only the rows near those in view are drawn.
+        while tab.count(css(".member", text: name)) == 0 {
+          tab.scroll_by(css(".marks"), 0.0, 300.0)
+        }
+
+        for part in [
+          "button", "td:nth-child(3) a", "td:nth-child(4) a", "td:nth-child(32) a", "strong",
+        ] {
+          expect_beside_name(tab, name, part)
+        }
+
+        expect not tab.overflows_horizontally(css("html"))
+      }
+
+      tab.click("Remove {widest_name}")
+      expect not tab.overflows_horizontally(css("html"))
+        and not tab.overflows_horizontally(css("dialog[open]"))
+      tab.close()
     }
   })
 }

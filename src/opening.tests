@@ -66,7 +66,11 @@ test "an editor can create a class as they open a draft" with test_tabs {
     (eve, has_one) = (editor("eve"), each(false, true))
     if has_one { _ = class_of(eve) }
     tab = eve.open_tab("/drafts/{write(eve, mill_fire)}")
-    if has_one { tab.click("New class") }
+    if has_one {
+      tab.click("New class")
+      expect tab.is_disabled("Open to the class")
+    }
+
     tab.type("Name of a new class", "Thursday")
     for button in ["Create class", "Open to the class", "Open it"] { tab.click(button) }
     expect classes_listed(eve) == ["Thursday"] and class_names(eve).last() == "Thursday"

@@ -29,9 +29,10 @@ test "someone who is removed loses sight of the class, but their work stays" wit
     (known, watching) = (code_of(eve, monday), cy.open_tab("/exercises/{id}"))
 
     tab = marks_tab(eve)
-    for button in ["Remove ann", "Cancel"] { tab.click(button) }
+    for button in ["Show the code", "Remove ann", "Cancel"] { tab.click(button) }
     expect code_of(eve, monday) == known
     for button in ["Remove bo", "Remove them", "Remove cy", "Remove them"] { tab.click(button) }
+    expect not tab.received_text().contains(code_of(eve, monday))
     expect becomes_true(1s, () => watching.has_text(css("h1"), "There's no such exercise."))
     for person in [copy bo, copy cy] {
       expect person.send(Server.exercises.list()).is_empty() and class_names(person).is_empty()

@@ -15,6 +15,7 @@ view ClassScreen(id: Text) at "/classes/{id}" in Shell {
   live marks = await Server.marks.get(id)
   live may_change = await Server.account.is_editor()
   var is_renaming = false
+  var is_code_shown = false
 
   fn remove(member: Member) {
     detail = "{member.label()} will lose sight of this class and its exercises. What they handed in still counts. The code will be replaced, so that they can't use it again."
@@ -24,6 +25,7 @@ view ClassScreen(id: Text) at "/classes/{id}" in Shell {
       accept: "Remove them",
       is_destructive: true,
     ) {
+      @is_code_shown = false  // They may be looking at the projector.
       await Server.classes.remove(id, member.member_id)
       toasts.show("They've been removed, and the code has been replaced.", kind: :success)
     }
@@ -42,7 +44,7 @@ view ClassScreen(id: Text) at "/classes/{id}" in Shell {
   if @is_renaming {
     <RenameDialog id={id} name={@name} on.close={@is_renaming = false}/>
   }
-  <CodeSection id={id} may_change={@may_change}/>
+  <CodeSection id={id} is_shown={edit @is_code_shown} may_change={@may_change}/>
   <section class="stack">
     <hgroup>
       <h2>"Marks"</h2>
@@ -58,9 +60,7 @@ view ClassScreen(id: Text) at "/classes/{id}" in Shell {
   </section>
 }
 
-view CodeSection(id: Text, may_change: Bool) {
-  var is_shown = false
-
+view CodeSection(id: Text, edit is_shown: Bool, may_change: Bool) {
   fn replace_code() {
     detail = "The old one will stop working. Everyone who has joined stays in the class."
     if await dialog.confirm("Replace the code?", detail: detail, accept: "Replace it") {

@@ -80,7 +80,7 @@ view ClassPicker(classes: List<ListedClass>, is_finished: Bool, on.open: ListedC
         </button>
         <button
           class="primary end"
-          disabled={not is_finished or @chosen is none}
+          disabled={not is_finished or @chosen is none or @wants_new}
           on.click={if @chosen is some(class) { await on.open(class) }}
         >
           "Open to the class"

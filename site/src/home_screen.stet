@@ -31,6 +31,8 @@ view HomeScreen() at "/" in Shell {
       <p class="empty">
         if @is_editor {
           "Nothing is open. Write an exercise, and open it when the class is ready."
+        } else if @classes.is_empty() {
+          "Ask your editor for your class's code, and enter it below."
         } else {
           "Nothing is open. An exercise will appear here as soon as your editor opens it."
         }

@@ -75,7 +75,7 @@ fn columns_for(marks: Marks, may_remove: Bool) -> List<Column> {
 
 view ExerciseHeader(exercise: MarksColumn) {
   <th scope="col" class="exercise">
-    <a href="/exercises/{exercise.id}">{exercise.headline}</a>
+    <a href="/exercises/{exercise.id}" title={exercise.headline}>{exercise.headline}</a>
     <div class="muted">"Benchmark {exercise.benchmark}"</div>
   </th>
 }
