@@ -73,11 +73,10 @@ pub fn draft(db: State, editor_id: Str, id: Str) -> ExerciseDraft {
 
 // ## Exercises
 
-// Its whole class may read an exercise, since its secrets are in other tables. Returns none for
-// anyone else.
-fn visible_exercise(db: State, user_id: Str, id: Str) -> Exercise? {
-  found = try db.exercises.get(id)
-  if is_editor_of(found, user_id) or is_member(db, user_id, found.class_id) { found } else { none }
+// Its whole class may read an exercise, since its secrets are in other tables.
+fn is_visible(db: State, user_id: Str, id: Str) -> Bool {
+  db.exercises.read(id, it => is_editor_of(it, user_id) or is_member(db, user_id, it.class_id))
+    == true
 }
 
 // The claims use this in place of the code above, so that a mistake there fails them.
@@ -88,12 +87,15 @@ pub spec fn may_see(db: State, user_id: Text, id: Text) -> Bool {
 
 // The ids of the exercises that a user can see, the oldest first.
 pub fn exercise_ids(db: State, user_id: Str) -> List<Text> {
-  db.exercises.keys_in(:all).filter(id => visible_exercise(db, user_id, id) is not none)
+  db.exercises.keys_in(:all).filter(id => is_visible(db, user_id, id))
 }
 
 pub fn exercise(db: State, user_id: Str, id: Str) -> Exercise {
-  visible_exercise(db, user_id, id)
-    else fail calls.not_found("There's no such exercise. Its editor may have taken it back.")
+  if not is_visible(db, user_id, id) {
+    fail calls.not_found("There's no such exercise. Its editor may have taken it back.")
+  }
+
+  db.exercises.get(id) else panic("it was just read")
 }
 
 pub fn is_editor_of(exercise: Exercise, user_id: Str) -> Bool { exercise.editor_id == user_id }

@@ -53,9 +53,8 @@ pub fn member_ids(db: State, class_id: Text) -> List<Text> {
 pub fn closed_ids(db: State, user_id: Text, class_id: Text) -> List<Text> {
   access.exercise_ids(db, user_id)
     .filter(
-      id => db.exercises.get(id) is some(it)
-        and it.class_id == class_id
-        and it.closed_at is not none
+      id => db.exercises.read(id, it => it.class_id == class_id and it.closed_at is not none)
+        == true
     )
     .sorted_by(id => place_in_closing(db, id))
 }
