@@ -29,19 +29,29 @@ pub fn edits_class(class: Class, user_id: Str) -> Bool { class.editor_id == user
 
 pub fn is_member(db: State, user_id: Str, id: Str) -> Bool { db.memberships.has((id, user_id)) }
 
-// Returns none if there's no such class, or if it's hidden from this user.
-fn visible_class(db: State, user_id: Str, id: Str) -> Class? {
-  class = try db.classes.get(id)
-  if edits_class(class, user_id) or is_member(db, user_id, id) { class } else { none }
+fn is_in_class(db: State, user_id: Str, id: Str) -> Bool {
+  db.classes.get(id) is some(class) and (edits_class(class, user_id) or is_member(db, user_id, id))
 }
 
-// The classes that a user can see, with their ids.
-pub fn classes(db: State, user_id: Str) -> List<(Text, Class)> {
-  db.classes.keys_in(:all).filter_map(id => (id, try visible_class(db, user_id, id)))
+// The claims use this in place of the code above, so that a mistake there fails them.
+pub spec fn may_see_class(db: State, user_id: Text, id: Text) -> Bool {
+  db.classes.row(id) is some(row)
+    and (row.editor_id == user_id or db.memberships.row((id, user_id)) is not none)
+}
+
+pub fn class_ids(db: State, user_id: Str) -> List<Text> {
+  claim every id: Text { result.has(id) == may_see_class(db, user_id, id) }
+  claim result.strictly_sorted((x, y) => x < y)
+
+  db.classes.keys_in(:all).filter(id => is_in_class(db, user_id, id))
 }
 
 pub fn own_class(db: State, user_id: Str, id: Str) -> Class {
-  class = visible_class(db, user_id, id) else fail calls.not_found("There's no such class.")
+  claim succeeds == (db.classes.row(id)?.editor_id == user_id)
+  claim if succeeds { db.classes.row(id) == result }
+
+  if not is_in_class(db, user_id, id) { fail calls.not_found("There's no such class.") }
+  class = db.classes.get(id) else panic("it was just read")
   if not edits_class(class, user_id) {
     fail calls.forbidden("Only this class's editor can do that.")
   }
@@ -87,6 +97,9 @@ pub spec fn may_see(db: State, user_id: Text, id: Text) -> Bool {
 
 // The ids of the exercises that a user can see, the oldest first.
 pub fn exercise_ids(db: State, user_id: Str) -> List<Text> {
+  claim every id: Text { result.has(id) == may_see(db, user_id, id) }
+  claim result.strictly_sorted((x, y) => x < y)
+
   db.exercises.keys_in(:all).filter(id => is_visible(db, user_id, id))
 }
 
@@ -159,6 +172,15 @@ pub fn own_version(db: State, user_id: Str, id: Str) -> Version? {
 // All that was handed in, by trainee id. Returns none until the exercise is closed.
 pub fn revealed_versions(db: State, id: Str) -> List<(Text, Version)>? {
   claim (result is not none) == is_closed(db, id)
+  claim if result is some(found) {
+    found.strictly_sorted((x, y) => x.0 < y.0)
+      and (every entry in found { inside(db.handed_in.row((id, entry.0))) == entry.1 })
+      and (every trainee_id: Text {
+        if inside(db.handed_in.row((id, trainee_id))) is some(version) {
+          found.has((trainee_id, version))
+        }
+      })
+  }
 
   if db.exercises.get(id)?.closed_at is none { return none }
   db.handed_in.keys_in(:under(id)).map(key => {

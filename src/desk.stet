@@ -26,6 +26,13 @@ pub fn roll_of(user: User, db: State, id: Str, members: [Member]) -> List<RollEn
 }
 
 fn roll_entry(db: State, id: Str, class_id: Str, member: Member) -> RollEntry? {
+  // Nobody who has handed in is left out, and the roll never waits for an outsider.
+  claim if db.handed_in.has((id, member.id)) {
+    result?.stage == :handed_in
+  } else if not db.memberships.has((class_id, member.id)) {
+    result is none
+  }
+
   stage = stage_of(db, id, member.id)
   if stage is not :handed_in and not access.is_member(db, member.id, class_id) { return none }
   is_expected = roles.with_rank(member.role) is :trainee and not member.disabled

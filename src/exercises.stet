@@ -21,6 +21,8 @@ pub data ShownExercise {
 }
 
 export query get(user: User, db: State, id: Text) -> ShownExercise {
+  claim succeeds == access.may_see(db, user.id, id)
+
   exercise = access.exercise(db, user.id, id)
   Exercise { class_id, headline, briefing, passages, opened_at, closed_at, .. } = exercise
   ShownExercise {
@@ -54,6 +56,8 @@ pub data ListedExercise {
 
 // The newest come first.
 export query list(user: User, db: State) -> List<ListedExercise> {
+  claim succeeds and result.map(it => it.id) == access.exercise_ids(db, user.id).reversed()
+
   access.exercise_ids(db, user.id).reversed().map(id => {
     listed(db, user.id, id, db.exercises.get(id) else panic("that key was just listed"))
   })

@@ -6,9 +6,11 @@ import ./access
 import ./account
 import ./bylines
 import ./bylines { name_key }
+import ./classes
 import ./exercises { Mark }
-import ./results
-import ./state { database, Exercise, State }
+import ./results { Results }
+import ./roles { Role }
+import ./state { database, State, inside }
 
 // There's a score for each row, which is none if that member didn't hand in.
 pub data MarksColumn { key id: Text, headline: Text, benchmark: Int, scores: List<Int?> }
@@ -25,6 +27,39 @@ export query get(user: User, id: Text) -> Marks {
 
 // The secrecy proofs can't call a query that reads the accounts, so put all of its logic here.
 pub fn marks_of(user: User, db: State, class_id: Text, accounts: Members) -> Marks {
+  claim succeeds == classes.is_editor(db, user.id, class_id)
+
+  claim if succeeds {
+    result.rows.map(it => it.member_id) == member_ids(db, class_id)
+  }
+
+  claim if succeeds {
+    result.columns.map(it => it.id) == closed_ids(db, user.id, class_id)
+  }
+
+  // Each cell and benchmark is right, and each total is its own row's.
+  claim if succeeds {
+    every shown in result.columns { is_scored(db, user.id, shown, member_ids(db, class_id)) }
+  }
+
+  claim if succeeds {
+    every i, row in result.rows { row.total == total(result.columns, i) }
+  }
+
+  // An editor gets a member's address just where another member has the same name today.
+  claim if succeeds {
+    every row in result.rows {
+      is_shared = result.rows.count(it => name_key(it.name) == name_key(row.name)) > 1
+      db.names.row(row.member_id) == row.name
+        and row.email
+          == if is_shared and user.role >= Role.editor.rank() {
+            accounts.get(row.member_id)?.name
+          } else {
+            none
+          }
+    }
+  }
+
   _ = access.own_class(db, user.id, class_id)
   members = member_ids(db, class_id)
   columns = closed_ids(db, user.id, class_id).map(id => column(db, user.id, id, members))
@@ -46,11 +81,20 @@ pub fn marks_of(user: User, db: State, class_id: Text, accounts: Members) -> Mar
 
 // An original class may have an invitation that has since been withdrawn, which has no name.
 pub fn member_ids(db: State, class_id: Text) -> List<Text> {
+  claim every id: Text {
+    result.has(id) == (db.memberships.has((class_id, id)) and db.names.has(id))
+  }
+
+  claim result.strictly_sorted((x, y) => x < y)
+
   db.memberships.keys_in(:under(class_id)).map(it => it.1).filter(it => db.names.has(it))
 }
 
 // In the order of closing.
 pub fn closed_ids(db: State, user_id: Text, class_id: Text) -> List<Text> {
+  claim every id: Text { result.has(id) == is_marked(db, user_id, class_id, id) }
+  claim result.strictly_sorted((x, y) => closed_before(db, x, y))
+
   access.exercise_ids(db, user_id)
     .filter(
       id => db.exercises.read(id, it => it.class_id == class_id and it.closed_at is not none)
@@ -59,12 +103,15 @@ pub fn closed_ids(db: State, user_id: Text, class_id: Text) -> List<Text> {
     .sorted_by(id => place_in_closing(db, id))
 }
 
-fn place_in_closing(db: State, id: Text) -> (Text, Moment) {
+fn place_in_closing(db: State, id: Text) -> (Text, Moment, Text) {
   exercise = db.exercises.get(id) else panic("that key was just listed")
-  (exercise.closing_id, exercise.closed_at else panic("it's closed"))
+  (exercise.closing_id, exercise.closed_at else panic("it's closed"), id)
 }
 
 pub fn column(db: State, user_id: Text, id: Text, members: [Text]) -> MarksColumn {
+  claim result.id == id
+  claim if db.exercises.row(id)?.closed_at is not none { is_scored(db, user_id, result, members) }
+
   exercise = db.exercises.get(id) else panic("that key was just listed")
   answers = results.answers_for(db, user_id, id, exercise) else panic("it's closed")
   MarksColumn {
@@ -80,9 +127,72 @@ pub fn column(db: State, user_id: Text, id: Text, members: [Text]) -> MarksColum
 
 // Only the exercises that they handed in count, and it's none if there aren't any.
 fn total(columns: [MarksColumn], row: Size) -> Mark? {
+  spec counted = columns.filter(it => it.scores[row] is not none)
+  claim (result is none) == counted.is_empty()
+  claim if result is some(mark) {
+    mark.score == counted.sum(it => it.scores[row] else 0)
+      and mark.benchmark == counted.sum(it => it.benchmark)
+  }
+
   if columns.all(it => it.scores[row] is none) { return none }
   Mark {
     score: columns.sum(it => it.scores[row] else 0),
     benchmark: columns.sum(it => if it.scores[row] is none { 0 } else { it.benchmark }),
+  }
+}
+
+spec fn is_marked(db: State, user_id: Text, class_id: Text, id: Text) -> Bool {
+  access.may_see(db, user_id, id)
+    and db.exercises.row(id) is some(it)
+    and it.class_id == class_id
+    and it.closed_at is not none
+}
+
+// Those that an earlier release closed have no `closing_id`, so they come first, and go by the
+// clock.
+pub spec fn closed_before(db: State, one: Text, other: Text) -> Bool {
+  (x, y) = (db.exercises.row(one), db.exercises.row(other))
+  (x?.closing_id else "", x?.closed_at else Moment.epoch(), one)
+    < (y?.closing_id else "", y?.closed_at else Moment.epoch(), other)
+}
+
+spec fn is_scored(db: State, user_id: Text, shown: MarksColumn, members: [Text]) -> Bool {
+  exercise = db.exercises.row(shown.id) else return false
+  answers = results.answers_for(db, user_id, shown.id, exercise) else return false
+  shown.headline == exercise.headline
+    and shown.benchmark == score(benchmark(answers.paragraphs), answers.limits)
+    and shown.scores.size == members.size
+    and every i, member_id in members {
+      match inside(db.handed_in.row((shown.id, member_id))) {
+        some(version) => shown.scores[i] == score(answers.story(version.order), answers.limits)
+        none => shown.scores[i] is none
+      }
+    }
+}
+
+// Every column has a reveal, which anyone in the class may have asked for. A cell has the score
+// that the page works out from it, and is a dash just if it has no version by that member.
+pub proof fn marks_match_reveals(
+  db: State,
+  editor: User,
+  reader: User,
+  class_id: Text,
+  accounts: Members,
+  place: Size,
+  row: Size,
+) {
+  claim if marks_of(editor, db, class_id, accounts) returns marks
+      and marks.columns.get(place) is some(shown)
+      and marks.rows.get(row) is some(member)
+      and results.results_of(reader, db, shown.id, accounts) returns revealed {
+    revealed is some(Results { answers, versions })
+      and shown.benchmark == score(benchmark(answers.paragraphs), answers.limits)
+      and (shown.scores[row] is none)
+        == (every version in versions { version.trainee_id != member.member_id })
+      and every version in versions {
+        if version.trainee_id == member.member_id {
+          shown.scores[row] == score(answers.story(version.order), answers.limits)
+        }
+      }
   }
 }

@@ -5,20 +5,29 @@
 import server/backend { Staff, User }
 import server/members { Member, Members }
 import server/private_rows { Private }
-import server/store
 import ../share/answers { Answers }
 import ../share/exercise_draft { ExerciseDraft }
 import ./access
+import ./classes { ListedClass }
 import ./desk { RollEntry }
 import ./drafts { ListedDraft }
 import ./exercises { ListedExercise, ShownExercise }
+import ./listing_proofs {
+  same_class_ids, same_exercise_ids, same_keys_are_listed, same_marks, same_versions,
+}
+import ./marks { Marks }
 import ./results { Results }
 import ./roles { Role }
-import ./state { AnswerKey, Exercise, State, Version }
+import ./state { AnswerKey, Class, Code, Exercise, State, Version }
 import ./versions { MyWork }
 
-// Every query about exercises, orders or drafts, with its arguments. Add a case for each new one.
+// Every query about classes, exercises, orders or drafts, with its arguments. Add a case for each
+// new one.
 pub type Query =
+  | class_list(user: User)
+  | class_name(user: User, id: Text)
+  | code(user: User, id: Text)
+  | marks(user: User, id: Text, accounts: Members)
   | exercise(user: User, id: Text)
   | exercise_list(user: User)
   | results(user: User, id: Text, accounts: Members)
@@ -28,15 +37,20 @@ pub type Query =
   | draft(editor: Staff, id: Text)
   | draft_list(editor: Staff)
 
-fn Query.caller_id(self) -> Text {
+pub fn Query.caller_id(self) -> Text {
   match self {
+    :class_list(user) | :class_name(user, _) | :code(user, _) | :marks(user, _, _) => user.id
     :exercise(user, _) | :exercise_list(user) | :results(user, _, _) => user.id
     :my_work(user, _) | :answers(user, _) | :roll(user, _, _) => user.id
     :draft(editor, _) | :draft_list(editor) => editor.id
   }
 }
 
-type Reply =
+pub type Reply =
+  | class_list(List<ListedClass>)
+  | class_name(Text)
+  | code(Text)
+  | marks(Marks)
   | exercise(ShownExercise)
   | exercise_list(List<ListedExercise>)
   | results(Results?)
@@ -46,8 +60,12 @@ type Reply =
   | draft(ExerciseDraft)
   | draft_list(List<ListedDraft>)
 
-fn reply_to(db: State, query: Query) -> Reply {
+pub fn reply_to(db: State, query: Query) -> Reply {
   match query {
+    :class_list(user) => :class_list(classes.list(user, db))
+    :class_name(user, id) => :class_name(classes.name(user, db, id))
+    :code(user, id) => :code(classes.code(user, db, id))
+    :marks(user, id, accounts) => :marks(marks.marks_of(user, db, id, accounts))
     :exercise(user, id) => :exercise(exercises.get(user, db, id))
     :exercise_list(user) => :exercise_list(exercises.list(user, db))
     :results(user, id, accounts) => :results(results.results_of(user, db, id, accounts))
@@ -81,8 +99,14 @@ pub fn key_is_hidden(
 
   db.answer_keys.put(id, Private(editor_id, one))
   before = outcome(() => reply_to(db, query))
+  spec first = db
   db.answer_keys.put(id, Private(editor_id, other))
   after = outcome(() => reply_to(db, query))
+  if query is :marks(user, class_id, accounts) {
+    proof same_marks(first, db, user, class_id, accounts)
+    prove identical(before, after)
+  }
+
   proof_only(identical(before, after))
 }
 
@@ -108,12 +132,15 @@ pub fn version_is_hidden(
 
   // Another exercise's reveal walks the table that has changed, but finds the same rows.
   if query is :results(_, asked, _) {
-    proof same_keys_are_listed(first.handed_in, db.handed_in, asked)
-    prove if access.revealed_versions(first, asked) returns was
-        and access.revealed_versions(db, asked) returns now {
-      identical(was, now)
+    if asked != id {
+      proof same_versions(first, db, asked)
     }
 
+    prove identical(before, after)
+  }
+
+  if query is :marks(user, class_id, accounts) {
+    proof same_marks(first, db, user, class_id, accounts)
     prove identical(before, after)
   }
 
@@ -170,6 +197,43 @@ pub fn draft_is_hidden(
   proof_only(identical(before, after))
 }
 
+// Only a class's editor can tell what its code is, or was when someone joined.
+pub fn code_is_hidden(
+  edit db: State,
+  query: Query,
+  id: Text,
+  member_id: Text,
+  one: Text,
+  other: Text,
+) -> ProofOnly<Bool> fails nothing {
+  claim result
+
+  Class { editor_id, .. } = db.classes.get(id) else return proof_only(true)
+  if query.caller_id() == editor_id { return proof_only(true) }
+
+  put_code(edit db, id, member_id, Private(editor_id, one))
+  before = outcome(() => reply_to(db, query))
+  spec first = db
+  put_code(edit db, id, member_id, Private(editor_id, other))
+  after = outcome(() => reply_to(db, query))
+  proof same_class_ids(first, db, query.caller_id())
+  proof same_exercise_ids(first, db, query.caller_id())
+  if query is :marks(user, class_id, accounts) {
+    proof same_marks(first, db, user, class_id, accounts)
+    prove identical(before, after)
+  }
+
+  prove if query is :exercise_list(_) { identical(before, after) }
+  prove if query is :class_list(_) { identical(before, after) }
+  prove if query is :roll(_, _, _) { identical(before, after) }
+  proof_only(identical(before, after))
+}
+
+pub fn put_code(edit db: State, id: Text, member_id: Text, code: Code) {
+  db.codes.put(id, code)
+  if db.memberships.has((id, member_id)) { db.memberships.put((id, member_id), code) }
+}
+
 // A trainee gets the same reveal whatever the accounts hold.
 pub fn reveal_hides_emails(
   db: State,
@@ -187,6 +251,23 @@ pub fn reveal_hides_emails(
   proof_only(identical(before, after))
 }
 
+// An editor who was demoted still gets their marks, which are the same whatever the accounts hold.
+pub fn marks_hide_emails(
+  db: State,
+  user: User,
+  id: Text,
+  one: Members,
+  other: Members,
+) -> ProofOnly<Bool> fails nothing {
+  claim result
+
+  if user.role >= Role.editor.rank() { return proof_only(true) }
+
+  before = outcome(() => marks.marks_of(user, db, id, one))
+  after = outcome(() => marks.marks_of(user, db, id, other))
+  proof_only(identical(before, after))
+}
+
 // An editor who was demoted still gets their roll, which is the same whatever anyone's address is.
 pub fn roll_hides_emails(db: State, user: User, id: Text, members: List<Member>) -> ProofOnly<Bool>
     fails nothing {
@@ -195,21 +276,4 @@ pub fn roll_hides_emails(db: State, user: User, id: Text, members: List<Member>)
   before = outcome(() => desk.roll_of(user, db, id, members))
   after = outcome(() => desk.roll_of(user, db, id, members.map(it => Member { ..it, name: "" })))
   proof_only(identical(before, after))
-}
-
-proof fn same_keys_are_listed<V: Copy + Owned>(
-  a: store.Table<(Text, Text), V>,
-  b: store.Table<(Text, Text), V>,
-  id: Text,
-) {
-  require every key: (Text, Text) { key.0 != id or (a.row(key) is none) == (b.row(key) is none) }
-  claim identical(a.keys_in(:under(id)), b.keys_in(:under(id)))
-
-  (xs, ys) = (a.keys_in(:under(id)), b.keys_in(:under(id)))
-  prove every i in 1..xs.size { xs[i - 1] < xs[i] }
-  prove xs.strictly_sorted((x, y) => x < y)
-  prove ys.strictly_sorted((x, y) => x < y)
-  prove every x in xs { ys.has(x) }
-  prove every y in ys { xs.has(y) }
-  same_members_sorted(xs, ys, (x, y) => x < y)
 }

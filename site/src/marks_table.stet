@@ -80,7 +80,7 @@ view ExerciseHeader(exercise: MarksColumn) {
   </th>
 }
 
-view Score(exercise: MarksColumn?, member: Member) {
+view Score(exercise: read MarksColumn?, member: Member) {
   if exercise is some(it) and it.scores.get(member.place) is some(some(points)) {
     <a class="score" href="/exercises/{it.id}/versions/{member.member_id}">"{points}"</a>
   } else {
