@@ -25,7 +25,7 @@ pub fn roll_of(user: User, db: State, id: Str, members: [Member]) -> List<RollEn
   members.map(member => roll_entry(db, id, exercise.class_id, member)).filter_map(entry => entry)
 }
 
-fn roll_entry(db: State, id: Str, class_id: Str, member: Member) -> RollEntry? {
+pub fn roll_entry(db: State, id: Str, class_id: Str, member: Member) -> RollEntry? {
   // Nobody who has handed in is left out, and the roll never waits for an outsider.
   claim if db.handed_in.has((id, member.id)) {
     result?.stage == :handed_in

@@ -63,7 +63,7 @@ export query list(user: User, db: State) -> List<ListedExercise> {
   })
 }
 
-fn listed(db: State, user_id: Str, id: Str, exercise: Exercise) -> ListedExercise {
+pub fn listed(db: State, user_id: Str, id: Str, exercise: Exercise) -> ListedExercise {
   ListedExercise {
     id,
     headline: exercise.headline,

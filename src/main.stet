@@ -14,6 +14,7 @@ import server/private_rows
 import server/saved_state
 import ./access
 import ./bylines
+import ./class_secrecy
 import ./classes
 import ./desk
 import ./drafts
@@ -39,8 +40,8 @@ claim never uses private_rows.read_as except [
   state.State.invariants,
 ]
 
-// And only these can get to them. Before you list an export here, add it to secrecy.stet or
-// write_secrecy.stet, so that it's proved to keep the secrets.
+// And only these can get to them. Before you list an export here, add it to secrecy.stet, or to
+// write_secrecy.stet and class_secrecy.stet, so that it's proved to keep the secrets.
 claim never uses private_rows.read_as except [
   classes.code,
   desk.answers,

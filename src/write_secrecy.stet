@@ -4,9 +4,10 @@
 import calls { Edit, Seen }
 import server/backend { Staff, Tx }
 import server/private_rows { Private }
-import ../share/entries { Headline }
+import ../share/entries { ClassName, Headline }
 import ../share/exercise_draft { ExerciseDraft }
 import ../share/order { Order }
+import ./classes { Creation, Removal, Replacement }
 import ./desk
 import ./drafts
 import ./opening { Opening }
@@ -24,7 +25,8 @@ pub type Secret =
 pub data Trial { db: State, tx: Tx, secret: Secret }
 type Verdict = ProofOnly<Bool>
 
-// Every mutation of exercises, orders or drafts has a proof here. Add one for each that's new.
+// Every mutation of classes, exercises, orders or drafts has a proof here. Add one for each that's
+// new.
 
 pub fn arrange(trial: Trial, id: Text, order: Order) -> Verdict fails nothing {
   claim result
@@ -87,6 +89,37 @@ pub fn delete(trial: Trial, editor: Staff, id: Text, seen: Seen<ExerciseDraft>) 
   tells_nothing(trial, (edit db, edit tx) => drafts.delete(editor, edit db, edit tx, id, seen))
 }
 
+pub fn create_class(trial: Trial, editor: Staff, change: Creation) -> Verdict fails nothing {
+  claim result
+
+  tells_nothing(trial, (edit db, edit tx) => change.save(editor, edit db, edit tx))
+}
+
+pub fn rename(trial: Trial, editor: Staff, id: Text, change: Edit<ClassName>) -> Verdict
+    fails nothing {
+  claim result
+
+  tells_nothing(trial, (edit db, edit tx) => classes.rename(editor, edit db, edit tx, id, change))
+}
+
+pub fn replace_code(trial: Trial, editor: Staff, change: Replacement) -> Verdict fails nothing {
+  claim result
+
+  tells_nothing(trial, (edit db, edit tx) => change.save(editor, edit db, edit tx))
+}
+
+pub fn remove(trial: Trial, editor: Staff, change: Removal) -> Verdict fails nothing {
+  claim result
+
+  tells_nothing(trial, (edit db, edit tx) => change.save(editor, edit db, edit tx))
+}
+
+pub fn join(trial: Trial, code: Text) -> Verdict fails nothing {
+  claim result
+
+  tells_nothing(trial, (edit db, edit tx) => classes.join(edit db, edit tx, code))
+}
+
 inline fn tells_nothing<R: Owned, E>(
   trial: Trial,
   write: fn(edit State, edit Tx) -> R fails E,
@@ -123,7 +156,7 @@ inline fn tells_nothing<R: Owned, E>(
 }
 
 // Returns the reply, and what would be saved.
-inline fn dry_run<R: Owned, E>(
+pub inline fn dry_run<R: Owned, E>(
   before: State,
   tx: Tx,
   write: fn(edit State, edit Tx) -> R fails E,
