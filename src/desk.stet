@@ -21,18 +21,26 @@ export query roll(user: User, id: Text) -> List<RollEntry> {
 
 // The secrecy proofs can't call a query that reads the accounts, so put all of its logic here.
 pub fn roll_of(user: User, db: State, id: Str, members: [Member]) -> List<RollEntry> {
+  // Nobody who has handed in is left out, and the roll never waits for an outsider.
+  claim if succeeds {
+    every member in members {
+      if db.handed_in.has((id, member.id)) {
+        any entry in result { entry.id == member.id and entry.stage is :handed_in }
+      }
+    }
+  }
+
+  claim if succeeds and db.exercises.row(id) is some(row) {
+    every entry in result {
+      db.handed_in.has((id, entry.id)) or db.memberships.has((row.class_id, entry.id))
+    }
+  }
+
   exercise = access.own_exercise(db, user.id, id)
   members.map(member => roll_entry(db, id, exercise.class_id, member)).filter_map(entry => entry)
 }
 
 pub fn roll_entry(db: State, id: Str, class_id: Str, member: Member) -> RollEntry? {
-  // Nobody who has handed in is left out, and the roll never waits for an outsider.
-  claim if db.handed_in.has((id, member.id)) {
-    result?.stage == :handed_in
-  } else if not db.memberships.has((class_id, member.id)) {
-    result is none
-  }
-
   stage = stage_of(db, id, member.id)
   if stage is not :handed_in and not access.is_member(db, member.id, class_id) { return none }
   is_expected = roles.with_rank(member.role) is :trainee and not member.disabled
