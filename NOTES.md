@@ -55,7 +55,9 @@ None.
 - A code is 12 random letters and digits, with no 0, 1, I, L or O. Capitals and spaces don't matter.
   Entering the code of a class that you're in, or edit, changes nothing. Replacing it keeps the
   members, and nobody can leave a class by themselves.
-- A draft is opened in one of its editor's classes. If it's taken back, it can go to any of them.
+- The code stays folded away until it's asked for, and folds again when someone is removed.
+- A draft is opened in one of its editor's classes, and none is picked for them if they have several.
+  If it's taken back, it can go to any of them.
 - Someone who is removed loses sight of the class at once. Their hand-ins still count, block a
   take-back and are revealed, and their work is there if they rejoin.
 - The roll has everyone who has handed in, any member who has begun, and any other member who is a
