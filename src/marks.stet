@@ -89,7 +89,12 @@ pub fn member_ids(db: State, class_id: Text) -> List<Text> {
 
   claim result.strictly_sorted((x, y) => x < y)
 
-  db.memberships.keys_in(:under(class_id)).map(it => it.1).filter(it => db.names.has(it))
+  keys = db.memberships.keys_in(:under(class_id))
+  ids = keys.map(it => it.1)
+  prove every i in 1..keys.size { keys[i - 1] < keys[i] and keys[i - 1].0 == keys[i].0 }
+  prove every i in 1..ids.size { ids[i - 1] < ids[i] }
+  prove ids.strictly_sorted((x, y) => x < y)
+  ids.filter(it => db.names.has(it))
 }
 
 // In the order of closing.
