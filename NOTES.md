@@ -1,7 +1,13 @@
 # Notes
 
 ## Open questions
-None.
+- **May a colleague use a story again while it's still open?** The ticket offers the button to
+  "editors and admins", but the draft has the answers, which rule 2 hides from them. So for now they
+  have to wait for the close. The exercise's own editor doesn't.
+- **Should an editor be warned that two classes with one story can spoil it for each other?** The
+  first reveal shows the answers to that class, so someone who is in both knows them for the other,
+  as they would if the story had been retyped. For now nothing warns of it, and rule 2 is kept for
+  each exercise by itself.
 
 ## Rules that must always hold
 1. A cut keeps only whole paragraphs from the top, and stops at the first that doesn't fit, even if
@@ -35,6 +41,9 @@ None.
     deleted, and an exercise stays in the class that it was opened in.
 19. Removing a member replaces the code, and leaves their orders as they were.
 20. The marks show only closed exercises, with the same scores as their reveals.
+21. Using a story again changes nothing in the exercise that it came from, and neither does anything
+    that's later done with the draft.
+22. That draft has each paragraph exactly once, with its own importance and note.
 
 ## Who may do what
 - **A visitor** can only sign in or create an account. A new account is a trainee, in no class.
@@ -43,11 +52,11 @@ None.
   its author's name, even if they joined later.
 - **An editor** also creates classes, renames them, replaces their codes, removes their members and
   sees their marks. They write, open and close their own exercises, see who has handed in to them,
-  and invite or disable trainees. In a colleague's class they're like any trainee, except that they
-  see namesakes' addresses.
+  use their stories again, and invite or disable trainees. In a colleague's class they're like any
+  trainee, except that they see namesakes' addresses, and can use a closed exercise's story again.
 - **An editor who was demoted** still sees their classes, with the codes and the marks, and closes
-  their exercises. They can't create or change a class, or take an exercise back. People can still
-  join by the code.
+  their exercises. They can't create or change a class, take an exercise back or use a story again.
+  People can still join by the code.
 - **An admin** is an editor who also gives out roles.
 
 ## Other rules
@@ -86,6 +95,11 @@ None.
   which asks first, or when someone else signs in there, and it may go if their session expires.
 - Opening an exercise shuffles its paragraphs once and letters them, the same for everyone.
 - Taking an exercise back discards any orders in progress. The draft has the shuffled order.
+- Each use of a story makes a separate, ordinary draft, which is the user's even if they're later
+  removed from the class. It has the headline, the briefing, the limits and the rated paragraphs, in
+  the order of their letters, and nothing else. "Use this story again" shows only where it would work.
+- An exercise's screen has its class's current name with the headline, open or closed, and so do the
+  questions that confirm closing it and taking it back.
 - Any hand-in blocks a take-back, even a stranger's whose account has since been disabled.
 - The whole class can see how many have handed in. Only the editor sees who, until the close.
 - A version has the name that its author had at the close, and a later name shows everywhere else.
