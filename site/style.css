@@ -11,7 +11,7 @@
 }
 
 h1 { font-size: 2rem; line-height: 1.15; font-weight: 700 }
-h1, hgroup p, main > nav, dialog p, .toast { overflow-wrap: anywhere }
+h1, hgroup p, main > nav, dialog h2, dialog p, .toast { overflow-wrap: anywhere }
 h2 { font-size: 1.35rem; font-weight: 700 }
 .brand { font-family: var(--font-serif); font-size: 1.2rem; font-weight: 700 }
 .brand svg { background: var(--primary); color: var(--primary-foreground) }
@@ -54,6 +54,9 @@ fieldset[name=code] { display: contents }
   border-radius: 3px;
   font: 700 0.8rem var(--font-sans);
 }
+
+/* The name of an exercise's class, above its headline. */
+.in-class { color: var(--primary-text); font-weight: 600 }
 
 /* A small heading above something larger. */
 .kicker { font: 700 0.75rem var(--font-sans); letter-spacing: 0.06em; text-transform: uppercase }

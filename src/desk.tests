@@ -1,12 +1,13 @@
+import calls { Edit }
 import tasks
 import test_tabs { becomes_true, css }
 import server/scenarios { kill, start, wait }
 import ../share/order { Order }
 import ./account { signed_in }
-import ./classes { enroll, enrolled }
+import ./classes { class_of, enroll, enrolled }
 import ./drafts { editor }
 import ./main { play }
-import ./opening { opened }
+import ./opening { opened, opened_in }
 import ./people { invited }
 import ./roles { Role }
 import ./versions
@@ -38,6 +39,36 @@ test "the editor watches the class hand in, and is warned before closing early" 
     expect tab.has_text(css("dialog"), "2 people haven't handed in.")
     tab.click("Close it")
     expect eve.send(Server.exercises.get(id)).closed_at is not none
+  })
+}
+
+test "an exercise's screen and its questions name its class, as that's called today"
+    with test_tabs {
+  set_time_limit(2m)
+  play(() => {
+    (eve, ann) = (editor("eve"), enrolled("ann"))
+    id = opened(eve)
+    tabs = [eve.open_tab("/exercises/{id}"), ann.open_tab("/exercises/{id}")]
+    for tab in tabs {
+      expect tab.texts(css("main > header hgroup > *")) == ["Monday", "Mill fire"]
+    }
+
+    other = eve.open_tab("/exercises/{opened_in(eve, eve.send(Server.classes.create("Thursday")))}")
+    expect other.texts(css("main > header hgroup > *")) == ["Thursday", "Mill fire"]
+    other.click("Close and reveal")
+    expect other.is_visible("Close this exercise in Thursday?")
+    for button in ["Cancel", "Take back to edit"] { other.click(button) }
+    expect other.is_visible("Take this exercise back from Thursday?")
+
+    eve.send(Server.desk.close(id))
+    widest = "W".repeat(60)
+    _ = eve.send(Server.classes.rename(class_of(eve), Edit.of("Monday", widest)))
+    for tab in tabs {
+      expect becomes_true(15s, () => tab.texts(css(".in-class")) == [widest])
+      expect tab.is_visible("Answer key")
+      tab.resize(390, 800)
+      expect not tab.overflows_horizontally(css("html"))
+    }
   })
 }
 

@@ -11,6 +11,7 @@ import ./versions { Progress }
 pub data ShownExercise {
   key id: Text,
   class_id: Text,
+  class_name: Text,
   headline: Text,
   briefing: Text,
   editor_name: Text,
@@ -28,6 +29,7 @@ export query get(user: User, db: State, id: Text) -> ShownExercise {
   ShownExercise {
     id,
     class_id,
+    class_name: class_name(db, exercise),
     headline,
     briefing,
     editor_name: account.name_of(db, exercise.editor_id),
@@ -36,6 +38,10 @@ export query get(user: User, db: State, id: Text) -> ShownExercise {
     opened_at,
     closed_at,
   }
+}
+
+fn class_name(db: State, exercise: Exercise) -> Text {
+  db.classes.get(exercise.class_id)?.name else panic("an exercise has a class")
 }
 
 pub data Mark { score: Int, benchmark: Int }
@@ -67,7 +73,7 @@ pub fn listed(db: State, user_id: Str, id: Str, exercise: Exercise) -> ListedExe
   ListedExercise {
     id,
     headline: exercise.headline,
-    class_name: db.classes.get(exercise.class_id)?.name else panic("an exercise has a class"),
+    class_name: class_name(db, exercise),
     editor_name: account.name_of(db, exercise.editor_id),
     is_mine: access.is_editor_of(exercise, user_id),
     paragraph_count: exercise.passages.size,

@@ -9,7 +9,7 @@ import ./classes { join_class }
 import ./desk
 import ./drafts { editor, mill_fire, rated, write }
 import ./main { play }
-import ./opening { opened }
+import ./opening { opened, opened_in }
 import ./sample { ferry_story }
 import ./versions
 import ./results
@@ -154,6 +154,22 @@ test "every screen that shows a name fits, when everyone has the widest" {
         }
       }
       else => expect_to_fit(eve.open_tab("/{screen}"))
+    }
+  })
+}
+
+test "the questions that name an exercise's class fit, when it has the widest name" {
+  set_time_limit(2m)
+  play(() => {
+    eve = editor("eve")
+    class_id = eve.send(Server.classes.create("W".repeat(60)))
+    tab = eve.open_tab("/exercises/{opened_in(eve, class_id)}")
+    expect_to_fit(tab)
+    for button in ["Close and reveal", "Take back to edit"] {
+      tab.click(button)
+      expect_to_fit(tab)
+      expect not tab.overflows_horizontally(css("dialog[open]"))
+      tab.click("Cancel")
     }
   })
 }

@@ -7,13 +7,14 @@ import widgets/dialog
 import ../../share/cutting { benchmark }
 import ../../src/account
 import ../../src/desk { RollEntry, Stage }
+import ../../src/exercises { ShownExercise }
 import ../../src/opening
 import ./chart { Chart }
 import ./three_cuts { ThreeCuts }
 
-pub view EditorsDesk(id: Text, class_id: Text, headline: Str) {
+pub view EditorsDesk(exercise: ShownExercise) {
   var is_peeking = false
-  live loaded = Server.desk.roll(id)
+  live loaded = Server.desk.roll(exercise.id)
   live is_still_editor = Server.account.is_editor()
 
   if @loaded is some(roll) {
@@ -27,9 +28,9 @@ pub view EditorsDesk(id: Text, class_id: Text, headline: Str) {
         ></progress>
       </div>
       if @is_still_editor == true and count_done(roll) == 0 {
-        <button class="ghost" on.click={await take_back(id)}>"Take back to edit"</button>
+        <button class="ghost" on.click={await take_back(exercise)}>"Take back to edit"</button>
       }
-      <button class="primary" on.click={await close(id, roll)}>
+      <button class="primary" on.click={await close(exercise, roll)}>
         <Icon name={icons.scissors}/>"Close and reveal"
       </button>
     </div>
@@ -37,7 +38,7 @@ pub view EditorsDesk(id: Text, class_id: Text, headline: Str) {
       <p class="empty">
         <span>
           "This class has no trainees yet. Give them "
-          <a href="/classes/{class_id}">"its code"</a> "."
+          <a href="/classes/{exercise.class_id}">"its code"</a> "."
         </span>
       </p>
     } else {
@@ -58,7 +59,7 @@ pub view EditorsDesk(id: Text, class_id: Text, headline: Str) {
         if @is_peeking { "Hide the answers" } else { "Show the answers" }
       </button>
     </header>
-    if @is_peeking { <Peek id={id} headline={headline}/> }
+    if @is_peeking { <Peek id={exercise.id} headline={exercise.headline}/> }
   </section>
 }
 
@@ -74,7 +75,7 @@ view Peek(id: Text, headline: Str) {
 
 fn count_done(roll: [RollEntry]) -> Int { roll.count(it => it.stage is :handed_in) }
 
-fn close(id: Text, roll: List<RollEntry>) {
+fn close(exercise: ShownExercise, roll: List<RollEntry>) {
   missing = roll.size - count_done(roll)
   warning = if missing == 0 {
     ""
@@ -83,16 +84,18 @@ fn close(id: Text, roll: List<RollEntry>) {
   }
 
   detail = "{warning}Everyone will see the cuts, and no order can change. This can't be undone."
-  if await dialog.confirm("Close this exercise?", detail: detail, accept: "Close it") {
-    await Server.desk.close(id)
+  question = "Close this exercise in {exercise.class_name}?"
+  if await dialog.confirm(question, detail: detail, accept: "Close it") {
+    await Server.desk.close(exercise.id)
   }
 }
 
-fn take_back(id: Text) {
+fn take_back(exercise: ShownExercise) {
+  question = "Take this exercise back from {exercise.class_name}?"
   detail =
     "It becomes a draft again, and anyone who has begun arranging it will have to start over."
-  if await dialog.confirm("Take this exercise back?", detail: detail, accept: "Take it back") {
-    draft_id = await Server.opening.take_back(id)
+  if await dialog.confirm(question, detail: detail, accept: "Take it back") {
+    draft_id = await Server.opening.take_back(exercise.id)
     router.replace("/drafts/{draft_id}/edit")
   }
 }

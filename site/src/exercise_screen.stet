@@ -15,6 +15,7 @@ view ExerciseScreen(id: Text, edit tab: Tab = :story) at "/exercises/{id}" in Sh
   <title>{@exercise.headline}</title>
   <header>
     <hgroup>
+      <p class="in-class">{@exercise.class_name}</p>
       <h1>{@exercise.headline}</h1>
       if not @exercise.briefing.is_blank() { <p>{@exercise.briefing}</p> }
     </hgroup>
@@ -22,7 +23,7 @@ view ExerciseScreen(id: Text, edit tab: Tab = :story) at "/exercises/{id}" in Sh
   if @results is some(results) {
     <RevealTabs exercise={@exercise} results={results} work={@work} tab={edit @tab}/>
   } else if @exercise.is_mine {
-    <EditorsDesk id={id} class_id={@exercise.class_id} headline={@exercise.headline}/>
+    <EditorsDesk exercise={@exercise}/>
   } else {
     <Workbench exercise={@exercise} work={@work}/>
   }

@@ -12,7 +12,6 @@ h3 a::after { content: ""; position: absolute; inset: 0 }
 li:hover h3 { color: var(--primary-text) }
 li::after { content: "→"; color: var(--muted-foreground) }
 small { white-space: normal; overflow-wrap: anywhere }
-.in-class { color: var(--primary-text); font-weight: 600 }
 .kicker { margin-bottom: 0.75rem }
 
 @media (max-width: 40rem) {
