@@ -142,6 +142,20 @@ pub fn exercise_to_work_on(db: State, user_id: Str, id: Str) -> Exercise {
   found
 }
 
+// A draft has the answers, so only its own editor gets one from an exercise that's still open.
+pub fn exercise_to_use_again(db: State, user_id: Str, id: Str) -> Exercise {
+  found = exercise(db, user_id, id)
+  if not may_know_answers(found, user_id) {
+    fail calls.forbidden("This story's answers are hidden until its editor closes the exercise.")
+  }
+
+  found
+}
+
+fn may_know_answers(exercise: Exercise, user_id: Str) -> Bool {
+  is_editor_of(exercise, user_id) or exercise.closed_at is not none
+}
+
 // ## Answer keys
 
 spec fn is_closed(db: State, id: Str) -> Bool { db.exercises.row(id)?.closed_at is not none }

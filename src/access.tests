@@ -118,10 +118,11 @@ test "nothing gives away an open exercise's importances, notes or limits" with s
   set_time_limit(5m)
   two_worlds.run(play, worlds => {
     (eve, ann) = (editor("eve"), enrolled("ann"))
+    (ed, admin) = (enroll(editor("ed")), enroll(signed_in("admin")))
     draft_id = write(eve, mill_fire)
     _ = worlds.secretly_either(
       owner: eve,
-      outsiders: [ann, enroll(editor("ed")), enroll(signed_in("admin")), anonymous()],
+      outsiders: [ann, ed, admin, anonymous()],
       () => eve.post_call(Server.drafts.save(draft_id, Edit.of(mill_fire, mill_fire))),
       () => eve.post_call(
         Server.drafts.save(draft_id, Edit.of(mill_fire, with_other_answers(mill_fire)))
@@ -133,6 +134,10 @@ test "nothing gives away an open exercise's importances, notes or limits" with s
     )
     ann.send(Server.versions.arrange(id, [0, 1, 2, 3, 4]))
     ann.send(Server.versions.hand_in(id, [4, 3, 2, 1, 0]))
+
+    // A draft that's made from the exercise has its answers too.
+    _ = eve.send(Server.opening.use_again(id))
+    for colleague in [ed, admin] { _ = colleague.post_call(Server.opening.use_again(id)) }
   })
 }
 
@@ -243,6 +248,7 @@ fn set_up_users(name: Str) -> Customer {
   _ = (clerk.send(Server.desk.roll(id)), clerk.send(Server.desk.answers(id)))
   clerk.send(Server.desk.close(opened(clerk)))
   _ = clerk.send(Server.opening.take_back(opened(clerk)))
+  _ = clerk.send(Server.opening.use_again(id))
   admin.send(Server.people.invite("gone-{name}", "gone-{name}@example.com", :trainee))
   admin.send(Server.people.withdraw(id_of(admin, "gone-{name}")))
   Customer {

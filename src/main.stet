@@ -53,6 +53,7 @@ claim never uses private_rows.read_as except [
   marks.get,
   opening.Opening.save,
   opening.take_back,
+  opening.use_again,
   results.get,
   versions.mine,
   state.State.rules,

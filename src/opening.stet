@@ -117,6 +117,14 @@ export mutation take_back(_: Staff, edit db: State, edit tx: Tx, id: Text) -> Te
   drafts.add(edit db, edit tx, as_draft(exercise, key))
 }
 
+// Makes a draft of the caller's own from an exercise, which stays as it is. Returns the draft's id.
+export mutation use_again(_: Staff, edit db: State, edit tx: Tx, id: Text) -> Text {
+  exercise = access.exercise_to_use_again(db, tx.user_id, id)
+  key = access.answer_key(db, tx.user_id, id)
+    else panic("it's their own key, or it's been revealed")
+  drafts.add(edit db, edit tx, as_draft(exercise, key))
+}
+
 fn as_draft(exercise: Exercise, key: AnswerKey) -> ExerciseDraft {
   ExerciseDraft {
     headline: exercise.headline,

@@ -205,8 +205,8 @@ test "the largest exercise can be taken back and opened again, with every rating
   })
 }
 
-fn ignoring_order(take draft: ExerciseDraft) -> ExerciseDraft {
-  draft.paragraphs.sort_by(it => it.text[..])
+pub fn ignoring_order(take draft: ExerciseDraft) -> ExerciseDraft {
+  draft.paragraphs.sort_by(it => (it.text[..], it.note[..]))
   for edit paragraph in draft.paragraphs { paragraph.id = 0 }
   draft
 }

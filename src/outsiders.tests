@@ -87,6 +87,7 @@ pub fn refusals(
     caller.post_call(Server.desk.answers(id)),
     caller.post_call(Server.desk.close(id)),
     caller.post_call(Server.opening.take_back(id)),
+    caller.post_call(Server.opening.use_again(id)),
     caller.post_call(Server.opening.open(draft_id, class_id, Seen.of(mill_fire))),
     caller.post_call(Server.marks.get(class_id)),
     caller.post_call(Server.classes.name(class_id)),
