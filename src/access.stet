@@ -152,6 +152,11 @@ pub fn exercise_to_use_again(db: State, user_id: Str, id: Str) -> Exercise {
   found
 }
 
+// For the page's button. The mutation leaves the test of the role to its `Staff` parameter.
+pub fn may_use_again(user: User, exercise: Exercise) -> Bool {
+  user.role >= Role.editor.rank() and may_know_answers(exercise, user.id)
+}
+
 fn may_know_answers(exercise: Exercise, user_id: Str) -> Bool {
   is_editor_of(exercise, user_id) or exercise.closed_at is not none
 }

@@ -16,6 +16,7 @@ pub data ShownExercise {
   briefing: Text,
   editor_name: Text,
   is_mine: Bool,
+  may_use_again: Bool,
   passages: List<Passage>,
   opened_at: Moment,
   closed_at: Moment?,
@@ -34,6 +35,7 @@ export query get(user: User, db: State, id: Text) -> ShownExercise {
     briefing,
     editor_name: account.name_of(db, exercise.editor_id),
     is_mine: access.is_editor_of(exercise, user.id),
+    may_use_again: access.may_use_again(user, exercise),
     passages,
     opened_at,
     closed_at,

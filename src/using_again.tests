@@ -1,7 +1,7 @@
 // Making a new draft from an exercise's story.
 import calls { Edit, Seen }
 import tasks
-import test_tabs
+import test_tabs { BrowserTab, css }
 import server/scenarios { TestClient, kill, start }
 import ../share/entries { Importance }
 import ../share/exercise_draft { ExerciseDraft }
@@ -11,12 +11,13 @@ import ./desk
 import ./drafts { editor, rated }
 import ./exercises
 import ./main { play }
-import ./marks { roads_first }
+import ./marks { roads_first, rows_on }
 import ./opening { ignoring_order, opened }
 import ./original_classes { upgrade }
 import ./people { id_of }
 import ./results
-import ./versions { hand_in_as }
+import ./roles { Role }
+import ./versions { hand_in_as, letters_on, move_up }
 
 with scenarios, test_tabs
 
@@ -64,6 +65,111 @@ fn drafts_of(author: TestClient) -> List<ExerciseDraft> {
   author.send(Server.drafts.list()).map(it => author.send(Server.drafts.get(it.id)))
 }
 
+const button = "Use this story again"
+
+// Opens the draft that's on the screen in Thursday, and returns the exercise's id.
+fn open_on_thursday(tab: BrowserTab) -> Text {
+  tab.type("Class", "Thursday")
+  for step in ["Open to the class", "Open it"] { tab.click(step) }
+  tab.address().strip_prefix("/exercises/") else panic("it wasn't opened")
+}
+
+fn authors(reader: TestClient, id: Str) -> List<Text> {
+  reader.open_tab("/exercises/{id}?tab=class").texts(css(".row-link"))
+}
+
+fn marks_in(eve: TestClient, class_id: Str) -> List<Text> {
+  rows_on(eve.open_tab("/classes/{class_id}"))
+}
+
+test "an editor teaches a closed story to a second class, and each keeps its own versions" {
+  set_time_limit(2m)
+  play(() => {
+    Week { eve, cy, thursday, id, .. } = mill_story_open()
+    eve.send(Server.desk.close(id))
+    tab = eve.open_tab("/exercises/{id}")
+    expect not tab.is_visible("The draft shows the answers.")
+    tab.click(button)
+    expect tab.address() == "/drafts/{eve.send(Server.drafts.list())[0].id}"
+    expect drafts_of(eve) == [as_lettered(mill_story, eve, id)]
+    expect tab.texts(css(".cuts h3")) == ["Short: 6 words", "Medium: 9 words", "Long: 12 words"]
+    expect tab.value("Class") == "" and tab.is_disabled("Open to the class")
+
+    again = open_on_thursday(tab)
+    expect tab.is_visible("0 of 1 handed in")
+    hand_in_as(cy, again, "Two Residents Ducks Roads")
+    eve.send(Server.desk.close(again))
+    expect authors(eve, again) == ["cy"] and marks_in(eve, thursday) == ["cy 25 25 of 28"]
+    expect authors(eve, id) == ["bo"]
+    expect marks_in(eve, class_of(eve)) == ["ann – –", "bo 20 20 of 28"]
+  })
+}
+
+test "an editor prepares the next lesson, with other limits, while a class is still at work" {
+  set_time_limit(2m)
+  play(() => {
+    Week { eve, ann, cy, thursday, id } = mill_story_open()
+    move_up(ann.open_tab("/exercises/{id}"), "C")
+    tab = eve.open_tab("/exercises/{id}")
+    expect tab.is_visible("The draft shows the answers.")
+    tab.click(button)
+    monday = eve.open_tab("/exercises/{id}")
+    expect monday.is_visible("1 of 2 handed in")
+    expect letters_on(ann.open_tab("/exercises/{id}")) == "ACBD"
+
+    tab.click("Edit")
+    for (field, limit) in [("Short limit", "3"), ("Medium limit", "7"), ("Long limit", "16")] {
+      tab.type(field, limit)
+    }
+
+    tab.click("Save and preview")
+    for step in ["Close and reveal", "Close it"] { monday.click(step) }
+    again = open_on_thursday(tab)
+    hand_in_as(cy, again, roads_first)
+    eve.send(Server.desk.close(again))
+    expect marks_in(eve, class_of(eve)) == ["ann – –", "bo 20 20 of 28"]
+    expect marks_in(eve, thursday) == ["cy 25 25 of 19"]
+  })
+}
+
+// The screen is opened first, so it has to follow the change of role and the close.
+test "the button is shown exactly when the server would make the draft" {
+  set_time_limit(2m)
+  (is_own, role, is_closed) = (each(false, true), each(Role.all), each(false, true))
+  play(() => {
+    (eve, ed, admin) = (editor("eve"), enroll(editor("ed")), signed_in("admin"))
+    id = opened(eve, mill_story)
+    reader = if is_own { copy eve } else { ed }
+    tab = reader.open_tab("/exercises/{id}")
+    if is_closed { eve.send(Server.desk.close(id)) }
+    admin.send(Server.people.set_role(id_of(admin, if is_own { "eve" } else { "ed" }), role))
+    test_tabs.wait(5s)
+
+    is_allowed = role is not :trainee and (is_own or is_closed)
+    expect tab.is_visible("Mill fire") and tab.is_visible(button) == is_allowed
+    expect reader.post_call(Server.opening.use_again(id)).status()
+      == (if is_allowed { 200 } else { 403 })
+  })
+}
+
+test "each press makes one draft, even if the reply is lost" {
+  set_time_limit(2m)
+  play(() => {
+    eve = editor("eve")
+    tab = eve.open_tab("/exercises/{opened(eve, mill_story)}")
+    tab.set_network(each(:lost_request(1), :lost_reply(1), :repeat(5s)))
+    tab.click(button)
+    test_tabs.wait(45s)
+    [only] = eve.send(Server.drafts.list()) else panic("there should be one draft")
+    expect tab.address() == "/drafts/{only.id}"
+
+    tab.set_network(:ok)
+    tab.back()
+    tab.click(button)
+    expect drafts_of(eve).size == 2
+  })
+}
+
 test "a colleague borrows a closed story, and keeps the draft when they're removed" {
   play(() => {
     Week { eve, id, .. } = mill_story_open()
@@ -101,6 +207,7 @@ test "a trainee, an outsider and a demoted editor are refused, and get no draft"
     Week { eve, ann, id, .. } = mill_story_open()
     eve.send(Server.desk.close(id))
     admin = signed_in("admin")
+    expect not ann.open_tab("/exercises/{id}").is_visible(button)
     expect ann.send(Server.opening.use_again(id)) fails e and e.kind is :forbidden
 
     (real, made_up) = (Server.opening.use_again(id), Server.opening.use_again("0".repeat(32)))
