@@ -161,6 +161,11 @@ fn may_know_answers(exercise: Exercise, user_id: Str) -> Bool {
   is_editor_of(exercise, user_id) or exercise.closed_at is not none
 }
 
+// The claims use this in place of the code above, so that a mistake there fails them.
+pub spec fn may_see_answers(db: State, user_id: Text, id: Text) -> Bool {
+  may_see(db, user_id, id) and (db.exercises.row(id)?.editor_id == user_id or is_closed(db, id))
+}
+
 // ## Answer keys
 
 spec fn is_closed(db: State, id: Str) -> Bool { db.exercises.row(id)?.closed_at is not none }

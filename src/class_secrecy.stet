@@ -166,6 +166,7 @@ pub type Write =
   | close(id: Text)
   | open(editor: Staff, change: Opening)
   | take_back(editor: Staff, id: Text)
+  | use_again(editor: Staff, id: Text)
   | create(editor: Staff, change: Creation)
   | rename(editor: Staff, id: Text, change: Edit<ClassName>)
   | replace_code(editor: Staff, change: Replacement)
@@ -180,6 +181,7 @@ fn apply(edit db: State, edit tx: Tx, write: Write) -> Text {
     :close(id) => desk.close(edit db, edit tx, id)
     :open(editor, change) => return change.save(editor, edit db, edit tx)
     :take_back(editor, id) => return opening.take_back(editor, edit db, edit tx, id)
+    :use_again(editor, id) => return opening.use_again(editor, edit db, edit tx, id)
     :create(editor, change) => return change.save(editor, edit db, edit tx)
     :rename(editor, id, change) => return classes.rename(editor, edit db, edit tx, id, change)
     :replace_code(editor, change) => change.save(editor, edit db, edit tx)
@@ -228,6 +230,7 @@ pub fn writes_tell_nothing(
     prove identical(before, after)
   }
 
+  prove if write is :use_again(_, _) { identical(before, after) }
   prove if write is :create(_, _) { identical(before, after) }
   prove if write is :rename(_, _, _) { identical(before, after) }
   prove if write is :replace_code(_, _) { identical(before, after) }

@@ -72,6 +72,8 @@ export mutation save(
   id: Text,
   change: Edit<ExerciseDraft>,
 ) -> ExerciseDraft {
+  claim identical(db, State { ..old db, drafts: db.drafts })
+
   draft = change.over(access.draft(db, tx.user_id, id))
   db.drafts.put((tx.user_id, id), Private(tx.user_id, draft))
   draft
@@ -79,6 +81,8 @@ export mutation save(
 
 // allow(mass-assignment): `seen` is only compared.
 export mutation delete(_: Staff, edit db: State, edit tx: Tx, id: Text, seen: Seen<ExerciseDraft>) {
+  claim identical(db, State { ..old db, drafts: db.drafts })
+
   seen.check_unchanged(access.draft(db, tx.user_id, id))
   db.drafts.remove((tx.user_id, id))
 }

@@ -5,6 +5,7 @@ import ../share/passage { Passage }
 import ./access
 import ./account
 import ./results
+import ./roles { Role }
 import ./state { Exercise, State }
 import ./versions { Progress }
 
@@ -24,6 +25,14 @@ pub data ShownExercise {
 
 export query get(user: User, db: State, id: Text) -> ShownExercise {
   claim succeeds == access.may_see(db, user.id, id)
+  claim if succeeds {
+    db.exercises.row(id) is some(row) and db.classes.row(row.class_id)?.name == result.class_name
+  }
+
+  claim if succeeds {
+    result.may_use_again
+      == (user.role >= Role.editor.rank() and access.may_see_answers(db, user.id, id))
+  }
 
   exercise = access.exercise(db, user.id, id)
   Exercise { class_id, headline, briefing, passages, opened_at, closed_at, .. } = exercise

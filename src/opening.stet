@@ -48,6 +48,11 @@ pub Opening is backend.Change {
         and (every passage in opened.passages { passage.words == count_words(passage.text) })
     }
 
+    // No earlier exercise is touched, such as the one that the draft came from.
+    claim if succeeds {
+      (old db).exercises.row(result) is none and leaves_others_alone(db, old db, result)
+    }
+
     draft = access.draft(db, tx.user_id, @draft_id)
     @seen.check_unchanged(draft)
     _ = access.own_class(db, tx.user_id, @class_id)
@@ -101,6 +106,8 @@ export mutation take_back(_: Staff, edit db: State, edit tx: Tx, id: Text) -> Te
     }
   }
 
+  claim if succeeds { leaves_others_alone(db, old db, id) }
+
   exercise = access.own_exercise(db, tx.user_id, id)
   if exercise.closed_at is not none {
     fail calls.invalid("This exercise has been closed, so it can't be taken back.")
@@ -119,6 +126,22 @@ export mutation take_back(_: Staff, edit db: State, edit tx: Tx, id: Text) -> Te
 
 // Makes a draft of the caller's own from an exercise, which stays as it is. Returns the draft's id.
 export mutation use_again(_: Staff, edit db: State, edit tx: Tx, id: Text) -> Text {
+  claim succeeds == access.may_see_answers(old db, old tx.user_id, id)
+
+  // The draft has each paragraph once, in the order of their letters, and with its own rating.
+  claim if succeeds {
+    inside(db.drafts.row((old tx.user_id, result))) is some(draft)
+      and holds(old db, id, draft, typed_cards(draft))
+  }
+
+  // It's a new draft, and nothing else changes. A refusal leaves none.
+  claim identical(db, State { ..old db, drafts: db.drafts })
+  claim if fails { identical(db, old db) }
+  claim if succeeds {
+    (old db).drafts.row((old tx.user_id, result)) is none
+      and db.drafts.differs_only_at(old db.drafts, (old tx.user_id, result))
+  }
+
   exercise = access.exercise_to_use_again(db, tx.user_id, id)
   key = access.answer_key(db, tx.user_id, id)
     else panic("it's their own key, or it's been revealed")
@@ -145,6 +168,17 @@ spec fn is_finished(draft: ExerciseDraft) -> Bool {
     and (draft.short_limit, draft.medium_limit, draft.long_limit)
       is (some(short), some(medium), some(long))
     and short < medium < long
+}
+
+// Whether every exercise but `id` is as it was, with its key, its orders and their bylines.
+spec fn leaves_others_alone(after: State, before: State, id: Text) -> Bool {
+  after.exercises.differs_only_at(before.exercises, id)
+    and after.answer_keys.differs_only_at(before.answer_keys, id)
+    and identical(after.handed_in, before.handed_in)
+    and identical(after.bylines, before.bylines)
+    and (every key: (Text, Text) {
+      key.0 == id or identical(after.in_progress.row(key), before.in_progress.row(key))
+    })
 }
 
 // Whether exercise `id` has this draft's headline, briefing and limits, and these cards in order.

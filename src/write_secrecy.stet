@@ -59,6 +59,15 @@ pub fn take_back(trial: Trial, editor: Staff, id: Text) -> Verdict fails nothing
   tells_nothing(trial, (edit db, edit tx) => opening.take_back(editor, edit db, edit tx, id))
 }
 
+// This is meant to copy the key of the exercise that it names, once that's closed, but no other.
+pub fn use_again(trial: Trial, editor: Staff, id: Text) -> Verdict fails nothing {
+  claim result
+
+  is_closed = trial.db.exercises.get(id)?.closed_at is not none
+  if is_closed and trial.secret is :answer_key(at, _, _) and at == id { return proof_only(true) }
+  tells_nothing(trial, (edit db, edit tx) => opening.use_again(editor, edit db, edit tx, id))
+}
+
 pub fn create(trial: Trial, editor: Staff, headline: Headline, pasted: Text) -> Verdict
     fails nothing {
   claim result

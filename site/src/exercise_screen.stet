@@ -28,7 +28,9 @@ view ExerciseScreen(id: Text, edit tab: Tab = :story) at "/exercises/{id}" in Sh
           <Icon name={icons.copy_plus}/>"Use this story again"
         </button>
         // The rest of this screen is safe to put on a projector.
-        if @exercise.closed_at is none { <small class="muted">"The draft shows the answers."</small> }
+        if @exercise.closed_at is none {
+          <small class="muted">"The draft shows the answers."</small>
+        }
       </div>
     }
   </header>
