@@ -97,7 +97,9 @@
 - Taking an exercise back discards any orders in progress. The draft has the shuffled order.
 - Each use of a story makes a separate, ordinary draft, which is the user's even if they're later
   removed from the class. It has the headline, the briefing, the limits and the rated paragraphs, in
-  the order of their letters, and nothing else. "Use this story again" shows only where it would work.
+  the order of their letters, and nothing else.
+- "Use this story again" is shown only where it would work. While the exercise is open, a line beside
+  it says that the draft shows the answers, since the screen may be on a projector.
 - An exercise's screen has its class's current name with the headline, open or closed, and so do the
   questions that confirm closing it and taking it back.
 - Any hand-in blocks a take-back, even a stranger's whose account has since been disabled.

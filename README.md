@@ -1,6 +1,6 @@
 # Cut from the Bottom
 
-A classroom exercise for trainee reporters. An editor creates a class, which trainees join by its code. The editor then pastes in a story's paragraphs, rates each in secret, and picks three secret word limits. Trainees drag the shuffled paragraphs into order and hand in. When the editor closes the exercise, everyone sees their story cut to all three lengths, a chart of importance against words, the most serious fact that they lost, and how their classmates did. Each class's screen keeps its marks for the editor.
+A classroom exercise for trainee reporters. An editor creates a class, which trainees join by its code. The editor then pastes in a story's paragraphs, rates each in secret, and picks three secret word limits. Trainees drag the shuffled paragraphs into order and hand in. When the editor closes the exercise, everyone sees their story cut to all three lengths, a chart of importance against words, the most serious fact that they lost, and how their classmates did. Each class's screen keeps its marks for the editor. **Use this story again**, on an exercise's screen, copies it into a new draft for another class.
 
     ADMIN_EMAIL=you@example.com ADMIN_PASSWORD=a-long-password stet run --watch
 
@@ -39,6 +39,11 @@ If two versions of an exercise have the same name, or two members in a class's m
 - Its editor can always close an exercise. The reveal then has exactly the versions that were handed in to it, each once, under the name that was saved for it. Just the reader's own is flagged as theirs.
 - A version comes with its author's address exactly when the reader is an editor or an admin, and another version there has the same name. Which names count as the same is only tested.
 
+**Using a story again**
+- An editor or an admin gets a draft exactly when the exercise is their own, or it's closed and they're in its class. The page is told to offer it in just those cases, and is sent the class's current name. That this call refuses trainees and demoted editors is tested, and the rules for saved data give them no draft.
+- The draft is a new one of the caller's. It has the headline, the briefing, the limits, and each paragraph once, in the order of their letters and with its own importance and note. Nothing else changes, and a refusal changes nothing.
+- Saving or deleting a draft changes only drafts. Opening one, or taking it back, leaves every other exercise as it was, with its key, its orders and their names.
+
 **Saved data,** for every mutation, including any that's added later. None may skip its proof, and each rule is also checked before a change is saved.
 - Only an editor or an admin creates or changes a class or its code, and only their own. A class is never deleted or handed over.
 - After the first start, a person only becomes a member by a change of their own that has the class's current code. Only its editor removes one, and that changes the code.
@@ -61,21 +66,21 @@ These are about changes. Of rows that come from a backup or another release, onl
   - someone else's order in progress, even after the close;
   - someone else's draft, or whether there is one.
 - Neither the reveal, the roll nor the marks send a trainee anything that depends on an email address, even if they're a demoted editor.
-- No mutation of classes, exercises, orders or drafts gives a reply or a refusal that depends on what's in someone else's key, order or draft, or copies any of it to another row.
+- No mutation of classes, exercises, orders or drafts gives a reply or a refusal that depends on what's in someone else's key, order or draft, or copies any of it to another row. The one exception is that using a closed exercise's story again copies that exercise's key, which the reveal already shows.
 - No other export can open a code, a key, an order or a draft, which the compiler checks.
 
-These proofs say nothing about how long a reply takes, or about the time that each id begins with. Nor do they protect the sample story, whose answers every editor can load, or what's kept in an editor's browser. They cover the exports listed in src/secrecy.stet, src/write_secrecy.stet and src/class_secrecy.stet, to which a new one has to be added by hand. For the roll, the reveal and the marks they leave out the line that fetches the accounts.
+These proofs say nothing about how long a reply takes, or about the time that each id begins with. Nor do they protect the sample story, whose answers every editor can load, or what's kept in an editor's browser. They treat each exercise by itself, so if two have the same story, someone who sees one's reveal knows the other's answers. They cover the exports listed in src/secrecy.stet, src/write_secrecy.stet and src/class_secrecy.stet, to which a new one has to be added by hand. For the roll, the reveal and the marks they leave out the line that fetches the accounts.
 
 ## What's only tested
 - That the whole running server keeps those secrets, including its routes for accounts, and that only the editor can tell who has handed in. For this, scenes are played twice with different secrets, and everything that an outsider is sent has to match.
 - That no other route sends a trainee someone else's email address.
 - That the paragraphs are shuffled at all, fairly, and afresh at each opening.
 - Counting words, the points that each importance is worth, a draft's preview, and the scores and progress in the list of exercises.
-- That opening, taking back, closing and the reveal don't panic, even on the largest exercise, and that the calls about classes and marks don't.
-- Saving and deleting a draft, and that an editor's unsaved work outlasts a reload or a closed tab, and is erased when they sign out.
+- That opening, taking back, using a story again, closing and the reveal don't panic, even on the largest exercise, and that the calls about classes and marks don't.
+- What saving and deleting do to a draft, and that an editor's unsaved work outlasts a reload or a closed tab, and is erased when they sign out.
 - That versions which an earlier release closed get their names when this one first starts, and that its exercises and accounts are put in the original classes, just once.
 - Renaming a class, and that no mutation gives its code away.
-- That a saved order or a removal survives races, lost replies and crashes.
+- That a saved order or a removal survives races, lost replies and crashes, and that using a story again survives races and lost replies.
 - Accounts and roles.
 - Everything on the screens, including "No shame in that" for an excused loss. Page tests read back the cuts, the chart and the tables, and compare them with answers worked out by hand. Others measure the chart's labels, the longest names and a full class's marks, on a wide screen and on a phone.
 
@@ -83,7 +88,7 @@ These proofs say nothing about how long a reply takes, or about the time that ea
 
 ## Finding your way
 - share/cutting.stet has the cut, the score, and the rules for naming and excusing a loss. share/ is used by both sides, so anyone can read it.
-- src/ is the server. state.stet has the data, change_rules.stet says how it may change, and access.stet says who may see it. classes.stet (with codes) has joining and removing, and marks.stet the marks. An exercise passes through drafts, opening (with dealing), versions, desk (with bylines) and results.stet. The files that end in secrecy or _proofs have only proofs.
+- src/ is the server. state.stet has the data, change_rules.stet says how it may change, and access.stet says who may see it. classes.stet (with codes) has joining and removing, and marks.stet the marks. An exercise passes through drafts, opening (with dealing, taking back and using a story again), versions, desk (with bylines) and results.stet. The files that end in secrecy or _proofs have only proofs.
 - src/before_bylines/ and src/before_classes/ have a small class's data as earlier releases saved it, which tests upgrade. original_classes.stet makes the classes for such data.
 - proofs/found/ has the proofs that took a long search. Commit it when `stet prove` changes it.
 - site/src/ is the page, which starts in app.stet. It uses Stet's look, sortable list, data table, tabs, dialogs, toasts and autosave. The chart is drawn by hand, since Stet has no part for one. A draft's class is picked with a plain select, since an editor has too few for a combobox. extra/undo was left out because "Undo my changes" just goes back to the order that the server has.
