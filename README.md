@@ -11,75 +11,87 @@ An admin makes others editors under **People**, and can demote or disable any ot
 If two versions of an exercise have the same name, or two members in a class's marks do, editors also see their email addresses. Names are compared without regard to capitals, spaces at the ends, repeated spaces, or whether an accented letter was typed as one character or two. Names that only look alike count as different, so "Ann" with a Cyrillic А, or with an invisible character in it, gets no address.
 
 ## What's proved
-`stet prove` shows these for every input. They're about calls that don't panic, and assume that Stet's store works and that sign-in finds the right person.
+`stet prove` shows these for every input. They're about calls that don't panic, and assume that Stet's store works and that sign-in finds the right person. Here "an editor" includes an admin.
+
+Three gaps run through them all, and are only tested:
+- **What the screens show.** The page works out each reveal with the proved cuts and scores, but what it gives them and what it draws aren't proved.
+- **The first step of some calls.** Opening a draft, creating a class, replacing its code and removing a member first draw a random number. The roll, the reveal and the marks first fetch the accounts. The proofs begin after that step, and trust what it passes on.
+- **How text is read:** how many words a paragraph has, which names count as the same, and that a code's capitals and spaces don't matter.
 
 **Cuts and scores**
 - A cut keeps whole paragraphs from the top, stays within its limit, and stops only at a paragraph that doesn't fit. More room never keeps less.
 - A cut's most serious loss is the most important paragraph that it lost, and in a tie the one nearest to the top.
 - A version's most serious loss is the most important paragraph that any of its three cuts lost. Of equals it's the one that missed the most cuts, and of those the one nearest to the top.
-- A paragraph scores its points once for each limit that it ends within. Only a story that loses nothing gets full marks.
-- The benchmark has every paragraph, with the most important first, and of equals the shortest.
-- A version's most serious loss is excused exactly when, at all three lengths, it printed as many facts of that importance or higher as the benchmark did. A version that lost nothing isn't excused. Nor is one that lost such a fact where the benchmark printed them all, or where it would have fitted in place of the lesser paragraphs that were printed.
+- A paragraph scores its points once for each cut that it survives. Only a story that loses nothing gets full marks.
+- The benchmark, which versions are compared with, has every paragraph. It puts the most important first, and of equals the shortest.
+- A version's most serious loss is excused ("No shame in that") exactly when, at all three lengths, it printed at least as many facts of that importance or higher as the benchmark did.
+- It's never excused if a cut lost such a fact where the benchmark printed them all, or where it would have fitted in place of less important paragraphs.
 
 **Classes and marks**
-- You're listed exactly the classes that you edit or are a member of, and exactly their exercises. Only those exercises, and their reveals, can be fetched.
-- A code is taken exactly when a class has it now, and then makes just the caller a member of just that class, unless they edit it. Drawing a code, and ignoring its capitals and spaces, are only tested.
-- An editor can always replace their class's code, and nothing else changes. They can remove exactly its members, which takes out just that person, replaces the code and touches no order. That the new code differs from the last is checked on every call.
-- The roll leaves out no account that has handed in, and has no outsider who hasn't.
+- Your lists have exactly the classes that you edit or are a member of, and their exercises. You can't fetch any other exercise, or its reveal.
+- Entering a code works exactly when it's a class's current code. It adds you to that class, unless you edit it, and changes nothing else.
+- An editor can always replace their class's code, and nothing else changes.
+- An editor can remove any member of their class. That takes out just that person, replaces the code and touches no order. That a new code differs from the last is checked on every call.
+- An exercise's roll, which shows its editor who has handed in, has everyone who has. Anyone else on it is a member of the class. Which of those members it waits for is only tested.
 - Only its editor gets a class's code or marks. The marks have a row for each member who has an account, and a column for each of the class's closed exercises and no other.
-- A cell has the score that the version in that exercise's reveal earns, and is empty just if there's none. A total adds up the row's scores, and the benchmarks of just those exercises.
-- A row comes with an address exactly when the reader is an editor or an admin, and another row has the same name today.
-- The columns are sorted by a stamp that's saved at the close. That it follows the order of closing is only tested, and so is sorting the rows by name.
+- A cell has the score of that member's version in the reveal, and is empty only if they didn't hand in. A total adds up their scores, and the benchmarks of just the exercises that they handed in.
+- A row comes with an email address exactly when the reader is still an editor, and another row has the same name today.
 
 **Opening, handing in and the reveal**
-- A draft is opened exactly when it's yours, finished and as you last saw it, and the class is yours. The exercise is in that class, and gets its limits and each of its paragraphs once, with that paragraph's own importance and note.
-- Taking an exercise back, the editor's answers and the reveal all keep each rating with its own paragraph.
-- The paragraphs are dealt in the same way whichever order they were typed in, and whatever their ratings.
-- An order is saved exactly when it's complete, the exercise is open, and you're a member of its class and not its editor. It's saved as you sent it, and nothing else changes. Neither moving nor handing in can panic.
-- Its editor can always close an exercise. The reveal then has exactly the versions that were handed in to it, each once, under the name that was saved for it. Just the reader's own is flagged as theirs.
-- A version comes with its author's address exactly when the reader is an editor or an admin, and another version there has the same name. Which names count as the same is only tested.
+- You can open a draft exactly when it's yours, finished and as you last saw it, and the class is yours. The exercise is in that class, and gets its limits and each of its paragraphs once, with that paragraph's own importance and note.
+- Each importance and note stays with its paragraph when an exercise is taken back, when its editor looks at the answers, and at the reveal. That trainees are given those same paragraphs to arrange, under the same letters, is only tested.
+- For a given random number, the shuffle doesn't depend on the order in which the paragraphs were typed, or on their ratings.
+- Your order is saved exactly when it has each paragraph once, the exercise is open, and you're a member of its class and not its editor. It's saved as you sent it, and nothing else changes. Neither moving nor handing in can panic.
+- Its editor can always close an exercise. The reveal then has exactly the versions that were handed in to it, each once, under the name that its author had at the close. Only the reader's own is flagged as theirs.
+- A version comes with its author's email address exactly when the reader is an editor, and another version there has the same name.
 
 **Using a story again**
-- An editor or an admin gets a draft exactly when the exercise is their own, or it's closed and they're in its class. The page is told to offer it in just those cases, and is sent the class's current name. That this call refuses trainees and demoted editors is tested, and the rules for saved data give them no draft.
-- The draft is a new one of the caller's. It has the headline, the briefing, the limits, and each paragraph once, in the order of their letters and with its own importance and note. Nothing else changes, and a refusal changes nothing.
-- Saving or deleting a draft changes only drafts. Opening one, or taking it back, leaves every other exercise as it was, with its key, its orders and their names.
+- An editor gets a draft exactly when the exercise is their own, or it's closed and they're in its class. The page is told to offer the button in just those cases, and is sent the class's current name.
+- A trainee or a demoted editor never gets a draft. The refusal that they're sent is only tested.
+- The draft is new, and belongs to whoever asked. It has the headline, the briefing, the limits, and each paragraph once, in the order of their letters and with its own importance and note. Nothing else changes, and a refusal changes nothing.
+- Saving or deleting a draft changes only drafts. Opening a draft, or taking an exercise back, leaves every other exercise as it was, with its answers, its orders and their names.
 
-**Saved data,** for every mutation, including any that's added later. None may skip its proof, and each rule is also checked before a change is saved.
-- Only an editor or an admin creates or changes a class or its code, and only their own. A class is never deleted or handed over.
-- After the first start, a person only becomes a member by a change of their own that has the class's current code. Only its editor removes one, and that changes the code.
-- An exercise is opened in one of its editor's own classes, and stays there.
-- Only its editor closes an exercise, and it never reopens. Its paragraphs and answer key never change, and it can only be taken back while it's open and nobody has handed in.
-- An exercise has 3 to 26 paragraphs, and an answer key with one rating for each. Its key and orders go when it does.
+**Saved data**
+
+These hold for every call that saves something, including any that's added later. Each is also checked before a change is saved.
+- Only an editor creates or changes a class or its code, and only their own. A class is never deleted or handed over.
+- Nobody else can make you a member of a class. That you need its code is proved only for **Join class**, which is the one way in today.
+- Only its editor removes a member, and that changes the code.
+- Only an editor opens an exercise. It's in one of their own classes, and stays there.
+- Only its editor closes an exercise, and it never reopens. Its paragraphs and answers never change, and it can only be taken back while it's open and nobody has handed in.
+- An exercise has 3 to 26 paragraphs, with one rating for each. Its answers and orders go when it does.
 - No order is added, changed or removed once its exercise is closed.
-- Closing an exercise saves a name for each of its versions. That's the name that its author has then, and it's never changed or removed.
+- Closing an exercise saves each version's name, as its author has it then. That's never changed or removed.
 - Only you can save your order, and only while you're a member of the class. It has each paragraph exactly once, and an editor has none in their own exercise.
-- Only an editor or an admin opens an exercise, saves a draft or sets someone else's name, and only its author changes a draft.
+- Only an editor saves a draft or sets someone else's name, and only its author changes a draft.
 
-These are about changes. Of rows that come from a backup or another release, only the paragraphs' number and the key's owner and size are checked, when a new release starts.
+The exception is an upgrade from a release without classes, whose first start creates classes and adds their members. And since these rules are about changes, they don't vouch for data from a backup or another release. A new release checks only that each exercise there has 3 to 26 paragraphs, and its editor's rating for each.
 
 **Secrets**
-- If you're neither a class's editor nor its member, no reply or refusal depends on anything in it, or on whether it exists. That covers every query about classes, exercises, orders or drafts, and every mutation that reads a class or an exercise, apart from entering its code.
-- No reply or refusal from one of those queries depends on:
+- If you're neither a class's editor nor its member, no reply or refusal depends on anything in it, or on whether it exists, unless you enter its code.
+- When you fetch a class, an exercise, an order or a draft, no reply or refusal depends on:
   - a class's code, unless you're its editor;
   - an open exercise's importances, notes or limits, unless you're its editor;
   - the order that someone else has handed in to an open exercise;
   - someone else's order in progress, even after the close;
   - someone else's draft, or whether there is one.
+- When you change one of those, no reply or refusal depends on what's in someone else's answers, order or draft, and none of that is copied anywhere. The one exception is that using a closed exercise's story again copies its answers, which the reveal already shows. That a change copies nothing else from someone else's class, such as its paragraphs, isn't proved in general.
 - Neither the reveal, the roll nor the marks send a trainee anything that depends on an email address, even if they're a demoted editor.
-- No mutation of classes, exercises, orders or drafts gives a reply or a refusal that depends on what's in someone else's key, order or draft, or copies any of it to another row. The one exception is that using a closed exercise's story again copies that exercise's key, which the reveal already shows.
-- No other export can open a code, a key, an order or a draft, which the compiler checks.
 
-These proofs say nothing about how long a reply takes, or about the time that each id begins with. Nor do they protect the sample story, whose answers every editor can load, or what's kept in an editor's browser. They treat each exercise by itself, so if two have the same story, someone who sees one's reveal knows the other's answers. They cover the exports listed in src/secrecy.stet, src/write_secrecy.stet and src/class_secrecy.stet, to which a new one has to be added by hand. For the roll, the reveal and the marks they leave out the line that fetches the accounts.
+These cover the calls that are listed in src/secrecy.stet, src/write_secrecy.stet and src/class_secrecy.stet, and a new call has to be added there by hand. The compiler stops any other call from reading answers, orders or drafts. It doesn't fully protect codes, since any call can search them.
+
+They don't cover how long a reply takes, the time that each id begins with, or what's kept or shown in an editor's browser. Every editor can load the sample story's answers. And if two exercises have the same story, someone who sees one's reveal knows the other's answers.
 
 ## What's only tested
 - That the whole running server keeps those secrets, including its routes for accounts, and that only the editor can tell who has handed in. For this, scenes are played twice with different secrets, and everything that an outsider is sent has to match.
 - That no other route sends a trainee someone else's email address.
 - That the paragraphs are shuffled at all, fairly, and afresh at each opening.
-- Counting words, the points that each importance is worth, a draft's preview, and the scores and progress in the list of exercises.
+- The points that each importance is worth, a draft's preview, and the scores and progress in the list of exercises.
+- That the marks' columns are in the order of closing, and their rows in the order of names.
 - That opening, taking back, using a story again, closing and the reveal don't panic, even on the largest exercise, and that the calls about classes and marks don't.
 - What saving and deleting do to a draft, and that an editor's unsaved work outlasts a reload or a closed tab, and is erased when they sign out.
 - That versions which an earlier release closed get their names when this one first starts, and that its exercises and accounts are put in the original classes, just once.
-- Renaming a class, and that no mutation gives its code away.
+- Renaming a class, that its code is random, and that no change gives its code away.
 - That a saved order or a removal survives races, lost replies and crashes, and that using a story again survives races and lost replies.
 - Accounts and roles.
 - Everything on the screens, including "No shame in that" for an excused loss. Page tests read back the cuts, the chart and the tables, and compare them with answers worked out by hand. Others measure the chart's labels, the longest names and a full class's marks, on a wide screen and on a phone.
