@@ -58,3 +58,67 @@ program, and the tests weren't run on them. README.md now says where each proof 
 - `classes.remove` passes on its two ids the wrong way round.
 - `exercises.get` sends the paragraphs in reverse, so that trainees arrange the wrong ones.
 - The roll leaves out every trainee who hasn't handed in.
+
+## 2027-01-09, a second review, of bf2cf70
+This looked where the first didn't: outages, the keyboard and touch, accounts, mail, the upgrade and
+load. Four more bugs were found, each on the built server in Chromium. The first two can leave a
+trainee marked on an order that they didn't mean to hand in.
+
+### Bugs, worst first
+1. **An outage of over 30 seconds throws away moves that the screen calls saved.**
+   - Input: Ann's connection drops while she's at ABCD. She makes five moves, to DCAB, and presses
+     **Hand in**. The connection is back about 40 seconds later, and she presses it again.
+   - Right answer: she hands in DCAB, or is told that her moves were lost. NOTES.md says that "each
+     move is saved", and so does her screen.
+   - What happened: the screen said "Your moves are saved" all along, beside "Waiting for the server.
+     Please keep this page open." After about 30 seconds the story jumped back to ABCD, with "The
+     server can't be reached. Please try again." No message said that her moves had gone, and trying
+     again handed in ABCD. They're also lost if she never presses **Hand in**.
+2. **Hand in ignores a paragraph that's been moved with the arrow keys and not put down.**
+   - Input: Ann clicks paragraph D's handle, and presses Up three times. The screen shows DABC and
+     "Your moves are saved", and doesn't say that D has to be put down. She clicks **Hand in**.
+   - Right answer: she hands in DABC, which was on her screen as she pressed, or is stopped.
+   - What happened: ABCD was handed in, with the usual "Handed in on…". D went back to the bottom,
+     and only a screen reader was told that the move was canceled. Tab and then Enter does the same.
+3. **A stranger can show up under People with someone else's email address.**
+   - Input: they create an account whose address is ed.smith@example.com written backwards, which is
+     itself a valid address. Their name is "Ed Smith ", followed by U+202E, an invisible character
+     that reverses the text after it. They need to get mail at the backwards address.
+   - Right answer: People shows the address that they confirmed. It's all that an admin has to go by
+     in giving out a role, which is why joining takes a mailed code.
+   - What happened: the row read exactly "Ed Smith (ed.smith@example.com)". One press of its **Make
+     admin** made the stranger an admin.
+4. **One way of signing out erases an editor's unsaved work without asking.** This one is small.
+   - Input: Ed types a note in a draft, and doesn't save it. In another tab, a trainee's invitation
+     is opened, a password is set, and **Sign in with it** is pressed. Nobody else signs in, and Ed
+     signs back in.
+   - Right answer: a question first. NOTES.md says that such work is "erased when they sign out,
+     which asks first, or when someone else signs in there".
+   - What happened: Ed was signed out with no question, and the note was gone.
+
+### For the owner to decide
+- **Should a removed member's marks stay?** The question says "What they handed in still counts",
+  but their row, scores and total leave the marks, as NOTES.md has it. The reveals keep them.
+- **Should a dash with no spaces part two words?** "Two workers—both men—died." has 3 words, and has
+  5 with spaces round the dashes. A paragraph in Chinese has 1. That's the rule in NOTES.md, but it
+  changes where a pasted story is cut.
+- **Should a version's screen name its class?** It has only the headline, which two classes may now
+  share. Likewise, two uses of one story look just the same in the list of drafts.
+- **Should the answer key suit an upright tablet?** At widths of 800 to 834 pixels, a paragraph gets
+  74, which is a word or two to a line. At 820 the last column also has to be scrolled to.
+
+### What else was tried, and held
+- **The upgrade.** The last release without classes was built, used, and replaced with three tabs
+  open. A trainee's old tab still handed in, an editor's was told to reload, unsaved edits were kept,
+  and the marks were in the order of closing.
+- **Accounts.** 120 people joined and signed in at once from one address. Joining with a taken or an
+  invited address was refused, as were inviting a taken one, withdrawing a real account and an
+  editor's changing a colleague's invitation. ADMIN_EMAIL didn't promote a trainee, or bring back an
+  admin who was demoted or disabled. With 2,500 accounts, the newest was still on the roll.
+- **The server.** Mail that was queued while the relay was down arrived after a restart. A second
+  server on the same data was refused. With 60 large exercises closed, 120 members moved and handed
+  in while following changes. No move took over 0.05 s, and the reveal showed in 0.2 s.
+- **The page.** A touch drag up a whole story, nine tabs through a restart, a session that ends under
+  a question, a second person at the same browser, slow replies to opening, taking back and using a
+  story again, the largest draft in four-byte characters, and a reveal in the dark. Eight screens
+  were no wider than the window at 320, 600, 700 and 900 pixels.
