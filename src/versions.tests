@@ -114,7 +114,7 @@ test "an editor can take part in a colleague's exercise, but not in their own" {
   })
 }
 
-fn counted_order(trainee: TestClient, id: Str) -> Order? {
+pub fn counted_order(trainee: TestClient, id: Str) -> Order? {
   trainee.send(Server.versions.mine(id)).handed_in?.order
 }
 
