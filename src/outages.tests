@@ -1,6 +1,10 @@
 // A trainee's moves and hand-ins while the server is out of reach.
+import random
+import test_server { NetworkMode, every_time }
 import test_tabs { BrowserTab, becomes_true, css }
 import server/scenarios { TestClient, wait }
+import ../share/order { Order }
+import ../share/passage { letter }
 import ./classes { enrolled }
 import ./desk
 import ./drafts { editor }
@@ -80,5 +84,97 @@ test "moves that miss the close aren't saved, and the reveal has what was handed
     expect tab.texts(css(".cut-long .tag")).join("") == "BACD"
     expect ann.send(Server.versions.mine(id)).order == [1, 0, 2, 3]
     expect counted_order(ann, id) == [1, 0, 2, 3]
+  })
+}
+
+type Step =
+  | move_up(position: Size)
+  | hand_in
+  | undo
+  | network(NetworkMode, only: Text)
+  | wait(Duration)
+
+// Every step twice, in an order that the seed picks.
+fn shuffled_steps(seed: Int) -> List<Step> {
+  steps: List<Step> = [
+    :move_up(1),
+    :move_up(1),
+    :move_up(2),
+    :move_up(3),
+    :hand_in,
+    :hand_in,
+    :undo,
+    :network(:ok, ""),
+    :network(:offline, ""),
+    :network(:late_request(20s), ""),
+    :network(:lost_reply(every_time), ""),
+    :network(:lost_reply(every_time), "/_calls/"),
+    :network(:lost_request(every_time), "/_calls/"),
+    :wait(3s),
+    :wait(20s),
+    :wait(50s),
+  ]
+
+  var twice = steps + steps, shuffler = random.new(seed)
+  shuffler.shuffle(edit twice)
+  twice
+}
+
+fn letters(order: Order) -> Text { order.map(place => letter(place)).join("") }
+
+// Whatever the screen says about the order on it has to be so on the server.
+pub fn expect_truth(tab: BrowserTab, shown: Str, ann: TestClient, id: Str) {
+  (said, work) = (tab.texts(css(".hand-in")).join(""), ann.send(Server.versions.mine(id)))
+  counted = work.handed_in.map(it => letters(it.order))
+  if said.contains("are saved") { expect letters(work.order) == shown }
+  if letters(work.order) != shown { expect said.contains(not_saved) }
+  if said.contains("Handed in on") { expect counted == shown }
+}
+
+test "whatever the network does, her order stays, and the screen tells the truth about it" {
+  set_time_limit(5m)
+  steps = shuffled_steps(each(0..12))
+  play(() => {
+    (_, ann, id, tab) = at_work()
+    var chosen = "ABCD"
+
+    // What may count: the orders that she has pressed for, unless she was told that it failed.
+    var may_count: List<Text?> = [none]
+    for step in steps {
+      match step {
+        :move_up(position) => {
+          move_up(tab, chosen[position..position + 1])
+          var moved = chosen.into_bytes()
+          moved.swap(position - 1, position)
+          chosen = moved.utf8_lossy()
+        }
+        :hand_in => {
+          if tab.count(css("aside .primary:not([aria-busy])")) == 0 { continue }
+          tab.click(css("aside .primary"))
+          may_count.push(chosen)
+        }
+        :undo => {
+          if not tab.is_visible("Undo my changes") { continue }
+          tab.click("Undo my changes")
+          chosen = letters_on(tab)
+          expect may_count.has(chosen)
+        }
+        :network(mode, only) => tab.set_network(mode, only: only, optional: true)
+        :wait(time) => wait(time)
+      }
+
+      expect letters_on(tab) == chosen
+      expect_truth(tab, chosen, ann, id)
+      expect may_count.has(counted_order(ann, id).map(it => letters(it)))
+      if tab.has_text(css(".hand-in"), "wasn't handed in") {
+        may_count = [counted_order(ann, id).map(it => letters(it))]
+      }
+    }
+
+    tab.set_network(:ok)
+    wait(1m)
+    expect letters_on(tab) == chosen and letters(ann.send(Server.versions.mine(id)).order) == chosen
+    expect not tab.has_text(css(".hand-in"), not_saved)
+    expect may_count.has(counted_order(ann, id).map(it => letters(it)))
   })
 }
