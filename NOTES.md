@@ -44,6 +44,7 @@
 21. Using a story again changes nothing in the exercise that it came from, and neither does anything
     that's later done with the draft.
 22. That draft has each paragraph exactly once, with its own importance and note.
+23. A trainee's screen never calls an order saved or handed in when it isn't.
 
 ## Who may do what
 - **A visitor** can only sign in or create an account. A new account is a trainee, in no class.
@@ -115,3 +116,8 @@
 - Someone who arranged but didn't hand in gets a private reveal of their last order.
 - Each move is saved, but only an order that's handed in counts. A trainee can hand in again until
   the exercise is closed, and the last one stands.
+- A trainee's order stays for as long as they stay on its screen. Until it's saved the screen says
+  so, and it's sent again by itself for as long as they may arrange. A reload or another screen may
+  lose it.
+- A hand-in is only sent by a press, and is given up after 30 seconds. The screen then says that it
+  failed, or that it may not have arrived, and they have to press again.

@@ -50,7 +50,11 @@ test "moves that are made offline stay on the screen, and are saved when the con
 test "a hand-in that fails keeps its order, and waits for another press" {
   play(() => {
     (eve, ann, id, tab) = at_work()
-    tab.set_network(:offline)
+
+    // In the second, the device can't tell that its line is dead.
+    (mode, only) =
+      each((NetworkMode.offline, ""), (NetworkMode.lost_request(every_time), "/_calls/"))
+    tab.set_network(mode, only: only)
     move_each_up(tab, "CCDDD")
     tab.click("Hand in")
     wait(45s)
@@ -64,6 +68,39 @@ test "a hand-in that fails keeps its order, and waits for another press" {
     expect not tab.has_text(css("body"), "Your story wasn't handed in.")
     eve.send(Server.desk.close(id))
     expect eve.send(Server.results.get(id))?.versions.map(it => it.order) == [[3, 2, 0, 1]]
+  })
+}
+
+test "while a later hand-in may have arrived, the earlier one isn't said to count" {
+  play(() => {
+    (_, ann, id, tab) = at_work()
+    tab.click("Hand in")
+    move_up(tab, "B")
+    tab.set_network(:lost_reply(every_time), only: "/_calls/")
+    tab.click("Hand in again")
+    move_up(tab, "A")
+    for _ in 0..10 {
+      expect letters_on(tab) == "ABCD" and not tab.has_text(css(".hand-in"), "Handed in on")
+      wait(9s)
+    }
+
+    expect counted_order(ann, id) == [1, 0, 2, 3]
+    expect tab.has_text(css(".hand-in"), "Your last hand-in may not have arrived.")
+    tab.set_network(:ok)
+    wait(1m)
+    expect letters_on(tab) == "ABCD"
+      and tab.texts(css(".hand-in"))
+        == ["You've moved things since you handed in. The earlier order still counts."]
+  })
+}
+
+test "once her moves are saved, the screen follows her other devices again" {
+  play(() => {
+    (_, ann, id, tab) = at_work()
+    move_up(tab, "B")
+    ann.send(Server.versions.arrange(id, [3, 2, 1, 0]))
+    wait(1m)
+    expect letters_on(tab) == "DCBA" and tab.texts(css(".hand-in")) == [saved]
   })
 }
 

@@ -5,21 +5,21 @@ import ../../share/order { Order }
 import ../../share/passage { Passage, letter }
 import ../../src/exercises { ShownExercise }
 import ../../src/versions { HandedIn, MyWork }
+import ./arranging { arrangement, handing_in }
 import ./paragraph_parts { word_count }
 
 pub view Workbench(exercise: ShownExercise, work: MyWork) {
-  // A move shows at once, and goes back if the server refuses it.
-  live order: Order = Server.versions.arrange.pending_for(exercise.id)?.order else work.order
+  live story = arrangement(exercise.id, work.order)
 
   fn make_move(move: sortable.Move<Size>) {
-    var moved = copy @order
+    var moved = copy @story.order
     move.apply(edit moved, place => place)
-    Server.versions.arrange(exercise.id, moved)
+    @story.change_to(moved)
   }
 
   <div class="workbench">
     <Sortable
-      items={@order}
+      items={@story.order}
       id={place => place}
       name={place => "paragraph {letter(place)}"}
       label="Your story"
@@ -29,14 +29,14 @@ pub view Workbench(exercise: ShownExercise, work: MyWork) {
         <Slip
           place={place}
           passage={exercise.passages[place]}
-          ends_at={words_through(exercise.passages, @order, place)}
+          ends_at={words_through(exercise.passages, @story.order, place)}
         />
       }
     </Sortable>
     <aside>
       <Instructions editor_name={exercise.editor_name}/>
       <div class="stack">
-        <HandIn id={exercise.id} order={@order} handed_in={work.handed_in}/>
+        <HandIn id={exercise.id} story={@story} handed_in={work.handed_in}/>
       </div>
     </aside>
   </div>
@@ -52,10 +52,24 @@ view Instructions(editor_name: Str) {
   </div>
 }
 
-view HandIn(id: Text, order: Order, handed_in: HandedIn?) {
+view HandIn(id: Text, story: arrangement, handed_in: HandedIn?) {
+  live press = handing_in(id, handed_in)
+
+  // While a later one may have arrived, there's no telling whether this still counts.
+  live counted = if @press.is_sending or @press.is_in_doubt { none } else { handed_in }
+  live is_done = @counted?.order == story.order
+
   <div class="stack hand-in" role="status">
-    if handed_in is some(version) {
-      if version.order == order {
+    if @press.has_failed and not @is_done {
+      <p class="alert danger">"Your story wasn't handed in."</p>
+    }
+    if not story.is_saved { <p>"Your moves aren't saved yet."</p> }
+    if @press.is_sending {
+      <p>"Handing in…"</p>
+    } else if @press.is_in_doubt {
+      <p class="alert warning">"Your last hand-in may not have arrived. Please hand in again."</p>
+    } else if @counted is some(version) {
+      if @is_done {
         <p class="alert success">
           "Handed in on {locale.date_time(version.at)}. You can change it until the exercise closes."
         </p>
@@ -64,16 +78,16 @@ view HandIn(id: Text, order: Order, handed_in: HandedIn?) {
           "You've moved things since you handed in. The earlier order still counts."
         </p>
       }
-    } else {
+    } else if story.is_saved {
       <p>"Your moves are saved, but they only count once you hand in."</p>
     }
   </div>
-  if handed_in?.order != order {
-    <button class="primary" on.click={await Server.versions.hand_in(id, order)}>
+  if not @is_done {
+    <button class="primary" on.click={await @press.send(story.order)}>
       if handed_in is none { "Hand in" } else { "Hand in again" }
     </button>
-    if handed_in is some(version) {
-      <button on.click={Server.versions.arrange(id, version.order)}>"Undo my changes"</button>
+    if @counted is some(version) {
+      <button on.click={story.change_to(version.order)}>"Undo my changes"</button>
     }
   }
 }
