@@ -15,8 +15,8 @@ import ./versions { counted_order, letters_on, move_up }
 
 with scenarios, test_tabs
 
-pub const saved = "Your moves are saved, but they only count once you hand in."
-pub const not_saved = "Your moves aren't saved yet."
+const saved = "Your moves are saved, but they only count once you hand in."
+const not_saved = "Your moves aren't saved yet."
 
 // Returns Eve, Ann, an exercise of four paragraphs, and Ann's tab on it.
 pub fn at_work() -> (TestClient, TestClient, Text, BrowserTab) {
@@ -157,10 +157,10 @@ fn shuffled_steps(seed: Int) -> List<Step> {
   twice
 }
 
-fn letters(order: Order) -> Text { order.map(place => letter(place)).join("") }
+pub fn letters(order: Order) -> Text { order.map(place => letter(place)).join("") }
 
 // Whatever the screen says about the order on it has to be so on the server.
-pub fn expect_truth(tab: BrowserTab, shown: Str, ann: TestClient, id: Str) {
+fn expect_truth(tab: BrowserTab, shown: Str, ann: TestClient, id: Str) {
   (said, work) = (tab.texts(css(".hand-in")).join(""), ann.send(Server.versions.mine(id)))
   counted = work.handed_in.map(it => letters(it.order))
   if said.contains("are saved") { expect letters(work.order) == shown }

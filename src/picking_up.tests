@@ -1,9 +1,11 @@
 // A paragraph that has been picked up, and not yet put down.
+import random
 import test_tabs { BrowserTab, css }
-import server/scenarios
+import server/scenarios { TestClient, wait }
+import ../share/passage { letter }
 import ./main { play }
-import ./outages { at_work }
-import ./versions { counted_order, letters_on }
+import ./outages { at_work, letters }
+import ./versions { counted_order }
 
 with scenarios, test_tabs
 
@@ -72,4 +74,77 @@ test "while a paragraph is picked up the screen says just that, and Escape puts 
     expect letters_as_drawn(tab) == "ABCD" and tab.texts(css(".hand-in")) == before
     expect ann.send(Server.versions.mine(id)).order == [0, 1, 2, 3]
   })
+}
+
+type Step =
+  | handle_by_key(Text)
+  | handle_by_click(Text)
+  | key(Text)
+  | click_paragraph(Text)
+  | click_elsewhere
+  | drag_to_top(Text)
+  | move_on_phone
+  | hand_in(Press)
+
+// Runs of steps, each of which begins by taking hold of a paragraph and moving it.
+fn drawn_steps(seed: Int) -> List<Step> {
+  var steps = List<Step>(), dice = random.new(seed)
+  for _ in 0..8 {
+    (one, other) = (letter(dice.below(4)), letter(dice.below(4)))
+    steps.push(if dice.below(2) == 0 { :handle_by_key(one) } else { :handle_by_click(one) })
+    steps += List.filled(1 + dice.below(3), :key(if dice.below(2) == 0 { "up" } else { "down" }))
+
+    var next: List<Step> = [
+      :key("space"), :key("escape"), :key("tab"), :key("shift+tab"), :click_paragraph(other),
+      :click_elsewhere, :drag_to_top(other), :move_on_phone,
+    ]
+    next += Press.all.map(it => Step.hand_in(it))
+    dice.shuffle(edit next)
+    steps += next[..2]
+  }
+
+  steps
+}
+
+test "however she moves things, what's called saved or is handed in is what's drawn" {
+  set_time_limit(5m)
+  steps = drawn_steps(each(0..8))
+  play(() => {
+    (_, ann, id, tab) = at_work()
+    for step in steps {
+      seen = letters_as_drawn(tab)
+      match step {
+        :handle_by_key(label) => tab.press_in("Move paragraph {label}", "space")
+        :handle_by_click(label) => tab.click("Move paragraph {label}")
+        :key(name) => {
+          if tab.count(css(".workbench li :focus")) == 1 { tab.press(name) }
+        }
+        :click_paragraph(label) => tab.click(css(".slip .tag", text: label))
+        :click_elsewhere => tab.click(css("h1"))
+        :drag_to_top(label) => {
+          tab.hover(css(".slip .tag", text: label))
+          tab.pointer_down()
+          tab.point_at(css(".workbench ul"), 60.0, 0.0)
+          expect_truth(tab, ann, id)
+          tab.pointer_up()
+        }
+        :move_on_phone => ann.send(Server.versions.arrange(id, [3, 2, 1, 0]))
+        :hand_in(how) => {
+          if tab.count(css("aside .primary")) == 1 { press_hand_in(tab, how) }
+          expect counted_order(ann, id).map(it => letters(it)) == seen
+        }
+      }
+
+      wait(1s)
+      expect_truth(tab, ann, id)
+    }
+  })
+}
+
+fn expect_truth(tab: BrowserTab, ann: TestClient, id: Str) {
+  (said, drawn) = (tab.texts(css(".hand-in")).join(""), letters_as_drawn(tab))
+  work = ann.send(Server.versions.mine(id))
+  if letters(work.order) != drawn { expect said.contains("put it down") }
+  if said.contains("are saved") { expect letters(work.order) == drawn }
+  if said.contains("Handed in on") { expect work.handed_in.map(it => letters(it.order)) == drawn }
 }
