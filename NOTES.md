@@ -44,7 +44,8 @@
 21. Using a story again changes nothing in the exercise that it came from, and neither does anything
     that's later done with the draft.
 22. That draft has each paragraph exactly once, with its own importance and note.
-23. A trainee's screen never calls an order saved or handed in when it isn't.
+23. What's handed in is the order that the trainee saw as they pressed, and their screen never calls
+    an order saved or handed in when it isn't.
 
 ## Who may do what
 - **A visitor** can only sign in or create an account. A new account is a trainee, in no class.
@@ -121,3 +122,5 @@
   lose it.
 - A hand-in is only sent by a press, and is given up after 30 seconds. The screen then says that it
   failed, or that it may not have arrived, and they have to press again.
+- While a paragraph is picked up, the screen says how to put it down. Tab or Hand in also puts it
+  down where it's drawn. Escape, or a click elsewhere outside the story, puts it back.

@@ -3,8 +3,12 @@ import random
 import test_tabs { BrowserTab, css }
 import server/scenarios { TestClient, wait }
 import ../share/passage { letter }
+import ./classes { enrolled }
+import ./drafts { editor }
 import ./main { play }
+import ./opening { opened }
 import ./outages { at_work, letters }
+import ./sample { ferry_story }
 import ./versions { counted_order }
 
 with scenarios, test_tabs
@@ -31,7 +35,7 @@ fn hold_d_on_top(tab: BrowserTab) {
   expect letters_as_drawn(tab) == "DABC"
 }
 
-const how_to_put_d_down = "Paragraph D is picked up. Press Space to put it down here, or choose another place. Escape puts it back."
+const how_to_put_d_down = "Paragraph D is picked up. To put it down, press Space or click where it should go. Escape puts it back."
 
 type Press = click | tap | tab_and_enter
 
@@ -73,6 +77,18 @@ test "while a paragraph is picked up the screen says just that, and Escape puts 
     tab.press("escape")
     expect letters_as_drawn(tab) == "ABCD" and tab.texts(css(".hand-in")) == before
     expect ann.send(Server.versions.mine(id)).order == [0, 1, 2, 3]
+  })
+}
+
+test "on a phone, how to put a paragraph down is in view at the top of a long story" {
+  play(() => {
+    (id, ann) = (opened(editor("eve"), ferry_story()), enrolled("ann"))
+    tab = ann.open_tab("/exercises/{id}")
+    tab.resize(390, 700)
+    tab.tap("Move paragraph A")
+    hint = tab.bounding_box(css(".held"))
+    expect 0.0 <= hint.y and hint.y + hint.height <= 700.0
+    tab.hover(css(".held"))  // This fails if it's covered.
   })
 }
 
@@ -135,7 +151,8 @@ test "however she moves things, what's called saved or is handed in is what's dr
         }
       }
 
-      wait(1s)
+      // A change has to reach the screen, and a press mustn't be taken for half of a double click.
+      if step is :move_on_phone | :hand_in(_) { wait(1s) }
       expect_truth(tab, ann, id)
     }
   })

@@ -15,6 +15,9 @@ aside button { width: 100% }
   aside { display: contents }
   .instructions { order: -1 }
 
+  /* The end of a long story is out of sight, so this goes over the top bar. */
+  .held { position: fixed; z-index: 100; inset: 0 0 auto; max-width: none; border-radius: 0 }
+
   .slip { flex-wrap: wrap; gap: 0.4rem 0.6rem; align-items: center }
   .slip p { order: 1; flex-basis: 100% }
   .measure { display: flex; gap: 0.6rem }

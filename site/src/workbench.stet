@@ -1,30 +1,20 @@
 // Where a trainee puts the paragraphs in order.
 import locale
-import extra/sortable { Sortable }
+import extra/sortable
 import ../../share/order { Order }
 import ../../share/passage { Passage, letter }
 import ../../src/exercises { ShownExercise }
 import ../../src/versions { HandedIn, MyWork }
 import ./arranging { arrangement, handing_in }
 import ./paragraph_parts { word_count }
+import ./sorting { hand_in_button, sorter }
 
 pub view Workbench(exercise: ShownExercise, work: MyWork) {
   live story = arrangement(exercise.id, work.order)
-
-  fn make_move(move: sortable.Move<Size>) {
-    var moved = copy @story.order
-    move.apply(edit moved, place => place)
-    @story.change_to(moved)
-  }
+  live list = sorter(@story.order, on.reorder: @story.change_to(value))
 
   <div class="workbench">
-    <Sortable
-      items={@story.order}
-      id={place => place}
-      name={place => "paragraph {letter(place)}"}
-      label="Your story"
-      on.move={make_move(value)}
-    >
+    <sortable.Column board={@list.board} index={0} label="Your story">
       view row(place) {
         <Slip
           place={place}
@@ -32,11 +22,11 @@ pub view Workbench(exercise: ShownExercise, work: MyWork) {
           ends_at={words_through(exercise.passages, @story.order, place)}
         />
       }
-    </Sortable>
+    </sortable.Column>
     <aside>
       <Instructions editor_name={exercise.editor_name}/>
       <div class="stack">
-        <HandIn id={exercise.id} story={@story} handed_in={work.handed_in}/>
+        <HandIn id={exercise.id} story={@story} list={@list} handed_in={work.handed_in}/>
       </div>
     </aside>
   </div>
@@ -52,19 +42,30 @@ view Instructions(editor_name: Str) {
   </div>
 }
 
-view HandIn(id: Text, story: arrangement, handed_in: HandedIn?) {
+view HandIn(id: Text, story: arrangement, list: sorter, handed_in: HandedIn?) {
   live press = handing_in(id, handed_in)
 
   // While a later one may have arrived, there's no telling whether this still counts.
   live counted = if @press.is_sending or @press.is_in_doubt { none } else { handed_in }
-  live is_done = @counted?.order == story.order
+  live is_done = @counted?.order == list.as_drawn
 
+  // The buttons come first, so that a message which comes or goes can't move them under a press.
+  if not @is_done {
+    <button id={hand_in_button} class="primary" on.click={await @press.send(list.as_drawn)}>
+      if handed_in is none { "Hand in" } else { "Hand in again" }
+    </button>
+    if @counted is some(version) {
+      <button on.click={story.change_to(version.order)}>"Undo my changes"</button>
+    }
+  }
   <div class="stack hand-in" role="status">
     if @press.has_failed and not @is_done {
       <p class="alert danger">"Your story wasn't handed in."</p>
     }
     if not story.is_saved { <p>"Your moves aren't saved yet."</p> }
-    if @press.is_sending {
+    if list.held is some(place) {
+      <HowToPutDown place={place} is_dragged={list.board.is_pressed}/>
+    } else if @press.is_sending {
       <p>"Handing in…"</p>
     } else if @press.is_in_doubt {
       <p class="alert warning">"Your last hand-in may not have arrived. Please hand in again."</p>
@@ -82,13 +83,15 @@ view HandIn(id: Text, story: arrangement, handed_in: HandedIn?) {
       <p>"Your moves are saved, but they only count once you hand in."</p>
     }
   </div>
-  if not @is_done {
-    <button class="primary" on.click={await @press.send(story.order)}>
-      if handed_in is none { "Hand in" } else { "Hand in again" }
-    </button>
-    if @counted is some(version) {
-      <button on.click={story.change_to(version.order)}>"Undo my changes"</button>
-    }
+}
+
+view HowToPutDown(place: Size, is_dragged: Bool) {
+  if is_dragged {
+    <p>"You're dragging paragraph {letter(place)}. Let go to put it down."</p>
+  } else {
+    <p class="alert held">
+      "Paragraph {letter(place)} is picked up. To put it down, press Space or click where it should go. Escape puts it back."
+    </p>
   }
 }
 
