@@ -1,6 +1,6 @@
 // Nothing in a person's name may change how the text around it reads.
-import test_tabs { BoundingBox, BrowserTab, css }
-import server/scenarios { TestClient }
+import test_tabs { BrowserTab, css }
+import server/scenarios
 import ./account { UserName, signed_in }
 import ./bylines { joined_as, rename }
 import ./desk
@@ -68,5 +68,71 @@ test "an editor's name doesn't turn round the line that says when an exercise wa
 
     // The space before the invisible character may take a few pixels.
     expect (turned.x - tab.bounding_box(css(".closed time")).x).abs() < 5.0
+  })
+}
+
+// Everyone in the next test has this name.
+const marker = "Zed"
+
+fn expect_names_set_apart(tab: BrowserTab) {
+  on_screen = tab.texts(css("body")).join("").split_text(marker).list().size - 1
+  expect on_screen > 0 and tab.texts(css("bdi.person")) == List.filled(on_screen, Text(marker))
+}
+
+test "on every screen, each name is in a box of its own" {
+  set_time_limit(5m)
+  play(() => {
+    eve = editor("eve")
+    rename(eve, marker)
+    trainees = ["ann", "bo", "cy"].map(login => joined_as(login, marker))
+    (id, still_open) = (opened(eve), opened(eve))
+    for trainee in trainees { trainee.send(Server.versions.hand_in(id, [0, 1, 2, 3, 4])) }
+    eve.send(Server.desk.close(id))
+
+    version = "/exercises/{id}/versions/{people.id_of(eve, "bo")}"
+    for reader in [copy trainees[0], copy eve] {
+      tab = reader.open_tab("/")
+      for path in ["/", "/exercises/{still_open}", "/exercises/{id}?tab=class", copy version] {
+        tab.visit(path)
+        expect_names_set_apart(tab)
+      }
+    }
+
+    expect_names_set_apart(eve.open_tab("/people"))
+    tab = marks_tab(eve)
+    expect_names_set_apart(tab)
+    tab.click("Remove {marker} (bo@example.com)")
+    expect_names_set_apart(tab)
+  })
+}
+
+// All the characters that set, end or hint at a direction, those that end a paragraph, and letters
+// and digits that run from right to left.
+const directing = "\u{202a}\u{202b}\u{202c}\u{202d}\u{202e}\u{2066}\u{2067}\u{2068}\u{2069}\u{200e}\u{200f}\u{61c}\u{2029}\u{85}\u{5d0}\u{661}"
+
+// How far to the right of the editor's name the end of its line begins.
+fn distance_to_time(tab: BrowserTab) -> F64 {
+  name = tab.bounding_box(css(".closed .person"))
+  tab.bounding_box(css(".closed time")).x - (name.x + name.width)
+}
+
+test "whatever directions are in that box, the text after it stays where it was" {
+  set_time_limit(5m)
+  play(() => {
+    eve = editor("eve")
+    eve.send(Server.desk.close(opened(eve)))
+    tab = eve.open_tab("/")
+    usual = distance_to_time(tab)
+    for first in directing.chars {
+      for second in directing.chars {
+        name = UserName.of("Ed{first}{second}.") else panic("that's a name")
+        rename(eve, name)
+        expect test_tabs.becomes_true(
+          5s,
+          () => tab.attribute(css("header .avatar"), "title") == name,
+        )
+        expect (distance_to_time(tab) - usual).abs() < 1.0
+      }
+    }
   })
 }
