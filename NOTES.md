@@ -46,6 +46,7 @@
 22. That draft has each paragraph exactly once, with its own importance and note.
 23. What's handed in is the order that the trainee saw as they pressed, and their screen never calls
     an order saved or handed in when it isn't.
+24. Nobody's name can change how an address, or any other text around it, reads.
 
 ## Who may do what
 - **A visitor** can only sign in or create an account. A new account is a trainee, in no class.
@@ -112,6 +113,8 @@
   those authors' addresses, in the class's table and under each version's heading. Other versions
   show none, and trainees see none. The marks do the same for members who have the same name today.
   README.md says which names count as the same.
+- People has each address on a line of its own, in a box that no name can imitate. No name is
+  refused or altered for the characters in it, and each is drawn in its own direction.
 - The class's table marks the reader's own version with a "You" badge and a colored row, which no
   name can imitate.
 - Someone who arranged but didn't hand in gets a private reveal of their last order.

@@ -58,6 +58,9 @@ fieldset[name=code] { display: contents }
 /* The name of an exercise's class, above its headline. */
 .in-class { color: var(--primary-text); font-weight: 600 }
 
+/* An initial can have a tower of accents too. */
+.avatar { overflow: hidden }
+
 /* A small heading above something larger. */
 .kicker { font: 700 0.75rem var(--font-sans); letter-spacing: 0.06em; text-transform: uppercase }
 

@@ -83,7 +83,7 @@ test "on every screen, each name is in a box of its own" {
   set_time_limit(5m)
   play(() => {
     eve = editor("eve")
-    rename(eve, marker)
+    for person in [copy eve, signed_in("admin")] { rename(person, marker) }
     trainees = ["ann", "bo", "cy"].map(login => joined_as(login, marker))
     (id, still_open) = (opened(eve), opened(eve))
     for trainee in trainees { trainee.send(Server.versions.hand_in(id, [0, 1, 2, 3, 4])) }

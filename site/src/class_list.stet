@@ -4,6 +4,7 @@ import router
 import widgets/toasts
 import ../../src/classes { ListedClass }
 import ./layout { Field }
+import ./person_name { PersonName }
 
 pub view ClassList(classes: List<ListedClass>, is_editor: Bool) {
   <section class="classes stack">
@@ -36,7 +37,7 @@ view ClassRow(listed: ListedClass) {
       <small class="muted">"Yours"</small>
     } else {
       <span class="class-name">{listed.name}</span>
-      <small class="muted">"With {listed.editor_name}"</small>
+      <small class="muted">"With " <PersonName name={listed.editor_name}/></small>
     }
   </li>
 }

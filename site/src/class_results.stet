@@ -5,6 +5,7 @@ import ../../share/answers { Answers }
 import ../../share/cutting { benchmark, points_kept, score, worst_loss }
 import ../../src/results { ClassVersion, Results }
 import ./paragraph_parts { Tag }
+import ./person_name { PersonName }
 
 pub view ClassResults(id: Text, results: Results) {
   live answers = results.answers
@@ -104,7 +105,9 @@ view StandingsTable(id: Text, answers: Answers, standings: List<Standing>) {
 view Reporter(id: Text, standing: Standing) {
   <div class="reporter">
     if standing.is_mine { <span class="badge you">"You"</span> }
-    <a class="row-link" href="/exercises/{id}/versions/{standing.trainee_id}">{standing.name}</a>
+    <a class="row-link" href="/exercises/{id}/versions/{standing.trainee_id}">
+      <PersonName name={standing.name}/>
+    </a>
   </div>
   if standing.email is some(email) { <div class="email muted">{email}</div> }
 }

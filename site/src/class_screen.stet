@@ -9,6 +9,7 @@ import ../../src/classes
 import ../../src/marks
 import ./layout { Field, Shell }
 import ./marks_table { MarksTable, Member }
+import ./person_name { PersonName }
 
 view ClassScreen(id: Text) at "/classes/{id}" in Shell {
   live name = await Server.classes.name(id)
@@ -16,19 +17,13 @@ view ClassScreen(id: Text) at "/classes/{id}" in Shell {
   live may_change = await Server.account.is_editor()
   var is_renaming = false
   var is_code_shown = false
+  var asked_about: Member? = none
 
   fn remove(member: Member) {
-    detail = "{member.label()} will lose sight of this class and its exercises. What they handed in still counts. The code will be replaced, so that they can't use it again."
-    if await dialog.confirm(
-      "Remove this member?",
-      detail: detail,
-      accept: "Remove them",
-      is_destructive: true,
-    ) {
-      @is_code_shown = false  // They may be looking at the projector.
-      await Server.classes.remove(id, member.member_id)
-      toasts.show("They've been removed, and the code has been replaced.", kind: :success)
-    }
+    @asked_about = none
+    @is_code_shown = false  // They may be looking at the projector.
+    await Server.classes.remove(id, member.member_id)
+    toasts.show("They've been removed, and the code has been replaced.", kind: :success)
   }
 
   <title>{@name}</title>
@@ -44,6 +39,9 @@ view ClassScreen(id: Text) at "/classes/{id}" in Shell {
   if @is_renaming {
     <RenameDialog id={id} name={@name} on.close={@is_renaming = false}/>
   }
+  if @asked_about is some(member) {
+    <RemoveDialog member={member} on.accept={await remove(member)} on.close={@asked_about = none}/>
+  }
   <CodeSection id={id} is_shown={edit @is_code_shown} may_change={@may_change}/>
   <section class="stack">
     <hgroup>
@@ -55,7 +53,7 @@ view ClassScreen(id: Text) at "/classes/{id}" in Shell {
     if @marks.rows.is_empty() {
       <p class="empty">"Nobody has joined yet. Give your trainees the code."</p>
     } else {
-      <MarksTable marks={@marks} may_remove={@may_change} on.remove={await remove(value)}/>
+      <MarksTable marks={@marks} may_remove={@may_change} on.remove={@asked_about = value}/>
     }
   </section>
 }
@@ -92,6 +90,27 @@ view Code(id: Text) {
   live loaded = Server.classes.code(id)
 
   if @loaded is some(code) { <p class="code" translate="no">{code}</p> }
+}
+
+// `dialog.confirm` takes only text, in which a name can't be set apart.
+view RemoveDialog(member: Member, on.accept, on.close) {
+  <dialog.AlertDialog
+    class="confirm"
+    aria-label="Remove this member?"
+    aria-describedby="about-removing"
+    on.close={on.close()}
+  >
+    <h2>"Remove this member?"</h2>
+    <p id="about-removing">
+      <PersonName name={member.name}/>
+      if member.email is some(email) { " (" <bdi dir="ltr">{email}</bdi> ")" }
+      " will lose sight of this class and its exercises. What they handed in still counts. The code will be replaced, so that they can't use it again."
+    </p>
+    <div class="confirm-buttons">
+      <button type="button" autofocus on.click={on.close()}>"Cancel"</button>
+      <button type="button" class="danger" on.click={await on.accept()}>"Remove them"</button>
+    </div>
+  </dialog.AlertDialog>
 }
 
 view RenameDialog(id: Text, name: ClassName, on.close) {

@@ -10,6 +10,7 @@ import ../../src/desk { RollEntry, Stage }
 import ../../src/exercises { ShownExercise }
 import ../../src/opening
 import ./chart { Chart }
+import ./person_name { PersonName }
 import ./three_cuts { ThreeCuts }
 
 pub view EditorsDesk(exercise: ShownExercise) {
@@ -111,7 +112,10 @@ view StageList(stage: Stage, entries: List<RollEntry>) {
     <h2>{heading(stage)} " " <span class="muted">"{entries.size}"</span></h2>
     <ul class="list">
       for entry in by_name(entries) {
-        <li><Avatar name={entry.name} aria-hidden="true"/><div class="name">{entry.name}</div></li>
+        <li>
+          <Avatar name={entry.name} aria-hidden="true"/>
+          <div class="name"><PersonName name={entry.name}/></div>
+        </li>
       }
     </ul>
     if entries.is_empty() { <p class="muted">"Nobody"</p> }

@@ -8,6 +8,7 @@ import ../../src/exercises { ListedExercise }
 import ../../src/versions { Progress }
 import ./class_list { ClassList }
 import ./layout { Shell }
+import ./person_name { PersonName }
 
 view HomeScreen() at "/" in Shell {
   live is_editor = await Server.account.is_editor()
@@ -60,7 +61,9 @@ view OpenCard(exercise: ListedExercise) {
     <small class="in-class">{exercise.class_name}</small>
     <h3>{exercise.headline}</h3>
     <small class="muted">
-      "{exercise.paragraph_count} paragraphs from {exercise.editor_name}, opened "
+      "{exercise.paragraph_count} paragraphs from "
+      <PersonName name={exercise.editor_name}/>
+      ", opened "
       <RelativeTime at={exercise.opened_at} is_past={true}/>
     </small>
     if exercise.is_mine {
@@ -86,7 +89,7 @@ view ClosedRow(exercise: ListedExercise) {
       <small class="in-class">{exercise.class_name}</small>
       <h3><a href="/exercises/{exercise.id}">{exercise.headline}</a></h3>
       <small>
-        "From {exercise.editor_name}, {exercise.handed_in_count} handed in"
+        "From " <PersonName name={exercise.editor_name}/> ", {exercise.handed_in_count} handed in"
         if exercise.closed_at is some(closed_at) {
           ", closed " <RelativeTime at={closed_at} is_past={true}/>
         }

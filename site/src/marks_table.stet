@@ -3,13 +3,15 @@ import fields
 import icons { Icon }
 import extra/data_table { Column, column }
 import ../../src/marks { Marks, MarksColumn }
+import ./person_name { PersonName }
 
 // `place` is the row's position in the marks, and so in each column's scores.
 pub data Member { place: Size, member_id: Text, name: Text, email: Text? }
 
 pub Member is fields.Fields
 
-pub fn Member.label(self) -> Text {
+// This is for a screen reader, and isn't drawn.
+fn Member.label(self) -> Text {
   if @email is some(email) { "{@name} ({email})" } else { @name }
 }
 
@@ -38,7 +40,7 @@ pub view MarksTable(marks: Marks, may_remove: Bool, on.remove: Member) {
     view cell(member, field) {
       match field {
         "name" => {
-          <div class="member">{member.name}</div>
+          <div class="member"><PersonName name={member.name}/></div>
           if member.email is some(email) { <div class="email muted">{email}</div> }
         }
         "actions" => <button

@@ -1,8 +1,10 @@
 // The editors' list of accounts. For anyone else the query is refused, and they get the error page.
+import icons { Icon }
 import ../../src/account
 import ../../src/people { Person }
 import ../../src/roles { Role }
 import ./layout { Field, Shell }
+import ./person_name { PersonName }
 
 view PeopleScreen() at "/people" in Shell {
   live everyone = await Server.people.list()
@@ -41,7 +43,8 @@ view PeopleScreen() at "/people" in Shell {
 view PersonRow(person: Person, is_admin: Bool) {
   <li tabindex="-1">
     <div>
-      "{person.name} ({person.email})"
+      <PersonName name={person.name}/>
+      <div class="address"><Icon name={icons.mail}/>{person.email}</div>
       <small>
         {person.role.name}
         if person.is_invited { ", invited" }

@@ -3,6 +3,7 @@ import icons { Icon }
 import ../../src/exercises
 import ../../src/results { ClassVersion, Results }
 import ./layout { Shell }
+import ./person_name { PersonName }
 import ./story_report { StoryReport }
 
 view VersionScreen(id: Text, trainee_id: Text) at "/exercises/{id}/versions/{trainee_id}" in Shell {
@@ -30,17 +31,17 @@ view VersionScreen(id: Text, trainee_id: Text) at "/exercises/{id}/versions/{tra
 view VersionHeader(id: Text, versions: List<ClassVersion>, position: Size) {
   <header>
     <hgroup>
-      <h1>"{versions[position].name}'s version"</h1>
+      <h1><PersonName name={versions[position].name}/>"'s version"</h1>
       if versions[position].email is some(email) { <p class="email">{email}</p> }
     </hgroup>
     if versions.get(position - 1) is some(previous) {
       <a class="button" href="/exercises/{id}/versions/{previous.trainee_id}" rel="prev">
-        <Icon name={icons.arrow_left}/><span>{previous.name}</span>
+        <Icon name={icons.arrow_left}/><PersonName name={previous.name}/>
       </a>
     }
     if versions.get(position + 1) is some(next) {
       <a class="button" href="/exercises/{id}/versions/{next.trainee_id}" rel="next">
-        <span>{next.name}</span><Icon name={icons.arrow_right}/>
+        <PersonName name={next.name}/><Icon name={icons.arrow_right}/>
       </a>
     }
   </header>

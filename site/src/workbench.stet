@@ -7,6 +7,7 @@ import ../../src/exercises { ShownExercise }
 import ../../src/versions { HandedIn, MyWork }
 import ./arranging { arrangement, handing_in }
 import ./paragraph_parts { word_count }
+import ./person_name { PersonName }
 import ./sorting { hand_in_button, sorter }
 
 pub view Workbench(exercise: ShownExercise, work: MyWork) {
@@ -36,7 +37,9 @@ view Instructions(editor_name: Str) {
   <div class="card stack instructions">
     <h2>"What has to survive?"</h2>
     <p>
-      "Drag the paragraphs into order. When {editor_name} closes the exercise, your story will be cut from the bottom to three secret lengths."
+      "Drag the paragraphs into order. When "
+      <PersonName name={editor_name}/>
+      " closes the exercise, your story will be cut from the bottom to three secret lengths."
     </p>
     <p class="muted">"A cut keeps whole paragraphs, and stops at the first that doesn't fit."</p>
   </div>
