@@ -1,11 +1,14 @@
 // A class's code on one screen, while it's changed from another.
 import calls { Edit }
+import random
 import test_tabs { BrowserTab, becomes_true, css }
 import server/scenarios { TestClient, wait }
-import ./classes { class_of, code_of, enrolled }
+import ./account { signed_in }
+import ./classes { class_of, code_of, enroll, enrolled }
 import ./drafts { editor }
 import ./main { play }
 import ./marks { marks_tab }
+import ./people { id_of }
 
 with scenarios, test_tabs
 
@@ -48,5 +51,67 @@ test "a new member or a new name doesn't fold the code" {
     _ = (enrolled("bo"), eve.send(Server.classes.rename(id, Edit.of("Monday", "Tuesday"))))
     expect becomes_true(5s, () => projector.is_visible("bo") and projector.is_visible("Tuesday"))
     expect projector.texts(css(".code")) == [code_of(eve, id)]
+  })
+}
+
+type Step = press | slow_press | replace | remove | offline | online | hide_tab | wait(Duration)
+
+// Every step three times, in an order that the seed picks.
+fn shuffled_steps(seed: Int) -> List<Step> {
+  steps: List<Step> = [
+    :press,
+    :slow_press,
+    :replace,
+    :remove,
+    :offline,
+    :online,
+    :online,
+    :hide_tab,
+    :wait(1s),
+    :wait(10s),
+  ]
+
+  var thrice = steps + steps + steps, shuffler = random.new(seed)
+  shuffler.shuffle(edit thrice)
+  thrice
+}
+
+test "whatever happens, a screen is only sent a code that was current when it was asked for" {
+  set_time_limit(5m)
+  steps = shuffled_steps(each(0..12))
+  play(() => {
+    (eve, id, projector) = on_projector()
+    (ann, ann_id) = (signed_in("ann"), id_of(eve, "ann"))
+    var codes: List<Text> = [code_of(eve, id)], asked_for = Set.of([code_of(eve, id)])
+    for step in steps + [:online, :wait(1m)] {
+      match step {
+        :press | :slow_press => {
+          if step is :slow_press {
+            projector.set_network(:late_request(1500ms), only: "classes/code", optional: true)
+          }
+
+          if projector.is_visible("Show the code") { asked_for.add(code_of(eve, id)) }
+          projector.click(css("button[aria-expanded]", showing: "the code"))
+        }
+        :replace => eve.send(Server.classes.replace_code(id))
+        :remove => {
+          _ = enroll(ann)
+          eve.send(Server.classes.remove(id, ann_id))
+        }
+        :offline => projector.set_network(:offline, optional: true)
+        :online => projector.set_network(:ok)
+        :hide_tab => {
+          projector.hide()
+          projector.show()
+        }
+        :wait(time) => wait(time)
+      }
+
+      codes.push(code_of(eve, id))
+      received = projector.received_text()
+      expect codes.all(it => asked_for.has(it) or not received.contains(it))
+    }
+
+    expect projector.texts(css(".code")).all(it => it == code_of(eve, id))
   })
 }
