@@ -47,6 +47,7 @@
 23. What's handed in is the order that the trainee saw as they pressed, and their screen never calls
     an order saved or handed in when it isn't.
 24. Nobody's name can change how an address, or any other text around it, reads.
+25. A class's code appears only where its editor has asked to see it since it last changed.
 
 ## Who may do what
 - **A visitor** can only sign in or create an account. A new account is a trainee, in no class.
@@ -67,7 +68,8 @@
 - A code is 12 random letters and digits, with no 0, 1, I, L or O. Capitals and spaces don't matter.
   Entering the code of a class that you're in, or edit, changes nothing. Replacing it keeps the
   members, and nobody can leave a class by themselves.
-- The code stays folded away until it's asked for, and folds again when someone is removed.
+- The code stays folded away until it's asked for. When it changes, by a removal or a replacement,
+  it folds on every screen. One that's offline folds it when it's back.
 - A draft is opened in one of its editor's classes, and none is picked for them if they have several.
   If it's taken back, it can go to any of them.
 - Someone who is removed loses sight of the class at once. Their hand-ins still count, block a

@@ -40,6 +40,8 @@ test "only staff can tell what a member's email address is" with scenarios {
       () => admin.post_call(Server.people.invite("Ann", "ann@example.com", :trainee)),
       () => admin.post_call(Server.people.invite("Ann", "amy@example.com", :trainee)),
     )
+
+    join_class(bo, admin, class_of(admin))
   })
 }
 
@@ -240,6 +242,8 @@ fn set_up_users(name: Str) -> Customer {
     (invited("clerk-{name}", :editor), invited("left-{name}", :editor))
   class_id = clerk.send(Server.classes.create("Class of {name}"))
   join_class(user, clerk, class_id)
+  stamp = clerk.send(Server.classes.code_stamp(class_id))
+  _ = clerk.send(Server.classes.code(class_id, stamp: stamp))
   (removed, removed_id) = invited("removed-{name}")
   join_class(removed, clerk, class_id)
   id = opened(clerk)

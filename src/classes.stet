@@ -31,12 +31,31 @@ export query name(user: User, db: State, id: Text) -> ClassName {
   access.own_class(db, user.id, id).name
 }
 
-// The page only asks for this when the editor does.
-export query code(user: User, db: State, id: Text) -> Text {
+// The page follows this, to know when the code changes.
+export query code_stamp(user: User, db: State, id: Text) -> Text {
   claim succeeds == is_editor(db, user.id, id)
+  claim if succeeds {
+    inside(db.codes.row(id)) is some(saved) and result == codes.stamp(saved)
+  }
+
+  codes.stamp(access.code(db, user.id, id))
+}
+
+// The page only asks for this when the editor does. It passes the stamp that it had then, since the
+// query is run again after every change, and mustn't bring a later code.
+export query code(user: User, db: State, id: Text, stamp: Text? = none) -> Text {
+  claim succeeds
+    == (is_editor(db, user.id, id)
+      and (stamp is none
+        or inside(db.codes.row(id)) is some(saved) and stamp == codes.stamp(saved)))
   claim if succeeds { result == inside(db.codes.row(id)) }
 
-  access.code(db, user.id, id)
+  current = access.code(db, user.id, id)
+  if stamp is some(asked_for) and asked_for != codes.stamp(current) {
+    fail calls.invalid("That code has been replaced.")
+  }
+
+  current
 }
 
 // Returns the new class's id. A transaction can't draw a code, so this does that first.

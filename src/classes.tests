@@ -157,7 +157,10 @@ test "a code that's replaced stops working, and the members stay" with test_tabs
     join_class(ann, eve, id)
     old_code = code_of(eve, id)
     tab = eve.open_tab("/classes/{id}")
-    for button in ["Show the code", "Replace the code", "Replace it"] { tab.click(button) }
+    for button in ["Show the code", "Replace the code", "Replace it", "Show the code"] {
+      tab.click(button)
+    }
+
     [new_code] = tab.texts(css(".code")) else panic("there's one code")
     if each(false, true) {
       kill()
@@ -179,6 +182,7 @@ test "nobody else can get a class's code or replace it" {
     join_class(ed, eve, id)
     before = code_of(eve, id)
     expect code_of(ed, id) fails e and e.kind is :forbidden
+    expect ed.send(Server.classes.code_stamp(id)) fails e and e.kind is :forbidden
     expect ed.send(Server.classes.replace_code(id)) fails e and e.kind is :forbidden
     expect code_of(admin, id) fails e and e.kind is :not_found
     expect admin.send(Server.classes.replace_code(id)) fails e and e.kind is :not_found

@@ -1,5 +1,7 @@
 // The code that lets someone into a class.
 import clock
+import codec
+import sha256
 import unicode
 
 // A code may be read off a projector, so this leaves out 0, 1, I, L and O.
@@ -12,6 +14,9 @@ pub fn draw() -> Text {
 
 // Capitals and spaces don't matter.
 pub fn as_saved(typed: Str) -> Text { unicode.words(typed).join("").upper_ascii() }
+
+// Tells one code from another, for a screen that hasn't asked to see either.
+pub fn stamp(code: Str) -> Text { codec.hex(sha256.sha256(code)) }
 
 expect as_saved(" ab c\u{a0}\tD2\n") == "ABCD2"
 

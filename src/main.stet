@@ -44,6 +44,7 @@ claim never uses private_rows.read_as except [
 // write_secrecy.stet and class_secrecy.stet, so that it's proved to keep the secrets.
 claim never uses private_rows.read_as except [
   classes.code,
+  classes.code_stamp,
   desk.answers,
   drafts.delete,
   drafts.get,

@@ -92,6 +92,7 @@ pub fn refusals(
     caller.post_call(Server.marks.get(class_id)),
     caller.post_call(Server.classes.name(class_id)),
     caller.post_call(Server.classes.code(class_id)),
+    caller.post_call(Server.classes.code_stamp(class_id)),
     caller.post_call(Server.classes.rename(class_id, Edit.of("Monday", "Mine"))),
     caller.post_call(Server.classes.replace_code(class_id)),
     caller.post_call(Server.classes.remove(class_id, id_of(signed_in("admin"), "ann"))),

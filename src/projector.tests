@@ -37,7 +37,7 @@ test "a code that changes folds away, and the new one waits for Show the code" {
     projector.set_network(:ok)
 
     expect becomes_true(1m, () => projector.is_visible("Show the code"))
-    expect projector.count(css(".code")) == 0
+    expect projector.count(css(".code")) == 0 and projector.count(css("[role=alert]")) == 0
     expect not projector.received_text().contains(code_of(eve, id))
     wait(1s)
     projector.click("Show the code")

@@ -26,7 +26,8 @@ import ./versions { MyWork }
 pub type Query =
   | class_list(user: User)
   | class_name(user: User, id: Text)
-  | code(user: User, id: Text)
+  | code(user: User, id: Text, stamp: Text?)
+  | code_stamp(user: User, id: Text)
   | marks(user: User, id: Text, accounts: Members)
   | exercise(user: User, id: Text)
   | exercise_list(user: User)
@@ -39,7 +40,8 @@ pub type Query =
 
 pub fn Query.caller_id(self) -> Text {
   match self {
-    :class_list(user) | :class_name(user, _) | :code(user, _) | :marks(user, _, _) => user.id
+    :class_list(user) | :class_name(user, _) | :marks(user, _, _) => user.id
+    :code(user, _, _) | :code_stamp(user, _) => user.id
     :exercise(user, _) | :exercise_list(user) | :results(user, _, _) => user.id
     :my_work(user, _) | :answers(user, _) | :roll(user, _, _) => user.id
     :draft(editor, _) | :draft_list(editor) => editor.id
@@ -50,6 +52,7 @@ pub type Reply =
   | class_list(List<ListedClass>)
   | class_name(Text)
   | code(Text)
+  | code_stamp(Text)
   | marks(Marks)
   | exercise(ShownExercise)
   | exercise_list(List<ListedExercise>)
@@ -64,7 +67,8 @@ pub fn reply_to(db: State, query: Query) -> Reply {
   match query {
     :class_list(user) => :class_list(classes.list(user, db))
     :class_name(user, id) => :class_name(classes.name(user, db, id))
-    :code(user, id) => :code(classes.code(user, db, id))
+    :code(user, id, stamp) => :code(classes.code(user, db, id, stamp: stamp))
+    :code_stamp(user, id) => :code_stamp(classes.code_stamp(user, db, id))
     :marks(user, id, accounts) => :marks(marks.marks_of(user, db, id, accounts))
     :exercise(user, id) => :exercise(exercises.get(user, db, id))
     :exercise_list(user) => :exercise_list(exercises.list(user, db))

@@ -14,14 +14,13 @@ import ./person_name { PersonName }
 view ClassScreen(id: Text) at "/classes/{id}" in Shell {
   live name = await Server.classes.name(id)
   live marks = await Server.marks.get(id)
+  live code_stamp = await Server.classes.code_stamp(id)
   live may_change = await Server.account.is_editor()
   var is_renaming = false
-  var is_code_shown = false
   var asked_about: Member? = none
 
   fn remove(member: Member) {
     @asked_about = none
-    @is_code_shown = false  // They may be looking at the projector.
     await Server.classes.remove(id, member.member_id)
     toasts.show("They've been removed, and the code has been replaced.", kind: :success)
   }
@@ -42,7 +41,7 @@ view ClassScreen(id: Text) at "/classes/{id}" in Shell {
   if @asked_about is some(member) {
     <RemoveDialog member={member} on.accept={await remove(member)} on.close={@asked_about = none}/>
   }
-  <CodeSection id={id} is_shown={edit @is_code_shown} may_change={@may_change}/>
+  <CodeSection id={id} stamp={@code_stamp} may_change={@may_change}/>
   <section class="stack">
     <hgroup>
       <h2>"Marks"</h2>
@@ -58,7 +57,11 @@ view ClassScreen(id: Text) at "/classes/{id}" in Shell {
   </section>
 }
 
-view CodeSection(id: Text, edit is_shown: Bool, may_change: Bool) {
+view CodeSection(id: Text, stamp: Text, may_change: Bool) {
+  // What she asks to see is one particular code, so any other is folded away.
+  var asked_for: Text? = none
+  live is_shown = @asked_for == stamp
+
   fn replace_code() {
     detail = "The old one will stop working. Everyone who has joined stays in the class."
     if await dialog.confirm("Replace the code?", detail: detail, accept: "Replace it") {
@@ -74,7 +77,7 @@ view CodeSection(id: Text, edit is_shown: Bool, may_change: Bool) {
         <p>"Anyone who has it can join, so it's folded away in case others can see your screen."</p>
       </hgroup>
       <div class="row">
-        <button aria-expanded={@is_shown} on.click={@is_shown = not @is_shown}>
+        <button aria-expanded={@is_shown} on.click={@asked_for = if @is_shown { none } else { stamp }}>
           if @is_shown { "Hide the code" } else { "Show the code" }
         </button>
         if may_change {
@@ -82,12 +85,12 @@ view CodeSection(id: Text, edit is_shown: Bool, may_change: Bool) {
         }
       </div>
     </header>
-    if @is_shown { <Code id={id}/> }
+    if @is_shown { <Code id={id} stamp={stamp}/> }
   </section>
 }
 
-view Code(id: Text) {
-  live loaded = Server.classes.code(id)
+view Code(id: Text, stamp: Text) {
+  live loaded = Server.classes.code(id, stamp: stamp)
 
   if @loaded is some(code) { <p class="code" translate="no">{code}</p> }
 }
