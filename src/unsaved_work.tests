@@ -4,9 +4,12 @@ import test_tabs { BrowserTab, css }
 import server/scenarios { TestClient, wait }
 import ./account { sign_in_by_form }
 import ./classes { class_of }
+import ./desk
 import ./drafts { choice, editor, mill_fire, saved_ratings, write }
+import ./exercises
 import ./main { play }
 import ./opening
+import ./results { two_essentials }
 
 with scenarios, test_tabs
 
@@ -161,5 +164,45 @@ test "unsaved work can still be read if its draft is opened elsewhere" {
     wait(5s)
     expect tab.has_text(css("h1"), "There's no such draft.")
     expect tab.has_text(css("body"), "It points to a cause.")
+  })
+}
+
+const warning = "You have edits that aren't saved."
+
+// On a draft's screen, expects both warnings or neither. It leaves the question unanswered.
+fn expect_warnings(tab: BrowserTab, are_due: Bool) {
+  expect tab.has_text(css("main"), warning) == are_due
+  tab.click("Open to the class")
+  expect tab.has_text(css("dialog"), "{warning} The exercise will open without them.") == are_due
+}
+
+test "a draft warns of unsaved edits, and opens without them unless they're saved first" {
+  set_time_limit(2m)
+  saves_first = each(false, true)
+  play(() => {
+    eve = editor("eve")
+    (_, id) = (class_of(eve), write(eve, two_essentials))
+    tab = eve.open_tab("/drafts/{id}/edit")
+    tab.type("Short limit", "3")
+    for link in ["Exercises", "Mill fire"] { tab.click(link) }
+    if each(false, true) { tab.reload() }
+    expect_warnings(tab, true)
+    if saves_first {
+      for button in ["Cancel", "Go to your edits", "Save and preview"] { tab.click(button) }
+      expect_warnings(tab, false)
+    }
+
+    tab.click("Open it")
+    limits = eve.send(Server.desk.answers(eve.send(Server.exercises.list())[0].id)).limits
+    expect (limits.short, limits.medium, limits.long) == (if saves_first { 3 } else { 6 }, 9, 12)
+  })
+}
+
+test "another draft with the same headline isn't warned of those edits" {
+  play(() => {
+    eve = editor("eve")
+    (_, tab) = (class_of(eve), with_unsaved_rating(eve))
+    tab.visit("/drafts/{write(eve, mill_fire)}")
+    expect_warnings(tab, false)
   })
 }
