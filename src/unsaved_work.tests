@@ -206,3 +206,52 @@ test "another draft with the same headline isn't warned of those edits" {
     expect_warnings(tab, false)
   })
 }
+
+type Change = headline | paragraph | rating | limit | added_row | removed_row | undone | nothing
+
+fn make_change(tab: BrowserTab, change: Change) {
+  match change {
+    :headline => tab.type("Headline", "Blaze")
+    :paragraph => tab.type("Paragraph 1", "")  // This one can't even be saved.
+    :rating => tab.click(choice(2, :filler))
+    :limit => tab.type("Long limit", "")
+    :added_row => tab.click("Add a paragraph")
+    :removed_row => tab.click("Remove paragraph 3")
+    :undone => {
+      for typed in ["3", "7"] { tab.type("Short limit", typed) }
+    }
+    :nothing => {}
+  }
+}
+
+type Route = links | back | address | closed_tab | new_tab | tab_that_was_open | other_browser
+
+test "however a draft is edited and reached, it warns just when this browser has edits to it" {
+  set_time_limit(5m)
+  (change, route) = (each(Change.all), each(Route.all))
+  play(() => {
+    eve = editor("eve")
+    (_, path) = (class_of(eve), "/drafts/{write(eve, mill_fire)}")
+    (earlier, form) = (eve.open_tab(path), eve.open_tab(path))
+    form.click("Edit")
+    make_change(form, change)
+    match route {
+      :links => {
+        for link in ["Exercises", "Mill fire"] { form.click(link) }
+      }
+      :back => form.back()
+      :address => form.visit(path)
+      :closed_tab => form.close()
+      else => wait(2s)
+    }
+
+    tab = match route {
+      :links | :back | :address => form
+      :closed_tab | :new_tab => eve.open_tab(path)
+      :tab_that_was_open => earlier
+      :other_browser => eve.open_tab(path, browser: "phone")
+    }
+
+    expect_warnings(tab, change is not :undone | :nothing and route is not :other_browser)
+  })
+}
