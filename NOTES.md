@@ -98,6 +98,8 @@
 - What an editor has entered and not saved stays on their device, through a reload or a closed tab.
   It doesn't count until they save it. Since it has the answers, it's erased when they sign out,
   which asks first, or when someone else signs in there, and it may go if their session expires.
+- While a browser has unsaved edits to a draft, that draft's screen says so and links to them. The
+  question before opening warns too, and the editor may still open it without them.
 - Opening an exercise shuffles its paragraphs once and letters them, the same for everyone.
 - Taking an exercise back discards any orders in progress. The draft has the shuffled order.
 - Each use of a story makes a separate, ordinary draft, which is the user's even if they're later

@@ -77,7 +77,10 @@ view CodeSection(id: Text, stamp: Text, may_change: Bool) {
         <p>"Anyone who has it can join, so it's folded away in case others can see your screen."</p>
       </hgroup>
       <div class="row">
-        <button aria-expanded={@is_shown} on.click={@asked_for = if @is_shown { none } else { stamp }}>
+        <button
+          aria-expanded={@is_shown}
+          on.click={@asked_for = if @is_shown { none } else { stamp }}
+        >
           if @is_shown { "Hide the code" } else { "Show the code" }
         </button>
         if may_change {

@@ -9,17 +9,22 @@ import ../../src/drafts
 import ../../src/opening
 import ./chart { Chart }
 import ./class_list { NewClassForm, by_name }
+import ./edit_draft_screen { unsaved_edits }
 import ./layout { Shell }
 import ./three_cuts { ThreeCuts }
+
+const edits_warning = "You have edits that aren't saved."
 
 view DraftScreen(id: Text) at "/drafts/{id}" in Shell {
   live draft = await Server.drafts.get(id)
   live classes = await Server.classes.list()
   live problems = @draft.problems()
   live decision = calls.deciding_on(@draft)
+  live has_edits = not unsaved_edits(id).is_empty()
 
   fn open(class: ListedClass) {
-    detail = "Everyone in {class.name} will be able to arrange it. Its paragraphs, importances and limits can't change while it's open."
+    warning = if @has_edits { "{edits_warning} The exercise will open without them. " } else { "" }
+    detail = "{warning}Everyone in {class.name} will be able to arrange it. Its paragraphs, importances and limits can't change while it's open."
     if await dialog.confirm("Open this exercise?", detail: detail, accept: "Open it") {
       exercise_id = await Server.opening.open(id, class.id, @decision.seen)
       router.replace("/exercises/{exercise_id}")
@@ -34,6 +39,11 @@ view DraftScreen(id: Text) at "/drafts/{id}" in Shell {
     </hgroup>
     <a class="button" href="/drafts/{id}/edit"><Icon name={icons.pencil}/>"Edit"</a>
   </header>
+  if @has_edits {
+    <p class="alert warning">
+      <span>{edits_warning} " " <a href="/drafts/{id}/edit">"Go to your edits"</a></span>
+    </p>
+  }
   <ClassPicker
     classes={by_name(@classes.filter(it => it.is_mine))}
     is_finished={@problems.is_empty()}

@@ -11,6 +11,11 @@ import ../../share/words { count_words }
 import ../../src/drafts
 import ./layout { Field, Shell }
 
+// What this browser has kept of changes to a draft, from any of its tabs.
+pub fn unsaved_edits(id: Str) -> List<unsaved.Summary> {
+  unsaved.all.filter(it => it.path == "/drafts/{id}/edit")
+}
+
 view EditDraftScreen(id: Text) at "/drafts/{id}/edit" in Shell {
   live saved = await Server.drafts.get(id)
   live decision = calls.deciding_on(@saved)
@@ -20,10 +25,7 @@ view EditDraftScreen(id: Text) at "/drafts/{id}/edit" in Shell {
   fn delete() {
     if await dialog.confirm("Delete this draft?", accept: "Delete", is_destructive: true) {
       await Server.drafts.delete(id, @decision.seen)
-      for edits in unsaved.all.filter(it => it.path == "/drafts/{id}/edit") {
-        unsaved.discard(edits)
-      }
-
+      for edits in unsaved_edits(id) { unsaved.discard(edits) }
       router.replace("/")
     }
   }
