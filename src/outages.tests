@@ -5,6 +5,7 @@ import test_tabs { BrowserTab, becomes_true, css }
 import server/scenarios { TestClient, wait }
 import ../share/order { Order }
 import ../share/passage { letter }
+import ./account { sign_in_by_form, signed_in }
 import ./classes { enrolled }
 import ./desk
 import ./drafts { editor }
@@ -91,6 +92,38 @@ test "while a later hand-in may have arrived, the earlier one isn't said to coun
     expect letters_on(tab) == "ABCD"
       and tab.texts(css(".hand-in"))
         == ["You've moved things since you handed in. The earlier order still counts."]
+  })
+}
+
+test "a hand-in that's slow but arrives raises no doubt, even for a moment" {
+  play(() => {
+    (_, _, _, tab) = at_work()
+    move_up(tab, "B")
+    tab.set_network(each(:ok, :late_reply(5s), :lost_reply(1), :lost_request(2)))
+    always(
+      () => letters_on(tab) == "BACD"
+        and tab.count(css(".hand-in .warning, .hand-in .danger")) == 0,
+      () => {
+        tab.click("Hand in")
+        wait(40s)
+      },
+    )
+
+    expect tab.has_text(css(".hand-in"), "Handed in on")
+  })
+}
+
+test "moves that are made as her session ends are saved once she has signed in again" {
+  play(() => {
+    (_, ann, id, tab) = at_work()
+    tab.set_network(:offline)
+    move_up(tab, "B")
+    expect ann.post("/_calls/sign_out", "").status() == 204
+    tab.set_network(:ok)
+    expect becomes_true(1m, () => tab.is_visible("Your session has ended."))
+    sign_in_by_form(tab, "ann", "a-password")
+    expect becomes_true(10s, () => tab.texts(css(".hand-in")) == [saved])
+    expect signed_in("ann").send(Server.versions.mine(id)).order == [1, 0, 2, 3]
   })
 }
 
