@@ -1,19 +1,14 @@
 # Notes
 
 ## Open questions
-- **May a colleague use a story again while it's still open?** The ticket offers the button to
-  "editors and admins", but the draft has the answers, which rule 2 hides from them. So for now they
-  have to wait for the close. The exercise's own editor doesn't.
-- **Should an editor be warned that two classes with one story can spoil it for each other?** The
-  first reveal shows the answers to that class, so someone who is in both knows them for the other,
-  as they would if the story had been retyped. For now nothing warns of it, and rule 2 is kept for
-  each exercise by itself.
+There are none.
 
 ## Rules that must always hold
 1. A cut keeps only whole paragraphs from the top, and stops at the first that doesn't fit, even if
    a later one would. A paragraph that ends exactly on the limit fits.
 2. Until an exercise is closed, nobody but its editor can learn its importances, notes or limits.
    That includes other editors and admins. The sample story's answers are no secret among editors.
+   This holds for each exercise by itself, since reusing a revealed story is the editor's choice.
 3. Until an exercise is closed, nobody can learn the order that someone else has chosen. That
    includes its editor.
 4. The order in which the editor typed the paragraphs is never given away. The sample story's is no
@@ -98,6 +93,7 @@
 - What an editor has entered and not saved stays on their device, through a reload or a closed tab.
   It doesn't count until they save it. Since it has the answers, it's erased when they sign out,
   which asks first, or when someone else signs in there, and it may go if their session expires.
+  README.md has the one way of signing out that doesn't ask.
 - While a browser has unsaved edits to a draft, that draft's screen says so and links to them. The
   question before opening warns too, and the editor may still open it without them.
 - Opening an exercise shuffles its paragraphs once and letters them, the same for everyone.
@@ -105,6 +101,8 @@
 - Each use of a story makes a separate, ordinary draft, which is the user's even if they're later
   removed from the class. It has the headline, the briefing, the limits and the rated paragraphs, in
   the order of their letters, and nothing else.
+- A colleague waits for the close before using a story again, and the exercise's own editor doesn't.
+  Nothing warns that one class's reveal gives away the answers to another's with the same story.
 - "Use this story again" is shown only where it would work. While the exercise is open, a line beside
   it says that the draft shows the answers, since the screen may be on a projector.
 - An exercise's screen has its class's current name with the headline, open or closed, and so do the

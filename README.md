@@ -8,7 +8,9 @@ Open http://127.0.0.1:8081, sign in with those, and choose **New exercise**, the
 
 An admin makes others editors under **People**, and can demote or disable any other admin. NOTES.md has the rules.
 
-If two versions of an exercise have the same name, or two members in a class's marks do, editors also see their email addresses. Names are compared without regard to capitals, spaces at the ends, repeated spaces, or whether an accented letter was typed as one character or two. Names that only look alike count as different, so "Ann" with a Cyrillic А, or with an invisible character in it, gets no address.
+If two versions of an exercise have the same name, or two members in a class's marks do, editors also see their email addresses. Names are compared without regard to capitals, spaces at the ends, repeated spaces, or whether an accented letter was typed as one character or two. Names that only look alike count as different, so "Ann" with a Cyrillic А, or with an invisible character in it, gets no address. Turkish names that differ only in capitals, such as "Işık" and "IŞIK", may count as different too.
+
+An editor's unsaved edits stay in their browser, and **Sign out** asks before it erases them. But **Sign in with it**, which is offered after a password has been set, erases them without asking.
 
 ## What's proved
 `stet prove` shows these for every input. They're about calls that don't panic, and assume that Stet's store works and that sign-in finds the right person. Here "an editor" includes an admin.
@@ -33,7 +35,8 @@ Three gaps run through them all, and are only tested:
 - An editor can always replace their class's code, and nothing else changes.
 - An editor can remove any member of their class. That takes out just that person, replaces the code and touches no order. That a new code differs from the last is checked on every call.
 - An exercise's roll, which shows its editor who has handed in, has everyone who has. Anyone else on it is a member of the class. Which of those members it waits for is only tested.
-- Only its editor gets a class's code or marks. The marks have a row for each member who has an account, and a column for each of the class's closed exercises and no other.
+- A screen can follow a stamp of its class's code, to know when that changes. Asking for the code with a stamp works exactly when you're its editor and the current code has that stamp. That different codes get different stamps rests on SHA-256, and that the page asks in this way is only tested.
+- Only its editor gets a class's code, its stamp or its marks. The marks have a row for each member who has an account, and a column for each of the class's closed exercises and no other.
 - A cell has the score of that member's version in the reveal, and is empty only if they didn't hand in. A total adds up their scores, and the benchmarks of just the exercises that they handed in.
 - A row comes with an email address exactly when the reader is still an editor, and another row has the same name today.
 
@@ -93,6 +96,10 @@ They don't cover how long a reply takes, the time that each id begins with, or w
 - That versions which an earlier release closed get their names when this one first starts, and that its exercises and accounts are put in the original classes, just once.
 - Renaming a class, that its code is random, and that no change gives its code away.
 - That a saved order or a removal survives races, lost replies and crashes, and that using a story again survives races and lost replies.
+- That a trainee's order outlasts an outage and is then saved, that Hand in takes the order that's drawn, and that the screen only calls an order saved or handed in when it is. These are tried on random runs of moves, presses and network faults.
+- That a code folds away on every screen when it changes, and that the new one isn't sent there until it's asked for.
+- That every screen draws each name in a box of its own, and that no character which directs text gets out of it. That stacked accents stay in it too has only been looked at.
+- That a draft warns of its unsaved edits.
 - Accounts and roles.
 - Everything on the screens, including "No shame in that" for an excused loss. Page tests read back the cuts, the chart and the tables, and compare them with answers worked out by hand. Others measure the chart's labels, the longest names and a full class's marks, on a wide screen and on a phone.
 
@@ -103,7 +110,7 @@ They don't cover how long a reply takes, the time that each id begins with, or w
 - src/ is the server. state.stet has the data, change_rules.stet says how it may change, and access.stet says who may see it. classes.stet (with codes) has joining and removing, and marks.stet the marks. An exercise passes through drafts, opening (with dealing, taking back and using a story again), versions, desk (with bylines) and results.stet. The files that end in secrecy or _proofs have only proofs.
 - src/before_bylines/ and src/before_classes/ have a small class's data as earlier releases saved it, which tests upgrade. original_classes.stet makes the classes for such data.
 - proofs/found/ has the proofs that took a long search. Commit it when `stet prove` changes it.
-- site/src/ is the page, which starts in app.stet. It uses Stet's look, sortable list, data table, tabs, dialogs, toasts and autosave. The chart is drawn by hand, since Stet has no part for one. A draft's class is picked with a plain select, since an editor has too few for a combobox. extra/undo was left out because "Undo my changes" just goes back to the order that the server has.
+- site/src/ is the page, which starts in app.stet. It uses Stet's look, sortable list, data table, tabs, dialogs, toasts and autosave. A trainee's screen is workbench.stet, with arranging.stet for what's been saved and sorting.stet for a paragraph that's held. The question about removing a member is a dialog with markup, since `dialog.confirm` can't set a name apart. The chart is drawn by hand, since Stet has no part for one. A draft's class is picked with a plain select, since an editor has too few for a combobox. extra/undo was left out because "Undo my changes" just goes back to the order that the server has.
 
 ## Putting it online
 Stet's pages are experimental, and `stet doc KNOWN.pages` lists their known bugs.
