@@ -3,16 +3,16 @@ import server/access_test { Customer }
 import server/scenarios { anonymous }
 import server/two_worlds
 import ../share/exercise_draft { ExerciseDraft }
-import ./account { joined, signed_in }
-import ./bylines { joined_as }
-import ./classes { class_of, enroll, enrolled, join_class }
-import ./drafts { editor, mill_fire, write }
+import ./classes
+import ./desk
+import ./drafts { mill_fire, write }
+import ./exercises
 import ./main { play }
 import ./opening { opened, opened_in }
-import ./people { id_of, invited }
-import ./exercises
+import ./people
 import ./versions
-import ./desk
+import ./helpers/accounts { editor, id_of, invited, joined, signed_in }
+import ./helpers/classrooms { class_of, enroll, enrolled, join_class, joined_as }
 
 // This fails if a user can see or change what's another's, or use what's only for staff. It finds
 // each export by itself. What the app is meant to share is listed here.

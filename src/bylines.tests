@@ -4,29 +4,18 @@ import random
 import tasks
 import test_tabs { BrowserTab, css }
 import server/scenarios { TestClient, kill, move_clock, start, write_file }
-import ./account { UserName, signed_in }
-import ./classes { enroll, enrolled }
+import ./account { UserName }
 import ./desk
-import ./drafts { editor }
+import ./exercises
 import ./main { play }
 import ./opening { opened }
-import ./versions { hand_in_as, order_of }
-import ./people { id_of }
+import ./people
 import ./results
-import ./exercises
+import ./versions { hand_in_as, order_of }
+import ./helpers/accounts { editor, id_of, rename, signed_in }
+import ./helpers/classrooms { enroll, enrolled, joined_as }
 
 with scenarios
-
-pub fn rename(person: TestClient, name: UserName) {
-  _ = person.send(Server.account.rename(Edit.of(person.send(Server.account.my_name()), name)))
-}
-
-// A trainee in Eve's class whose address is `login`@example.com.
-pub fn joined_as(login: Str, name: UserName) -> TestClient {
-  person = enrolled(login)
-  rename(person, name)
-  person
-}
 
 // These score 33, 28 and 27, so the class's table has them in this order.
 const best = "Two Roads Police Built Ducks"

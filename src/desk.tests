@@ -3,15 +3,15 @@ import tasks
 import test_tabs { becomes_true, css }
 import server/scenarios { kill, start, wait }
 import ../share/order { Order }
-import ./account { signed_in }
-import ./classes { class_of, enroll, enrolled }
-import ./drafts { editor }
+import ./classes
+import ./exercises
 import ./main { play }
 import ./opening { opened, opened_in }
-import ./people { invited }
+import ./people
 import ./roles { Role }
 import ./versions
-import ./exercises
+import ./helpers/accounts { editor, invited, signed_in }
+import ./helpers/classrooms { class_of, enroll, enrolled }
 
 with scenarios
 

@@ -1,13 +1,10 @@
 import test_tabs { BrowserTab, css, in_row }
 import server/scenarios { TestClient }
 import ../share/entries { Importance }
-import ./account { joined }
 import ./main { play }
-import ./people { invited }
+import ./helpers/accounts { editor, joined }
 
 with scenarios
-
-pub fn editor(name: Str) -> TestClient { invited(name, :editor).0 }
 
 // Each paragraph begins with a different word, and they have 4, 6, 3, 8 and 2 words.
 pub const mill_fire = ExerciseDraft {

@@ -3,16 +3,16 @@ import test_tabs { BoundingBox, BrowserTab, css }
 import server/scenarios { TestClient }
 import ../share/entries { WordLimit }
 import ../share/exercise_draft { ExerciseDraft }
-import ./bylines { joined_as, rename }
-import ./account { joined }
-import ./classes { join_class }
+import ./classes
 import ./desk
-import ./drafts { editor, mill_fire, rated, write }
+import ./drafts { mill_fire, rated, write }
 import ./main { play }
 import ./opening { opened, opened_in }
+import ./results
 import ./sample { ferry_story }
 import ./versions
-import ./results
+import ./helpers/accounts { editor, joined, rename }
+import ./helpers/classrooms { join_class, joined_as }
 
 with scenarios, test_tabs
 

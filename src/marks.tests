@@ -1,18 +1,16 @@
 import test_tabs { BrowserTab, css }
 import server/scenarios { TestClient, move_clock }
-import ./account { joined, signed_in }
-import ./bylines { joined_as, rename }
-import ./classes { class_of, enroll, enrolled, join_class }
+import ../share/entries { Headline }
+import ../share/exercise_draft { ExerciseDraft }
 import ./desk
-import ./drafts { editor }
 import ./main { play }
 import ./opening { opened, opened_in }
 import ./original_classes { upgrade }
-import ./people { id_of }
+import ./people
 import ./results { two_essentials }
 import ./versions { hand_in_as }
-import ../share/entries { Headline }
-import ../share/exercise_draft { ExerciseDraft }
+import ./helpers/accounts { editor, id_of, joined, rename, signed_in }
+import ./helpers/classrooms { class_of, enroll, enrolled, join_class, joined_as }
 
 with scenarios, test_tabs
 

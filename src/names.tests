@@ -1,15 +1,15 @@
 // Nothing in a person's name may change how the text around it reads.
 import test_tabs { BrowserTab, css }
 import server/scenarios
-import ./account { UserName, signed_in }
-import ./bylines { joined_as, rename }
+import ./account { UserName }
 import ./desk
-import ./drafts { editor }
 import ./main { play }
 import ./marks { marks_tab }
 import ./opening { opened }
 import ./people
 import ./versions
+import ./helpers/accounts { editor, id_of, rename, signed_in }
+import ./helpers/classrooms { joined_as }
 
 with scenarios, test_tabs
 
@@ -50,7 +50,7 @@ test "a name is set apart in the question about removing its owner, and in their
     expect tab.texts(css("dialog bdi.person")) == [name]
     expect tab.has_text(css("dialog"), "{name} (ed@example.com) will lose sight of this class")
 
-    tab.visit("/exercises/{id}/versions/{people.id_of(eve, "ed")}")
+    tab.visit("/exercises/{id}/versions/{id_of(eve, "ed")}")
     expect tab.texts(css("h1 bdi.person")) == [name]
       and tab.texts(css("h1")) == ["{name}'s version"]
   })
@@ -89,7 +89,7 @@ test "on every screen, each name is in a box of its own" {
     for trainee in trainees { trainee.send(Server.versions.hand_in(id, [0, 1, 2, 3, 4])) }
     eve.send(Server.desk.close(id))
 
-    version = "/exercises/{id}/versions/{people.id_of(eve, "bo")}"
+    version = "/exercises/{id}/versions/{id_of(eve, "bo")}"
     for reader in [copy trainees[0], copy eve] {
       tab = reader.open_tab("/")
       for path in ["/", "/exercises/{still_open}", "/exercises/{id}?tab=class", copy version] {

@@ -1,13 +1,15 @@
 import test_tabs { css }
 import server/scenarios { TestClient }
 import ../share/entries { Importance }
-import ./classes { class_names, class_of, enroll, enrolled, join_class }
-import ./drafts { editor, mill_fire, rated, write }
-import ./main { play }
-import ./exercises
-import ./versions
+import ./classes
 import ./desk
+import ./drafts { mill_fire, rated, write }
+import ./exercises
+import ./main { play }
 import ./results
+import ./versions
+import ./helpers/accounts { editor }
+import ./helpers/classrooms { class_names, class_of, enroll, enrolled, join_class }
 
 with scenarios
 

@@ -1,9 +1,10 @@
 import server/scenarios { kill, move_clock, start, stored_rows, write_file }
-import ./account { joined, signed_in }
-import ./classes { class_names, code_of }
+import ./classes
 import ./desk
 import ./exercises
 import ./main { play }
+import ./helpers/accounts { joined, signed_in }
+import ./helpers/classrooms { class_names, code_of }
 
 with scenarios
 

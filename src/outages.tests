@@ -5,14 +5,13 @@ import test_tabs { BrowserTab, becomes_true, css }
 import server/scenarios { TestClient, wait }
 import ../share/order { Order }
 import ../share/passage { letter }
-import ./account { sign_in_by_form, signed_in }
-import ./classes { enrolled }
 import ./desk
-import ./drafts { editor }
 import ./main { play }
 import ./opening { opened }
 import ./results { two_essentials }
 import ./versions { counted_order, letters_on, move_up }
+import ./helpers/accounts { editor, sign_in_by_form, signed_in }
+import ./helpers/classrooms { enrolled }
 
 with scenarios, test_tabs
 

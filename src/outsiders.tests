@@ -2,17 +2,17 @@
 import calls { Edit, Seen }
 import test_tabs { css }
 import server/scenarios { Reply, TestClient }
-import ./account { joined, signed_in }
-import ./classes { code_of, join_class }
+import ./classes
 import ./desk
-import ./drafts { editor, mill_fire, write }
+import ./drafts { mill_fire, write }
 import ./exercises
 import ./main { play }
 import ./marks
 import ./opening { opened_in }
-import ./people { id_of }
 import ./results { two_essentials }
 import ./versions { hand_in_as }
+import ./helpers/accounts { editor, id_of, joined, signed_in }
+import ./helpers/classrooms { code_of, join_class }
 
 with scenarios, test_tabs
 

@@ -3,13 +3,13 @@ import random
 import test_tabs { BrowserTab, css }
 import server/scenarios { TestClient, wait }
 import ../share/passage { letter }
-import ./classes { enrolled }
-import ./drafts { editor }
 import ./main { play }
 import ./opening { opened }
 import ./outages { at_work, letters }
 import ./sample { ferry_story }
 import ./versions { counted_order }
+import ./helpers/accounts { editor }
+import ./helpers/classrooms { enrolled }
 
 with scenarios, test_tabs
 

@@ -3,12 +3,11 @@ import calls { Edit }
 import random
 import test_tabs { BrowserTab, becomes_true, css }
 import server/scenarios { TestClient, wait }
-import ./account { signed_in }
-import ./classes { class_of, code_of, enroll, enrolled }
-import ./drafts { editor }
+import ./classes
 import ./main { play }
 import ./marks { marks_tab }
-import ./people { id_of }
+import ./helpers/accounts { editor, id_of, signed_in }
+import ./helpers/classrooms { class_of, code_of, enroll, enrolled }
 
 with scenarios, test_tabs
 

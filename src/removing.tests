@@ -3,19 +3,21 @@ import calls { Edit }
 import tasks
 import test_tabs { becomes_true, css }
 import server/scenarios { kill, start }
-import ./account { joined, signed_in }
-import ./classes { class_names, class_of, code_of, enroll, enrolled, join_class, wrong_code }
+import ./classes
 import ./desk
-import ./drafts { editor }
 import ./exercises
 import ./main { play }
 import ./marks { marks_tab, roads_first, rows_on }
 import ./opening { opened }
 import ./original_classes { upgrade }
 import ./outsiders { refusals }
-import ./people { id_of }
+import ./people
 import ./results { two_essentials }
 import ./versions { hand_in_as, move_up }
+import ./helpers/accounts { editor, id_of, joined, signed_in }
+import ./helpers/classrooms {
+  class_names, class_of, code_of, enroll, enrolled, join_class, wrong_code,
+}
 
 with scenarios
 

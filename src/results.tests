@@ -1,15 +1,15 @@
 import test_tabs { BrowserTab, becomes_true, css }
 import server/scenarios { TestClient }
 import ../share/exercise_draft { DraftParagraph, ExerciseDraft }
-import ./account { signed_in }
-import ./classes { enroll, enrolled }
 import ./desk
-import ./drafts { editor, mill_fire, rated }
+import ./drafts { mill_fire, rated }
+import ./exercises
 import ./main { play }
 import ./opening { opened }
 import ./sample { ferry_story }
 import ./versions { hand_in_as, order_of, order_of_openings }
-import ./exercises
+import ./helpers/accounts { editor, signed_in }
+import ./helpers/classrooms { enroll, enrolled }
 
 with scenarios
 

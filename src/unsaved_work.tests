@@ -2,14 +2,14 @@
 import calls { Seen }
 import test_tabs { BrowserTab, css }
 import server/scenarios { TestClient, wait }
-import ./account { sign_in_by_form }
-import ./classes { class_of }
 import ./desk
-import ./drafts { choice, editor, mill_fire, saved_ratings, write }
+import ./drafts { choice, mill_fire, saved_ratings, write }
 import ./exercises
 import ./main { play }
 import ./opening
 import ./results { two_essentials }
+import ./helpers/accounts { editor, sign_in_by_form }
+import ./helpers/classrooms { class_of }
 
 with scenarios, test_tabs
 

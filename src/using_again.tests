@@ -5,19 +5,20 @@ import test_tabs { BrowserTab, css }
 import server/scenarios { TestClient, kill, start }
 import ../share/entries { Importance }
 import ../share/exercise_draft { ExerciseDraft }
-import ./account { joined, signed_in }
-import ./classes { class_of, enroll, enrolled, join_class }
+import ./classes
 import ./desk
-import ./drafts { editor, rated }
+import ./drafts { rated }
 import ./exercises
 import ./main { play }
 import ./marks { roads_first, rows_on }
 import ./opening { ignoring_order, opened }
 import ./original_classes { upgrade }
-import ./people { id_of }
+import ./people
 import ./results
 import ./roles { Role }
 import ./versions { hand_in_as, letters_on, move_up }
+import ./helpers/accounts { editor, id_of, joined, signed_in }
+import ./helpers/classrooms { class_of, enroll, enrolled, join_class }
 
 with scenarios, test_tabs
 

@@ -1,10 +1,10 @@
 import test_tabs { BrowserTab, css }
 import server/scenarios { TestClient, kill, start, wait }
-import ./classes { enroll, enrolled }
-import ./drafts { editor }
 import ./exercises
 import ./main { play }
 import ./opening { opened }
+import ./helpers/accounts { editor }
+import ./helpers/classrooms { enroll, enrolled }
 
 with scenarios
 
