@@ -5,14 +5,16 @@ import server/two_worlds
 import ../share/exercise_draft { ExerciseDraft }
 import ./classes
 import ./desk
-import ./drafts { mill_fire, write }
+import ./drafts
 import ./exercises
 import ./main { play }
-import ./opening { opened, opened_in }
+import ./opening
 import ./people
 import ./versions
 import ./helpers/accounts { editor, id_of, invited, joined, signed_in }
 import ./helpers/classrooms { class_of, enroll, enrolled, join_class, joined_as }
+import ./helpers/lessons { opened, opened_in, write }
+import ./helpers/stories { mill_fire, with_limits }
 
 // This fails if a user can see or change what's another's, or use what's only for staff. It finds
 // each export by itself. What the app is meant to share is listed here.
@@ -148,7 +150,7 @@ fn with_other_answers(take draft: ExerciseDraft) -> ExerciseDraft {
     (paragraph.importance, paragraph.note) = (:useful, "Hmm.")
   }
 
-  ExerciseDraft { ..draft, short_limit: 1, medium_limit: 2, long_limit: 3 }
+  with_limits(draft, (1, 2, 3))
 }
 
 // Both worlds draw the same random numbers, so a shuffle alone wouldn't pass this.

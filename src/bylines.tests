@@ -8,19 +8,15 @@ import ./account { UserName }
 import ./desk
 import ./exercises
 import ./main { play }
-import ./opening { opened }
 import ./people
 import ./results
-import ./versions { hand_in_as, order_of }
+import ./versions
 import ./helpers/accounts { editor, id_of, rename, signed_in }
 import ./helpers/classrooms { enroll, enrolled, joined_as }
+import ./helpers/lessons { hand_in_as, opened, order_of }
+import ./helpers/stories { buried_lead, roads_last, strong_lead }
 
 with scenarios
-
-// These score 33, 28 and 27, so the class's table has them in this order.
-const best = "Two Roads Police Built Ducks"
-const middling = "Ducks Roads Police Two Built"
-const worst = "Two Police Ducks Built Roads"
 
 fn class_tab(reader: TestClient, id: Str) -> BrowserTab {
   reader.open_tab("/exercises/{id}?tab=class")
@@ -32,9 +28,9 @@ test "a trainee who takes a classmate's name after the close doesn't rename thei
   play(() => {
     (eve, ann, bo) = (editor("eve"), joined_as("ann", "Ann"), joined_as("bo", "Bo"))
     (id, still_open) = (opened(eve), opened(eve))
-    hand_in_as(ann, id, best)
-    hand_in_as(bo, id, middling)
-    hand_in_as(bo, still_open, worst)
+    hand_in_as(ann, id, strong_lead)
+    hand_in_as(bo, id, buried_lead)
+    hand_in_as(bo, still_open, roads_last)
     rename(bo, "Bob")
     eve.send(Server.desk.close(id))
     rename(bo, "Ann")
@@ -59,7 +55,7 @@ test "a trainee who takes a classmate's name after the close doesn't rename thei
 }
 
 // The last release without bylines saved these files, in a scene. Eve had closed an exercise with
-// Ann's `best` and Bo's `middling`, and Bo had also handed in to one that was still open.
+// Ann's `strong_lead` and Bo's `buried_lead`, and Bo had also handed in to one that was still open.
 const earlier_log: [u8] = embed "before_bylines/state.1"
 const earlier_log_end: [u8] = embed "before_bylines/state.end"
 
@@ -84,7 +80,7 @@ test "versions that an earlier release closed keep the names that they had at th
     expect tab.texts(css(".row-link")) == ["Ann", "Bo"]
       and tab.texts(css("td strong")) == ["33", "28"]
     expect eve.send(Server.results.get(id))?.versions.map(it => it.order)
-      == [order_of(eve, id, best), order_of(eve, id, middling)]
+      == [order_of(eve, id, strong_lead), order_of(eve, id, buried_lead)]
 
     // A version that was still open gets its name at its own close.
     eve.send(Server.desk.close(still_open))
@@ -157,7 +153,7 @@ test "when renames race the close, the names that the reveal starts with are the
   play(() => {
     (eve, trainees) = (editor("eve"), [enrolled("ann"), enrolled("bo")])
     id = opened(eve)
-    for trainee in trainees { hand_in_as(trainee, id, best) }
+    for trainee in trainees { hand_in_as(trainee, id, strong_lead) }
     simulate(only: [], () => {
       seen = tasks.map_index(trainees.size + 1, i => {
         match trainees.get(i) {
@@ -180,7 +176,10 @@ test "when renames race the close, the names that the reveal starts with are the
 fn class_named(eve: TestClient, names: [UserName]) -> (Text, List<TestClient>) {
   id = opened(eve)
   trainees = List.filled_by(3, i => joined_as(["ann", "bo", "cy"][i], names[i]))
-  for i, trainee in trainees { hand_in_as(trainee, id, [best, middling, worst][i]) }
+  for i, trainee in trainees {
+    hand_in_as(trainee, id, [strong_lead, buried_lead, roads_last][i])
+  }
+
   eve.send(Server.desk.close(id))
   (id, trainees)
 }
@@ -290,8 +289,8 @@ test "a namesake who didn't hand in to this exercise doesn't bring out an addres
   play(() => {
     (eve, ann, other) = (editor("eve"), joined_as("ann", "Ann"), joined_as("bo", "Ann"))
     (id, elsewhere) = (opened(eve), opened(eve))
-    hand_in_as(ann, id, best)
-    hand_in_as(other, elsewhere, best)
+    hand_in_as(ann, id, strong_lead)
+    hand_in_as(other, elsewhere, strong_lead)
     other.send(Server.versions.arrange(id, [4, 3, 2, 1, 0]))
     for exercise_id in [copy id, elsewhere] { eve.send(Server.desk.close(exercise_id)) }
     reply = eve.post_call(Server.results.get(id))

@@ -6,12 +6,13 @@ import ../share/order { Order }
 import ./classes
 import ./exercises
 import ./main { play }
-import ./opening { opened, opened_in }
+import ./opening
 import ./people
 import ./roles { Role }
 import ./versions
 import ./helpers/accounts { editor, invited, signed_in }
 import ./helpers/classrooms { class_of, enroll, enrolled }
+import ./helpers/lessons { opened, opened_in }
 
 with scenarios
 

@@ -3,39 +3,10 @@ import server/scenarios { TestClient }
 import ../share/entries { Importance }
 import ./main { play }
 import ./helpers/accounts { editor, joined }
+import ./helpers/lessons { saved_ratings, write }
+import ./helpers/stories { mill_fire, rated, with_limits }
 
 with scenarios
-
-// Each paragraph begins with a different word, and they have 4, 6, 3, 8 and 2 words.
-pub const mill_fire = ExerciseDraft {
-  headline: "Mill fire",
-  paragraphs: [
-    rated(0, "Two workers died overnight.", :essential, note: "Lives come first."),
-    rated(1, "Police suspect arson at the mill.", :major),
-    rated(2, "Roads are shut.", :major),
-    rated(3, "Built in 1890, it once employed six hundred.", :background),
-    rated(4, "Ducks fled.", :filler),
-  ],
-  short_limit: 7,
-  medium_limit: 12,
-  long_limit: 21,
-}
-
-pub fn rated(
-  id: Int,
-  text: ParagraphText,
-  importance: Importance,
-  note: Str = "",
-) -> DraftParagraph {
-  DraftParagraph { id, text, importance, note }
-}
-
-// Saves a new draft, and returns its id.
-pub fn write(author: TestClient, draft: ExerciseDraft) -> Text {
-  id = author.send(Server.drafts.create(draft.headline, ""))
-  _ = author.send(Server.drafts.save(id, Edit.of(author.send(Server.drafts.get(id)), draft)))
-  id
-}
 
 test "an editor pastes a story, and each line becomes a paragraph" with test_tabs {
   play(() => {
@@ -115,10 +86,6 @@ fn rating_tab(author: TestClient, id: Str) -> BrowserTab {
 
 pub fn choice(number: Int, importance: Importance) -> Text {
   in_row("Importance of paragraph {number}", importance.label)
-}
-
-pub fn saved_ratings(author: TestClient, id: Str) -> List<Importance?> {
-  author.send(Server.drafts.get(id)).paragraphs.map(it => it.importance)
 }
 
 test "an arrow key past Essential doesn't rate the next paragraph" with test_tabs {
@@ -282,7 +249,7 @@ test "the chart's slider cuts the story at any length" with test_tabs {
 test "the chart draws each bar and limit to scale" with test_tabs {
   play(() => {
     eve = editor("eve")
-    var draft = ExerciseDraft { ..mill_fire, short_limit: 5, medium_limit: 12, long_limit: 21 }
+    var draft = with_limits(mill_fire, (5, 12, 21))
     draft.paragraphs[3].text = "It was built in 1890."  // That makes 20 words in all.
     tab = eve.open_tab("/drafts/{write(eve, draft)}")
     styles = ["1", "2", "5"].map(label => tab.attribute(css(".bar", text: label), "style"))

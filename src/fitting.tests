@@ -5,14 +5,14 @@ import ../share/entries { WordLimit }
 import ../share/exercise_draft { ExerciseDraft }
 import ./classes
 import ./desk
-import ./drafts { mill_fire, rated, write }
 import ./main { play }
-import ./opening { opened, opened_in }
 import ./results
 import ./sample { ferry_story }
 import ./versions
 import ./helpers/accounts { editor, joined, rename }
 import ./helpers/classrooms { join_class, joined_as }
+import ./helpers/lessons { opened, opened_in, write }
+import ./helpers/stories { mill_fire, rated, with_limits }
 
 with scenarios, test_tabs
 
@@ -35,10 +35,6 @@ fn expect_readable_labels(tab: BrowserTab, count: Int) {
     expect not (axis + labels[..i]).any(other => other.overlaps(label))
     expect label.x <= lines[i].x + lines[i].width and lines[i].x <= label.x + label.width
   }
-}
-
-fn with_limits(story: ExerciseDraft, limits: (Int, Int, Int)) -> ExerciseDraft {
-  ExerciseDraft { ..story, short_limit: limits.0, medium_limit: limits.1, long_limit: limits.2 }
 }
 
 test "the chart's labels can be read when the limits are close" {

@@ -4,19 +4,15 @@ import ../share/entries { Headline }
 import ../share/exercise_draft { ExerciseDraft }
 import ./desk
 import ./main { play }
-import ./opening { opened, opened_in }
 import ./original_classes { upgrade }
 import ./people
-import ./results { two_essentials }
-import ./versions { hand_in_as }
+import ./versions
 import ./helpers/accounts { editor, id_of, joined, rename, signed_in }
 import ./helpers/classrooms { class_of, enroll, enrolled, join_class, joined_as }
+import ./helpers/lessons { hand_in_as, opened, opened_in }
+import ./helpers/stories { news_first, roads_first, two_essentials, with_limits }
 
 with scenarios, test_tabs
-
-// With limits of 6, 9 and 12 words, these score 28 and 20.
-pub const news_first = "Two Residents Roads Ducks"
-pub const roads_first = "Roads Two Ducks Residents"
 
 pub fn marks_tab(owner: TestClient) -> BrowserTab { owner.open_tab("/classes/{class_of(owner)}") }
 pub fn rows_on(tab: BrowserTab) -> List<Text> { tab.texts(css("tbody tr:has(.member)")) }
@@ -27,12 +23,7 @@ test "the marks have each member's scores and total, in the order of closing" {
   set_time_limit(2m)
   play(() => {
     (eve, di, bo, ann) = (editor("eve"), enrolled("di"), joined_as("bo", "Bo"), enrolled("ann"))
-    x = opened(eve, ExerciseDraft {
-      ..titled("X"),
-      short_limit: 3,
-      medium_limit: 7,
-      long_limit: 16,
-    })
+    x = opened(eve, with_limits(titled("X"), (3, 7, 16)))
 
     (y, z) = (opened(eve, titled("Y")), opened(eve, titled("Z")))
     hand_in_as(ann, y, news_first)
@@ -74,12 +65,7 @@ test "a version that scores nothing still counts toward the total" {
   set_time_limit(2m)
   play(() => {
     (eve, ann) = (editor("eve"), enrolled("ann"))
-    id = opened(eve, ExerciseDraft {
-      ..two_essentials,
-      short_limit: 2,
-      medium_limit: 3,
-      long_limit: 4,
-    })
+    id = opened(eve, with_limits(two_essentials, (2, 3, 4)))
 
     hand_in_as(ann, id, "Ducks Two Residents Roads")
     eve.send(Server.desk.close(id))

@@ -5,11 +5,11 @@ import ./account { UserName }
 import ./desk
 import ./main { play }
 import ./marks { marks_tab }
-import ./opening { opened }
 import ./people
 import ./versions
 import ./helpers/accounts { editor, id_of, rename, signed_in }
 import ./helpers/classrooms { joined_as }
+import ./helpers/lessons { opened }
 
 with scenarios, test_tabs
 

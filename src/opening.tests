@@ -1,26 +1,17 @@
 import test_tabs { css }
 import server/scenarios { TestClient }
-import ../share/entries { Importance }
 import ./classes
 import ./desk
-import ./drafts { mill_fire, rated, write }
 import ./exercises
 import ./main { play }
 import ./results
 import ./versions
 import ./helpers/accounts { editor }
 import ./helpers/classrooms { class_names, class_of, enroll, enrolled, join_class }
+import ./helpers/lessons { opened, opened_in, write }
+import ./helpers/stories { ignoring_order, largest_story, mill_fire }
 
 with scenarios
-
-// Opens an exercise with these contents in its author's first class, and returns its id.
-pub fn opened(author: TestClient, draft: ExerciseDraft = mill_fire) -> Text {
-  opened_in(author, class_of(author), draft)
-}
-
-pub fn opened_in(author: TestClient, class_id: Str, draft: ExerciseDraft = mill_fire) -> Text {
-  author.send(Server.opening.open(write(author, draft), class_id, Seen.of(draft)))
-}
 
 test "an exercise reaches a trainee's screen when its editor opens it" with test_tabs {
   play(() => {
@@ -183,18 +174,7 @@ test "an editor takes an exercise back, and gets all of it as a draft" with test
 test "the largest exercise can be taken back and opened again, with every rating in place" {
   play(() => {
     eve = editor("eve")
-    largest = ExerciseDraft {
-      headline: "É".repeat(120),
-      briefing: "é".repeat(500),
-      paragraphs: List.filled_by(26, id => {
-        number = id.zero_pad(2)
-        rated(id, number + "é".repeat(998), Importance.all[id % 5], note: number + "é".repeat(498))
-      }),
-      short_limit: 1,
-      medium_limit: 9_999,
-      long_limit: 10_000,
-    }
-
+    largest = largest_story()
     draft_id = eve.send(Server.opening.take_back(opened(eve, largest)))
     draft = eve.send(Server.drafts.get(draft_id))
     expect ignoring_order(draft) == ignoring_order(largest)
@@ -205,12 +185,6 @@ test "the largest exercise can be taken back and opened again, with every rating
     expect revealed.sorted_by(it => it.text[..]).map(it => (it.text, some(it.importance), it.note))
       == largest.paragraphs.map(it => (Text(it.text), it.importance, Text(it.note)))
   })
-}
-
-pub fn ignoring_order(take draft: ExerciseDraft) -> ExerciseDraft {
-  draft.paragraphs.sort_by(it => (it.text[..], it.note[..]))
-  for edit paragraph in draft.paragraphs { paragraph.id = 0 }
-  draft
 }
 
 test "an exercise can't be taken back by a colleague, after a hand-in or after the close"

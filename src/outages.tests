@@ -3,15 +3,14 @@ import random
 import test_server { NetworkMode, every_time }
 import test_tabs { BrowserTab, becomes_true, css }
 import server/scenarios { TestClient, wait }
-import ../share/order { Order }
-import ../share/passage { letter }
 import ./desk
 import ./main { play }
-import ./opening { opened }
-import ./results { two_essentials }
-import ./versions { counted_order, letters_on, move_up }
+import ./results
+import ./versions { letters_on, move_up }
 import ./helpers/accounts { editor, sign_in_by_form, signed_in }
 import ./helpers/classrooms { enrolled }
+import ./helpers/lessons { counted_order, letters_of, opened }
+import ./helpers/stories { two_essentials }
 
 with scenarios, test_tabs
 
@@ -189,14 +188,12 @@ fn shuffled_steps(seed: Int) -> List<Step> {
   twice
 }
 
-pub fn letters(order: Order) -> Text { order.map(place => letter(place)).join("") }
-
 // Whatever the screen says about the order on it has to be so on the server.
 fn expect_truth(tab: BrowserTab, shown: Str, ann: TestClient, id: Str) {
   (said, work) = (tab.texts(css(".hand-in")).join(""), ann.send(Server.versions.mine(id)))
-  counted = work.handed_in.map(it => letters(it.order))
-  if said.contains("are saved") { expect letters(work.order) == shown }
-  if letters(work.order) != shown { expect said.contains(not_saved) }
+  counted = work.handed_in.map(it => letters_of(it.order))
+  if said.contains("are saved") { expect letters_of(work.order) == shown }
+  if letters_of(work.order) != shown { expect said.contains(not_saved) }
   if said.contains("Handed in on") { expect counted == shown }
 }
 
@@ -234,16 +231,17 @@ test "whatever the network does, her order stays, and the screen tells the truth
 
       expect letters_on(tab) == chosen
       expect_truth(tab, chosen, ann, id)
-      expect may_count.has(counted_order(ann, id).map(it => letters(it)))
+      expect may_count.has(counted_order(ann, id).map(it => letters_of(it)))
       if tab.has_text(css(".hand-in"), "wasn't handed in") {
-        may_count = [counted_order(ann, id).map(it => letters(it))]
+        may_count = [counted_order(ann, id).map(it => letters_of(it))]
       }
     }
 
     tab.set_network(:ok)
     wait(1m)
-    expect letters_on(tab) == chosen and letters(ann.send(Server.versions.mine(id)).order) == chosen
+    expect letters_on(tab) == chosen
+      and letters_of(ann.send(Server.versions.mine(id)).order) == chosen
     expect not tab.has_text(css(".hand-in"), not_saved)
-    expect may_count.has(counted_order(ann, id).map(it => letters(it)))
+    expect may_count.has(counted_order(ann, id).map(it => letters_of(it)))
   })
 }

@@ -4,15 +4,16 @@ import test_tabs { css }
 import server/scenarios { Reply, TestClient }
 import ./classes
 import ./desk
-import ./drafts { mill_fire, write }
 import ./exercises
 import ./main { play }
 import ./marks
-import ./opening { opened_in }
-import ./results { two_essentials }
-import ./versions { hand_in_as }
+import ./opening
+import ./results
+import ./versions
 import ./helpers/accounts { editor, id_of, joined, signed_in }
 import ./helpers/classrooms { code_of, join_class }
+import ./helpers/lessons { hand_in_as, opened_in, write }
+import ./helpers/stories { mill_fire, news_first, two_essentials }
 
 with scenarios, test_tabs
 
@@ -116,7 +117,7 @@ test "to an outsider, a class and its exercise look as if they didn't exist" {
   set_time_limit(2m)
   play(() => {
     School { eve, ann, cy, monday, id, .. } = two_classes()
-    hand_in_as(ann, id, "Two Residents Roads Ducks")
+    hand_in_as(ann, id, news_first)
     (ed, admin, ann_id, nothing) =
       (editor("ed"), signed_in("admin"), id_of(eve, "ann"), "0".repeat(32))
     outsiders = [
@@ -140,7 +141,7 @@ test "someone who joins late sees the earlier reveals, but no member is sent the
   set_time_limit(2m)
   play(() => {
     School { eve, ann, cy, monday, id, .. } = two_classes()
-    hand_in_as(ann, id, "Two Residents Roads Ducks")
+    hand_in_as(ann, id, news_first)
     eve.send(Server.desk.close(id))
     join_class(cy, eve, monday)
     for member in [ann, cy] {

@@ -4,12 +4,12 @@ import test_tabs { BrowserTab, css }
 import server/scenarios { TestClient, wait }
 import ../share/passage { letter }
 import ./main { play }
-import ./opening { opened }
-import ./outages { at_work, letters }
+import ./outages { at_work }
 import ./sample { ferry_story }
-import ./versions { counted_order }
+import ./versions
 import ./helpers/accounts { editor }
 import ./helpers/classrooms { enrolled }
+import ./helpers/lessons { counted_order, letters_of, opened }
 
 with scenarios, test_tabs
 
@@ -147,7 +147,7 @@ test "however she moves things, what's called saved or is handed in is what's dr
         :move_on_phone => ann.send(Server.versions.arrange(id, [3, 2, 1, 0]))
         :hand_in(how) => {
           if tab.count(css("aside .primary")) == 1 { press_hand_in(tab, how) }
-          expect counted_order(ann, id).map(it => letters(it)) == seen
+          expect counted_order(ann, id).map(it => letters_of(it)) == seen
         }
       }
 
@@ -161,7 +161,9 @@ test "however she moves things, what's called saved or is handed in is what's dr
 fn expect_truth(tab: BrowserTab, ann: TestClient, id: Str) {
   (said, drawn) = (tab.texts(css(".hand-in")).join(""), letters_as_drawn(tab))
   work = ann.send(Server.versions.mine(id))
-  if letters(work.order) != drawn { expect said.contains("put it down") }
-  if said.contains("are saved") { expect letters(work.order) == drawn }
-  if said.contains("Handed in on") { expect work.handed_in.map(it => letters(it.order)) == drawn }
+  if letters_of(work.order) != drawn { expect said.contains("put it down") }
+  if said.contains("are saved") { expect letters_of(work.order) == drawn }
+  if said.contains("Handed in on") {
+    expect work.handed_in.map(it => letters_of(it.order)) == drawn
+  }
 }

@@ -7,17 +7,18 @@ import ./classes
 import ./desk
 import ./exercises
 import ./main { play }
-import ./marks { marks_tab, roads_first, rows_on }
-import ./opening { opened }
+import ./marks { marks_tab, rows_on }
+import ./opening
 import ./original_classes { upgrade }
 import ./outsiders { refusals }
 import ./people
-import ./results { two_essentials }
-import ./versions { hand_in_as, move_up }
+import ./versions { move_up }
 import ./helpers/accounts { editor, id_of, joined, signed_in }
 import ./helpers/classrooms {
   class_names, class_of, code_of, enroll, enrolled, join_class, wrong_code,
 }
+import ./helpers/lessons { hand_in_as, opened }
+import ./helpers/stories { roads_first, two_essentials }
 
 with scenarios
 

@@ -2,20 +2,18 @@ import test_tabs { BrowserTab, becomes_true, css }
 import server/scenarios { TestClient }
 import ../share/exercise_draft { DraftParagraph, ExerciseDraft }
 import ./desk
-import ./drafts { mill_fire, rated }
 import ./exercises
 import ./main { play }
-import ./opening { opened }
 import ./sample { ferry_story }
-import ./versions { hand_in_as, order_of, order_of_openings }
+import ./versions
 import ./helpers/accounts { editor, signed_in }
 import ./helpers/classrooms { enroll, enrolled }
+import ./helpers/lessons { hand_in_as, opened, order_of, order_of_openings }
+import ./helpers/stories {
+  buried_lead, mill_fire, roads_last, strong_lead, two_essentials, with_limits,
+}
 
 with scenarios
-
-// The limits are 7, 12 and 21 words. These paragraphs end at 2, 5, 11, 15 and 23, and are worth 1,
-// 4, 4, 5 and 2 points.
-const buried_lead = "Ducks Roads Police Two Built"
 
 test "at the close, a trainee's screen turns into their story at three lengths" with test_tabs {
   play(() => {
@@ -63,20 +61,6 @@ test "a version can beat the benchmark, and is told when its loss was no mistake
     expect tab.has_text(css(".loss"), "missed the short and medium cuts.")
     expect tab.has_text(css(".loss"), "No shame")
   })
-}
-
-// These paragraphs have 4, 4, 3 and 5 words, so the short cut can't hold both essential facts.
-pub const two_essentials = ExerciseDraft {
-  headline: "Mill fire",
-  paragraphs: [
-    rated(0, "Two workers died overnight.", :essential),
-    rated(1, "Residents must leave now.", :essential),
-    rated(2, "Roads are shut.", :useful),
-    rated(3, "Ducks fled the pond today.", :filler),
-  ],
-  short_limit: 6,
-  medium_limit: 9,
-  long_limit: 12,
 }
 
 // Returns the reveal of a trainee who handed in the paragraphs that begin in these ways.
@@ -129,7 +113,7 @@ test "a trainee who buried the news isn't excused" with test_tabs {
 
 test "of two essential facts that missed every cut, the reveal names the higher" with test_tabs {
   play(() => {
-    tight = ExerciseDraft { ..two_essentials, short_limit: 4, medium_limit: 5, long_limit: 8 }
+    tight = with_limits(two_essentials, (4, 5, 8))
     tab = reveal_of(tight, ["Ducks", "Roads", "Two", "Residents"])
     expect shows_loss(tab, "Two", 5) and remarks(tab) == []
   })
@@ -153,7 +137,7 @@ test "a version that falls behind in just the medium cut isn't excused" with tes
 
 test "a version that falls behind in just the long cut isn't excused" with test_tabs {
   play(() => {
-    tight = ExerciseDraft { ..two_essentials, short_limit: 4, medium_limit: 5, long_limit: 8 }
+    tight = with_limits(two_essentials, (4, 5, 8))
     tab = reveal_of(tight, ["Two", "Roads", "Residents", "Ducks"])
     expect shows_loss(tab, "Residents", 18) and remarks(tab) == []
   })
@@ -161,7 +145,7 @@ test "a version that falls behind in just the long cut isn't excused" with test_
 
 test "a story that lost nothing gets no excuse" with test_tabs {
   play(() => {
-    roomy = ExerciseDraft { ..two_essentials, short_limit: 16, medium_limit: 17, long_limit: 18 }
+    roomy = with_limits(two_essentials, (16, 17, 18))
     tab = reveal_of(roomy, ["Two", "Residents", "Roads", "Ducks"])
     expect remarks(tab) == ["Nothing was lost. The whole story fit at every length."]
   })
@@ -227,7 +211,7 @@ test "the reveal uses what was handed in, and tells those who didn't hand in" wi
     (eve, ann, bo, cy) = (editor("eve"), enrolled("ann"), enrolled("bo"), enrolled("cy"))
     id = opened(eve)
     hand_in_as(ann, id, buried_lead)
-    ann.send(Server.versions.arrange(id, order_of(ann, id, "Two Roads Police Built Ducks")))
+    ann.send(Server.versions.arrange(id, order_of(ann, id, strong_lead)))
     bo.send(Server.versions.arrange(id, order_of(bo, id, "Built Ducks Roads Police Two")))
     eve.send(Server.desk.close(id))
 
@@ -298,8 +282,8 @@ fn finished_class() -> (Text, TestClient, TestClient) {
   (eve, ann) = (editor("eve"), enrolled("ann"))
   id = opened(eve)
   hand_in_as(ann, id, buried_lead)
-  hand_in_as(enrolled("bo"), id, "Two Roads Police Built Ducks")
-  hand_in_as(enrolled("cy"), id, "Two Police Ducks Built Roads")
+  hand_in_as(enrolled("bo"), id, strong_lead)
+  hand_in_as(enrolled("cy"), id, roads_last)
   eve.send(Server.desk.close(id))
   (id, eve, ann)
 }
@@ -308,8 +292,8 @@ fn column_of(tab: BrowserTab, number: Int) -> List<Text> {
   tab.texts(css("tbody tr > :nth-child({number})"))
 }
 
-// The letters of the paragraphs that begin with these words.
-fn letters(reader: TestClient, id: Str, first_words: Str) -> Text {
+// What the table's tags say for the paragraphs that begin with these words, such as "B A C".
+fn tags_for(reader: TestClient, id: Str, first_words: Str) -> Text {
   order_of(reader, id, first_words).map(place => letter(place)).join(" ")
 }
 
@@ -320,9 +304,9 @@ test "the class's table has each version's points, the best first" with test_tab
     expect not tab.is_visible("Your story")
     expect tab.texts(css(".stats dd")) == ["3", "29.3", "33", "1"]
     expect column_of(tab, 1) == ["bo", "ann", "cy"]
-    expect column_of(tab, 2)[1] == letters(eve, id, buried_lead)
+    expect column_of(tab, 2)[1] == tags_for(eve, id, buried_lead)
     (police, two, roads) =
-      (letters(eve, id, "Police"), letters(eve, id, "Two"), letters(eve, id, "Roads"))
+      (tags_for(eve, id, "Police"), tags_for(eve, id, "Two"), tags_for(eve, id, "Roads"))
     expect column_of(tab, 3) == ["{police} Major", "{two} Essential", "{roads} Major"]
     expect [4, 5, 6, 7].map(number => column_of(tab, number).join(" "))
       == ["9 5 5", "9 9 10", "15 14 12", "33 28 27"]
@@ -406,7 +390,7 @@ test "the list scores what was handed in, and not a later move or an order that 
     (eve, ann, bo) = (editor("eve"), enrolled("ann"), enrolled("bo"))
     id = opened(eve)
     hand_in_as(ann, id, buried_lead)
-    best = order_of(ann, id, "Two Roads Police Built Ducks")
+    best = order_of(ann, id, strong_lead)
     for trainee in [copy ann, copy bo] { trainee.send(Server.versions.arrange(id, best)) }
     eve.send(Server.desk.close(id))
     expect ann.send(Server.exercises.list())[0].my_mark?.score == 28

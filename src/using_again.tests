@@ -3,47 +3,34 @@ import calls { Edit, Seen }
 import tasks
 import test_tabs { BrowserTab, css }
 import server/scenarios { TestClient, kill, start }
-import ../share/entries { Importance }
 import ../share/exercise_draft { ExerciseDraft }
 import ./classes
 import ./desk
-import ./drafts { rated }
+import ./drafts
 import ./exercises
 import ./main { play }
-import ./marks { roads_first, rows_on }
-import ./opening { ignoring_order, opened }
+import ./marks { rows_on }
+import ./opening
 import ./original_classes { upgrade }
 import ./people
 import ./results
 import ./roles { Role }
-import ./versions { hand_in_as, letters_on, move_up }
+import ./versions { letters_on, move_up }
 import ./helpers/accounts { editor, id_of, joined, signed_in }
 import ./helpers/classrooms { class_of, enroll, enrolled, join_class }
+import ./helpers/lessons { hand_in_as, opened }
+import ./helpers/stories { ignoring_order, largest_story, rated, roads_first, two_essentials }
 
 with scenarios, test_tabs
-
-const mill_story = ExerciseDraft {
-  headline: "Mill fire",
-  briefing: "For the morning edition.",
-  paragraphs: [
-    rated(0, "Two workers died overnight.", :essential, note: "The lead."),
-    rated(1, "Residents must leave now.", :essential),
-    rated(2, "Roads are shut.", :useful),
-    rated(3, "Ducks fled the pond today.", :filler, note: "Only color."),
-  ],
-  short_limit: 6,
-  medium_limit: 9,
-  long_limit: 12,
-}
 
 // Ann and Bo are in Monday, and Cy is in Thursday. `id` is open in Monday, and Bo has handed in.
 data Week { eve: TestClient, ann: TestClient, cy: TestClient, thursday: Text, id: Text }
 
-fn mill_story_open() -> Week {
+fn story_open() -> Week {
   (eve, ann, bo, cy) = (editor("eve"), enrolled("ann"), enrolled("bo"), joined("cy"))
   thursday = eve.send(Server.classes.create("Thursday"))
   join_class(cy, eve, thursday)
-  id = opened(eve, mill_story)
+  id = opened(eve, two_essentials)
   hand_in_as(bo, id, roads_first)
   Week { eve, ann, cy, thursday, id }
 }
@@ -86,13 +73,13 @@ fn marks_in(eve: TestClient, class_id: Str) -> List<Text> {
 test "an editor teaches a closed story to a second class, and each keeps its own versions" {
   set_time_limit(2m)
   play(() => {
-    Week { eve, cy, thursday, id, .. } = mill_story_open()
+    Week { eve, cy, thursday, id, .. } = story_open()
     eve.send(Server.desk.close(id))
     tab = eve.open_tab("/exercises/{id}")
     expect not tab.is_visible("The draft shows the answers.")
     tab.click(button)
     expect tab.address() == "/drafts/{eve.send(Server.drafts.list())[0].id}"
-    expect drafts_of(eve) == [as_lettered(mill_story, eve, id)]
+    expect drafts_of(eve) == [as_lettered(two_essentials, eve, id)]
     expect tab.texts(css(".cuts h3")) == ["Short: 6 words", "Medium: 9 words", "Long: 12 words"]
     expect tab.value("Class") == "" and tab.is_disabled("Open to the class")
 
@@ -109,7 +96,7 @@ test "an editor teaches a closed story to a second class, and each keeps its own
 test "an editor prepares the next lesson, with other limits, while a class is still at work" {
   set_time_limit(2m)
   play(() => {
-    Week { eve, ann, cy, thursday, id } = mill_story_open()
+    Week { eve, ann, cy, thursday, id } = story_open()
     move_up(ann.open_tab("/exercises/{id}"), "C")
     tab = eve.open_tab("/exercises/{id}")
     expect tab.is_visible("The draft shows the answers.")
@@ -139,7 +126,7 @@ test "the button is shown exactly when the server would make the draft" {
   (is_own, role, is_closed) = (each(false, true), each(Role.all), each(false, true))
   play(() => {
     (eve, ed, admin) = (editor("eve"), enroll(editor("ed")), signed_in("admin"))
-    id = opened(eve, mill_story)
+    id = opened(eve, two_essentials)
     reader = if is_own { copy eve } else { ed }
     tab = reader.open_tab("/exercises/{id}")
     if is_closed { eve.send(Server.desk.close(id)) }
@@ -157,7 +144,7 @@ test "each press makes one draft, even if the reply is lost" {
   set_time_limit(2m)
   play(() => {
     eve = editor("eve")
-    tab = eve.open_tab("/exercises/{opened(eve, mill_story)}")
+    tab = eve.open_tab("/exercises/{opened(eve, two_essentials)}")
     tab.set_network(each(:lost_request(1), :lost_reply(1), :repeat(5s)))
     tab.click(button)
     test_tabs.wait(45s)
@@ -173,24 +160,24 @@ test "each press makes one draft, even if the reply is lost" {
 
 test "a colleague borrows a closed story, and keeps the draft when they're removed" {
   play(() => {
-    Week { eve, id, .. } = mill_story_open()
+    Week { eve, id, .. } = story_open()
     eve.send(Server.desk.close(id))
     ed = enroll(editor("ed"))
     draft_id = ed.send(Server.opening.use_again(id))
-    expect drafts_of(ed) == [as_lettered(mill_story, eve, id)] and drafts_of(eve).is_empty()
+    expect drafts_of(ed) == [as_lettered(two_essentials, eve, id)] and drafts_of(eve).is_empty()
     expect eve.send(Server.drafts.get(draft_id)) fails e and e.kind is :not_found
 
     eve.send(Server.classes.remove(class_of(eve), id_of(eve, "ed")))
     kill()
     start([])
     expect ed.send(Server.opening.use_again(id)) fails e and e.kind is :not_found
-    expect drafts_of(ed) == [as_lettered(mill_story, eve, id)]
+    expect drafts_of(ed) == [as_lettered(two_essentials, eve, id)]
   })
 }
 
 test "while an exercise is open, only its editor can use its story again" {
   play(() => {
-    Week { eve, id, .. } = mill_story_open()
+    Week { eve, id, .. } = story_open()
     for colleague in [enroll(editor("ed")), enroll(signed_in("admin"))] {
       expect colleague.send(Server.opening.use_again(id)) fails e
         and e.kind is :forbidden
@@ -199,13 +186,13 @@ test "while an exercise is open, only its editor can use its story again" {
     }
 
     _ = eve.send(Server.opening.use_again(id))
-    expect drafts_of(eve) == [as_lettered(mill_story, eve, id)]
+    expect drafts_of(eve) == [as_lettered(two_essentials, eve, id)]
   })
 }
 
 test "a trainee, an outsider and a demoted editor are refused, and get no draft" {
   play(() => {
-    Week { eve, ann, id, .. } = mill_story_open()
+    Week { eve, ann, id, .. } = story_open()
     eve.send(Server.desk.close(id))
     admin = signed_in("admin")
     expect not ann.open_tab("/exercises/{id}").is_visible(button)
@@ -227,18 +214,7 @@ test "a trainee, an outsider and a demoted editor are refused, and get no draft"
 
 test "the largest story is used twice, and paragraphs with the same text keep their own ratings" {
   play(() => {
-    var largest = ExerciseDraft {
-      headline: "É".repeat(120),
-      briefing: "é".repeat(500),
-      paragraphs: List.filled_by(26, id => {
-        number = id.zero_pad(2)
-        rated(id, number + "é".repeat(998), Importance.all[id % 5], note: number + "é".repeat(498))
-      }),
-      short_limit: 1,
-      medium_limit: 9_999,
-      long_limit: 10_000,
-    }
-
+    var largest = largest_story()
     largest.paragraphs[3] = rated(3, "é".repeat(1_000), :filler, note: "first")
     largest.paragraphs[20] = rated(20, "é".repeat(1_000), :major, note: "second")
     eve = editor("eve")
@@ -273,7 +249,7 @@ fn replies_about(id: Str, eve: TestClient, trainee: TestClient) -> List<Text> {
 
 test "whatever becomes of the draft, even in the same class, its exercise stays as it was" {
   play(() => {
-    Week { eve, ann, id, .. } = mill_story_open()
+    Week { eve, ann, id, .. } = story_open()
     ann.send(Server.versions.arrange(id, [3, 2, 1, 0]))
     if each(false, true) { eve.send(Server.desk.close(id)) }
     before = replies_about(id, eve, ann)
@@ -295,7 +271,7 @@ test "whatever becomes of the draft, even in the same class, its exercise stays 
 test "a story that's used again is shuffled afresh, so three paragraphs come in all six orders" {
   play(() => {
     eve = editor("eve")
-    id = opened(eve, ExerciseDraft { ..mill_story, paragraphs: mill_story.paragraphs[..3] })
+    id = opened(eve, ExerciseDraft { ..two_essentials, paragraphs: two_essentials.paragraphs[..3] })
     var orders = Set<List<Text>>()
     for _ in 0..80 {
       draft_id = eve.send(Server.opening.use_again(id))
@@ -326,8 +302,8 @@ test "when uses race a close or a take-back, just those that were accepted make 
   is_taken_back = each(false, true)
   play(() => {
     (eve, ed) = (editor("eve"), enroll(editor("ed")))
-    id = opened(eve, mill_story)
-    whole = as_lettered(mill_story, eve, id)
+    id = opened(eve, two_essentials)
+    whole = as_lettered(two_essentials, eve, id)
     simulate(only: [], () => {
       replies = tasks.map_index(3, i => match i {
         0 => eve.post_call(Server.opening.use_again(id))

@@ -1,29 +1,11 @@
 import test_tabs { BrowserTab, css }
 import server/scenarios { TestClient, kill, start, wait }
-import ./exercises
 import ./main { play }
-import ./opening { opened }
 import ./helpers/accounts { editor }
 import ./helpers/classrooms { enroll, enrolled }
+import ./helpers/lessons { counted_order, opened, order_of }
 
 with scenarios
-
-// The order whose paragraphs begin with these words, wherever the shuffle has put them.
-pub fn order_of(reader: TestClient, id: Str, first_words: Str) -> Order {
-  order_of_openings(reader, id, first_words.split_text(" ").list())
-}
-
-// The same, for a story in which one word isn't enough to tell the paragraphs apart.
-pub fn order_of_openings(reader: TestClient, id: Str, openings: [Str]) -> Order {
-  passages = reader.send(Server.exercises.get(id)).passages
-  openings.map(opening => {
-    passages.find_where(it => it.text.starts_with(opening)) else panic("no paragraph begins so")
-  })
-}
-
-pub fn hand_in_as(trainee: TestClient, id: Str, first_words: Str) {
-  trainee.send(Server.versions.hand_in(id, order_of(trainee, id, first_words)))
-}
 
 pub fn letters_on(tab: BrowserTab) -> Text { tab.texts(css(".slip .tag")).join("") }
 
@@ -112,10 +94,6 @@ test "an editor can take part in a colleague's exercise, but not in their own" {
     enroll(editor("ed")).send(working)
     expect eve.send(working) fails e and e.kind is :forbidden
   })
-}
-
-pub fn counted_order(trainee: TestClient, id: Str) -> Order? {
-  trainee.send(Server.versions.mine(id)).handed_in?.order
 }
 
 test "what was handed in counts until the trainee hands in again" with test_tabs {
