@@ -1,9 +1,8 @@
 // Whose version is whose.
-import calls { Edit }
-import random
+import calls
 import tasks
 import test_tabs { BrowserTab, css }
-import server/scenarios { TestClient, kill, move_clock, start, write_file }
+import server/scenarios { TestClient, kill, start }
 import ./account { UserName }
 import ./desk
 import ./exercises
@@ -14,13 +13,12 @@ import ./versions
 import ./helpers/accounts { editor, id_of, rename, signed_in }
 import ./helpers/classrooms { enroll, enrolled, joined_as }
 import ./helpers/lessons { hand_in_as, opened, order_of }
+import ./helpers/old_data { upgrade_from }
+import ./helpers/screens { class_tab }
+import ./helpers/shuffling { shuffled_steps }
 import ./helpers/stories { buried_lead, roads_last, strong_lead }
 
 with scenarios
-
-fn class_tab(reader: TestClient, id: Str) -> BrowserTab {
-  reader.open_tab("/exercises/{id}?tab=class")
-}
 
 test "a trainee who takes a classmate's name after the close doesn't rename their version"
     with test_tabs {
@@ -54,19 +52,10 @@ test "a trainee who takes a classmate's name after the close doesn't rename thei
   })
 }
 
-// The last release without bylines saved these files, in a scene. Eve had closed an exercise with
-// Ann's `strong_lead` and Bo's `buried_lead`, and Bo had also handed in to one that was still open.
-const earlier_log: [u8] = embed "before_bylines/state.1"
-const earlier_log_end: [u8] = embed "before_bylines/state.end"
-
 test "versions that an earlier release closed keep the names that they had at the upgrade"
     with test_tabs {
   play(() => {
-    kill()
-    write_file("data/state.1", earlier_log)
-    write_file("data/state.end", earlier_log_end)
-    move_clock(48h)  // Or this scene's calls would be taken for repeats of that one's.
-    start([])
+    upgrade_from(:before_bylines)
     eve = signed_in("eve")
     [still_open, id] =
       eve.send(Server.exercises.list()).map(it => it.id) else panic("there were two")
@@ -98,21 +87,18 @@ type Step =
   | close(Story)
   | restart
 
-// Every step twice, in an order that the seed picks.
-fn shuffled_steps(seed: Int) -> List<Step> {
+fn every_step() -> List<Step> {
   var steps: List<Step> = [:close(:first), :close(:second), :restart]
   for who in Trainee.all {
     steps += [:rename(who), :invite_again(who), :hand_in(who, :first), :hand_in(who, :second)]
   }
 
-  var twice = steps + steps, shuffler = random.new(seed)
-  shuffler.shuffle(edit twice)
-  twice
+  steps
 }
 
 test "whatever happens, each version has the name that its author had at the close" {
   set_time_limit(5m)
-  steps = shuffled_steps(each(0..20))
+  steps = shuffled_steps(every_step(), 2, each(0..20))
   play(() => {
     (eve, trainees) = (editor("eve"), Trainee.all.map(it => enrolled(it.name)))
     ids = Story.all.map(_ => opened(eve))

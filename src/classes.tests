@@ -1,5 +1,5 @@
 import test_tabs { css }
-import server/scenarios { TestClient, kill, start, stored_rows }
+import server/scenarios { kill, start, stored_rows }
 import ./main { play }
 import ./helpers/accounts { editor, joined, signed_in }
 import ./helpers/classrooms { class_names, code_of, join_class, wrong_code }

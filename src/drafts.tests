@@ -4,6 +4,7 @@ import ../share/entries { Importance }
 import ./main { play }
 import ./helpers/accounts { editor, joined }
 import ./helpers/lessons { saved_ratings, write }
+import ./helpers/screens { choice }
 import ./helpers/stories { mill_fire, rated, with_limits }
 
 with scenarios
@@ -82,10 +83,6 @@ fn rating_tab(author: TestClient, id: Str) -> BrowserTab {
   tab = author.open_tab("/drafts/{id}/edit")
   expect not tab.overflows_horizontally(css("html"))
   tab
-}
-
-pub fn choice(number: Int, importance: Importance) -> Text {
-  in_row("Importance of paragraph {number}", importance.label)
 }
 
 test "an arrow key past Essential doesn't rate the next paragraph" with test_tabs {

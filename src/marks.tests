@@ -1,21 +1,19 @@
-import test_tabs { BrowserTab, css }
-import server/scenarios { TestClient, move_clock }
+import test_tabs { css }
+import server/scenarios { move_clock }
 import ../share/entries { Headline }
 import ../share/exercise_draft { ExerciseDraft }
 import ./desk
 import ./main { play }
-import ./original_classes { upgrade }
 import ./people
 import ./versions
 import ./helpers/accounts { editor, id_of, joined, rename, signed_in }
 import ./helpers/classrooms { class_of, enroll, enrolled, join_class, joined_as }
 import ./helpers/lessons { hand_in_as, opened, opened_in }
+import ./helpers/old_data { upgrade_from }
+import ./helpers/screens { marks_tab, rows_on }
 import ./helpers/stories { news_first, roads_first, two_essentials, with_limits }
 
 with scenarios, test_tabs
-
-pub fn marks_tab(owner: TestClient) -> BrowserTab { owner.open_tab("/classes/{class_of(owner)}") }
-pub fn rows_on(tab: BrowserTab) -> List<Text> { tab.texts(css("tbody tr:has(.member)")) }
 
 fn titled(headline: Headline) -> ExerciseDraft { ExerciseDraft { ..two_essentials, headline } }
 
@@ -125,7 +123,7 @@ test "no member is sent the marks, whatever their role" {
 test "an original class has its earlier marks, and no row for an invitation that's withdrawn" {
   set_time_limit(2m)
   play(() => {
-    upgrade()
+    upgrade_from(:before_classes)
     eve = signed_in("eve")
     expect rows_on(marks_tab(eve))
       == ["Admin – –", "Ann 33 33 of 33", "Bo 28 28 of 33", "Di – –", "ed – –", "flo – –"]

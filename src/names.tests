@@ -4,12 +4,12 @@ import server/scenarios
 import ./account { UserName }
 import ./desk
 import ./main { play }
-import ./marks { marks_tab }
 import ./people
 import ./versions
 import ./helpers/accounts { editor, id_of, rename, signed_in }
 import ./helpers/classrooms { joined_as }
 import ./helpers/lessons { opened }
+import ./helpers/screens { marks_tab }
 
 with scenarios, test_tabs
 

@@ -1,26 +1,13 @@
-import server/scenarios { kill, move_clock, start, stored_rows, write_file }
+import server/scenarios { kill, start, stored_rows }
 import ./classes
 import ./desk
 import ./exercises
 import ./main { play }
 import ./helpers/accounts { joined, signed_in }
 import ./helpers/classrooms { class_names, code_of }
+import ./helpers/old_data { upgrade_from }
 
 with scenarios
-
-// The last release without classes saved these files, in a scene. Eve had closed "Mill fire", with
-// versions by Ann and Bo. Ed's "Still open" had a version by Ann, and Bo had begun it. The admin
-// had only a draft. Di had been invited, and Flo had been disabled.
-const earlier_log: [u8] = embed "before_classes/state.1"
-const earlier_log_end: [u8] = embed "before_classes/state.end"
-
-pub fn upgrade() {
-  kill()
-  write_file("data/state.1", earlier_log)
-  write_file("data/state.end", earlier_log_end)
-  move_clock(48h)  // Or this scene's calls would be taken for repeats of that one's.
-  start([])
-}
 
 fn editors_of_classes(name: Str) -> List<Text> {
   signed_in(name).send(Server.classes.list()).map(it => it.editor_name)
@@ -28,7 +15,7 @@ fn editors_of_classes(name: Str) -> List<Text> {
 
 test "at the first start, each editor with an exercise gets a class that everyone else is in" {
   play(() => {
-    upgrade()
+    upgrade_from(:before_classes)
     cy = joined("cy")
     if each(false, true) {
       kill()
@@ -54,7 +41,7 @@ test "at the first start, each editor with an exercise gets a class that everyon
 // These are the answers that the earlier release gave.
 test "everyone's list, and the roll, are as they were before there were classes" {
   play(() => {
-    upgrade()
+    upgrade_from(:before_classes)
     for (name, progress, score) in [
       ("ann", "handed_in handed_in", some(33)),
       ("bo", "arranging handed_in", some(28)),

@@ -1,29 +1,20 @@
 // A trainee's moves and hand-ins while the server is out of reach.
-import random
 import test_server { NetworkMode, every_time }
 import test_tabs { BrowserTab, becomes_true, css }
 import server/scenarios { TestClient, wait }
 import ./desk
 import ./main { play }
 import ./results
-import ./versions { letters_on, move_up }
-import ./helpers/accounts { editor, sign_in_by_form, signed_in }
-import ./helpers/classrooms { enrolled }
-import ./helpers/lessons { counted_order, letters_of, opened }
-import ./helpers/stories { two_essentials }
+import ./versions
+import ./helpers/accounts { sign_in_by_form, signed_in }
+import ./helpers/lessons { counted_order, letters_of }
+import ./helpers/screens { at_work, letters_on, move_up }
+import ./helpers/shuffling { shuffled_steps }
 
 with scenarios, test_tabs
 
 const saved = "Your moves are saved, but they only count once you hand in."
 const not_saved = "Your moves aren't saved yet."
-
-// Returns Eve, Ann, an exercise of four paragraphs, and Ann's tab on it.
-pub fn at_work() -> (TestClient, TestClient, Text, BrowserTab) {
-  (eve, ann) = (editor("eve"), enrolled("ann"))
-  id = opened(eve, two_essentials)
-  tab = ann.open_tab("/exercises/{id}")
-  (eve, ann, id, tab)
-}
 
 fn move_each_up(tab: BrowserTab, labels: Str) {
   for label in labels.chars { move_up(tab, "{label}") }
@@ -162,34 +153,27 @@ type Step =
   | network(NetworkMode, only: Text)
   | wait(Duration)
 
-// Every step twice, in an order that the seed picks.
-fn shuffled_steps(seed: Int) -> List<Step> {
-  steps: List<Step> = [
-    :move_up(1),
-    :move_up(1),
-    :move_up(2),
-    :move_up(3),
-    :hand_in,
-    :hand_in,
-    :undo,
-    :network(:ok, ""),
-    :network(:offline, ""),
-    :network(:late_request(20s), ""),
-    :network(:lost_reply(every_time), ""),
-    :network(:lost_reply(every_time), "/_calls/"),
-    :network(:lost_request(every_time), "/_calls/"),
-    :wait(3s),
-    :wait(20s),
-    :wait(50s),
-  ]
-
-  var twice = steps + steps, shuffler = random.new(seed)
-  shuffler.shuffle(edit twice)
-  twice
-}
+const every_step: List<Step> = [
+  :move_up(1),
+  :move_up(1),
+  :move_up(2),
+  :move_up(3),
+  :hand_in,
+  :hand_in,
+  :undo,
+  :network(:ok, ""),
+  :network(:offline, ""),
+  :network(:late_request(20s), ""),
+  :network(:lost_reply(every_time), ""),
+  :network(:lost_reply(every_time), "/_calls/"),
+  :network(:lost_request(every_time), "/_calls/"),
+  :wait(3s),
+  :wait(20s),
+  :wait(50s),
+]
 
 // Whatever the screen says about the order on it has to be so on the server.
-fn expect_truth(tab: BrowserTab, shown: Str, ann: TestClient, id: Str) {
+fn expect_truth_about_saving(tab: BrowserTab, shown: Str, ann: TestClient, id: Str) {
   (said, work) = (tab.texts(css(".hand-in")).join(""), ann.send(Server.versions.mine(id)))
   counted = work.handed_in.map(it => letters_of(it.order))
   if said.contains("are saved") { expect letters_of(work.order) == shown }
@@ -199,7 +183,7 @@ fn expect_truth(tab: BrowserTab, shown: Str, ann: TestClient, id: Str) {
 
 test "whatever the network does, her order stays, and the screen tells the truth about it" {
   set_time_limit(5m)
-  steps = shuffled_steps(each(0..12))
+  steps = shuffled_steps(every_step, 2, each(0..12))
   play(() => {
     (_, ann, id, tab) = at_work()
     var chosen = "ABCD"
@@ -230,7 +214,7 @@ test "whatever the network does, her order stays, and the screen tells the truth
       }
 
       expect letters_on(tab) == chosen
-      expect_truth(tab, chosen, ann, id)
+      expect_truth_about_saving(tab, chosen, ann, id)
       expect may_count.has(counted_order(ann, id).map(it => letters_of(it)))
       if tab.has_text(css(".hand-in"), "wasn't handed in") {
         may_count = [counted_order(ann, id).map(it => letters_of(it))]

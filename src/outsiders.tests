@@ -1,17 +1,13 @@
 // What a class keeps from everyone who isn't in it.
-import calls { Edit, Seen }
+import calls
 import test_tabs { css }
-import server/scenarios { Reply, TestClient }
+import server/scenarios { TestClient }
 import ./classes
 import ./desk
 import ./exercises
 import ./main { play }
-import ./marks
-import ./opening
-import ./results
-import ./versions
 import ./helpers/accounts { editor, id_of, joined, signed_in }
-import ./helpers/classrooms { code_of, join_class }
+import ./helpers/classrooms { code_of, join_class, refusals }
 import ./helpers/lessons { hand_in_as, opened_in, write }
 import ./helpers/stories { mill_fire, news_first, two_essentials }
 
@@ -27,7 +23,7 @@ data School {
   id: Text,
 }
 
-fn two_classes() -> School {
+fn school() -> School {
   (eve, ann, bo, cy) = (editor("eve"), joined("ann"), joined("bo"), joined("cy"))
   monday = eve.send(Server.classes.create("Monday"))
   thursday = eve.send(Server.classes.create("Thursday"))
@@ -38,7 +34,7 @@ fn two_classes() -> School {
 
 test "an exercise is listed for its own class, and its roll waits for nobody else" {
   play(() => {
-    School { eve, ann, bo, cy, monday, id } = two_classes()
+    School { eve, ann, bo, cy, monday, id } = school()
     for member in [copy ann, copy bo] {
       tab = member.open_tab("/")
       expect tab.texts(css(".open h3")) == ["Mill fire"]
@@ -69,40 +65,6 @@ test "an empty roll leads to the class's code" {
   })
 }
 
-// Makes every call that names a class or an exercise. `draft_id` is the caller's, if they can
-// write.
-pub fn refusals(
-  caller: TestClient,
-  class_id: Str,
-  id: Str,
-  draft_id: Str = "",
-) -> List<(Int, Text)> {
-  replies: List<Reply> = [
-    caller.post_call(Server.exercises.get(id)),
-    caller.post_call(Server.results.get(id)),
-    caller.post_call(Server.versions.mine(id)),
-    caller.post_call(Server.versions.arrange(id, [3, 2, 1, 0])),
-    caller.post_call(Server.versions.hand_in(id, [3, 2, 1, 0])),
-    caller.post_call(Server.versions.hand_in(id, [0])),
-    caller.post_call(Server.desk.roll(id)),
-    caller.post_call(Server.desk.answers(id)),
-    caller.post_call(Server.desk.close(id)),
-    caller.post_call(Server.opening.take_back(id)),
-    caller.post_call(Server.opening.use_again(id)),
-    caller.post_call(Server.opening.open(draft_id, class_id, Seen.of(mill_fire))),
-    caller.post_call(Server.marks.get(class_id)),
-    caller.post_call(Server.classes.name(class_id)),
-    caller.post_call(Server.classes.code(class_id)),
-    caller.post_call(Server.classes.code_stamp(class_id)),
-    caller.post_call(Server.classes.rename(class_id, Edit.of("Monday", "Mine"))),
-    caller.post_call(Server.classes.replace_code(class_id)),
-    caller.post_call(Server.classes.remove(class_id, id_of(signed_in("admin"), "ann"))),
-  ]
-
-  expect replies.all(it => it.status() is 403 | 404)
-  replies.map(it => (it.status(), it.body))
-}
-
 fn screens(reader: TestClient, class_id: Str, id: Str, author_id: Str) -> List<List<Text>> {
   tab = reader.open_tab("/")
   ["/exercises/{id}", "/exercises/{id}/versions/{author_id}", "/classes/{class_id}"].map(
@@ -116,7 +78,7 @@ fn screens(reader: TestClient, class_id: Str, id: Str, author_id: Str) -> List<L
 test "to an outsider, a class and its exercise look as if they didn't exist" {
   set_time_limit(2m)
   play(() => {
-    School { eve, ann, cy, monday, id, .. } = two_classes()
+    School { eve, ann, cy, monday, id, .. } = school()
     hand_in_as(ann, id, news_first)
     (ed, admin, ann_id, nothing) =
       (editor("ed"), signed_in("admin"), id_of(eve, "ann"), "0".repeat(32))
@@ -140,7 +102,7 @@ test "to an outsider, a class and its exercise look as if they didn't exist" {
 test "someone who joins late sees the earlier reveals, but no member is sent the code" {
   set_time_limit(2m)
   play(() => {
-    School { eve, ann, cy, monday, id, .. } = two_classes()
+    School { eve, ann, cy, monday, id, .. } = school()
     hand_in_as(ann, id, news_first)
     eve.send(Server.desk.close(id))
     join_class(cy, eve, monday)

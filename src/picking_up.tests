@@ -4,25 +4,14 @@ import test_tabs { BrowserTab, css }
 import server/scenarios { TestClient, wait }
 import ../share/passage { letter }
 import ./main { play }
-import ./outages { at_work }
 import ./sample { ferry_story }
 import ./versions
 import ./helpers/accounts { editor }
 import ./helpers/classrooms { enrolled }
 import ./helpers/lessons { counted_order, letters_of, opened }
+import ./helpers/screens { at_work, letters_as_drawn }
 
 with scenarios, test_tabs
-
-// The letters from the top of the screen down. A paragraph that's held is only drawn in its new
-// place, so `letters_on` would still have it in the old one.
-fn letters_as_drawn(tab: BrowserTab) -> Text {
-  (letters, boxes) = (tab.texts(css(".slip .tag")), tab.bounding_boxes(css(".slip .tag")))
-  List
-    .filled_by(letters.size, i => i)
-    .sorted_by(i => boxes[i].y.to_int_clamped(-9_999, 9_999))
-    .map(i => letters[i])
-    .join("")
-}
 
 fn hold_d_on_top(tab: BrowserTab) {
   if each(false, true) {
@@ -141,7 +130,7 @@ test "however she moves things, what's called saved or is handed in is what's dr
           tab.hover(css(".slip .tag", text: label))
           tab.pointer_down()
           tab.point_at(css(".workbench ul"), 60.0, 0.0)
-          expect_truth(tab, ann, id)
+          expect_truth_about_holding(tab, ann, id)
           tab.pointer_up()
         }
         :move_on_phone => ann.send(Server.versions.arrange(id, [3, 2, 1, 0]))
@@ -153,12 +142,13 @@ test "however she moves things, what's called saved or is handed in is what's dr
 
       // A change has to reach the screen, and a press mustn't be taken for half of a double click.
       if step is :move_on_phone | :hand_in(_) { wait(1s) }
-      expect_truth(tab, ann, id)
+      expect_truth_about_holding(tab, ann, id)
     }
   })
 }
 
-fn expect_truth(tab: BrowserTab, ann: TestClient, id: Str) {
+// What's drawn may only differ from what's saved while the screen says that something is held.
+fn expect_truth_about_holding(tab: BrowserTab, ann: TestClient, id: Str) {
   (said, drawn) = (tab.texts(css(".hand-in")).join(""), letters_as_drawn(tab))
   work = ann.send(Server.versions.mine(id))
   if letters_of(work.order) != drawn { expect said.contains("put it down") }

@@ -1,13 +1,13 @@
 // A class's code on one screen, while it's changed from another.
 import calls { Edit }
-import random
 import test_tabs { BrowserTab, becomes_true, css }
 import server/scenarios { TestClient, wait }
 import ./classes
 import ./main { play }
-import ./marks { marks_tab }
 import ./helpers/accounts { editor, id_of, signed_in }
 import ./helpers/classrooms { class_of, code_of, enroll, enrolled }
+import ./helpers/screens { marks_tab }
+import ./helpers/shuffling { shuffled_steps }
 
 with scenarios, test_tabs
 
@@ -55,29 +55,22 @@ test "a new member or a new name doesn't fold the code" {
 
 type Step = press | slow_press | replace | remove | offline | online | hide_tab | wait(Duration)
 
-// Every step three times, in an order that the seed picks.
-fn shuffled_steps(seed: Int) -> List<Step> {
-  steps: List<Step> = [
-    :press,
-    :slow_press,
-    :replace,
-    :remove,
-    :offline,
-    :online,
-    :online,
-    :hide_tab,
-    :wait(1s),
-    :wait(10s),
-  ]
-
-  var thrice = steps + steps + steps, shuffler = random.new(seed)
-  shuffler.shuffle(edit thrice)
-  thrice
-}
+const every_step: List<Step> = [
+  :press,
+  :slow_press,
+  :replace,
+  :remove,
+  :offline,
+  :online,
+  :online,
+  :hide_tab,
+  :wait(1s),
+  :wait(10s),
+]
 
 test "whatever happens, a screen is only sent a code that was current when it was asked for" {
   set_time_limit(5m)
-  steps = shuffled_steps(each(0..12))
+  steps = shuffled_steps(every_step, 3, each(0..12))
   play(() => {
     (eve, id, projector) = on_projector()
     (ann, ann_id) = (signed_in("ann"), id_of(eve, "ann"))

@@ -7,17 +7,16 @@ import ./classes
 import ./desk
 import ./exercises
 import ./main { play }
-import ./marks { marks_tab, rows_on }
 import ./opening
-import ./original_classes { upgrade }
-import ./outsiders { refusals }
 import ./people
-import ./versions { move_up }
+import ./versions
 import ./helpers/accounts { editor, id_of, joined, signed_in }
 import ./helpers/classrooms {
-  class_names, class_of, code_of, enroll, enrolled, join_class, wrong_code,
+  class_names, class_of, code_of, enroll, enrolled, join_class, refusals, wrong_code,
 }
 import ./helpers/lessons { hand_in_as, opened }
+import ./helpers/old_data { upgrade_from }
+import ./helpers/screens { marks_tab, move_up, rows_on }
 import ./helpers/stories { roads_first, two_essentials }
 
 with scenarios
@@ -121,7 +120,7 @@ test "an editor who was demoted sees their class, but can't create or change one
 
 test "a restart doesn't put anyone back in an original class" {
   play(() => {
-    upgrade()
+    upgrade_from(:before_classes)
     (eve, bo, cy) = (signed_in("eve"), signed_in("bo"), joined("cy"))
     eve.send(Server.classes.remove(class_of(eve), id_of(eve, "bo")))
     kill()

@@ -3,13 +3,14 @@ import calls { Seen }
 import test_tabs { BrowserTab, css }
 import server/scenarios { TestClient, wait }
 import ./desk
-import ./drafts { choice }
+import ./drafts
 import ./exercises
 import ./main { play }
 import ./opening
 import ./helpers/accounts { editor, sign_in_by_form }
 import ./helpers/classrooms { class_of }
 import ./helpers/lessons { saved_ratings, write }
+import ./helpers/screens { choice }
 import ./helpers/stories { mill_fire, two_essentials }
 
 with scenarios, test_tabs

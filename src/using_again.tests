@@ -9,16 +9,16 @@ import ./desk
 import ./drafts
 import ./exercises
 import ./main { play }
-import ./marks { rows_on }
 import ./opening
-import ./original_classes { upgrade }
 import ./people
 import ./results
 import ./roles { Role }
-import ./versions { letters_on, move_up }
+import ./versions
 import ./helpers/accounts { editor, id_of, joined, signed_in }
 import ./helpers/classrooms { class_of, enroll, enrolled, join_class }
 import ./helpers/lessons { hand_in_as, opened }
+import ./helpers/old_data { upgrade_from }
+import ./helpers/screens { class_tab, letters_on, move_up, rows_on }
 import ./helpers/stories { ignoring_order, largest_story, rated, roads_first, two_essentials }
 
 with scenarios, test_tabs
@@ -63,7 +63,7 @@ fn open_on_thursday(tab: BrowserTab) -> Text {
 }
 
 fn authors(reader: TestClient, id: Str) -> List<Text> {
-  reader.open_tab("/exercises/{id}?tab=class").texts(css(".row-link"))
+  class_tab(reader, id).texts(css(".row-link"))
 }
 
 fn marks_in(eve: TestClient, class_id: Str) -> List<Text> {
@@ -285,7 +285,7 @@ test "a story that's used again is shuffled afresh, so three paragraphs come in 
 
 test "a story that an earlier release saved can be used again" {
   play(() => {
-    upgrade()
+    upgrade_from(:before_classes)
     ed = signed_in("ed")
     for listed in ed.send(Server.exercises.list()) {
       draft = ed.send(Server.drafts.get(ed.send(Server.opening.use_again(listed.id))))

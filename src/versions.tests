@@ -1,20 +1,12 @@
-import test_tabs { BrowserTab, css }
-import server/scenarios { TestClient, kill, start, wait }
+import test_tabs { css }
+import server/scenarios { kill, start, wait }
 import ./main { play }
 import ./helpers/accounts { editor }
 import ./helpers/classrooms { enroll, enrolled }
 import ./helpers/lessons { counted_order, opened, order_of }
+import ./helpers/screens { letters_on, move_up }
 
 with scenarios
-
-pub fn letters_on(tab: BrowserTab) -> Text { tab.texts(css(".slip .tag")).join("") }
-
-// Moves a paragraph up by one place, with the keys.
-pub fn move_up(tab: BrowserTab, label: Str) {
-  tab.press_in("Move paragraph {label}", "space")
-  tab.press("up")
-  tab.press("space")
-}
 
 test "a trainee's moves are saved, and are there on another device" with test_tabs {
   play(() => {
