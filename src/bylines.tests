@@ -4,6 +4,7 @@ import tasks
 import test_tabs { BrowserTab, css }
 import server/scenarios { TestClient, kill, start }
 import ./account { UserName }
+import ./classes
 import ./desk
 import ./exercises
 import ./main { play }
@@ -11,12 +12,14 @@ import ./people
 import ./results
 import ./versions
 import ./helpers/accounts { editor, id_of, rename, signed_in }
-import ./helpers/classrooms { enroll, enrolled, joined_as }
+import ./helpers/classrooms { class_of, enroll, enrolled, joined_as }
 import ./helpers/lessons { hand_in_as, opened, order_of }
 import ./helpers/old_data { upgrade_from }
-import ./helpers/screens { class_tab }
+import ./helpers/screens { class_tab, marks_tab, rows_on }
 import ./helpers/shuffling { shuffled_steps }
-import ./helpers/stories { buried_lead, roads_last, strong_lead }
+import ./helpers/stories {
+  buried_lead, news_first, roads_first, roads_last, strong_lead, two_essentials,
+}
 
 with scenarios
 
@@ -281,5 +284,28 @@ test "a namesake who didn't hand in to this exercise doesn't bring out an addres
     for exercise_id in [copy id, elsewhere] { eve.send(Server.desk.close(exercise_id)) }
     reply = eve.post_call(Server.results.get(id))
     expect reply.contains("Ann") and not reply.contains("@example.com")
+  })
+}
+
+test "the marks find namesakes among today's members, and a reveal among its versions"
+    with test_tabs {
+  set_time_limit(2m)
+  play(() => {
+    (eve, ann, bo) = (editor("eve"), joined_as("ann", "Ann"), joined_as("bo", "ANN"))
+    (cy, id) = (enrolled("cy"), opened(eve, two_essentials))
+    hand_in_as(ann, id, news_first)
+    hand_in_as(bo, id, roads_first)
+    eve.send(Server.desk.close(id))
+    rename(cy, "ann")
+    expect marks_tab(eve).texts(css(".email")).sorted()
+      == ["ann@example.com", "bo@example.com", "cy@example.com"]
+    expect in_each_row(class_tab(eve, id), ".email") == ["ann@example.com", "bo@example.com"]
+
+    for login in ["bo", "cy"] {
+      eve.send(Server.classes.remove(class_of(eve), id_of(eve, login)))
+    }
+
+    expect rows_on(marks_tab(eve)) == ["Ann 28 28 of 28"]
+    expect in_each_row(class_tab(eve, id), ".email") == ["ann@example.com", "bo@example.com"]
   })
 }

@@ -10,7 +10,7 @@ import ./helpers/accounts { editor, id_of, joined, rename, signed_in }
 import ./helpers/classrooms { class_of, enroll, enrolled, join_class, joined_as }
 import ./helpers/lessons { hand_in_as, opened, opened_in }
 import ./helpers/old_data { upgrade_from }
-import ./helpers/screens { marks_tab, rows_on }
+import ./helpers/screens { class_tab, marks_tab, rows_on }
 import ./helpers/stories { news_first, roads_first, two_essentials, with_limits }
 
 with scenarios, test_tabs
@@ -42,6 +42,29 @@ test "the marks have each member's scores and total, in the order of closing" {
     tab.click("25")
     expect tab.is_visible("← X") and tab.is_visible("ann's version")
     expect tab.texts(css(".score .figure")) == ["25"]
+  })
+}
+
+test "the list, the reveal, the class's tab and the marks agree on the benchmark's score" {
+  set_time_limit(2m)
+  play(() => {
+    (eve, ann, bo) = (editor("eve"), joined_as("ann", "Ann"), joined_as("bo", "Bo"))
+    id = opened(eve, with_limits(two_essentials, (3, 7, 16)))
+    hand_in_as(ann, id, roads_first)
+    hand_in_as(bo, id, news_first)
+    eve.send(Server.desk.close(id))
+
+    anns = ann.open_tab("/")
+    expect anns.texts(css(".closed .badge")) == ["You scored 25 · benchmark 19"]
+    anns.click("Mill fire")
+    expect anns.texts(css(".comparison")) == ["6 above the benchmark of 19."]
+    expect bo.open_tab("/exercises/{id}").texts(css(".comparison")) == ["Level with the benchmark."]
+    expect class_tab(eve, id).texts(css(".stats > div"))
+      == ["Handed in 2", "Average score 22.0", "Benchmark 19", "Reached the benchmark 2"]
+
+    tab = marks_tab(eve)
+    expect tab.texts(css("th.exercise")) == ["Mill fire Benchmark 19"]
+    expect rows_on(tab) == ["Ann 25 25 of 19", "Bo 19 19 of 19"]
   })
 }
 

@@ -1,11 +1,13 @@
+import test_tabs { css }
 import server/scenarios { kill, start, stored_rows }
 import ./classes
 import ./desk
 import ./exercises
 import ./main { play }
-import ./helpers/accounts { joined, signed_in }
+import ./helpers/accounts { joined, rename, signed_in }
 import ./helpers/classrooms { class_names, code_of }
 import ./helpers/old_data { upgrade_from }
+import ./helpers/screens { marks_tab, rows_on }
 
 with scenarios
 
@@ -61,5 +63,21 @@ test "everyone's list, and the roll, are as they were before there were classes"
     roll = ed.send(Server.desk.roll(ed.send(Server.exercises.list())[0].id))
     expect roll.map(it => (it.name, it.stage))
       == [("Ann", :handed_in), ("Bo", :arranging), ("Di", :not_started)]
+  })
+}
+
+test "data from before bylines gets both upgrades at one start" with test_tabs {
+  set_time_limit(2m)
+  play(() => {
+    upgrade_from(:before_bylines)
+    (eve, bo) = (signed_in("eve"), signed_in("bo"))
+    expect class_names(bo) == ["Original class"]
+    expect rows_on(marks_tab(eve)) == ["Admin – –", "Ann 33 33 of 33", "Bo 28 28 of 33"]
+
+    rename(bo, "Bob")
+    tab = marks_tab(eve)
+    expect rows_on(tab) == ["Admin – –", "Ann 33 33 of 33", "Bob 28 28 of 33"]
+    tab.click("28")
+    expect tab.texts(css("h1")) == ["Bo's version"]
   })
 }

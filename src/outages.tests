@@ -2,19 +2,21 @@
 import test_server { NetworkMode, every_time }
 import test_tabs { BrowserTab, becomes_true, css }
 import server/scenarios { TestClient, wait }
+import ./classes
 import ./desk
 import ./main { play }
 import ./results
 import ./versions
-import ./helpers/accounts { sign_in_by_form, signed_in }
+import ./helpers/accounts { id_of, sign_in_by_form, signed_in }
+import ./helpers/classrooms { class_of, code_of }
 import ./helpers/lessons { counted_order, letters_of }
-import ./helpers/screens { at_work, letters_on, move_up }
+import ./helpers/screens { at_work, letters_on, messages_on, move_up, not_saved }
 import ./helpers/shuffling { shuffled_steps }
 
 with scenarios, test_tabs
 
 const saved = "Your moves are saved, but they only count once you hand in."
-const not_saved = "Your moves aren't saved yet."
+const moved_since = "You've moved things since you handed in. The earlier order still counts."
 
 fn move_each_up(tab: BrowserTab, labels: Str) {
   for label in labels.chars { move_up(tab, "{label}") }
@@ -78,9 +80,7 @@ test "while a later hand-in may have arrived, the earlier one isn't said to coun
     expect tab.has_text(css(".hand-in"), "Your last hand-in may not have arrived.")
     tab.set_network(:ok)
     wait(1m)
-    expect letters_on(tab) == "ABCD"
-      and tab.texts(css(".hand-in"))
-        == ["You've moved things since you handed in. The earlier order still counts."]
+    expect letters_on(tab) == "ABCD" and tab.texts(css(".hand-in")) == [moved_since]
   })
 }
 
@@ -143,6 +143,48 @@ test "moves that miss the close aren't saved, and the reveal has what was handed
     expect tab.texts(css(".cut-long .tag")).join("") == "BACD"
     expect ann.send(Server.versions.mine(id)).order == [1, 0, 2, 3]
     expect counted_order(ann, id) == [1, 0, 2, 3]
+  })
+}
+
+test "an undo that's made offline is called unsaved, though it's the order that was handed in" {
+  play(() => {
+    (_, _, _, tab) = at_work()
+    tab.click("Hand in")
+    [handed_in] = messages_on(tab) else panic("there's one message")
+    expect handed_in.starts_with("Handed in on")
+    tab.set_network(:offline)
+    move_up(tab, "B")
+    expect letters_on(tab) == "BACD" and messages_on(tab) == [not_saved, moved_since]
+
+    tab.click("Undo my changes")
+    wait(40s)
+    expect letters_on(tab) == "ABCD" and messages_on(tab) == [not_saved, handed_in]
+    expect tab.count(css("aside button")) == 0
+
+    tab.set_network(:ok)
+    wait(1m)
+    expect messages_on(tab) == [handed_in] and tab.count(css("aside button")) == 0
+  })
+}
+
+test "moves that miss her removal aren't saved, and she rejoins to the order that was" {
+  play(() => {
+    (eve, ann, id, tab) = at_work()
+    move_up(tab, "B")
+    expect messages_on(tab) == [saved]
+    tab.set_network(:offline)
+    move_up(tab, "D")
+    expect letters_on(tab) == "BADC"
+    eve.send(Server.classes.remove(class_of(eve), id_of(eve, "ann")))
+
+    tab.set_network(:ok)
+    wait(1m)
+    expect tab.texts(css("h1")) == ["There's no such exercise. Its editor may have taken it back."]
+    tab.click("Go to the exercises")
+    tab.type("Class code", code_of(eve, class_of(eve)))
+    for target in ["Join class", "Mill fire"] { tab.click(target) }
+    wait(1m)
+    expect letters_on(tab) == "BACD" and ann.send(Server.versions.mine(id)).order == [1, 0, 2, 3]
   })
 }
 

@@ -3,13 +3,14 @@ import random
 import test_tabs { BrowserTab, css }
 import server/scenarios { TestClient, wait }
 import ../share/passage { letter }
+import ./desk
 import ./main { play }
 import ./sample { ferry_story }
 import ./versions
 import ./helpers/accounts { editor }
 import ./helpers/classrooms { enrolled }
 import ./helpers/lessons { counted_order, letters_of, opened }
-import ./helpers/screens { at_work, letters_as_drawn }
+import ./helpers/screens { at_work, letters_as_drawn, messages_on, move_up, not_saved }
 
 with scenarios, test_tabs
 
@@ -66,6 +67,34 @@ test "while a paragraph is picked up the screen says just that, and Escape puts 
     tab.press("escape")
     expect letters_as_drawn(tab) == "ABCD" and tab.texts(css(".hand-in")) == before
     expect ann.send(Server.versions.mine(id)).order == [0, 1, 2, 3]
+  })
+}
+
+test "a failed hand-in and unsaved moves are still told while a paragraph is picked up" {
+  set_time_limit(2m)
+  play(() => {
+    (_, _, _, tab) = at_work()
+    tab.set_network(:offline)
+    move_up(tab, "B")
+    tab.click("Hand in")
+    wait(45s)
+    tab.press_in("Move paragraph D", "space")
+    expect messages_on(tab) == ["Your story wasn't handed in.", not_saved, how_to_put_d_down]
+    tab.press("escape")
+    expect messages_on(tab) == ["Your story wasn't handed in.", not_saved]
+  })
+}
+
+test "a paragraph that's still held at the close isn't a move, so there's no private reveal" {
+  set_time_limit(2m)
+  play(() => {
+    (eve, _, id, tab) = at_work()
+    tab.press_in("Move paragraph D", "space")
+    tab.press("up")
+    expect letters_as_drawn(tab) == "ABDC"
+    eve.send(Server.desk.close(id))
+    wait(1m)
+    expect tab.texts(css(".results")) == ["You didn't hand in a version of this story."]
   })
 }
 

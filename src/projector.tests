@@ -4,9 +4,10 @@ import test_tabs { BrowserTab, becomes_true, css }
 import server/scenarios { TestClient, wait }
 import ./classes
 import ./main { play }
-import ./helpers/accounts { editor, id_of, signed_in }
+import ./people
+import ./helpers/accounts { editor, id_of, joined, signed_in }
 import ./helpers/classrooms { class_of, code_of, enroll, enrolled }
-import ./helpers/screens { marks_tab }
+import ./helpers/screens { marks_tab, rows_on }
 import ./helpers/shuffling { shuffled_steps }
 
 with scenarios, test_tabs
@@ -50,6 +51,20 @@ test "a new member or a new name doesn't fold the code" {
     _ = (enrolled("bo"), eve.send(Server.classes.rename(id, Edit.of("Monday", "Tuesday"))))
     expect becomes_true(5s, () => projector.is_visible("bo") and projector.is_visible("Tuesday"))
     expect projector.texts(css(".code")) == [code_of(eve, id)]
+  })
+}
+
+test "an editor who was demoted can still show the code, and it still lets people in" {
+  play(() => {
+    (eve, bo, admin) = (editor("eve"), joined("bo"), signed_in("admin"))
+    id = class_of(eve)
+    admin.send(Server.people.set_role(id_of(admin, "eve"), :trainee))
+    tab = marks_tab(eve)
+    tab.click("Show the code")
+    [shown] = tab.texts(css(".code")) else panic("there's one code")
+    expect shown == code_of(eve, id) and bo.send(Server.classes.join(shown)) == "Monday"
+    expect becomes_true(5s, () => rows_on(tab) == ["bo –"])
+    expect tab.texts(css(".code")) == [shown]
   })
 }
 

@@ -37,6 +37,11 @@ pub fn move_up(tab: BrowserTab, label: Str) {
   tab.press("space")
 }
 
+// What's said below the buttons, from the top down.
+pub fn messages_on(tab: BrowserTab) -> List<Text> { tab.texts(css(".hand-in p")) }
+
+pub const not_saved = "Your moves aren't saved yet."
+
 // ## A draft's form
 
 // The radio button that gives a paragraph this importance.
