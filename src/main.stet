@@ -14,7 +14,6 @@ import server/private_rows
 import server/saved_state
 import ./access
 import ./bylines
-import ./class_secrecy
 import ./classes
 import ./desk
 import ./drafts
@@ -25,10 +24,11 @@ import ./original_classes
 import ./people
 import ./results
 import ./routes
-import ./secrecy
+import ./secrecy/mutation_proofs
+import ./secrecy/outsider_proofs
+import ./secrecy/query_proofs
 import ./state { database }
 import ./versions
-import ./write_secrecy
 
 // Only these functions can look inside a private row.
 claim never uses private_rows.read_as except [
@@ -40,8 +40,8 @@ claim never uses private_rows.read_as except [
   state.State.invariants,
 ]
 
-// And only these can get to them. Before you list an export here, add it to secrecy.stet, or to
-// write_secrecy.stet and class_secrecy.stet, so that it's proved to keep the secrets.
+// And only these can get to them. Before you list an export here, add it to secrecy/call_list.stet,
+// so that it's proved to keep the secrets.
 claim never uses private_rows.read_as except [
   classes.code,
   classes.code_stamp,

@@ -1,22 +1,15 @@
 // Proves that a class tells an outsider nothing. Each proof makes the same call on two States that
-// may differ in anything that belongs to one class, and so in whether it exists. Nothing runs this
-// code. That an outsider changes nothing there is up to `State.rules`.
-import calls { Edit }
-import server/backend { Staff, Tx, User }
+// may differ in anything that belongs to one class, and so in whether it exists. That an outsider
+// changes nothing there is up to `State.rules`.
+import server/backend { Tx, User }
 import server/members { Member }
-import ../share/entries { ClassName }
-import ../share/order { Order }
-import ./access
-import ./classes { Creation, Removal, Replacement }
-import ./codes
-import ./desk
-import ./exercises
-import ./listing_proofs { same_class_ids, same_exercise_ids, same_marks, same_versions }
-import ./opening { Opening }
-import ./secrecy { Query, outcome, reply_to }
-import ./state { State, inside }
-import ./versions
-import ./write_secrecy { dry_run }
+import ../access
+import ../codes
+import ../desk
+import ../exercises
+import ../state { State, inside }
+import ./call_list { Mutation, Query, dry_run, outcome, reply_to }
+import ./listing_lemmas { same_class_ids, same_exercise_ids, same_marks, same_versions }
 
 // This doesn't ask access.stet, so a mistake there fails the proofs.
 spec fn is_outsider(db: State, user_id: Text, class_id: Text) -> Bool {
@@ -78,16 +71,22 @@ spec fn is_hidden(a: State, b: State, class_id: Text, user_id: Text) -> Bool {
     and is_outsider(b, user_id, class_id)
 }
 
-pub fn queries_tell_nothing(a: State, b: State, class_id: Text, query: Query) -> ProofOnly<Bool>
-    fails nothing {
+pub fn queries_tell_outsiders_nothing(
+  a: State,
+  b: State,
+  class_id: Text,
+  query: Query,
+) -> ProofOnly<Bool> fails nothing {
   proved require is_hidden(a, b, class_id, query.caller_id())
   claim result
 
   before = outcome(() => reply_to(a, query))
   after = outcome(() => reply_to(b, query))
+
+  // These queries walk a table, so each is a step of its own, as query_proofs.stet explains.
   proof same_class_ids(a, b, query.caller_id())
   proof same_exercise_ids(a, b, query.caller_id())
-  if query is :marks(user, id, accounts) {
+  if query is :marks_get(user, id, accounts) {
     if id != class_id {
       proof same_marks(a, b, user, id, accounts)
     }
@@ -95,7 +94,7 @@ pub fn queries_tell_nothing(a: State, b: State, class_id: Text, query: Query) ->
     prove identical(before, after)
   }
 
-  if query is :results(user, id, _) {
+  if query is :results_get(user, id, _) {
     if a.exercises.get(id) is some(it) and it.class_id != class_id {
       proof same_versions(a, b, id)
     }
@@ -103,13 +102,13 @@ pub fn queries_tell_nothing(a: State, b: State, class_id: Text, query: Query) ->
     prove identical(before, after)
   }
 
-  if query is :exercise_list(user) {
+  if query is :exercises_list(user) {
     proof same_list(a, b, class_id, user)
     prove identical(before, after)
   }
 
-  prove if query is :class_list(_) { identical(before, after) }
-  if query is :roll(user, id, members) {
+  prove if query is :classes_list(_) { identical(before, after) }
+  if query is :desk_roll(user, id, members) {
     proof same_roll(a, b, class_id, user, id, members)
     prove identical(before, after)
   }
@@ -159,66 +158,35 @@ proof fn same_roll(
   }
 }
 
-// Every mutation that reads a class or an exercise. Add a case for each new one.
-pub type Write =
-  | arrange(id: Text, order: Order)
-  | hand_in(id: Text, order: Order)
-  | close(id: Text)
-  | open(editor: Staff, change: Opening)
-  | take_back(editor: Staff, id: Text)
-  | use_again(editor: Staff, id: Text)
-  | create(editor: Staff, change: Creation)
-  | rename(editor: Staff, id: Text, change: Edit<ClassName>)
-  | replace_code(editor: Staff, change: Replacement)
-  | remove(editor: Staff, change: Removal)
-  | join(code: Text)
-
-// The reply is "" if the mutation returns nothing.
-fn apply(edit db: State, edit tx: Tx, write: Write) -> Text {
-  match write {
-    :arrange(id, order) => versions.arrange(edit db, edit tx, id, order)
-    :hand_in(id, order) => versions.hand_in(edit db, edit tx, id, order)
-    :close(id) => desk.close(edit db, edit tx, id)
-    :open(editor, change) => return change.save(editor, edit db, edit tx)
-    :take_back(editor, id) => return opening.take_back(editor, edit db, edit tx, id)
-    :use_again(editor, id) => return opening.use_again(editor, edit db, edit tx, id)
-    :create(editor, change) => return change.save(editor, edit db, edit tx)
-    :rename(editor, id, change) => return classes.rename(editor, edit db, edit tx, id, change)
-    :replace_code(editor, change) => change.save(editor, edit db, edit tx)
-    :remove(editor, change) => change.save(editor, edit db, edit tx)
-    :join(code) => return classes.join(edit db, edit tx, code)
-  }
-
-  ""
-}
-
-fn reply_to_write(before: State, tx: Tx, write: Write) -> Text {
-  dry_run(before, tx, (edit db, edit own_tx) => apply(edit db, edit own_tx, write)).0
-}
-
-spec fn enters_code(db: State, class_id: Text, write: Write) -> Bool {
-  write is :join(code) and inside(db.codes.row(class_id)) == codes.as_saved(code)
+spec fn enters_code(db: State, class_id: Text, mutation: Mutation) -> Bool {
+  mutation is :classes_join(code) and inside(db.codes.row(class_id)) == codes.as_saved(code)
 }
 
 // The one exception is to enter the class's code.
-pub fn writes_tell_nothing(
+pub fn mutations_tell_outsiders_nothing(
   a: State,
   b: State,
   class_id: Text,
   tx: Tx,
-  write: Write,
+  mutation: Mutation,
 ) -> ProofOnly<Bool> fails nothing {
   proved require is_hidden(a, b, class_id, tx.user_id)
-  proved require not enters_code(a, class_id, write) and not enters_code(b, class_id, write)
+  proved require not enters_code(a, class_id, mutation) and not enters_code(b, class_id, mutation)
   claim result
 
-  before = outcome(() => reply_to_write(a, tx, write))
-  after = outcome(() => reply_to_write(b, tx, write))
-  prove if write is :arrange(_, _) { identical(before, after) }
-  prove if write is :hand_in(_, _) { identical(before, after) }
-  prove if write is :close(_) { identical(before, after) }
-  prove if write is :open(_, _) { identical(before, after) }
-  if write is :take_back(_, id) {
+  before = outcome(() => dry_run(a, tx, mutation).0)
+  after = outcome(() => dry_run(b, tx, mutation).0)
+
+  // The prover is slow on all the cases at once, so it's given those that read a class or an
+  // exercise one by one. These are only hints, and a case that has no line is still covered.
+  prove if mutation is :classes_create(_, _) { identical(before, after) }
+  prove if mutation is :classes_rename(_, _, _) { identical(before, after) }
+  prove if mutation is :classes_replace_code(_, _) { identical(before, after) }
+  prove if mutation is :classes_remove(_, _) { identical(before, after) }
+  prove if mutation is :classes_join(_) { identical(before, after) }
+  prove if mutation is :desk_close(_) { identical(before, after) }
+  prove if mutation is :opening_open(_, _) { identical(before, after) }
+  if mutation is :opening_take_back(_, id) {
     prove access.may_see(a, tx.user_id, id) == access.may_see(b, tx.user_id, id)
     prove if access.may_see(a, tx.user_id, id) {
       identical(a.exercises.row(id), b.exercises.row(id))
@@ -230,11 +198,8 @@ pub fn writes_tell_nothing(
     prove identical(before, after)
   }
 
-  prove if write is :use_again(_, _) { identical(before, after) }
-  prove if write is :create(_, _) { identical(before, after) }
-  prove if write is :rename(_, _, _) { identical(before, after) }
-  prove if write is :replace_code(_, _) { identical(before, after) }
-  prove if write is :remove(_, _) { identical(before, after) }
-  prove if write is :join(_) { identical(before, after) }
+  prove if mutation is :opening_use_again(_, _) { identical(before, after) }
+  prove if mutation is :versions_arrange(_, _) { identical(before, after) }
+  prove if mutation is :versions_hand_in(_, _) { identical(before, after) }
   proof_only(identical(before, after))
 }

@@ -1,91 +1,23 @@
 // Proves that no query's reply depends on a secret that's hidden from its caller. Each proof makes
-// the same call twice, on data that differs in just one secret. Nothing runs this code.
+// the same call twice, on data that differs in just one secret.
 //
 // The proofs say who may know a secret without asking access.stet, so a mistake there fails them.
-import server/backend { Staff, User }
+//
+// Each proof is about every `Query`. The lines that single one out, such as `prove if query is …`,
+// are only hints. A query that walks a table or a list is too much for the prover along with all
+// the rest, so it's made a step of its own, after any lemma that it needs from listing_lemmas.stet.
+import server/backend { User }
 import server/members { Member, Members }
 import server/private_rows { Private }
-import ../share/answers { Answers }
-import ../share/exercise_draft { ExerciseDraft }
-import ./access
-import ./classes { ListedClass }
-import ./desk { RollEntry }
-import ./drafts { ListedDraft }
-import ./exercises { ListedExercise, ShownExercise }
-import ./listing_proofs {
+import ../../share/exercise_draft { ExerciseDraft }
+import ../desk
+import ../marks
+import ../results
+import ../roles { Role }
+import ../state { AnswerKey, Class, Code, Exercise, State, Version }
+import ./call_list { Query, outcome, reply_to }
+import ./listing_lemmas {
   same_class_ids, same_exercise_ids, same_keys_are_listed, same_marks, same_versions,
-}
-import ./marks { Marks }
-import ./results { Results }
-import ./roles { Role }
-import ./state { AnswerKey, Class, Code, Exercise, State, Version }
-import ./versions { MyWork }
-
-// Every query about classes, exercises, orders or drafts, with its arguments. Add a case for each
-// new one.
-pub type Query =
-  | class_list(user: User)
-  | class_name(user: User, id: Text)
-  | code(user: User, id: Text, stamp: Text?)
-  | code_stamp(user: User, id: Text)
-  | marks(user: User, id: Text, accounts: Members)
-  | exercise(user: User, id: Text)
-  | exercise_list(user: User)
-  | results(user: User, id: Text, accounts: Members)
-  | my_work(user: User, id: Text)
-  | answers(user: User, id: Text)
-  | roll(user: User, id: Text, members: List<Member>)
-  | draft(editor: Staff, id: Text)
-  | draft_list(editor: Staff)
-
-pub fn Query.caller_id(self) -> Text {
-  match self {
-    :class_list(user) | :class_name(user, _) | :marks(user, _, _) => user.id
-    :code(user, _, _) | :code_stamp(user, _) => user.id
-    :exercise(user, _) | :exercise_list(user) | :results(user, _, _) => user.id
-    :my_work(user, _) | :answers(user, _) | :roll(user, _, _) => user.id
-    :draft(editor, _) | :draft_list(editor) => editor.id
-  }
-}
-
-pub type Reply =
-  | class_list(List<ListedClass>)
-  | class_name(Text)
-  | code(Text)
-  | code_stamp(Text)
-  | marks(Marks)
-  | exercise(ShownExercise)
-  | exercise_list(List<ListedExercise>)
-  | results(Results?)
-  | my_work(MyWork)
-  | answers(Answers)
-  | roll(List<RollEntry>)
-  | draft(ExerciseDraft)
-  | draft_list(List<ListedDraft>)
-
-pub fn reply_to(db: State, query: Query) -> Reply {
-  match query {
-    :class_list(user) => :class_list(classes.list(user, db))
-    :class_name(user, id) => :class_name(classes.name(user, db, id))
-    :code(user, id, stamp) => :code(classes.code(user, db, id, stamp: stamp))
-    :code_stamp(user, id) => :code_stamp(classes.code_stamp(user, db, id))
-    :marks(user, id, accounts) => :marks(marks.marks_of(user, db, id, accounts))
-    :exercise(user, id) => :exercise(exercises.get(user, db, id))
-    :exercise_list(user) => :exercise_list(exercises.list(user, db))
-    :results(user, id, accounts) => :results(results.results_of(user, db, id, accounts))
-    :my_work(user, id) => :my_work(versions.mine(user, db, id))
-    :answers(user, id) => :answers(desk.answers(user, db, id))
-    :roll(user, id, members) => :roll(desk.roll_of(user, db, id, members))
-    :draft(editor, id) => :draft(drafts.get(editor, db, id))
-    :draft_list(editor) => :draft_list(drafts.list(editor, db))
-  }
-}
-
-// A refusal can give a secret away too, so those are compared as well.
-pub type Outcome<T, E> = replied(T) | refused(E)
-
-pub fn outcome<T, E>(call: fn() -> T fails E) -> Outcome<T, E> {
-  :replied(call() catch refusal { return :refused(refusal) })
 }
 
 // Until the close, only its editor can tell which importances, notes and limits an exercise has.
@@ -106,7 +38,7 @@ pub fn key_is_hidden(
   spec first = db
   db.answer_keys.put(id, Private(editor_id, other))
   after = outcome(() => reply_to(db, query))
-  if query is :marks(user, class_id, accounts) {
+  if query is :marks_get(user, class_id, accounts) {
     proof same_marks(first, db, user, class_id, accounts)
     prove identical(before, after)
   }
@@ -135,7 +67,7 @@ pub fn version_is_hidden(
   after = outcome(() => reply_to(db, query))
 
   // Another exercise's reveal walks the table that has changed, but finds the same rows.
-  if query is :results(_, asked, _) {
+  if query is :results_get(_, asked, _) {
     if asked != id {
       proof same_versions(first, db, asked)
     }
@@ -143,13 +75,13 @@ pub fn version_is_hidden(
     prove identical(before, after)
   }
 
-  if query is :marks(user, class_id, accounts) {
+  if query is :marks_get(user, class_id, accounts) {
     proof same_marks(first, db, user, class_id, accounts)
     prove identical(before, after)
   }
 
-  prove if query is :exercise_list(_) { identical(before, after) }
-  prove if query is :roll(_, _, _) { identical(before, after) }
+  prove if query is :exercises_list(_) { identical(before, after) }
+  prove if query is :desk_roll(_, _, _) { identical(before, after) }
   proof_only(identical(before, after))
 }
 
@@ -193,7 +125,7 @@ pub fn draft_is_hidden(
   }
 
   after = outcome(() => reply_to(db, query))
-  if query is :draft_list(caller) {
+  if query is :drafts_list(caller) {
     proof same_keys_are_listed(first.drafts, db.drafts, caller.id)
     prove identical(before, after)
   }
@@ -222,14 +154,14 @@ pub fn code_is_hidden(
   after = outcome(() => reply_to(db, query))
   proof same_class_ids(first, db, query.caller_id())
   proof same_exercise_ids(first, db, query.caller_id())
-  if query is :marks(user, class_id, accounts) {
+  if query is :marks_get(user, class_id, accounts) {
     proof same_marks(first, db, user, class_id, accounts)
     prove identical(before, after)
   }
 
-  prove if query is :exercise_list(_) { identical(before, after) }
-  prove if query is :class_list(_) { identical(before, after) }
-  prove if query is :roll(_, _, _) { identical(before, after) }
+  prove if query is :exercises_list(_) { identical(before, after) }
+  prove if query is :classes_list(_) { identical(before, after) }
+  prove if query is :desk_roll(_, _, _) { identical(before, after) }
   proof_only(identical(before, after))
 }
 
@@ -279,5 +211,6 @@ pub fn roll_hides_emails(db: State, user: User, id: Text, members: List<Member>)
 
   before = outcome(() => desk.roll_of(user, db, id, members))
   after = outcome(() => desk.roll_of(user, db, id, members.map(it => Member { ..it, name: "" })))
+
   proof_only(identical(before, after))
 }

@@ -3,9 +3,9 @@
 import server/backend { User }
 import server/members { Members }
 import server/store
-import ./access { may_see, may_see_class }
-import ./marks
-import ./state { State }
+import ../access { may_see, may_see_class }
+import ../marks
+import ../state { State }
 
 pub proof fn same_keys_are_listed<V: Copy + Owned>(
   a: store.Table<(Text, Text), V>,
