@@ -1,17 +1,20 @@
-// What a trainee has done on this screen, and how much of it the server is known to have.
+// A trainee's moves on this screen, and whether the server is known to have them.
 import calls
 import ../../share/order { Order }
-import ../../src/versions { HandedIn }
+import ../../src/versions
 
 // With no limit, a call that may have arrived waits until the outage ends. She'd then not be told
 // that a hand-in had failed.
-const patience = 30s
+pub const patience = 30s
 
 // Her order stays as she left it, and is sent again until `saved` shows that it has arrived.
 pub helper arrangement(id: Text, saved: Order) {
   var unsaved: Order? = none
+
+  // Each try at saving is numbered, so that `settle` can tell whether the latest was accepted.
   var last_sent = 0
   var last_accepted = 0
+
   pub live order: Order = @unsaved else saved
   pub live is_saved = @unsaved is none
 
@@ -32,7 +35,12 @@ pub helper arrangement(id: Text, saved: Order) {
     @last_accepted = number
   }
 
-  // From then on the screen follows the server, and so her other devices.
+  // Her order is saved once the latest try is accepted and `saved` has caught up. From then on the
+  // screen follows the server, and so her other devices.
+  //
+  // `saved` alone won't do, since it may be out of date. If she moves a paragraph and moves it
+  // back, the two match again, though the server may have had only the first move. Nor will the
+  // numbers alone, since the screen would jump back to the old `saved` until the new one came.
   task settle {
     run while @last_accepted == @last_sent and @unsaved == saved
 
@@ -47,30 +55,5 @@ pub helper arrangement(id: Text, saved: Order) {
       await sleep(2s)
       change_to(@order)
     }
-  }
-}
-
-// A hand-in is only ever sent by a press.
-pub helper handing_in(id: Text, handed_in: HandedIn?) {
-  // An order that was, or may have been, handed in, and that `handed_in` doesn't show yet.
-  var unconfirmed: Order? = none
-  pub var has_failed = false
-  pub live is_sending = Server.versions.hand_in.pending_for(id) is not none
-  pub live is_in_doubt = @unconfirmed is not none
-
-  pub fn send(order: Order) {
-    @has_failed = false
-    await calls.with_timeout(patience, () => await Server.versions.hand_in(id, order)) catch error {
-      if error.kind is :uncertain { @unconfirmed = order } else { @has_failed = true }
-      fail error
-    }
-
-    @unconfirmed = order
-  }
-
-  task confirm {
-    run while @is_in_doubt and @unconfirmed == handed_in?.order
-
-    @unconfirmed = none
   }
 }

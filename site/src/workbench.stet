@@ -5,29 +5,30 @@ import ../../share/order { Order }
 import ../../share/passage { Passage, letter }
 import ../../src/exercises { ShownExercise }
 import ../../src/versions { HandedIn, MyWork }
-import ./arranging { arrangement, handing_in }
+import ./arranging { arrangement }
+import ./handing_in { HandInState, hand_in_sender }
 import ./paragraph_parts { word_count }
 import ./person_name { PersonName }
 import ./sorting { hand_in_button, sorter }
 
 pub view Workbench(exercise: ShownExercise, work: MyWork) {
-  live story = arrangement(exercise.id, work.order)
-  live list = sorter(@story.order, on.reorder: @story.change_to(value))
+  live moves = arrangement(exercise.id, work.order)
+  live sorting = sorter(@moves.order, on.reorder: @moves.change_to(value))
 
   <div class="workbench">
-    <sortable.Column board={@list.board} index={0} label="Your story">
+    <sortable.Column board={@sorting.board} index={0} label="Your story">
       view row(place) {
         <Slip
           place={place}
           passage={exercise.passages[place]}
-          ends_at={words_through(exercise.passages, @story.order, place)}
+          ends_at={words_through(exercise.passages, @moves.order, place)}
         />
       }
     </sortable.Column>
     <aside>
       <Instructions editor_name={exercise.editor_name}/>
       <div class="stack">
-        <HandIn id={exercise.id} story={@story} list={@list} handed_in={work.handed_in}/>
+        <HandIn id={exercise.id} moves={@moves} sorting={@sorting} handed_in={work.handed_in}/>
       </div>
     </aside>
   </div>
@@ -45,47 +46,52 @@ view Instructions(editor_name: Str) {
   </div>
 }
 
-view HandIn(id: Text, story: arrangement, list: sorter, handed_in: HandedIn?) {
-  live press = handing_in(id, handed_in)
-
-  // While a later one may have arrived, there's no telling whether this still counts.
-  live counted = if @press.is_sending or @press.is_in_doubt { none } else { handed_in }
-  live is_done = @counted?.order == list.as_drawn
+// Three things vary by themselves: whether her `moves` are saved, whether a paragraph is held in
+// the `sorting`, and where her hand-in stands.
+view HandIn(id: Text, moves: arrangement, sorting: sorter, handed_in: HandedIn?) {
+  live sender = hand_in_sender(id, handed_in, sorting.as_drawn)
 
   // The buttons come first, so that a message which comes or goes can't move them under a press.
-  if not @is_done {
-    <button id={hand_in_button} class="primary" on.click={await @press.send(list.as_drawn)}>
+  if @sender.state is not :done(_) {
+    <button id={hand_in_button} class="primary" on.click={await @sender.send(sorting.as_drawn)}>
       if handed_in is none { "Hand in" } else { "Hand in again" }
     </button>
-    if @counted is some(version) {
-      <button on.click={story.change_to(version.order)}>"Undo my changes"</button>
-    }
   }
+  if @sender.state is :moved_since(counted) {
+    <button on.click={moves.change_to(counted)}>"Undo my changes"</button>
+  }
+
+  // There are up to three messages. The first two are warnings, which nothing else hides. The last
+  // says where things stand, unless a paragraph is held, when the order that's drawn isn't final.
   <div class="stack hand-in" role="status">
-    if @press.has_failed and not @is_done {
-      <p class="alert danger">"Your story wasn't handed in."</p>
-    }
-    if not story.is_saved { <p>"Your moves aren't saved yet."</p> }
-    if list.held is some(place) {
-      <HowToPutDown place={place} is_dragged={list.board.is_pressed}/>
-    } else if @press.is_sending {
-      <p>"Handing in…"</p>
-    } else if @press.is_in_doubt {
-      <p class="alert warning">"Your last hand-in may not have arrived. Please hand in again."</p>
-    } else if @counted is some(version) {
-      if @is_done {
-        <p class="alert success">
-          "Handed in on {locale.date_time(version.at)}. You can change it until the exercise closes."
-        </p>
-      } else {
-        <p class="alert warning">
-          "You've moved things since you handed in. The earlier order still counts."
-        </p>
-      }
-    } else if story.is_saved {
-      <p>"Your moves are saved, but they only count once you hand in."</p>
+    if @sender.has_failed { <p class="alert danger">"Your story wasn't handed in."</p> }
+    if not moves.is_saved { <p>"Your moves aren't saved yet."</p> }
+    if sorting.held is some(place) {
+      <HowToPutDown place={place} is_dragged={sorting.board.is_pressed}/>
+    } else {
+      <WhereThingsStand state={@sender.state} are_moves_saved={moves.is_saved}/>
     }
   </div>
+}
+
+view WhereThingsStand(state: HandInState, are_moves_saved: Bool) {
+  match state {
+    :not_yet => {
+      if are_moves_saved {
+        <p>"Your moves are saved, but they only count once you hand in."</p>
+      }
+    }
+    :sending => <p>"Handing in…"</p>
+    :in_doubt => <p class="alert warning">
+      "Your last hand-in may not have arrived. Please hand in again."
+    </p>
+    :done(at) => <p class="alert success">
+      "Handed in on {locale.date_time(at)}. You can change it until the exercise closes."
+    </p>
+    :moved_since(_) => <p class="alert warning">
+      "You've moved things since you handed in. The earlier order still counts."
+    </p>
+  }
 }
 
 view HowToPutDown(place: Size, is_dragged: Bool) {
