@@ -180,7 +180,7 @@ pub fn score(story: [Paragraph], limits: Limits) -> Int {
 
 // The order that versions are compared with: the most important first, and of equals the shortest.
 // It doesn't know the limits, so a version can beat it.
-pub fn benchmark(paragraphs: [Paragraph]) -> List<Paragraph> {
+pub fn benchmark_order(paragraphs: [Paragraph]) -> List<Paragraph> {
   claim is_permutation(result, paragraphs)
   claim every i in 1..result.size {
     result[i - 1].importance.points >= result[i].importance.points
@@ -196,6 +196,13 @@ pub fn benchmark(paragraphs: [Paragraph]) -> List<Paragraph> {
   paragraphs.sorted_by(it => (-it.importance.points, it.words))
 }
 
+// What that order scores. The screens and the replies call this number just "benchmark".
+pub fn benchmark_score(paragraphs: [Paragraph], limits: Limits) -> Int {
+  claim result == score(benchmark_order(paragraphs), limits)
+
+  score(benchmark_order(paragraphs), limits)
+}
+
 // Whether the most serious fact lost was no fault of the story's order.
 pub fn is_loss_excused(story: [Paragraph], limits: Limits) -> Bool {
   // Only the loss's importance matters here, and no cut loses anything bigger than the short one.
@@ -206,20 +213,20 @@ pub fn is_loss_excused(story: [Paragraph], limits: Limits) -> Bool {
     == (biggest is some(loss)
       and (every length: Length {
         count_as_big(cut_to(story, limits.of_length(length)).kept, loss)
-          >= count_as_big(cut_to(benchmark(story), limits.of_length(length)).kept, loss)
+          >= count_as_big(cut_to(benchmark_order(story), limits.of_length(length)).kept, loss)
       }))
 
   // Nobody is told that a fact this big had to go, unless the benchmark loses one wherever they do.
   claim if result and biggest is some(loss) {
     every length: Length {
       if count_as_big(cut_to(story, limits.of_length(length)).lost, loss) > 0 {
-        count_as_big(cut_to(benchmark(story), limits.of_length(length)).lost, loss) > 0
+        count_as_big(cut_to(benchmark_order(story), limits.of_length(length)).lost, loss) > 0
       }
     }
   }
 
   worst = worst_loss(story, limits) else return false
-  best = benchmark(story)
+  best = benchmark_order(story)
   Length.all.all(length => {
     limit = limits.of_length(length)
     count_printed(story, limit, worst.importance) >= count_printed(best, limit, worst.importance)

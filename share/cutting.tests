@@ -43,8 +43,9 @@ test "the worst loss of all is the most important, even if a lesser one missed m
 test "a score adds up the points that survive each cut" {
   limits = Limits { short: 10, medium: 44, long: 45 }
   expect score(story, limits) == 2 + 6 + 11
-  expect labels(benchmark(story)) == "2 3 1 0"
-  expect score(benchmark(story), limits) == 9 + 13 + 13
+  expect labels(benchmark_order(story)) == "2 3 1 0"
+  expect score(benchmark_order(story), limits) == 9 + 13 + 13
+  expect benchmark_score(story, limits) == 9 + 13 + 13
 }
 
 test "cutting agrees with taking paragraphs off the end until the rest fit" (
@@ -98,7 +99,8 @@ test "the benchmark's own order is excused for whatever it loses" (
   outline: Outline,
   steps: (FewWords, FewWords, FewWords),
 ) {
-  (best, limits) = (benchmark(story_of(outline.map(it => (Size(it.0), it.1)))), limits_of(steps))
+  (best, limits) =
+    (benchmark_order(story_of(outline.map(it => (Size(it.0), it.1)))), limits_of(steps))
   expect is_loss_excused(best, limits) == (words_in(best) > limits.short)
 }
 
@@ -125,5 +127,5 @@ test "the benchmark scores the same whichever order it's made from" (
   (dealt, limits) = (story_of(outline.map(it => (Size(it.0), it.1))), limits_of(steps))
   var version = copy dealt, shuffler = random.new(seed)
   shuffler.shuffle(edit version)
-  expect score(benchmark(version), limits) == score(benchmark(dealt), limits)
+  expect score(benchmark_order(version), limits) == score(benchmark_order(dealt), limits)
 }

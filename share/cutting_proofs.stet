@@ -82,7 +82,7 @@ pub proof fn excused_loss_had_no_room(story: [Paragraph], limits: Limits, length
   }
 
   if is_loss_excused(story, limits) and worst_loss(story, limits) is some(worst) {
-    best = cut_to(benchmark(story), limit)
+    best = cut_to(benchmark_order(story), limit)
     prove every lost in cut.lost {
       if lost.importance.points >= worst.importance.points {
         words_as_big(cut.kept, worst) + lost.words > limit

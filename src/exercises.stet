@@ -1,6 +1,6 @@
 // The exercises that have been opened, which only their own class can see.
 import server/backend { User }
-import ../share/cutting { benchmark, score }
+import ../share/cutting { benchmark_score, score }
 import ../share/passage { Passage }
 import ./access
 import ./account
@@ -55,6 +55,7 @@ fn class_name(db: State, exercise: Exercise) -> Text {
   db.classes.get(exercise.class_id)?.name else panic("an exercise has a class")
 }
 
+// A score, beside the benchmark's.
 pub data Mark { score: Int, benchmark: Int }
 
 pub data ListedExercise {
@@ -102,6 +103,6 @@ fn mark(db: State, user_id: Str, id: Str, exercise: Exercise) -> Mark? {
   answers = try results.answers_for(db, user_id, id, exercise)
   Mark {
     score: score(answers.story(version.order), answers.limits),
-    benchmark: score(benchmark(answers.paragraphs), answers.limits),
+    benchmark: benchmark_score(answers.paragraphs, answers.limits),
   }
 }

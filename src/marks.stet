@@ -3,7 +3,7 @@ part marks_proofs
 
 import server/backend { User }
 import server/members { Members }
-import ../share/cutting { benchmark, score }
+import ../share/cutting { benchmark_order, benchmark_score, score }
 import ./access
 import ./account
 import ./bylines
@@ -124,7 +124,7 @@ pub fn column(db: State, user_id: Text, id: Text, members: [Text]) -> MarksColum
   MarksColumn {
     id,
     headline: exercise.headline,
-    benchmark: score(benchmark(answers.paragraphs), answers.limits),
+    benchmark: benchmark_score(answers.paragraphs, answers.limits),
     scores: members.map(member_id => {
       version = try access.revealed_version(db, id, member_id)
       score(answers.story(version.order), answers.limits)

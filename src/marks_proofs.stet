@@ -20,7 +20,7 @@ spec fn is_scored(db: State, user_id: Text, shown: MarksColumn, members: [Text])
   exercise = db.exercises.row(shown.id) else return false
   answers = results.answers_for(db, user_id, shown.id, exercise) else return false
   shown.headline == exercise.headline
-    and shown.benchmark == score(benchmark(answers.paragraphs), answers.limits)
+    and shown.benchmark == score(benchmark_order(answers.paragraphs), answers.limits)
     and shown.scores.size == members.size
     and every i, member_id in members {
       match inside(db.handed_in.row((shown.id, member_id))) {
@@ -46,7 +46,7 @@ pub proof fn marks_match_reveals(
       and marks.rows.get(row) is some(member)
       and results.results_of(reader, db, shown.id, accounts) returns revealed {
     revealed is some(Results { answers, versions })
-      and shown.benchmark == score(benchmark(answers.paragraphs), answers.limits)
+      and shown.benchmark == score(benchmark_order(answers.paragraphs), answers.limits)
       and (shown.scores[row] is none)
         == (every version in versions { version.trainee_id != member.member_id })
       and every version in versions {

@@ -2,12 +2,12 @@
 import fields
 import extra/data_table { column }
 import ../../share/answers { Answers }
-import ../../share/cutting { Paragraph, benchmark, cut_to }
+import ../../share/cutting { Paragraph, benchmark_order, cut_to }
 import ../../src/results { Results }
 import ./paragraph_parts { ImportanceBadge, Tag }
 
 pub view AnswerKey(results: Results) {
-  live paragraphs = benchmark(results.answers.paragraphs)
+  live paragraphs = benchmark_order(results.answers.paragraphs)
   live stories = results.versions.map(it => results.answers.story(it.order))
   live rows = @paragraphs.map(it => KeyRow(it, results.answers, @stories))
   live columns = [

@@ -1,7 +1,9 @@
 // Importance against words. Each paragraph is a bar, as wide as it's long and as tall as it's
 // important, so a story that survives cutting looks like a staircase going down.
 import icons { Icon }
-import ../../share/cutting { Length, Limits, Paragraph, benchmark, cut_to, points_in, words_in }
+import ../../share/cutting {
+  Length, Limits, Paragraph, benchmark_order, cut_to, points_in, words_in,
+}
 import ../../share/entries { Importance }
 import ./paragraph_parts { word_count }
 
@@ -21,7 +23,7 @@ pub view Chart(story: List<Paragraph>, limits: Limits) {
         <Bar paragraph={paragraph} total={@total} is_lost={i >= @kept_count}/>
       }
       <svg viewBox="0 0 {@total} {top_points}" preserveAspectRatio="none">
-        <polyline points={outline(benchmark(story))}/>
+        <polyline points={outline(benchmark_order(story))}/>
       </svg>
       for length in Length.all if limits.of_length(length) <= @total {
         words = limits.of_length(length)

@@ -2,7 +2,7 @@
 import fields
 import extra/data_table { column }
 import ../../share/answers { Answers }
-import ../../share/cutting { benchmark, points_kept, score, worst_loss }
+import ../../share/cutting { benchmark_score, points_kept, score, worst_loss }
 import ../../src/results { ClassVersion, Results }
 import ./paragraph_parts { Tag }
 import ./person_name { PersonName }
@@ -10,7 +10,7 @@ import ./person_name { PersonName }
 pub view ClassResults(id: Text, results: Results) {
   live answers = results.answers
   live standings = results.versions.map(version => Standing(@answers, version))
-  live par = score(benchmark(@answers.paragraphs), @answers.limits)
+  live benchmark = benchmark_score(@answers.paragraphs, @answers.limits)
 
   if @standings.is_empty() {
     <p class="empty">"Nobody handed in before this exercise was closed."</p>
@@ -19,9 +19,9 @@ pub view ClassResults(id: Text, results: Results) {
     <dl class="stats">
       <div><dt>"Handed in"</dt><dd>"{@standings.size}"</dd></div>
       <div><dt>"Average score"</dt><dd>{average.to_fixed(1)}</dd></div>
-      <div><dt>"Benchmark"</dt><dd>"{@par}"</dd></div>
+      <div><dt>"Benchmark"</dt><dd>"{@benchmark}"</dd></div>
       <div>
-        <dt>"Reached the benchmark"</dt><dd>"{@standings.count(it => it.score >= @par)}"</dd>
+        <dt>"Reached the benchmark"</dt><dd>"{@standings.count(it => it.score >= @benchmark)}"</dd>
       </div>
     </dl>
     <p class="muted">

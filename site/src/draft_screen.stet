@@ -3,7 +3,7 @@ import calls
 import icons { Icon }
 import router
 import widgets/dialog
-import ../../share/cutting { benchmark }
+import ../../share/cutting { benchmark_order }
 import ../../src/classes { ListedClass }
 import ../../src/drafts
 import ../../src/opening
@@ -50,7 +50,7 @@ view DraftScreen(id: Text) at "/drafts/{id}" in Shell {
     on.open={await open(value)}
   />
   if @problems.is_empty() and @draft.limits() is some(limits) {
-    story = benchmark(@draft.rated_paragraphs())
+    story = benchmark_order(@draft.rated_paragraphs())
     <section class="stack">
       <hgroup>
         <h2>"With the most important first"</h2>

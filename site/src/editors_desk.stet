@@ -4,7 +4,7 @@ import icons { Icon }
 import locale
 import router
 import widgets/dialog
-import ../../share/cutting { benchmark }
+import ../../share/cutting { benchmark_order }
 import ../../src/account
 import ../../src/desk { RollEntry, Stage }
 import ../../src/exercises { ShownExercise }
@@ -68,7 +68,7 @@ view Peek(id: Text, headline: Str) {
   live loaded = Server.desk.answers(id)
 
   if @loaded is some(answers) {
-    story = benchmark(answers.paragraphs)
+    story = benchmark_order(answers.paragraphs)
     <Chart story={story} limits={answers.limits}/>
     <ThreeCuts headline={headline} story={story} limits={answers.limits}/>
   }

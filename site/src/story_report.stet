@@ -1,6 +1,6 @@
 // How one version fared: what it lost, its chart, and its three cuts.
 import ../../share/cutting {
-  Length, Limits, Paragraph, benchmark, is_loss_excused, score, words_in, worst_loss,
+  Length, Limits, Paragraph, benchmark_score, is_loss_excused, score, words_in, worst_loss,
 }
 import ./chart { Chart }
 import ./paragraph_parts { ImportanceBadge, Tag, word_count }
@@ -65,16 +65,16 @@ fn explain_loss(story: [Paragraph], limits: Limits, lost: Paragraph) -> Text {
 
 view Score(story: List<Paragraph>, limits: Limits) {
   live points = score(story, limits)
-  live par = score(benchmark(story), limits)
+  live benchmark = benchmark_score(story, limits)
 
   <div class="card stack score">
     <h2 class="kicker">"Score"</h2>
     <p class="figure">"{@points}"</p>
     <p class="comparison">
-      if @points == @par {
+      if @points == @benchmark {
         "Level with the benchmark."
       } else {
-        "{(@points - @par).abs()} {if @points < @par { "below" } else { "above" }} the benchmark of {@par}."
+        "{(@points - @benchmark).abs()} {if @points < @benchmark { "below" } else { "above" }} the benchmark of {@benchmark}."
       }
     </p>
     <small class="muted">
