@@ -1,6 +1,5 @@
 // The name on each version. It's saved at the close, so that nobody can later pass their version
 // off as a classmate's. Two versions may still have the same one.
-import unicode
 import server/rules
 import ./account
 import ./state { database, State }
@@ -37,29 +36,4 @@ pub fn record_missing() {
       if db.exercises.get(id)?.closed_at is not none { record(edit db, id) }
     }
   })
-}
-
-// ## Namesakes
-
-// Two names are the same if they differ only in capitals, spaces at the ends or repeated spaces.
-pub fn name_key(name: Str) -> Text { unicode.name_key(unicode.words(name).join(" ")) }
-
-// The keys that more than one of these names has.
-pub fn shared_keys(names: [Text]) -> Set<Text> {
-  claim every key: Text {
-    result.has(key) == (names.count(it => name_key(it) == key) > 1)
-  }
-
-  var seen = Set<Text>(), shared = Set<Text>()
-  for done, name in names {
-    invariant every other: Text {
-      count = names[..done].count(it => name_key(it) == other)
-      seen.has(other) == (count > 0) and shared.has(other) == (count > 1)
-    }
-
-    key = name_key(name)
-    if seen.has(key) { shared.add(key) } else { seen.add(key) }
-  }
-
-  shared
 }

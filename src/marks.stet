@@ -6,10 +6,9 @@ import server/members { Members }
 import ../share/cutting { benchmark_order, benchmark_score, score }
 import ./access
 import ./account
-import ./bylines
-import ./bylines { name_key }
 import ./classes
 import ./exercises { Mark }
+import ./namesakes { name_key }
 import ./results { Results }
 import ./roles { Role }
 import ./state { database, State, inside }
@@ -66,15 +65,11 @@ pub fn marks_of(user: User, db: State, class_id: Text, accounts: Members) -> Mar
   members = member_ids(db, class_id)
   columns = closed_ids(db, user.id, class_id).map(id => column(db, user.id, id, members))
   names = members.map(it => account.name_of(db, it))
-  shared = bylines.shared_keys(names)
+  shared = namesakes.among(names)
   rows = List.filled_by(members.size, i => MarksRow {
     member_id: members[i],
     name: names[i],
-    email: if shared.has(name_key(names[i])) {
-      access.email(user, accounts, members[i])
-    } else {
-      none
-    },
+    email: shared.email(user, accounts, members[i], names[i]),
     total: total(columns, i),
   })
 

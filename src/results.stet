@@ -7,12 +7,11 @@ import ../share/cutting { Paragraph }
 import ../share/order { Order }
 import ../share/passage { Passage, letter }
 import ./access
-import ./bylines
-import ./bylines { name_key }
+import ./namesakes { name_key }
 import ./roles { Role }
 import ./state { database, Exercise, Rating, State, inside }
 
-// Only a namesake's version has an `email`, since the screen may be on a projector.
+// Only a namesake's version has an `email`.
 pub data ClassVersion {
   key trainee_id: Text,
   name: Text,
@@ -95,14 +94,10 @@ fn with_emails(user: User, accounts: Members, versions: [ClassVersion]) -> List<
     result[i] == ClassVersion { ..version, email: email_due(user, accounts, result, version) }
   }
 
-  shared = bylines.shared_keys(versions.map(it => it.name))
+  shared = namesakes.among(versions.map(it => it.name))
   versions.map(version => ClassVersion {
     ..version,
-    email: if shared.has(name_key(version.name)) {
-      access.email(user, accounts, version.trainee_id)
-    } else {
-      none
-    },
+    email: shared.email(user, accounts, version.trainee_id, version.name),
   })
 }
 
