@@ -198,8 +198,6 @@ pub fn benchmark_order(paragraphs: [Paragraph]) -> List<Paragraph> {
 
 // What that order scores. The screens and the replies call this number just "benchmark".
 pub fn benchmark_score(paragraphs: [Paragraph], limits: Limits) -> Int {
-  claim result == score(benchmark_order(paragraphs), limits)
-
   score(benchmark_order(paragraphs), limits)
 }
 

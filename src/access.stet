@@ -1,10 +1,14 @@
 // Who may see and do what. Queries and mutations get their rows from these functions, and don't
 // test the user themselves.
+//
+// `is_editor` is only ever about a role. Whether a class or an exercise is someone's own is
+// `edits_…`, which stays true if they're demoted. The claims are stated with access_spec.stet.
 import calls
 import server/backend { User }
 import server/members { Members }
 import server/private_rows { Private }
 import ../share/exercise_draft { ExerciseDraft }
+import ./access_spec
 import ./roles { Role }
 import ./state { AnswerKey, Class, Exercise, State, Version, inside }
 
@@ -17,9 +21,12 @@ pub fn own<T>(user_id: Str, stored: Private<T>) -> read T? {
   stored.read(private_rows.read_as(user_id))
 }
 
-// Returns none unless the user is an editor or an admin today.
+// Whether the user is an editor or an admin today.
+pub fn is_editor(user: User) -> Bool { user.role >= Role.editor.rank() }
+
+// Returns none unless the user is an editor.
 pub fn email(user: User, accounts: Members, member_id: Str) -> Text? {
-  if user.role < Role.editor.rank() { return none }
+  if not is_editor(user) { return none }
   accounts.get(member_id)?.name
 }
 
@@ -29,28 +36,22 @@ pub fn edits_class(class: Class, user_id: Str) -> Bool { class.editor_id == user
 
 pub fn is_member(db: State, user_id: Str, id: Str) -> Bool { db.memberships.has((id, user_id)) }
 
-fn is_in_class(db: State, user_id: Str, id: Str) -> Bool {
+fn may_see_class(db: State, user_id: Str, id: Str) -> Bool {
   db.classes.get(id) is some(class) and (edits_class(class, user_id) or is_member(db, user_id, id))
 }
 
-// The claims use this in place of the code above, so that a mistake there fails them.
-pub spec fn may_see_class(db: State, user_id: Text, id: Text) -> Bool {
-  db.classes.row(id) is some(row)
-    and (row.editor_id == user_id or db.memberships.row((id, user_id)) is not none)
-}
-
 pub fn class_ids(db: State, user_id: Str) -> List<Text> {
-  claim every id: Text { result.has(id) == may_see_class(db, user_id, id) }
+  claim every id: Text { result.has(id) == access_spec.may_see_class(db, user_id, id) }
   claim result.strictly_sorted((x, y) => x < y)
 
-  db.classes.keys_in(:all).filter(id => is_in_class(db, user_id, id))
+  db.classes.keys_in(:all).filter(id => may_see_class(db, user_id, id))
 }
 
 pub fn own_class(db: State, user_id: Str, id: Str) -> Class {
   claim succeeds == (db.classes.row(id)?.editor_id == user_id)
   claim if succeeds { db.classes.row(id) == result }
 
-  if not is_in_class(db, user_id, id) { fail calls.not_found("There's no such class.") }
+  if not may_see_class(db, user_id, id) { fail calls.not_found("There's no such class.") }
   class = db.classes.get(id) else panic("it was just read")
   if not edits_class(class, user_id) {
     fail calls.forbidden("Only this class's editor can do that.")
@@ -84,38 +85,35 @@ pub fn draft(db: State, editor_id: Str, id: Str) -> ExerciseDraft {
 // ## Exercises
 
 // Its whole class may read an exercise, since its secrets are in other tables.
-fn is_visible(db: State, user_id: Str, id: Str) -> Bool {
-  db.exercises.read(id, it => is_editor_of(it, user_id) or is_member(db, user_id, it.class_id))
+fn may_see_exercise(db: State, user_id: Str, id: Str) -> Bool {
+  db.exercises.read(id, it => edits_exercise(it, user_id) or is_member(db, user_id, it.class_id))
     == true
-}
-
-// The claims use this in place of the code above, so that a mistake there fails them.
-pub spec fn may_see(db: State, user_id: Text, id: Text) -> Bool {
-  db.exercises.row(id) is some(row)
-    and (row.editor_id == user_id or db.memberships.row((row.class_id, user_id)) is not none)
 }
 
 // The ids of the exercises that a user can see, the oldest first.
 pub fn exercise_ids(db: State, user_id: Str) -> List<Text> {
-  claim every id: Text { result.has(id) == may_see(db, user_id, id) }
+  claim every id: Text {
+    result.has(id) == access_spec.may_see_exercise(db, user_id, id)
+  }
+
   claim result.strictly_sorted((x, y) => x < y)
 
-  db.exercises.keys_in(:all).filter(id => is_visible(db, user_id, id))
+  db.exercises.keys_in(:all).filter(id => may_see_exercise(db, user_id, id))
 }
 
 pub fn exercise(db: State, user_id: Str, id: Str) -> Exercise {
-  if not is_visible(db, user_id, id) {
+  if not may_see_exercise(db, user_id, id) {
     fail calls.not_found("There's no such exercise. Its editor may have taken it back.")
   }
 
   db.exercises.get(id) else panic("it was just read")
 }
 
-pub fn is_editor_of(exercise: Exercise, user_id: Str) -> Bool { exercise.editor_id == user_id }
+pub fn edits_exercise(exercise: Exercise, user_id: Str) -> Bool { exercise.editor_id == user_id }
 
 pub fn own_exercise(db: State, user_id: Str, id: Str) -> Exercise {
   found = exercise(db, user_id, id)
-  if not is_editor_of(found, user_id) {
+  if not edits_exercise(found, user_id) {
     fail calls.forbidden("Only this exercise's editor can do that.")
   }
 
@@ -125,13 +123,13 @@ pub fn own_exercise(db: State, user_id: Str, id: Str) -> Exercise {
 // The rules would all hold if every order were refused, so this claims exactly when one is taken.
 pub fn exercise_to_work_on(db: State, user_id: Str, id: Str) -> Exercise {
   claim succeeds
-    == (may_see(db, user_id, id)
+    == (access_spec.may_see_exercise(db, user_id, id)
       and db.exercises.row(id) is some(row)
       and row.closed_at is none
       and row.editor_id != user_id)
 
   found = exercise(db, user_id, id)
-  if is_editor_of(found, user_id) {
+  if edits_exercise(found, user_id) {
     fail calls.forbidden("You know the answers, so you can't take part in your own exercise.")
   }
 
@@ -145,7 +143,7 @@ pub fn exercise_to_work_on(db: State, user_id: Str, id: Str) -> Exercise {
 // A draft has the answers, so only its own editor gets one from an exercise that's still open.
 pub fn exercise_to_use_again(db: State, user_id: Str, id: Str) -> Exercise {
   found = exercise(db, user_id, id)
-  if not may_know_answers(found, user_id) {
+  if not may_see_answers(found, user_id) {
     fail calls.forbidden("This story's answers are hidden until its editor closes the exercise.")
   }
 
@@ -154,26 +152,21 @@ pub fn exercise_to_use_again(db: State, user_id: Str, id: Str) -> Exercise {
 
 // For the page's button. The mutation leaves the test of the role to its `Staff` parameter.
 pub fn may_use_again(user: User, exercise: Exercise) -> Bool {
-  user.role >= Role.editor.rank() and may_know_answers(exercise, user.id)
+  is_editor(user) and may_see_answers(exercise, user.id)
 }
 
-fn may_know_answers(exercise: Exercise, user_id: Str) -> Bool {
-  is_editor_of(exercise, user_id) or exercise.closed_at is not none
-}
-
-// The claims use this in place of the code above, so that a mistake there fails them.
-pub spec fn may_see_answers(db: State, user_id: Text, id: Text) -> Bool {
-  may_see(db, user_id, id) and (db.exercises.row(id)?.editor_id == user_id or is_closed(db, id))
+// This takes an exercise that the user may see.
+fn may_see_answers(exercise: Exercise, user_id: Str) -> Bool {
+  edits_exercise(exercise, user_id) or exercise.closed_at is not none
 }
 
 // ## Answer keys
 
-spec fn is_closed(db: State, id: Str) -> Bool { db.exercises.row(id)?.closed_at is not none }
-
 // Returns none while the key is hidden from this user.
 pub fn answer_key(db: State, user_id: Str, id: Str) -> AnswerKey? {
   claim (result is not none)
-    == (db.answer_keys.row(id) is some(row) and (row.owner == user_id or is_closed(db, id)))
+    == (db.answer_keys.row(id) is some(row)
+      and (row.owner == user_id or access_spec.is_closed(db, id)))
 
   stored = try db.answer_keys.get(id)
   is_revealed = db.exercises.get(id)?.closed_at is not none
@@ -195,7 +188,7 @@ pub fn own_version(db: State, user_id: Str, id: Str) -> Version? {
 
 // All that was handed in, by trainee id. Returns none until the exercise is closed.
 pub fn revealed_versions(db: State, id: Str) -> List<(Text, Version)>? {
-  claim (result is not none) == is_closed(db, id)
+  claim (result is not none) == access_spec.is_closed(db, id)
   claim if result is some(found) {
     found.strictly_sorted((x, y) => x.0 < y.0)
       and (every entry in found { inside(db.handed_in.row((id, entry.0))) == entry.1 })
@@ -216,7 +209,8 @@ pub fn revealed_versions(db: State, id: Str) -> List<(Text, Version)>? {
 
 // Returns none until the exercise is closed.
 pub fn revealed_version(db: State, id: Str, trainee_id: Str) -> Version? {
-  claim result == if is_closed(db, id) { inside(db.handed_in.row((id, trainee_id))) } else { none }
+  claim result
+    == if access_spec.is_closed(db, id) { inside(db.handed_in.row((id, trainee_id))) } else { none }
 
   if db.exercises.read(id, it => it.closed_at is not none) != true { return none }
   stored = try db.handed_in.get((id, trainee_id))

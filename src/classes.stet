@@ -4,6 +4,7 @@ import server/backend { After, Staff, Tx, User }
 import server/private_rows { Private }
 import ../share/entries { ClassName }
 import ./access
+import ./access_spec
 import ./account
 import ./codes
 import ./state { Class, Code, State, inside }
@@ -33,7 +34,7 @@ export query name(user: User, db: State, id: Text) -> ClassName {
 
 // The page follows this, to know when the code changes.
 export query code_stamp(user: User, db: State, id: Text) -> Text {
-  claim succeeds == is_editor(db, user.id, id)
+  claim succeeds == access_spec.edits_class(db, user.id, id)
   claim if succeeds {
     inside(db.codes.row(id)) is some(saved) and result == codes.stamp(saved)
   }
@@ -45,7 +46,7 @@ export query code_stamp(user: User, db: State, id: Text) -> Text {
 // query is run again after every change, and mustn't bring a later code.
 export query code(user: User, db: State, id: Text, stamp: Text? = none) -> Text {
   claim succeeds
-    == (is_editor(db, user.id, id)
+    == (access_spec.edits_class(db, user.id, id)
       and (stamp is none
         or inside(db.codes.row(id)) is some(saved) and stamp == codes.stamp(saved)))
   claim if succeeds { result == inside(db.codes.row(id)) }
@@ -99,7 +100,7 @@ pub data Replacement { id: Text, code: Text }
 pub Replacement is backend.Change {
   fn save(self, _: Staff, edit db: State, edit tx: Tx) {
     // Its editor can always replace a code, and nothing else changes, so the members stay.
-    claim succeeds == is_editor(old db, old tx.user_id, @id)
+    claim succeeds == access_spec.edits_class(old db, old tx.user_id, @id)
     claim if succeeds { has_new_code(db, old db, @id, @code) }
     claim identical(db, State { ..old db, codes: db.codes })
 
@@ -118,7 +119,8 @@ pub data Removal { id: Text, member_id: Text, code: Text }
 pub Removal is backend.Change {
   fn save(self, _: Staff, edit db: State, edit tx: Tx) {
     claim succeeds
-      == (is_editor(old db, old tx.user_id, @id) and old db.memberships.has((@id, @member_id)))
+      == (access_spec.edits_class(old db, old tx.user_id, @id)
+        and old db.memberships.has((@id, @member_id)))
 
     // Just that person leaves just that class. Its code is replaced, and no order is touched.
     claim if succeeds {
@@ -156,7 +158,7 @@ export mutation join(edit db: State, edit tx: Tx, code: Text) -> Text {
         == ((old db).memberships.has((id, user_id))
           or (user_id == old tx.user_id
             and inside(db.codes.row(id)) == typed
-            and not is_editor(db, user_id, id)))
+            and not access_spec.edits_class(db, user_id, id)))
     }
   }
 
@@ -171,10 +173,6 @@ export mutation join(edit db: State, edit tx: Tx, code: Text) -> Text {
   }
 
   class.name
-}
-
-pub spec fn is_editor(db: State, user_id: Text, id: Text) -> Bool {
-  db.classes.row(id)?.editor_id == user_id
 }
 
 spec fn has_new_code(after: State, before: State, id: Text, code: Text) -> Bool {

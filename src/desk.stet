@@ -5,8 +5,8 @@ import server/members { Member }
 import ../share/answers { Answers }
 import ./access
 import ./account
+import ./answer_keys
 import ./bylines
-import ./results
 import ./roles
 import ./state { database, Exercise, State }
 
@@ -56,11 +56,12 @@ fn stage_of(db: State, id: Str, trainee_id: Str) -> Stage {
 export query answers(user: User, db: State, id: Text) -> Answers {
   claim succeeds == (db.exercises.row(id)?.editor_id == user.id)
   claim if succeeds {
-    db.exercises.row(id) is some(row) and results.are_answers(db, id, row, result)
+    db.exercises.row(id) is some(row) and answer_keys.are_answers(db, id, row, result)
   }
 
   exercise = access.own_exercise(db, user.id, id)
-  results.answers_for(db, user.id, id, exercise) else panic("an editor can read their own answers")
+  answer_keys.answers_for(db, user.id, id, exercise)
+    else panic("an editor can read their own answers")
 }
 
 export mutation close(edit db: State, edit tx: Tx, id: Text) {

@@ -8,6 +8,7 @@ import ./exercises
 import ./main { play }
 import ./opening
 import ./people
+import ./results
 import ./roles { Role }
 import ./versions
 import ./helpers/accounts { editor, invited, signed_in }

@@ -3,8 +3,9 @@ import server/backend { User }
 import ../share/cutting { benchmark_score, score }
 import ../share/passage { Passage }
 import ./access
+import ./access_spec
 import ./account
-import ./results
+import ./answer_keys
 import ./roles { Role }
 import ./state { Exercise, State }
 import ./versions { Progress }
@@ -24,14 +25,14 @@ pub data ShownExercise {
 }
 
 export query get(user: User, db: State, id: Text) -> ShownExercise {
-  claim succeeds == access.may_see(db, user.id, id)
+  claim succeeds == access_spec.may_see_exercise(db, user.id, id)
   claim if succeeds {
     db.exercises.row(id) is some(row) and db.classes.row(row.class_id)?.name == result.class_name
   }
 
   claim if succeeds {
     result.may_use_again
-      == (user.role >= Role.editor.rank() and access.may_see_answers(db, user.id, id))
+      == (user.role >= Role.editor.rank() and access_spec.may_see_answers(db, user.id, id))
   }
 
   exercise = access.exercise(db, user.id, id)
@@ -43,7 +44,7 @@ export query get(user: User, db: State, id: Text) -> ShownExercise {
     headline,
     briefing,
     editor_name: account.name_of(db, exercise.editor_id),
-    is_mine: access.is_editor_of(exercise, user.id),
+    is_mine: access.edits_exercise(exercise, user.id),
     may_use_again: access.may_use_again(user, exercise),
     passages,
     opened_at,
@@ -87,7 +88,7 @@ pub fn listed(db: State, user_id: Str, id: Str, exercise: Exercise) -> ListedExe
     headline: exercise.headline,
     class_name: class_name(db, exercise),
     editor_name: account.name_of(db, exercise.editor_id),
-    is_mine: access.is_editor_of(exercise, user_id),
+    is_mine: access.edits_exercise(exercise, user_id),
     paragraph_count: exercise.passages.size,
     my_progress: versions.progress(db, user_id, id),
     handed_in_count: db.handed_in.count_under(id),
@@ -100,7 +101,7 @@ pub fn listed(db: State, user_id: Str, id: Str, exercise: Exercise) -> ListedExe
 // This is none until the exercise is closed, since a score would give its answers away.
 fn mark(db: State, user_id: Str, id: Str, exercise: Exercise) -> Mark? {
   version = try access.own_version(db, user_id, id)
-  answers = try results.answers_for(db, user_id, id, exercise)
+  answers = try answer_keys.answers_for(db, user_id, id, exercise)
   Mark {
     score: score(answers.story(version.order), answers.limits),
     benchmark: benchmark_score(answers.paragraphs, answers.limits),

@@ -5,8 +5,9 @@ import server/backend { User }
 import server/members { Members }
 import ../share/cutting { benchmark_order, benchmark_score, score }
 import ./access
+import ./access_spec
 import ./account
-import ./classes
+import ./answer_keys
 import ./exercises { Mark }
 import ./namesakes { name_key }
 import ./results { Results }
@@ -28,7 +29,7 @@ export query get(user: User, id: Text) -> Marks {
 
 // The secrecy proofs can't call a query that reads the accounts, so put all of its logic here.
 pub fn marks_of(user: User, db: State, class_id: Text, accounts: Members) -> Marks {
-  claim succeeds == classes.is_editor(db, user.id, class_id)
+  claim succeeds == access_spec.edits_class(db, user.id, class_id)
 
   claim if succeeds {
     result.rows.map(it => it.member_id) == member_ids(db, class_id)
@@ -115,7 +116,7 @@ pub fn column(db: State, user_id: Text, id: Text, members: [Text]) -> MarksColum
   claim if db.exercises.row(id)?.closed_at is not none { is_scored(db, user_id, result, members) }
 
   exercise = db.exercises.get(id) else panic("that key was just listed")
-  answers = results.answers_for(db, user_id, id, exercise) else panic("it's closed")
+  answers = answer_keys.answers_for(db, user_id, id, exercise) else panic("it's closed")
   MarksColumn {
     id,
     headline: exercise.headline,

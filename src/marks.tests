@@ -2,6 +2,7 @@ import test_tabs { css }
 import server/scenarios { move_clock }
 import ../share/entries { Headline }
 import ../share/exercise_draft { ExerciseDraft }
+import ./classes
 import ./desk
 import ./main { play }
 import ./people

@@ -2,7 +2,7 @@
 part of marks
 
 spec fn is_marked(db: State, user_id: Text, class_id: Text, id: Text) -> Bool {
-  access.may_see(db, user_id, id)
+  access_spec.may_see_exercise(db, user_id, id)
     and db.exercises.row(id) is some(it)
     and it.class_id == class_id
     and it.closed_at is not none
@@ -18,7 +18,7 @@ pub spec fn closed_before(db: State, one: Text, other: Text) -> Bool {
 
 spec fn is_scored(db: State, user_id: Text, shown: MarksColumn, members: [Text]) -> Bool {
   exercise = db.exercises.row(shown.id) else return false
-  answers = results.answers_for(db, user_id, shown.id, exercise) else return false
+  answers = answer_keys.answers_for(db, user_id, shown.id, exercise) else return false
   shown.headline == exercise.headline
     and shown.benchmark == score(benchmark_order(answers.paragraphs), answers.limits)
     and shown.scores.size == members.size

@@ -6,6 +6,7 @@ import ../share/exercise_draft { DraftParagraph, ExerciseDraft }
 import ../share/passage { Passage }
 import ../share/words { count_words }
 import ./access
+import ./access_spec
 import ./dealing { Card, deal, typed_cards }
 import ./drafts
 import ./state { AnswerKey, Exercise, Rating, State, inside }
@@ -126,7 +127,7 @@ export mutation take_back(_: Staff, edit db: State, edit tx: Tx, id: Text) -> Te
 
 // Makes a draft of the caller's own from an exercise, which stays as it is. Returns the draft's id.
 export mutation use_again(_: Staff, edit db: State, edit tx: Tx, id: Text) -> Text {
-  claim succeeds == access.may_see_answers(old db, old tx.user_id, id)
+  claim succeeds == access_spec.may_see_answers(old db, old tx.user_id, id)
 
   // The draft has each paragraph once, in the order of their letters, and with its own rating.
   claim if succeeds {

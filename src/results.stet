@@ -3,13 +3,13 @@
 import server/backend { User }
 import server/members { Members }
 import ../share/answers { Answers }
-import ../share/cutting { Paragraph }
 import ../share/order { Order }
-import ../share/passage { Passage, letter }
 import ./access
+import ./access_spec
+import ./answer_keys
 import ./namesakes { name_key }
 import ./roles { Role }
-import ./state { database, Exercise, Rating, State, inside }
+import ./state { database, State, inside }
 
 // Only a namesake's version has an `email`.
 pub data ClassVersion {
@@ -29,14 +29,15 @@ export query get(user: User, id: Text) -> Results? {
 
 // The secrecy proofs can't call a query that reads the accounts, so put all of its logic here.
 pub fn results_of(user: User, db: State, id: Text, accounts: Members) -> Results? {
-  claim succeeds == access.may_see(db, user.id, id)
+  claim succeeds == access_spec.may_see_exercise(db, user.id, id)
   claim if succeeds {
     (result is not none) == (db.exercises.row(id)?.closed_at is not none and db.answer_keys.has(id))
   }
 
   // Each paragraph comes with its own rating.
   claim if succeeds and result is some(results) {
-    db.exercises.row(id) is some(exercise) and are_answers(db, id, exercise, results.answers)
+    db.exercises.row(id) is some(exercise)
+      and answer_keys.are_answers(db, id, exercise, results.answers)
   }
 
   // Each version that's shown was handed in to this exercise, and has the byline that was saved.
@@ -83,7 +84,7 @@ pub fn results_of(user: User, db: State, id: Text, accounts: Members) -> Results
   }
 
   Results {
-    answers: try answers_for(db, user.id, id, exercise),
+    answers: try answer_keys.answers_for(db, user.id, id, exercise),
     versions: with_emails(user, accounts, versions),
   }
 }
@@ -114,37 +115,4 @@ spec fn email_due(
   } else {
     none
   }
-}
-
-// Returns none if they're still hidden from this user.
-pub fn answers_for(db: State, user_id: Str, id: Str, exercise: Exercise) -> Answers? {
-  claim if result is some(answers) { are_answers(db, id, exercise, answers) }
-
-  key = try access.answer_key(db, user_id, id)
-  paragraphs = List.filled_by(exercise.passages.size, place => {
-    (passage, rating) = (exercise.passages[place], key.ratings[place])
-    Paragraph {
-      label: letter(place),
-      text: passage.text,
-      words: passage.words,
-      importance: rating.importance,
-      note: rating.note,
-    }
-  })
-
-  Answers { paragraphs, limits: key.limits }
-}
-
-// Whether these are the exercise's limits, and its paragraphs, each with its own letter and rating.
-pub spec fn are_answers(db: State, id: Text, exercise: Exercise, answers: Answers) -> Bool {
-  key = inside(db.answer_keys.row(id)) else return false
-  answers.limits == key.limits
-    and answers.paragraphs.size == exercise.passages.size
-    and (every place, paragraph in answers.paragraphs {
-      exercise.passages[place] == Passage { text: paragraph.text, words: paragraph.words }
-        and key.ratings.get(place)
-          == Rating { importance: paragraph.importance, note: paragraph.note }
-        and paragraph.label.size == 1
-        and paragraph.label[0] == 'A' + place
-    })
 }

@@ -1,6 +1,7 @@
 import test_tabs { BrowserTab, becomes_true, css }
 import server/scenarios { TestClient }
 import ../share/exercise_draft { DraftParagraph, ExerciseDraft }
+import ../share/passage { letter }
 import ./desk
 import ./exercises
 import ./main { play }

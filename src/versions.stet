@@ -4,6 +4,7 @@ import server/backend { Tx, User }
 import server/private_rows { Private }
 import ../share/order { Order, as_dealt, is_complete }
 import ./access
+import ./access_spec
 import ./state { State, Version, Versions, inside }
 
 pub data HandedIn { order: Order, at: Moment }
@@ -12,7 +13,7 @@ pub data HandedIn { order: Order, at: Moment }
 pub data MyWork { order: Order, handed_in: HandedIn?, progress: Progress }
 
 export query mine(user: User, db: State, id: Text) -> MyWork {
-  claim succeeds == access.may_see(db, user.id, id)
+  claim succeeds == access_spec.may_see_exercise(db, user.id, id)
 
   // It gives back what the user last saved and handed in, or the dealt order if they never moved.
   claim if succeeds {

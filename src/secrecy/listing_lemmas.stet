@@ -3,7 +3,8 @@
 import server/backend { User }
 import server/members { Members }
 import server/store
-import ../access { may_see, may_see_class }
+import ../access
+import ../access_spec
 import ../marks
 import ../state { State }
 
@@ -25,7 +26,10 @@ pub proof fn same_keys_are_listed<V: Copy + Owned>(
 }
 
 pub proof fn same_exercise_ids(a: State, b: State, user_id: Text) {
-  require every id: Text { may_see(a, user_id, id) == may_see(b, user_id, id) }
+  require every id: Text {
+    access_spec.may_see_exercise(a, user_id, id) == access_spec.may_see_exercise(b, user_id, id)
+  }
+
   claim identical(access.exercise_ids(a, user_id), access.exercise_ids(b, user_id))
 
   same_members_sorted(
@@ -55,7 +59,7 @@ pub proof fn same_versions(a: State, b: State, id: Text) {
 
 pub proof fn same_class_ids(a: State, b: State, user_id: Text) {
   require every id: Text {
-    may_see_class(a, user_id, id) == may_see_class(b, user_id, id)
+    access_spec.may_see_class(a, user_id, id) == access_spec.may_see_class(b, user_id, id)
   }
 
   claim identical(access.class_ids(a, user_id), access.class_ids(b, user_id))
@@ -66,8 +70,8 @@ pub proof fn same_class_ids(a: State, b: State, user_id: Text) {
 // Whether the user can see the same exercises, and the closed ones have the same keys and versions.
 pub spec fn have_same_reveals(a: State, b: State, user_id: Text) -> Bool {
   every id: Text {
-    may_see(a, user_id, id) == may_see(b, user_id, id)
-      and if may_see(a, user_id, id) {
+    access_spec.may_see_exercise(a, user_id, id) == access_spec.may_see_exercise(b, user_id, id)
+      and if access_spec.may_see_exercise(a, user_id, id) {
         identical(a.exercises.row(id), b.exercises.row(id))
           and if a.exercises.row(id)?.closed_at is not none {
             identical(a.answer_keys.row(id), b.answer_keys.row(id)) and every trainee_id: Text {

@@ -3,7 +3,7 @@
 // changes nothing there is up to `State.rules`.
 import server/backend { Tx, User }
 import server/members { Member }
-import ../access
+import ../access_spec
 import ../codes
 import ../desk
 import ../exercises
@@ -124,7 +124,7 @@ proof fn same_list(a: State, b: State, class_id: Text, user: User) {
 
   same_exercise_ids(a, b, user.id)
   prove every id: Text {
-    if access.may_see(a, user.id, id)
+    if access_spec.may_see_exercise(a, user.id, id)
         and a.exercises.row(id) is some(it)
         and exercises.listed(a, user.id, id, it) returns x
         and exercises.listed(b, user.id, id, it) returns y {
@@ -147,7 +147,7 @@ proof fn same_roll(
     identical(x, y)
   }
 
-  if access.may_see(a, user.id, id) and a.exercises.row(id) is some(it) {
+  if access_spec.may_see_exercise(a, user.id, id) and a.exercises.row(id) is some(it) {
     prove it.class_id != class_id and identical(a.exercises.row(id), b.exercises.row(id))
     prove every member in members {
       identical(
@@ -187,8 +187,9 @@ pub fn mutations_tell_outsiders_nothing(
   prove if mutation is :desk_close(_) { identical(before, after) }
   prove if mutation is :opening_open(_, _) { identical(before, after) }
   if mutation is :opening_take_back(_, id) {
-    prove access.may_see(a, tx.user_id, id) == access.may_see(b, tx.user_id, id)
-    prove if access.may_see(a, tx.user_id, id) {
+    prove access_spec.may_see_exercise(a, tx.user_id, id)
+      == access_spec.may_see_exercise(b, tx.user_id, id)
+    prove if access_spec.may_see_exercise(a, tx.user_id, id) {
       identical(a.exercises.row(id), b.exercises.row(id))
         and a.handed_in.count_in(:under(id)) == b.handed_in.count_in(:under(id))
     }
