@@ -108,7 +108,7 @@ They don't cover how long a reply takes, the time that each id begins with, or w
 ## Finding your way
 - share/cutting.stet has the cut, the score, and the rules for naming and excusing a loss. share/ is used by both sides, so anyone can read it.
 - src/ is the server. state.stet has the data, change_rules.stet says how it may change, and access.stet says who may see it. classes.stet (with codes) has joining and removing, and marks.stet the marks. An exercise passes through drafts, opening (with dealing, taking back and using a story again), versions, desk (with bylines) and results.stet. secrecy/ and the files that end in _proofs have only proofs.
-- src/before_bylines/ and src/before_classes/ have a small class's data as earlier releases saved it, which tests upgrade. original_classes.stet makes the classes for such data.
+- src/before_bylines/ and src/before_classes/ have a small class's data as earlier releases saved it, which tests upgrade. upgrades.stet says how.
 - proofs/found/ has the proofs that took a long search. Commit it when `stet prove` changes it.
 - site/src/ is the page, which starts in app.stet. It uses Stet's look, sortable list, data table, tabs, dialogs, toasts and autosave. A trainee's screen is workbench.stet, with arranging.stet for what's been saved and sorting.stet for a paragraph that's held. The question about removing a member is a dialog with markup, since `dialog.confirm` can't set a name apart. The chart is drawn by hand, since Stet has no part for one. A draft's class is picked with a plain select, since an editor has too few for a combobox. extra/undo was left out because "Undo my changes" just goes back to the order that the server has.
 

@@ -1,8 +1,7 @@
 // The name on each version. It's saved at the close, so that nobody can later pass their version
 // off as a classmate's. Two versions may still have the same one.
-import server/rules
 import ./account
-import ./state { database, State }
+import ./state { State }
 
 // Gives each version of a closed exercise its author's name, unless it already has one.
 pub fn record(edit db: State, id: Str) {
@@ -26,14 +25,4 @@ spec fn is_recorded(after: State, before: State, key: (Text, Text), is_due: Bool
   } else {
     after.bylines.row(key) == saved
   }
-}
-
-// Earlier releases closed exercises without saving bylines. This has to run before anyone is
-// served, and so before they can change their name.
-pub fn record_missing() {
-  database.change(rules.no_caller(), (db, _) => {
-    for id in db.exercises.keys_in(:all) {
-      if db.exercises.get(id)?.closed_at is not none { record(edit db, id) }
-    }
-  })
 }

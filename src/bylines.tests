@@ -3,15 +3,13 @@ import tasks
 import test_tabs { css }
 import server/scenarios { kill, start }
 import ./desk
-import ./exercises
 import ./main { play }
 import ./people
 import ./results
 import ./versions
-import ./helpers/accounts { editor, rename, signed_in }
+import ./helpers/accounts { editor, rename }
 import ./helpers/classrooms { enrolled, joined_as }
-import ./helpers/lessons { hand_in_as, opened, order_of }
-import ./helpers/old_data { upgrade_from }
+import ./helpers/lessons { hand_in_as, opened }
 import ./helpers/screens { class_tab }
 import ./helpers/shuffling { shuffled_steps }
 import ./helpers/stories { buried_lead, roads_last, strong_lead }
@@ -47,31 +45,6 @@ test "a trainee who takes a classmate's name after the close doesn't rename thei
 
     expect bo.open_tab("/account").value("Your name, as the class sees it") == "Ann"
     expect eve.open_tab("/exercises/{still_open}").texts(css(".stage-handed_in .name")) == ["Ann"]
-  })
-}
-
-test "versions that an earlier release closed keep the names that they had at the upgrade"
-    with test_tabs {
-  play(() => {
-    upgrade_from(:before_bylines)
-    eve = signed_in("eve")
-    [still_open, id] =
-      eve.send(Server.exercises.list()).map(it => it.id) else panic("there were two")
-    rename(signed_in("bo"), "Ann")
-    if each(false, true) {
-      kill()
-      start([])
-    }
-
-    tab = class_tab(eve, id)
-    expect tab.texts(css(".row-link")) == ["Ann", "Bo"]
-      and tab.texts(css("td strong")) == ["33", "28"]
-    expect eve.send(Server.results.get(id))?.versions.map(it => it.order)
-      == [order_of(eve, id, strong_lead), order_of(eve, id, buried_lead)]
-
-    // A version that was still open gets its name at its own close.
-    eve.send(Server.desk.close(still_open))
-    expect eve.send(Server.results.get(still_open))?.versions.map(it => it.name) == ["Ann"]
   })
 }
 

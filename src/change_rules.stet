@@ -17,15 +17,15 @@ pub fn only_own_drafts(before: State, after: State, author: Author) -> Bool {
 }
 
 // ## Classes
-// The first start creates the original classes, with their codes and members, on nobody's behalf.
 
-fn is_first_start(before: State, after: State) -> Bool {
+// The one change that creates classes, codes and members on nobody's behalf (see upgrades.stet).
+fn is_upgrade_to_classes(before: State, after: State) -> Bool {
   after.has_classes and not before.has_classes
 }
 
 pub fn only_own_classes(before: State, after: State, author: Author) -> Bool {
   after.classes.all_changes(before.classes, (_, was, now) => {
-    if is_first_start(before, after) { return was is none }
+    if is_upgrade_to_classes(before, after) { return was is none }
     author.is_editor
       and now?.editor_id == author.id
       and (was is none or was?.editor_id == author.id)
@@ -35,14 +35,14 @@ pub fn only_own_classes(before: State, after: State, author: Author) -> Bool {
 pub fn only_own_codes(before: State, after: State, author: Author) -> Bool {
   after.classes.all_changes(before.classes, (id, was, _) => was is not none or after.codes.has(id))
     and after.codes.all_changes(before.codes, (id, _, now) => {
-      if is_first_start(before, after) { return not before.classes.has(id) }
+      if is_upgrade_to_classes(before, after) { return not before.classes.has(id) }
       author.is_editor and now?.owner == author.id and after.classes.get(id)?.editor_id == author.id
     })
 }
 
 pub fn only_join_by_code(before: State, after: State, author: Author) -> Bool {
   after.memberships.all_changes(before.memberships, ((id, member_id), was, now) => {
-    if is_first_start(before, after) { return not before.classes.has(id) }
+    if is_upgrade_to_classes(before, after) { return not before.classes.has(id) }
     if now is none { return true }
     was is none
       and now == before.codes.get(id)
@@ -158,7 +158,8 @@ pub fn bylines_are_fixed(before: State, after: State) -> Bool {
   })
 }
 
-// This isn't an invariant, since an earlier release's rows only get their bylines after the start.
+// This isn't an invariant, since versions from before bylines only get theirs once the store is
+// open.
 pub fn closing_records_bylines(before: State, after: State) -> Bool {
   after.exercises.all_changes(before.exercises, (id, _, now) => {
     now?.closed_at is none or after.handed_in.keys_in(:under(id)).all(key => after.bylines.has(key))

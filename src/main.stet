@@ -13,14 +13,12 @@ import server/http
 import server/private_rows
 import server/saved_state
 import ./access
-import ./bylines
 import ./classes
 import ./desk
 import ./drafts
 import ./exercises
 import ./marks
 import ./opening
-import ./original_classes
 import ./people
 import ./results
 import ./routes
@@ -28,6 +26,7 @@ import ./secrecy/mutation_proofs
 import ./secrecy/outsider_proofs
 import ./secrecy/query_proofs
 import ./state { database }
+import ./upgrades
 import ./versions
 
 // Only these functions can look inside a private row.
@@ -62,17 +61,22 @@ claim never uses private_rows.read_as except [
 ]
 
 fn main() {
-  system.private_file_modes()  // so that this machine's other users can't read what it saves
+  // These come before the store is opened, so that this machine's other users can't read what it
+  // saves, and so that a bad setting stops the server before it has upgraded the data.
+  system.private_file_modes()
   host = settings.host("HOST") else "127.0.0.1"
   port = settings.port("PORT") else 8080
-  routes.config().validate(host)  // so that a bad setting stops it before it upgrades the data
+  routes.config().validate(host)
   var page = built_page.load()
+
   with saved_state.Store = database.open(state.store_options) {
     // After a deploy, a returning visitor then downloads only what has changed in the scripts.
     earlier_pages.remember(edit page, database.upload_folder().path)
-    original_classes.create_once()
+
+    // The upgrades come first. Otherwise a new admin would be put in the original classes, and
+    // someone could change their name before their closed versions had it.
+    upgrades.run()
     people.add_first_admin()
-    bylines.record_missing()
 
     // Up to four cores serve requests. They share what's provided above, and each has its own
     // copy of anything that's created inside this call (stet doc SERVICE.cores).

@@ -8,8 +8,8 @@ spec fn is_marked(db: State, user_id: Text, class_id: Text, id: Text) -> Bool {
     and it.closed_at is not none
 }
 
-// Those that an earlier release closed have no `closing_id`, so they come first, and go by the
-// clock.
+// Those that were closed before there were classes have no `closing_id`, so they come first, and go
+// by the clock.
 pub spec fn closed_before(db: State, one: Text, other: Text) -> Bool {
   (x, y) = (db.exercises.row(one), db.exercises.row(other))
   (x?.closing_id else "", x?.closed_at else Moment.epoch(), one)

@@ -40,11 +40,11 @@ pub data Exercise {
   closed_at: Moment? = none,
 
   // This sorts in the order of closing, whatever the clock does. It's "" while the exercise is
-  // open, or if an earlier release closed it.
+  // open, or if it was closed before there were classes.
   closing_id: Text = "",
 }
 
-// An earlier release's exercise is in its editor's original class, which has their id.
+// An exercise from before classes goes in its editor's original class (see upgrades.stet).
 pub Exercise is store.Row {
   version = 2
 
@@ -61,6 +61,7 @@ pub Exercise is store.Row {
   }
 }
 
+// An exercise as it was saved before classes.
 data ExerciseV1 {
   editor_id: Text,
   headline: Text,
@@ -95,7 +96,7 @@ pub type State {
   // By class id and user id. Each has the code that was entered, for `rules` to check.
   pub memberships: store.Table<(Text, Text), Code> = store.Table(),
 
-  // The first start sets this, as it makes classes for an earlier release's exercises.
+  // Whether the upgrade to classes has been made (see upgrades.stet).
   pub has_classes: Bool = false,
 
   // By editor and draft id.
@@ -165,9 +166,11 @@ pub State is saved_state.Stored {
     )
     proved require kept_names
 
-    kept_first_start =
-      tx.keeps_rule("there's only one first start", after.has_classes or not before.has_classes)
-    proved require kept_first_start
+    kept_upgrade = tx.keeps_rule(
+      "the upgrade to classes is made only once",
+      after.has_classes or not before.has_classes,
+    )
+    proved require kept_upgrade
 
     kept_classes = tx.keeps_rule(
       "only its editor creates or changes a class, and it's never deleted or handed over",

@@ -108,7 +108,7 @@ fn put_original_class(edit db: State) {
   put_member(edit db, "bo")
 }
 
-test "only the first start puts people in a class, and there's only one" {
+test "only the upgrade to classes puts people in a class, and it's made only once" {
   expect is_allowed(State {}, "", db => put_original_class(edit db))
   expect not is_allowed(two_classes(), "", db => put_original_class(edit db))
 
@@ -330,7 +330,7 @@ test "a byline is the name of a closed version's author, and never changes" {
   expect not is_allowed(renamed, user_id, db => db.bylines.put(("closed", "ann"), "Bo"))
   expect not is_allowed(renamed, user_id, db => db.bylines.remove(("closed", "ann")))
 
-  // This is how an earlier release left it.
+  // This is how a release from before bylines left it.
   var unnamed = classroom()
   unnamed.bylines.clear()
   unnamed.names.put("bo", "Bo")

@@ -283,7 +283,7 @@ test "a story that's used again is shuffled afresh, so three paragraphs come in 
   })
 }
 
-test "a story that an earlier release saved can be used again" {
+test "a story that was saved before there were classes can be used again" {
   play(() => {
     upgrade_from(:before_classes)
     ed = signed_in("ed")

@@ -1,4 +1,4 @@
-// Data as earlier releases saved it, each in a scene of its own.
+// Data as it was saved before each of the two upgrades in upgrades.stet, by a scene.
 import server/scenarios { kill, move_clock, start, write_file }
 
 pub type OldData =

@@ -4,18 +4,46 @@ import ./classes
 import ./desk
 import ./exercises
 import ./main { play }
+import ./results
 import ./helpers/accounts { joined, rename, signed_in }
 import ./helpers/classrooms { class_names, code_of }
+import ./helpers/lessons { order_of }
 import ./helpers/old_data { upgrade_from }
-import ./helpers/screens { marks_tab, rows_on }
+import ./helpers/screens { class_tab, marks_tab, rows_on }
+import ./helpers/stories { buried_lead, strong_lead }
 
 with scenarios
+
+test "versions that were closed before bylines keep the names that they had at the upgrade"
+    with test_tabs {
+  play(() => {
+    upgrade_from(:before_bylines)
+    eve = signed_in("eve")
+    [still_open, id] =
+      eve.send(Server.exercises.list()).map(it => it.id) else panic("there were two")
+    rename(signed_in("bo"), "Ann")
+    if each(false, true) {
+      kill()
+      start([])
+    }
+
+    tab = class_tab(eve, id)
+    expect tab.texts(css(".row-link")) == ["Ann", "Bo"]
+      and tab.texts(css("td strong")) == ["33", "28"]
+    expect eve.send(Server.results.get(id))?.versions.map(it => it.order)
+      == [order_of(eve, id, strong_lead), order_of(eve, id, buried_lead)]
+
+    // A version that was still open gets its name at its own close.
+    eve.send(Server.desk.close(still_open))
+    expect eve.send(Server.results.get(still_open))?.versions.map(it => it.name) == ["Ann"]
+  })
+}
 
 fn editors_of_classes(name: Str) -> List<Text> {
   signed_in(name).send(Server.classes.list()).map(it => it.editor_name)
 }
 
-test "at the first start, each editor with an exercise gets a class that everyone else is in" {
+test "at the upgrade to classes, each editor with an exercise gets a class that everyone else is in" {
   play(() => {
     upgrade_from(:before_classes)
     cy = joined("cy")
@@ -40,7 +68,7 @@ test "at the first start, each editor with an exercise gets a class that everyon
   })
 }
 
-// These are the answers that the earlier release gave.
+// These are the answers that the last release before classes gave.
 test "everyone's list, and the roll, are as they were before there were classes" {
   play(() => {
     upgrade_from(:before_classes)
