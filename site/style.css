@@ -20,7 +20,6 @@ h2, h3 { font-family: var(--font-serif) }
 /* The text of a story, wherever it's shown. */
 .prose { font-family: var(--font-serif); font-size: 1.08rem; line-height: 1.45; overflow-wrap: anywhere }
 
-.paste-form { max-width: none }
 .pasted { min-height: 16rem }
 .form-card { max-width: 28rem }
 

@@ -16,8 +16,8 @@ import ./helpers/classrooms { class_of, enroll, enrolled, join_class, joined_as 
 import ./helpers/lessons { opened, opened_in, write }
 import ./helpers/stories { mill_fire, with_limits }
 
-// This fails if a user can see or change what's another's, or use what's only for staff. It finds
-// each export by itself. What the app is meant to share is listed here.
+// This fails if a user can see or change what's another's, or use what's only for editors. It
+// finds each export by itself. The few that are meant for everyone are listed here.
 test "each route keeps users apart" with scenarios {
   set_time_limit(5m)
   access_test.run(play, set_up_users, [
@@ -32,7 +32,7 @@ test "each route keeps users apart" with scenarios {
 
 // The test above lets a `:shared` route send anything. This one plays a scene twice, changing only
 // a secret, and fails if any route then sends an outsider something different.
-test "only staff can tell what a member's email address is" with scenarios {
+test "only an editor can tell what someone's email address is" with scenarios {
   set_time_limit(5m)
   two_worlds.run(play, worlds => {
     (admin, (bo, _)) = (signed_in("admin"), invited("bo"))
@@ -229,7 +229,7 @@ test "an order that wasn't handed in stays private even after the close" with sc
   })
 }
 
-// List what a lower role may use after `except`, so that a route that's added later is refused too.
+// What an editor may use comes after `except`, so that a route that's added later is refused too.
 const only_for_admins = """
   /_calls/people/* except /_calls/people/list /_calls/people/invite /_calls/people/withdraw
   /_calls/people/set_disabled
@@ -259,7 +259,7 @@ fn set_up_users(name: Str) -> Customer {
   admin.send(Server.people.withdraw(id_of(admin, "gone-{name}")))
   Customer {
     people: [user],
-    staff: [copy admin, copy clerk],  // They may see every user's data.
+    staff: [copy admin, copy clerk],  // The test lets these see a trainee's data.
     staff_only: [
       "/_calls/people/*",
       "/_calls/drafts/*",

@@ -4,7 +4,7 @@ import calls
 
 pub type Role = trainee | editor | admin
 
-// The gap is for roles that you add later, since a saved rank can't change its meaning.
+// These ranks are saved with the accounts, so they can't change.
 pub table Role.rank(self) -> Int {
   :trainee => 0
   :editor  => 1
