@@ -113,9 +113,6 @@
   trainee and isn't disabled.
 
 **The reveal**
-- Importance runs from 1 point (filler) to 5 (essential). A version's score is the points that
-  survive each of the three cuts, added up. It's shown beside a benchmark, which puts the most
-  important paragraphs first, and of equals the shortest. A version can beat the benchmark.
 - The class's table names the same loss as the reveal. Under a single cut, or the chart's slider,
   the worst loss is the most important paragraph below that cut, and in a tie the one nearest to the
   top.
