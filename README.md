@@ -14,7 +14,7 @@ Each score is shown beside a benchmark. That's the score of the order which puts
 
        ADMIN_EMAIL=you@example.com ADMIN_PASSWORD=a-long-password stet run --watch
 
-2. Open http://127.0.0.1:8081, and sign in with that address and password. You're an admin, which is an editor who can also make others editors, under **People**.
+2. Open http://127.0.0.1:8081, and sign in with that address and password. You're an admin, which is an editor who also gives others their roles, under **People**.
 3. Choose **New exercise**, and enter the headline "Mill fire". Paste these four lines under **Paragraphs**, and press **Create draft**.
 
        Two workers died overnight.
